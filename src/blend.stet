@@ -1,0 +1,161 @@
+// What a blend weighs, costs and tastes like. Every comparison is exact, and only figures for the
+// screen are rounded.
+import ./tea { Lot, Quality, Range, Sacks, Target, Usd }
+
+// The sacks that a blend takes from one lot. A blend is a list of these.
+pub data Portion { lot: Lot, sacks: Sacks }
+
+pub fn Portion.kilos(self) -> Int { @sacks * @lot.sack_kilos }
+
+pub fn sack_count(blend: [Portion]) -> Int { blend.sum(portion => portion.sacks) }
+
+pub fn kilos(blend: [Portion]) -> Int { blend.sum(portion => portion.kilos()) }
+
+// ## Cost
+
+// What some tea costs in all, and what it weighs.
+pub data Cost { cents: Int, kilos: Int } where kilos > 0
+
+// None if the blend is empty, or has a lot without a price.
+pub fn cost(blend: [Portion]) -> Cost? {
+  claim (result is not none) == (total_kilos(blend) > 0 and is_priced(blend))
+  claim if result is some(found) {
+    found.cents == total_cents(blend) and found.kilos == total_kilos(blend)
+  }
+
+  var cents = 0, weight = 0
+  for at, portion in blend {
+    invariant cents == total_cents(blend[..at]) and weight == total_kilos(blend[..at])
+    invariant is_priced(blend[..at])
+
+    price = try portion.lot.price
+    cents += portion.kilos() * price.units
+    weight += portion.kilos()
+  }
+
+  if weight > 0 { Cost { cents, kilos: weight } } else { none }
+}
+
+pub fn Cost.total(self) -> Usd { Usd.units(@cents) }
+
+// A tenth of a cent shows the small savings that matter in a large blend.
+pub type FineUsd = Decimal(3)
+
+pub fn Cost.per_kilo(self) -> FineUsd {
+  FineUsd.from_ratio(@cents, 100 * @kilos, :half_up) else panic("a mean of prices is small")
+}
+
+// Blends can differ in weight, so this compares the cost of a kilo.
+pub fn Cost.is_cheaper_than(self, other: Cost) -> Bool {
+  claim result == (@cents * other.kilos < other.cents * @kilos)
+
+  i128(@cents) * i128(other.kilos) < i128(other.cents) * i128(@kilos)
+}
+
+// ## Taste
+
+// A weight-averaged score, as a fraction: `points` is the sum of kilos times tenths of a mark.
+pub data Average { points: Int, kilos: Int } where kilos > 0
+
+// None if the blend is empty, or has a lot that hasn't been tasted.
+pub fn average(blend: [Portion], quality: Quality) -> Average? {
+  claim (result is not none) == (total_kilos(blend) > 0 and is_tasted(blend))
+  claim if result is some(found) {
+    found.points == total_points(blend, quality) and found.kilos == total_kilos(blend)
+  }
+
+  var points = 0, weight = 0
+  for at, portion in blend {
+    invariant points == total_points(blend[..at], quality) and weight == total_kilos(blend[..at])
+    invariant is_tasted(blend[..at])
+
+    taste = try portion.lot.taste
+    points += portion.kilos() * taste.score(quality).units
+    weight += portion.kilos()
+  }
+
+  if weight > 0 { Average { points, kilos: weight } } else { none }
+}
+
+pub type Verdict = too_low | within | too_high
+
+pub fn Average.verdict(self, range: Range) -> Verdict {
+  if @points < range.low.units * @kilos { return :too_low }
+  if @points > range.high.units * @kilos { :too_high } else { :within }
+}
+
+pub type Hundredths = Decimal(2)
+
+// A miss is rounded away from the range, so that it never looks like a hit.
+pub fn Average.shown(self, range: Range) -> Hundredths {
+  claim (range.low.units * 10 <= result.units <= range.high.units * 10)
+    == (@verdict(range) == :within)
+
+  Hundredths.units(match @verdict(range) {
+    :too_low => (10 * @points).floor_div(@kilos)
+    :within => (20 * @points + @kilos).floor_div(2 * @kilos)
+    :too_high => (10 * @points).ceil_div(@kilos)
+  })
+}
+
+pub fn is_on_target(blend: [Portion], target: Target) -> Bool {
+  claim result == matches(blend, target)
+
+  is_within(blend, :color, target.color)
+    and is_within(blend, :briskness, target.briskness)
+    and is_within(blend, :body, target.body)
+}
+
+fn is_within(blend: [Portion], quality: Quality, range: Range) -> Bool {
+  average(blend, quality) is some(found) and found.verdict(range) == :within
+}
+
+// ## The same in the words of the spec, for claims
+
+pub spec fn is_priced(blend: [Portion]) -> Bool {
+  every portion in blend { portion.lot.price is not none }
+}
+
+pub spec fn is_tasted(blend: [Portion]) -> Bool {
+  every portion in blend { portion.lot.taste is not none }
+}
+
+pub spec fn total_kilos(blend: [Portion]) -> Int {
+  blend.sum(portion => portion.sacks * portion.lot.sack_kilos)
+}
+
+// A lot without a price adds nothing.
+pub spec fn total_cents(blend: [Portion]) -> Int {
+  blend.sum(portion => match portion.lot.price {
+    some(price) => portion.sacks * portion.lot.sack_kilos * price.units
+    none => 0
+  })
+}
+
+spec fn total_points(blend: [Portion], quality: Quality) -> Int {
+  blend.sum(portion => portion.sacks * portion.lot.sack_kilos * tenths(portion.lot, quality))
+}
+
+spec fn tenths(lot: Lot, quality: Quality) -> Int {
+  taste = lot.taste else return 0
+  match quality {
+    :color => taste.color.units
+    :briskness => taste.briskness.units
+    :body => taste.body.units
+  }
+}
+
+// low <= points / kilos <= high, without the division.
+spec fn averages_within(blend: [Portion], quality: Quality, range: Range) -> Bool {
+  weight = total_kilos(blend)
+  range.low.units * weight <= total_points(blend, quality) <= range.high.units * weight
+}
+
+// The blend holds some tea, all of it tasted, and every weight-averaged score is within its range.
+pub spec fn matches(blend: [Portion], target: Target) -> Bool {
+  total_kilos(blend) > 0
+    and is_tasted(blend)
+    and averages_within(blend, :color, target.color)
+    and averages_within(blend, :briskness, target.briskness)
+    and averages_within(blend, :body, target.body)
+}
