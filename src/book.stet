@@ -1,0 +1,173 @@
+// The buyer's records: her lots, the house taste, the trial blend and the blends that she has
+// saved.
+import ./blend { Portion }
+import ./tea { Lot, Sacks, Target, is_same_name }
+
+pub type LotId = distinct Int
+
+// The sacks that a blend takes from each lot.
+pub type Mix = Map<LotId, Sacks>
+
+pub data SavedBlend { name: Text, mix: Mix }
+
+pub type Book {
+  pub readonly lots: Map<LotId, Lot> = Map(),
+  pub readonly blends: List<SavedBlend> = [],
+  // A trial holds no sacks, so it may ask for more than there are.
+  pub readonly trial: Mix = Map(),
+  pub target: Target? = none,
+  next_id: Int = 0,
+}
+  // **No sack is used twice.** All saved blends together never use more of a lot than exists.
+  claim every id: LotId { total_used(@blends, id) <= existing(@lots, id) }
+  // A new lot never takes the place of an old one.
+  claim every id, _ in @lots { Int(id) < @next_id }
+
+pub spec fn total_used(blends: [SavedBlend], id: LotId) -> Int {
+  blends.sum(saved => saved.mix.get(id) else 0)
+}
+
+pub spec fn existing(lots: Map<LotId, Lot>, id: LotId) -> Int { lots.get(id)?.sacks else 0 }
+
+// Why a change was refused. The book is then as it was.
+pub type Refusal =
+  | no_name
+  | name_taken(Text)
+  | lot_in_use(name: Text, used: Int)
+  | too_few_sacks(name: Text, free: Int)
+  | empty_blend
+
+pub fn Refusal.message(self) -> Text {
+  match self {
+    :no_name => "It needs a name."
+    :name_taken(name) => "The name {name} is already taken."
+    :lot_in_use(name, used) => "Saved blends use {used.with_noun("sack", "sacks")} of {name}."
+    :too_few_sacks(name, free) => "{name} has only {free.with_noun("sack", "sacks")} free."
+    :empty_blend => "The blend has no sacks in it."
+  }
+}
+
+pub fn Book.new() -> Book { Book {} }
+
+// ## Lots
+
+pub fn Book.lot(self, id: LotId) -> read Lot {
+  @lots.get(id) else panic("a lot's id isn't kept after the lot is removed")
+}
+
+pub fn Book.find_lot(self, name: Str) -> LotId? {
+  for id, lot in @lots {
+    if is_same_name(lot.name, name) { return id }
+  }
+
+  none
+}
+
+// The sacks of a lot that are in saved blends.
+fn Book.used(self, id: LotId) -> Int {
+  claim result == total_used(@blends, id)
+
+  @blends.sum(saved => saved.mix.get(id) else 0)
+}
+
+// The sacks of a lot that no saved blend uses.
+pub fn Book.free(self, id: LotId) -> Int {
+  claim result == existing(@lots, id) - total_used(@blends, id)
+
+  @lot(id).sacks - @used(id)
+}
+
+pub fn Book.add_lot(edit self, take lot: Lot) -> LotId {
+  if lot.name.is_blank() { fail Refusal.no_name }
+  if @find_lot(lot.name) is not none { fail Refusal.name_taken(lot.name) }
+
+  id = LotId(@next_id)
+  @next_id += 1
+  @lots[id] = lot
+  id
+}
+
+pub fn Book.replace_lot(edit self, id: LotId, take lot: Lot) {
+  require @lots.has(id)
+
+  if lot.name.is_blank() { fail Refusal.no_name }
+  if @find_lot(lot.name) is some(other) and other != id { fail Refusal.name_taken(lot.name) }
+  if lot.sacks < @used(id) { fail Refusal.lot_in_use(lot.name, @used(id)) }
+
+  @lots[id] = lot
+}
+
+pub fn Book.remove_lot(edit self, id: LotId) {
+  if @used(id) > 0 { fail Refusal.lot_in_use(@lot(id).name, @used(id)) }
+
+  @lots.retain((other, _) => other != id)
+  @trial.retain((other, _) => other != id)
+}
+
+// ## The trial
+
+pub fn sacks_in(mix: Mix, id: LotId) -> Sacks { mix.get(id) else 0 }
+
+// A mix never lists a lot that it takes nothing from.
+pub fn set_sacks(edit mix: Mix, id: LotId, sacks: Sacks) {
+  if sacks == 0 { mix.retain((other, _) => other != id) } else { mix[id] = sacks }
+}
+
+pub fn Book.set_trial_sacks(edit self, id: LotId, sacks: Sacks) {
+  require @lots.has(id)
+
+  set_sacks(edit @trial, id, sacks)
+}
+
+pub fn Book.set_trial(edit self, take mix: Mix) {
+  require mix.all((id, sacks) => @lots.has(id) and sacks > 0)
+
+  @trial = mix
+}
+
+pub fn Book.portions(self, mix: Mix) -> List<Portion> {
+  mix.map((id, sacks) => Portion { lot: @lot(id), sacks })
+}
+
+// Returns a lot of which the mix takes more than is free, if there is one.
+pub fn Book.overdrawn_lot(self, mix: Mix) -> LotId? {
+  claim (result is none) == has_sacks_for(self, mix)
+
+  for id, sacks in mix {
+    if sacks > @free(id) { return id }
+  }
+
+  none
+}
+
+pub spec fn has_sacks_for(book: Book, mix: Mix) -> Bool {
+  every id, sacks in mix {
+    total_used(book.blends, id) + sacks <= existing(book.lots, id)
+  }
+}
+
+// ## Saved blends
+
+// Saves the trial under a name, which sets its sacks aside, and starts an empty trial.
+pub fn Book.save_trial(edit self, name: Str) {
+  claim if succeeds {
+    @blends.size == old @blends.size + 1 and @blends[@blends.size - 1].mix == old @trial
+  }
+
+  claim if fails { identical(self, old self) }
+  claim if fails Refusal.too_few_sacks(_, _) { not has_sacks_for(old self, old @trial) }
+
+  if @trial.is_empty() { fail Refusal.empty_blend }
+  if @overdrawn_lot(@trial) is some(id) { fail Refusal.too_few_sacks(@lot(id).name, @free(id)) }
+  if name.is_blank() { fail Refusal.no_name }
+  if @blends.any(saved => is_same_name(saved.name, name)) { fail Refusal.name_taken(name) }
+
+  @blends.push(SavedBlend { name, mix: replace(edit @trial, Map()) })
+}
+
+// Frees the blend's sacks.
+pub fn Book.remove_blend(edit self, at: Size) {
+  require at < @blends.size
+
+  @blends.remove(at)
+}
