@@ -1,0 +1,70 @@
+// What's typed into a form, and how it's read.
+import unicode
+import ./tea { Lot, Price, Quality, SackKilos, Sacks, Score, Taste, Tenths, Usd }
+
+pub const usual_sack_kilos = 60
+
+// Says what's wrong with a form, in words for the screen.
+pub data Mistake { message: Text }
+
+pub data LotForm {
+  name: Text = "",
+  price: Text = "",
+  sacks: Text = "",
+  sack_kilos: Text = "",
+  // One for each Quality.
+  scores: [Text; 3] = ["", "", ""],
+}
+
+pub fn LotForm.of(lot: Lot) -> LotForm {
+  var form = LotForm { name: lot.name, sacks: "{lot.sacks}", sack_kilos: "{lot.sack_kilos}" }
+  if lot.price is some(price) { form.price = price.text() }
+  if lot.taste is some(taste) {
+    for quality in Quality.all { form.scores[Int(quality)] = taste.score(quality).text() }
+  }
+
+  form
+}
+
+pub fn LotForm.read(self) -> Lot {
+  Lot {
+    name: unicode.trim(@name),
+    price: if @price.is_blank() { none } else { read_price(@price) },
+    sacks: read_sacks(@sacks),
+    sack_kilos: if @sack_kilos.is_blank() { usual_sack_kilos } else { read_kilos(@sack_kilos) },
+    taste: @read_taste(),
+  }
+}
+
+fn LotForm.read_taste(self) -> Taste? {
+  if @scores.all(score => score.is_blank()) { return none }
+  if @scores.any(score => score.is_blank()) {
+    fail Mistake { message: "Give all three scores, or none if the lot hasn't been tasted." }
+  }
+
+  Taste {
+    color: read_score(@scores[Int(Quality.color)], :color),
+    briskness: read_score(@scores[Int(Quality.briskness)], :briskness),
+    body: read_score(@scores[Int(Quality.body)], :body),
+  }
+}
+
+fn read_price(text: Str) -> Price {
+  if Usd.read(text.trim()) is some(amount) and Price.of(amount) is some(price) { return price }
+  fail Mistake { message: "The price must be from 0 to 9999.99, in whole cents." }
+}
+
+fn read_sacks(text: Str) -> Sacks {
+  if text.trim().to_int() is some(number) and Sacks.of(number) is some(sacks) { return sacks }
+  fail Mistake { message: "Sacks must be a whole number from 0 to 9999." }
+}
+
+fn read_kilos(text: Str) -> SackKilos {
+  if text.trim().to_int() is some(number) and SackKilos.of(number) is some(kilos) { return kilos }
+  fail Mistake { message: "Kilos a sack must be a whole number from 1 to 999." }
+}
+
+fn read_score(text: Str, quality: Quality) -> Score {
+  if Tenths.read(text.trim()) is some(number) and Score.of(number) is some(score) { return score }
+  fail Mistake { message: "{quality.title} must be from 0 to 100, with one decimal at most." }
+}
