@@ -1,6 +1,7 @@
 // The state of the interface, and what the buyer can do to it. This knows nothing about the screen.
-import ./book { Book, LotId, Refusal }
-import ./forms { LotForm, Mistake }
+import ./book { Book, LotId, Refusal, sacks_in }
+import ./forms { LotForm, Mistake, TargetForm }
+import ./tea { Sacks }
 
 const max_undo_steps = 100
 
@@ -10,6 +11,7 @@ pub data Row { id: LotId, free: Int }
 pub type Dialog =
   // The id is none for a new lot.
   | lot(LotId?, LotForm)
+  | target(TargetForm)
 
 // A message about the last key.
 pub type Notice = done(Text) | warning(Text)
@@ -19,6 +21,8 @@ pub type App {
   pub readonly book: Frozen<Book>,
   pub readonly rows: Frozen<List<Row>>,
   pub readonly selected: Size = 0,
+  // Whether the next digit continues a number, and doesn't start one.
+  pub readonly is_typing: Bool = false,
   earlier_books: List<Frozen<Book>> = [],
   pub dialog: Dialog? = none,
   pub notice: Notice? = none,
@@ -38,7 +42,10 @@ fn rows_of(book: Book) -> List<Row> {
 
 pub fn App.selected_lot(self) -> LotId? { @rows.get(@selected)?.id }
 
-pub fn App.select(edit self, row: Size) { @selected = row }
+pub fn App.select(edit self, row: Size) {
+  if row != @selected { @stop_typing() }
+  @selected = row
+}
 
 fn App.select_lot(edit self, id: LotId) {
   if @rows.find_where(row => row.id == id) is some(at) { @select(at) }
@@ -51,6 +58,7 @@ fn App.show_book(edit self, take book: Frozen<Book>) {
   was_selected = @selected_lot()
   @rows = Frozen.of(rows_of(book))
   @book = book
+  @stop_typing()
   @selected = min(@selected, max(@rows.size - 1, 0))
   if was_selected is some(id) { @select_lot(id) }
 }
@@ -98,6 +106,51 @@ pub fn App.remove_lot(edit self) {
   @tell("Removed {name}. Press u to undo.")
 }
 
+// ## The trial
+
+pub fn App.type_digit(edit self, digit: Int) {
+  id = @selected_lot() else return
+  @type_sacks(id, if @is_typing { 10 * sacks_in(@book.trial, id) + digit } else { digit })
+}
+
+pub fn App.erase_digit(edit self) {
+  id = @selected_lot() else return
+  @type_sacks(id, sacks_in(@book.trial, id) / 10)
+}
+
+pub fn App.stop_typing(edit self) { @is_typing = false }
+
+// A number is undone whole, and not a digit at a time.
+fn App.type_sacks(edit self, id: LotId, number: Int) {
+  sacks = Sacks.of(number) else return @warn("No lot has more than 9999 sacks.")
+  if @is_typing {
+    var changed = copy @book
+    changed.edit_value(book => book.set_trial_sacks(id, sacks))
+    @show_book(changed)
+  } else {
+    @change(book => book.set_trial_sacks(id, sacks))
+  }
+
+  @is_typing = true
+}
+
+pub fn App.add_sacks(edit self, more: Int) {
+  id = @selected_lot() else return
+  sacks = Sacks.of(sacks_in(@book.trial, id) + more) else return
+  @change(book => book.set_trial_sacks(id, sacks))
+}
+
+pub fn App.clear_trial(edit self) {
+  if @book.trial.is_empty() { return }
+  @change(book => book.set_trial(Map()))
+  @tell("Cleared the trial. Press u to undo.")
+}
+
+pub fn App.begin_editing_target(edit self) {
+  @dialog =
+    :target(if @book.target is some(target) { TargetForm.of(target) } else { TargetForm {} })
+}
+
 // ## Dialogs
 
 // Acts on the open dialog and closes it, or else leaves it open and says what's wrong.
@@ -105,6 +158,7 @@ pub fn App.accept_dialog(edit self) {
   dialog = @dialog else return
   match dialog {
     :lot(edited, form) => @accept_lot(edited, form)
+    :target(form) => @change(book => book.target = form.read())
   } catch problem {
     return @warn(match problem {
       Mistake(mistake) => mistake.message

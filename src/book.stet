@@ -140,6 +140,8 @@ pub fn Book.overdrawn_lot(self, mix: Mix) -> LotId? {
   none
 }
 
+pub fn Book.shortage_of(self, id: LotId) -> Refusal { :too_few_sacks(@lot(id).name, @free(id)) }
+
 pub spec fn has_sacks_for(book: Book, mix: Mix) -> Bool {
   every id, sacks in mix {
     total_used(book.blends, id) + sacks <= existing(book.lots, id)
@@ -158,7 +160,7 @@ pub fn Book.save_trial(edit self, name: Str) {
   claim if fails Refusal.too_few_sacks(_, _) { not has_sacks_for(old self, old @trial) }
 
   if @trial.is_empty() { fail Refusal.empty_blend }
-  if @overdrawn_lot(@trial) is some(id) { fail Refusal.too_few_sacks(@lot(id).name, @free(id)) }
+  if @overdrawn_lot(@trial) is some(id) { fail @shortage_of(id) }
   if name.is_blank() { fail Refusal.no_name }
   if @blends.any(saved => is_same_name(saved.name, name)) { fail Refusal.name_taken(name) }
 

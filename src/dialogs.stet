@@ -1,7 +1,7 @@
 // The dialogs that open over the table. Enter accepts one, and Escape closes it.
 import extra/term_ui as ui
 import ./app { App }
-import ./forms { LotForm, usual_sack_kilos }
+import ./forms { LotForm, TargetForm, usual_sack_kilos }
 import ./styles
 import ./tea { Quality }
 
@@ -9,12 +9,14 @@ pub fn show(edit app: App) {
   (title, width) = match app.dialog else return {
     :lot(none, _) => ("New lot", 60)
     :lot(some(_), _) => ("Edit lot", 60)
+    :target(_) => ("House taste", 60)
   }
 
   ui.dialog(title, title, width: :fixed(width), () => ui.column(padding: (1, 0), () => {
     edit dialog = app.dialog else return
     is_accepted = match edit dialog {
       :lot(_, form) => lot_fields(edit form)
+      :target(form) => target_fields(edit form)
     }
 
     styles.notice(app.notice)
@@ -48,6 +50,18 @@ fn lot_fields(edit form: LotForm) -> Bool {
     if field(quality.title, edit form.scores[Int(quality)], "blank if untasted") {
       is_entered = true
     }
+  }
+
+  is_entered
+}
+
+fn target_fields(edit form: TargetForm) -> Bool {
+  var is_entered = false
+  for quality in Quality.all {
+    ui.row(() => {
+      if field("{quality.title} from", edit form.lows[Int(quality)]) { is_entered = true }
+      if field("{quality.title} to", edit form.highs[Int(quality)]) { is_entered = true }
+    })
   }
 
   is_entered

@@ -1,6 +1,6 @@
 // What's typed into a form, and how it's read.
 import unicode
-import ./tea { Lot, Price, Quality, SackKilos, Sacks, Score, Taste, Tenths, Usd }
+import ./tea { Lot, Price, Quality, Range, SackKilos, Sacks, Score, Target, Taste, Tenths, Usd }
 
 pub const usual_sack_kilos = 60
 
@@ -47,6 +47,37 @@ fn LotForm.read_taste(self) -> Taste? {
     briskness: read_score(@scores[Int(Quality.briskness)], :briskness),
     body: read_score(@scores[Int(Quality.body)], :body),
   }
+}
+
+// The two ends of each Quality's range.
+pub data TargetForm { lows: [Text; 3] = ["", "", ""], highs: [Text; 3] = ["", "", ""] }
+
+pub fn TargetForm.of(target: Target) -> TargetForm {
+  var form = TargetForm {}
+  for quality in Quality.all {
+    form.lows[Int(quality)] = target.range(quality).low.text()
+    form.highs[Int(quality)] = target.range(quality).high.text()
+  }
+
+  form
+}
+
+pub fn TargetForm.read(self) -> Target {
+  Target {
+    color: @read_range(:color),
+    briskness: @read_range(:briskness),
+    body: @read_range(:body),
+  }
+}
+
+fn TargetForm.read_range(self, quality: Quality) -> Range {
+  low = read_score(@lows[Int(quality)], quality)
+  high = read_score(@highs[Int(quality)], quality)
+  if low > high {
+    fail Mistake { message: "{quality.title} can't run from {low} down to {high}." }
+  }
+
+  Range { low, high }
 }
 
 fn read_price(text: Str) -> Price {

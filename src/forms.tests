@@ -23,3 +23,11 @@ test "a sack weighs something" {
 test "a tasting has all three scores" {
   expect LotForm { ..filled(), scores: ["6", each("", "6.55", "-1", "100.1"), "6"] }.read() fails _
 }
+
+test "a target that's opened and accepted is unchanged" (target: Target) {
+  expect TargetForm.of(target).read() == target
+}
+
+test "a range can't be upside down" {
+  expect TargetForm { lows: ["6", "7", "6"], highs: ["7", "6.9", "7"] }.read() fails _
+}

@@ -2,6 +2,7 @@
 import extra/term_ui as ui
 import extra/tui { Run }
 import ./app { App, Row }
+import ./book { sacks_in }
 import ./styles
 import ./tea { Lot, Quality }
 
@@ -14,6 +15,7 @@ table Column | title: Str | width: ui.Length | align: ui.Align {
   body       | "Body"     | :fixed(5)        | :right
   sacks      | "Sacks"    | :fixed(5)        | :right
   free       | "Free"     | :fixed(4)        | :right
+  trial      | "Trial"    | :fixed(6)        | :right
 }
 
 pub fn show(edit app: App) {
@@ -49,10 +51,24 @@ fn cell(app: App, row: Row, column: Column) -> Run {
     :body => score_cell(lot, :body, style)
     :sacks => Run { text: "{lot.sacks}", style }
     :free => Run { text: "{row.free}", style }
+    :trial => trial_cell(app, row)
   }
 }
 
 fn score_cell(lot: Lot, quality: Quality, style: tui.Style) -> Run {
   taste = lot.taste else return Run { text: "?", style: styles.unknown }
   Run { text: taste.score(quality).text(), style }
+}
+
+fn trial_cell(app: App, row: Row) -> Run {
+  sacks = sacks_in(app.book.trial, row.id)
+  is_typing = app.is_typing and app.selected_lot() == row.id
+  if sacks == 0 and not is_typing { return Run { text: "·", style: styles.muted } }
+
+  text = if is_typing { "{sacks}_" } else { "{sacks}" }
+  if sacks > row.free {
+    Run { text: "!{text}", style: styles.bad }
+  } else {
+    Run { text, style: styles.strong }
+  }
 }

@@ -4,6 +4,7 @@ import ./app { App }
 import ./dialogs
 import ./lot_table
 import ./styles
+import ./trial_panel
 
 // This runs again after every key, so change the state only inside a handler.
 pub fn show(edit app: App) {
@@ -14,17 +15,41 @@ pub fn show(edit app: App) {
   })
 
   lot_table.show(edit app)
+  trial_panel.show(app.book)
   if app.dialog is none { styles.notice(app.notice) } else { ui.label("") }
-  keys(edit app)
+  trial_keys(edit app)
+  book_keys(edit app)
   dialogs.show(edit app)
 }
 
-fn keys(edit app: App) {
+fn trial_keys(edit app: App) {
+  for digit, key in "0123456789".char_list() {
+    if ui.is_pressed(:char(key)) { app.type_digit(digit) }
+  }
+
+  if ui.is_pressed(:backspace) { app.erase_digit() }
+  if ui.is_pressed(:enter) or ui.is_pressed(:escape) { app.stop_typing() }
+  if ui.is_pressed(:char('+')) or ui.is_pressed(:right) { app.add_sacks(1) }
+  if ui.is_pressed(:char('-')) or ui.is_pressed(:left) { app.add_sacks(-1) }
+  if ui.is_pressed(:char('c')) { app.clear_trial() }
+
+  styles.help([("0-9 + -", "sacks"), ("c", "clear")])
+}
+
+fn book_keys(edit app: App) {
   if ui.is_pressed(:char('a')) { app.begin_new_lot() }
   if ui.is_pressed(:char('e')) { app.begin_editing_lot() }
   if ui.is_pressed(:char('d')) { app.remove_lot() }
+  if ui.is_pressed(:char('t')) { app.begin_editing_target() }
   if ui.is_pressed(:char('u')) { app.undo() }
   if ui.is_pressed(:char('q')) { ui.quit() }
 
-  styles.help([("a", "add lot"), ("e", "edit"), ("d", "delete"), ("u", "undo"), ("q", "quit")])
+  styles.help([
+    ("a", "add lot"),
+    ("e", "edit"),
+    ("d", "delete"),
+    ("t", "target"),
+    ("u", "undo"),
+    ("q", "quit"),
+  ])
 }

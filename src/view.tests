@@ -8,6 +8,7 @@ const erase_field = "\x15"
 
 const add_kericho = "aKericho\t3.00\t20\t\t8\t8\t8\r"
 const add_nandi = "aNandi\t2.00\t30\t\t4\t4\t4\r"
+const set_target = "t5\t7\t5\t7\t5\t7\r"
 
 type Desk { app: App, session: ui.Session }
 
@@ -55,4 +56,39 @@ test "a deletion is undone" {
   expect not desk.press("dd").contains("Nandi 2.00") and desk.app.rows.is_empty()
   expect desk.press("deuu").contains("Kericho 3.00") and desk.app.rows.size == 2
   expect desk.press("uuu").contains("There's nothing to undo.")
+}
+
+test "the trial's cost and misses follow each key" {
+  var desk = Desk.with_two_lots()
+  expect desk.press("10").contains("Color Press t to set a target.")
+
+  strong = desk.press(set_target)
+  expect strong.contains("10 sacks · 600 kg · $1,800.00 · $3.000/kg")
+  expect strong.contains("Briskness 8.00 5.0–7.0 ·······━━━━━━━···●··· 1.00 too high")
+
+  even = desk.press(down + "10")
+  expect even.contains("20 sacks · 1,200 kg · $3,000.00 · $2.500/kg")
+  expect even.contains("Body 6.00 5.0–7.0 ·······━━━●━━━······· on target")
+
+  expect desk.press(up + "2").contains("Color 4.66 5.0–7.0 ·····●·━━━━━━━······· 0.34 too low")
+}
+
+test "a number is typed, corrected, nudged and undone whole" {
+  var desk = Desk.with_two_lots()
+  expect desk.press("12").contains("20 20 12_")
+  expect desk.press("\x7f5\r").contains("15 sacks")
+  expect desk.press("7").contains("7 sacks")
+  expect desk.press("++-").contains("8 sacks")
+  expect desk.press("uuuu").contains("15 sacks")
+  expect desk.press("u-").contains("type a number of sacks")
+  expect desk.press("99999").contains("No lot has more than 9999 sacks.")
+  expect desk.press("c").contains("type a number of sacks")
+}
+
+test "the trial says why it can't be made, tasted or costed" {
+  var desk = Desk.with_two_lots()
+  _ = desk.press(set_target)
+  expect desk.press("21").contains("Kericho has only 20 sacks free.")
+  expect desk.press("caMeru\t2\t5\r1").contains("Meru hasn't been tasted")
+  expect desk.press("caEmbu\t\t5\t\t6\t6\t6\r1").contains("1 sack · 60 kg · cost unknown")
 }
