@@ -1,4 +1,6 @@
 // The state of the interface, and what the buyer can do to it. This knows nothing about the screen.
+import unicode
+import ./blend
 import ./book { Book, LotId, Refusal, sacks_in }
 import ./forms { LotForm, Mistake, TargetForm }
 import ./tea { Sacks }
@@ -12,6 +14,8 @@ pub type Dialog =
   // The id is none for a new lot.
   | lot(LotId?, LotForm)
   | target(TargetForm)
+  | save(name: Text)
+  | blends(selected: Size)
 
 // A message about the last key.
 pub type Notice = done(Text) | warning(Text)
@@ -151,6 +155,44 @@ pub fn App.begin_editing_target(edit self) {
     :target(if @book.target is some(target) { TargetForm.of(target) } else { TargetForm {} })
 }
 
+// ## Saved blends
+
+pub fn App.begin_saving(edit self) {
+  if @book.trial.is_empty() { return @warn(Refusal.empty_blend.message()) }
+  if @book.overdrawn_lot(@book.trial) is some(id) { return @warn(@book.shortage_of(id).message()) }
+  @dialog = :save("")
+}
+
+fn App.save_trial(edit self, name: Str) {
+  is_on_target =
+    @book.target is some(target) and blend.is_on_target(@book.portions(@book.trial), target)
+  @change(book => book.save_trial(name))
+  if is_on_target {
+    @tell("Saved {name}, and set its sacks aside.")
+  } else {
+    @warn("Saved {name}, though it isn't known to be on target. Press u to undo.")
+  }
+}
+
+pub fn App.list_blends(edit self) {
+  if @book.blends.is_empty() { return @warn("No blends have been saved yet.") }
+  @dialog = :blends(@book.blends.size - 1)
+}
+
+// Last week's recipe is the usual start for this week's.
+fn App.copy_blend_to_trial(edit self, at: Size) {
+  saved = copy @book.blends[at]
+  @change(book => book.set_trial(saved.mix))
+  @tell("The trial is now a copy of {saved.name}. Press u to undo.")
+}
+
+pub fn App.remove_blend(edit self, at: Size) {
+  name = @book.blends[at].name
+  @change(book => book.remove_blend(at))
+  @dialog = none
+  @tell("Deleted {name}, and freed its sacks. Press u to undo.")
+}
+
 // ## Dialogs
 
 // Acts on the open dialog and closes it, or else leaves it open and says what's wrong.
@@ -159,6 +201,8 @@ pub fn App.accept_dialog(edit self) {
   match dialog {
     :lot(edited, form) => @accept_lot(edited, form)
     :target(form) => @change(book => book.target = form.read())
+    :save(name) => @save_trial(unicode.trim(name))
+    :blends(at) => @copy_blend_to_trial(at)
   } catch problem {
     return @warn(match problem {
       Mistake(mistake) => mistake.message

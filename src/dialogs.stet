@@ -1,29 +1,49 @@
 // The dialogs that open over the table. Enter accepts one, and Escape closes it.
 import extra/term_ui as ui
-import ./app { App }
+import ./app { App, Dialog, Notice }
+import ./blend { Portion }
+import ./book { Book }
 import ./forms { LotForm, TargetForm, usual_sack_kilos }
 import ./styles
 import ./tea { Quality }
+import ./trial_panel
+
+table title(dialog: Dialog) -> Str {
+  :lot(none, _)    => "New lot"
+  :lot(some(_), _) => "Edit lot"
+  :target(_)       => "House taste"
+  :save(_)         => "Save the trial"
+  :blends(_)       => "Saved blends"
+}
 
 pub fn show(edit app: App) {
-  (title, width) = match app.dialog else return {
-    :lot(none, _) => ("New lot", 60)
-    :lot(some(_), _) => ("Edit lot", 60)
-    :target(_) => ("House taste", 60)
-  }
-
-  ui.dialog(title, title, width: :fixed(width), () => ui.column(padding: (1, 0), () => {
-    edit dialog = app.dialog else return
-    is_accepted = match edit dialog {
-      :lot(_, form) => lot_fields(edit form)
-      :target(form) => target_fields(edit form)
-    }
-
-    styles.notice(app.notice)
-    styles.help([("Tab", "next field"), ("Enter", "accept"), ("Esc", "cancel")])
-    if is_accepted { app.accept_dialog() }
+  name = copy title(app.dialog else return)
+  ui.dialog(name, name, width: :fixed(76), () => ui.column(padding: (1, 0), () => {
+    contents(edit app)
     if ui.is_pressed(:escape) { app.dialog = none }
   }))
+}
+
+fn contents(edit app: App) {
+  edit dialog = app.dialog else return
+  is_accepted = match edit dialog {
+    :lot(_, form) => form_with(app.notice, () => lot_fields(edit form))
+    :target(form) => form_with(app.notice, () => target_fields(edit form))
+    :save(name) => form_with(app.notice, () => field("Name", edit name, "such as Week 2"))
+    :blends(selected) => saved_blends(app.book, edit selected)
+  }
+
+  if is_accepted { app.accept_dialog() }
+  if app.dialog is some(:blends(at)) and ui.is_pressed(:char('d')) { app.remove_blend(at) }
+}
+
+// ## Forms
+
+fn form_with(notice: Notice?, fields: fn() -> Bool) -> Bool {
+  is_entered = fields()
+  styles.notice(notice)
+  styles.help([("Tab", "next field"), ("Enter", "accept"), ("Esc", "cancel")])
+  is_entered
 }
 
 // Like the functions below that draw several, this returns true at Enter.
@@ -65,4 +85,34 @@ fn target_fields(edit form: TargetForm) -> Bool {
   }
 
   is_entered
+}
+
+// ## Saved blends
+
+// A list in a dialog leaves room for the details below it.
+const list_height: ui.Length = :at_most(8)
+
+fn saved_blends(book: Book, edit selected: Size) -> Bool {
+  selected = ui.list("blends", book.blends.size, selected, height: list_height, at => {
+    saved = book.blends[at]
+    ui.row(gap: 2, () => {
+      ui.label(saved.name, width: :fill)
+      ui.label(trial_panel.summary(book.portions(saved.mix)))
+    })
+  })
+
+  details(book, book.portions(book.blends[selected].mix))
+  styles.help([
+    ("Enter", "copy to the trial"),
+    ("d", "delete and free its sacks"),
+    ("Esc", "close"),
+  ])
+  ui.is_pressed(:enter)
+}
+
+fn details(book: Book, portions: [Portion]) {
+  ui.separator()
+  ui.text(portions.map(portion => "{portion.sacks} × {portion.lot.name}").join(", "))
+  trial_panel.scores(book, portions)
+  ui.label("")
 }

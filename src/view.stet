@@ -32,8 +32,9 @@ fn trial_keys(edit app: App) {
   if ui.is_pressed(:char('+')) or ui.is_pressed(:right) { app.add_sacks(1) }
   if ui.is_pressed(:char('-')) or ui.is_pressed(:left) { app.add_sacks(-1) }
   if ui.is_pressed(:char('c')) { app.clear_trial() }
+  if ui.is_pressed(:char('v')) { app.begin_saving() }
 
-  styles.help([("0-9 + -", "sacks"), ("c", "clear")])
+  styles.help([("0-9 + -", "sacks"), ("c", "clear"), ("v", "save blend")])
 }
 
 fn book_keys(edit app: App) {
@@ -41,6 +42,7 @@ fn book_keys(edit app: App) {
   if ui.is_pressed(:char('e')) { app.begin_editing_lot() }
   if ui.is_pressed(:char('d')) { app.remove_lot() }
   if ui.is_pressed(:char('t')) { app.begin_editing_target() }
+  if ui.is_pressed(:char('l')) { app.list_blends() }
   if ui.is_pressed(:char('u')) { app.undo() }
   if ui.is_pressed(:char('q')) { ui.quit() }
 
@@ -49,6 +51,7 @@ fn book_keys(edit app: App) {
     ("e", "edit"),
     ("d", "delete"),
     ("t", "target"),
+    ("l", "list blends"),
     ("u", "undo"),
     ("q", "quit"),
   ])

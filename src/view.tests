@@ -92,3 +92,26 @@ test "the trial says why it can't be made, tasted or costed" {
   expect desk.press("caMeru\t2\t5\r1").contains("Meru hasn't been tasted")
   expect desk.press("caEmbu\t\t5\t\t6\t6\t6\r1").contains("1 sack · 60 kg · cost unknown")
 }
+
+test "a saved blend's sacks are set aside until it's deleted" {
+  var desk = Desk.with_two_lots()
+  saved = desk.press(set_target + "15" + down + "15vWeek 1\r")
+  expect saved.contains("Saved Week 1, and set its sacks aside.")
+  expect saved.contains("8.0 20 5 ·") and saved.contains("4.0 30 15 ·")
+
+  listed = desk.press("l")
+  expect listed.contains("Week 1 30 sacks · 1,800 kg · $4,500.00 · $2.500/kg")
+  expect listed.contains("15 × Kericho, 15 × Nandi")
+
+  expect desk.press("\r").contains("8.0 20 5 !15")
+  expect desk.press("v").contains("Kericho has only 5 sacks free.") and desk.app.dialog is none
+  expect desk.press("d").contains("Saved blends use 15 sacks of Nandi.")
+  expect desk.press("ld").contains("8.0 20 20 15")
+  expect desk.press("l").contains("No blends have been saved yet.")
+}
+
+test "a blend that misses is saved with a warning, and a used-up lot goes last" {
+  var desk = Desk.with_two_lots()
+  expect desk.press(set_target + "20vStrong\r").contains("isn't known to be on target")
+  expect desk.app.rows.map(row => row.free) == [30, 0] and desk.app.selected == 1
+}
