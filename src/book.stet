@@ -1,5 +1,6 @@
 // The buyer's records: her lots, the house taste, the trial blend and the blends that she has
 // saved.
+import unicode
 import ./blend { Portion }
 import ./tea { Lot, Sacks, Target, is_same_name }
 
@@ -17,6 +18,8 @@ pub type Book {
   pub readonly trial: Mix = Map(),
   pub target: Target? = none,
   next_id: Int = 0,
+  // By `unicode.name_key`, so that years of lots load quickly.
+  ids_by_name: Map<Text, LotId> = Map(),
 }
   // **No sack is used twice.** All saved blends together never use more of a lot than exists.
   claim every id: LotId { total_used(@blends, id) <= existing(@lots, id) }
@@ -55,13 +58,7 @@ pub fn Book.lot(self, id: LotId) -> read Lot {
   @lots.get(id) else panic("a lot's id isn't kept after the lot is removed")
 }
 
-pub fn Book.find_lot(self, name: Str) -> LotId? {
-  for id, lot in @lots {
-    if is_same_name(lot.name, name) { return id }
-  }
-
-  none
-}
+pub fn Book.find_lot(self, name: Str) -> LotId? { @ids_by_name.get(unicode.name_key(name)) }
 
 // The sacks of a lot that are in saved blends.
 fn Book.used(self, id: LotId) -> Int {
@@ -83,6 +80,7 @@ pub fn Book.add_lot(edit self, take lot: Lot) -> LotId {
 
   id = LotId(@next_id)
   @next_id += 1
+  @ids_by_name[unicode.name_key(lot.name)] = id
   @lots[id] = lot
   id
 }
@@ -94,12 +92,15 @@ pub fn Book.replace_lot(edit self, id: LotId, take lot: Lot) {
   if @find_lot(lot.name) is some(other) and other != id { fail Refusal.name_taken(lot.name) }
   if lot.sacks < @used(id) { fail Refusal.lot_in_use(lot.name, @used(id)) }
 
+  @ids_by_name.retain((_, other) => other != id)
+  @ids_by_name[unicode.name_key(lot.name)] = id
   @lots[id] = lot
 }
 
 pub fn Book.remove_lot(edit self, id: LotId) {
   if @used(id) > 0 { fail Refusal.lot_in_use(@lot(id).name, @used(id)) }
 
+  @ids_by_name.retain((_, other) => other != id)
   @lots.retain((other, _) => other != id)
   @trial.retain((other, _) => other != id)
 }

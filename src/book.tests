@@ -30,6 +30,7 @@ test "a lot can't shrink below what's saved, or be removed from under it" {
 
   book.replace_lot(id, lot("Renamed", 2.50, 6.0, sacks: 15))
   expect book.free(id) == 0 and book.portions(book.blends[0].mix)[0].lot.name == "Renamed"
+  expect book.find_lot("renamed") == id and book.find_lot("Kericho") is none
 }
 
 test "a removed lot leaves the trial" {
