@@ -27,6 +27,11 @@ pub type App {
   pub readonly selected: Size = 0,
   // Whether the next digit continues a number, and doesn't start one.
   pub readonly is_typing: Bool = false,
+  // Counts the changes to the book.
+  pub readonly revision: Int = 0,
+  saved_revision: Int = 0,
+  // Why the latest changes aren't on the disk.
+  pub save_failure: Text? = none,
   earlier_books: List<Frozen<Book>> = [],
   pub dialog: Dialog? = none,
   pub notice: Notice? = none,
@@ -62,6 +67,7 @@ fn App.show_book(edit self, take book: Frozen<Book>) {
   was_selected = @selected_lot()
   @rows = Frozen.of(rows_of(book))
   @book = book
+  @revision += 1
   @stop_typing()
   @selected = min(@selected, max(@rows.size - 1, 0))
   if was_selected is some(id) { @select_lot(id) }
@@ -80,6 +86,13 @@ pub fn App.undo(edit self) {
   earlier = @earlier_books.pop() else return @warn("There's nothing to undo.")
   @show_book(earlier)
   @tell("Undone.")
+}
+
+pub fn App.is_saved(self) -> Bool { @saved_revision == @revision }
+
+pub fn App.mark_saved(edit self) {
+  @saved_revision = @revision
+  @save_failure = none
 }
 
 fn App.tell(edit self, message: Str) { @notice = :done(message) }

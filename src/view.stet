@@ -14,6 +14,7 @@ pub fn show(edit app: App) {
     false
   })
 
+  if app.save_failure is some(reason) { ui.label("NOT SAVED: {reason}", style: styles.bad) }
   lot_table.show(edit app)
   trial_panel.show(app.book)
   if app.dialog is none { styles.notice(app.notice) } else { ui.label("") }

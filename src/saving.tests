@@ -1,0 +1,120 @@
+// These tests run the real main on a simulated machine, with a terminal and a disk.
+import extra/tui
+import server/scenarios {
+  HostProcess, becomes_true, read_file, run_command, set_disk_fault, start_command, wait,
+  write_file,
+}
+import ./book { Book }
+import ./book_json
+import ./main
+
+const book_file = "tea-book/book.json"
+const add_kericho = "aKericho\t3.00\t20\r"
+
+fn on_machine(story: fn()) { scenarios.run(main.main, autostart: false, story) }
+
+fn screen(program: HostProcess) -> Text {
+  var pane = tui.Pane.new(80, 24, 0)
+  _ = pane.push(program.terminal_output().bytes)
+  pane.frame(0).text()
+}
+
+fn open(arguments: Str = "") -> HostProcess {
+  program = start_command(arguments, has_terminal: true)
+  expect becomes_true(1s, () => screen(program).contains("Blending to the Sample"))
+  program
+}
+
+// Types the keys, and waits for the screen to show the text.
+fn press(program: HostProcess, keys: Str, expected: Str) {
+  program.type_text(keys)
+  expect becomes_true(1s, () => screen(program).contains(expected))
+}
+
+fn quit(program: HostProcess) -> Int? {
+  program.type_text("q")
+  program.wait_for_exit(10s)
+}
+
+fn saved_book() -> Book {
+  book_json.decode(read_file(book_file) else panic("nothing was saved"))
+}
+
+test "what the screen has shown outlasts a power cut" with scenarios {
+  on_machine(() => {
+    press(open(), add_kericho + "15vWeek 1\r3", "3 sacks")
+    scenarios.power_loss()
+
+    again = open()
+    expect screen(again).contains("3 sacks")
+    press(again, "l", "15 × Kericho")
+  })
+}
+
+test "keys that arrive together with q are saved" with scenarios {
+  on_machine(() => {
+    program = open()
+    program.type_text(add_kericho + "7q")
+    expect program.wait_for_exit(1s) == 0 and saved_book().trial.values() == [7]
+  })
+}
+
+test "a second window can't open the same book, but can open another" with scenarios {
+  on_machine(() => {
+    first = open()
+    second = start_command("", has_terminal: true)
+    expect second.wait_for_exit(1s) == 1 and screen(second).contains("open in another window")
+    expect quit(open("other")) == 0
+    expect quit(first) == 0 and quit(open()) == 0
+  })
+}
+
+test "a save that fails is shown, and tried again" with scenarios {
+  on_machine(() => {
+    program = open()
+    set_disk_fault(:full)
+    press(program, add_kericho, "NOT SAVED")
+
+    set_disk_fault(:ok)
+    wait(3s)
+    expect not screen(program).contains("NOT SAVED") and saved_book().lots.size == 1
+    expect quit(program) == 0
+  })
+}
+
+test "a book that can't be saved is printed at the end" with scenarios {
+  on_machine(() => {
+    program = open()
+    set_disk_fault(:full)
+    press(program, add_kericho, "NOT SAVED")
+    expect quit(program) == 1 and program.terminal_output().contains(`"name": "Kericho"`)
+  })
+}
+
+test "whatever fails during a save, the book is the old one or the new" with scenarios {
+  on_machine(() => {
+    first = open()
+    press(first, add_kericho + "15", "15 sacks")
+    expect quit(first) == 0
+
+    program = open()
+    exit_code = simulate(() => {
+      program.type_text("vWeek 1\rq")
+      program.wait_for_exit(10m)
+    })
+
+    book = saved_book()
+    is_new = book.blends.size == 1 and book.trial.is_empty()
+    is_old = book.blends.is_empty() and book.trial.values() == [15]
+    expect is_new or (is_old and exit_code != 0)
+  })
+}
+
+test "a file that isn't a book is left alone" with scenarios {
+  on_machine(() => {
+    write_file(book_file, "shopping list")
+    result = run_command("")
+    expect result.exit_code == 1 and result.stderr.contains("needs mending")
+    expect read_file(book_file) == "shopping list"
+  })
+}
