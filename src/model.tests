@@ -1,0 +1,104 @@
+// A slow, plain model of small books, to compare the searches with. It's written from SPEC.md,
+// tries every blend, and calls nothing that measures one.
+import random
+import ./book { Book, LotId, Mix }
+import ./tea { Lot, Range, Target, Taste, Tenths, Usd }
+
+// A book of a few lots, some untasted, unpriced or partly in a saved blend, with a trial of any
+// kind. Half of them use so few values that there are many ties.
+pub fn small_book(seed: Int) -> Book {
+  var rng = random.new(u64(seed)), book = Book.new()
+  grain = if seed % 2 == 0 { 1 } else { 10 }
+  for at in 0..3 + rng.below(4) {
+    taste = Taste {
+      color: score(edit rng, grain),
+      briskness: score(edit rng, grain),
+      body: score(edit rng, grain),
+    }
+
+    price = Usd.units(200 + rng.below(200 / (5 * grain - 4)) * (5 * grain - 4))
+    id = book.add_lot(Lot {
+      name: "Lot {at}",
+      price: if rng.below(10) == 0 { none } else { price },
+      sacks: 2 + rng.below(6),
+      sack_kilos: 50 + rng.below(30 / grain) * grain,
+      taste: if rng.below(10) == 0 { none } else { taste },
+    })
+
+    if rng.below(4) == 0 { book.set_trial_sacks(id, 1 + rng.below(2)) }
+  }
+
+  if not book.trial.is_empty() { book.save_trial("Last week") }
+
+  ids = book.lots.keys()
+  for _ in 0..3 {
+    book.set_trial_sacks(ids[rng.below(ids.size)], 1 + rng.below(3))
+  }
+
+  book.target = Target { color: range(edit rng), briskness: range(edit rng), body: range(edit rng) }
+  book
+}
+
+fn score(edit rng: random.Rng, grain: Int) -> Tenths {
+  Tenths.units(40 + rng.below(40 / grain + 1) * grain)
+}
+
+fn range(edit rng: random.Rng) -> Range {
+  Range { low: Tenths.units(60 - 5 * rng.below(4)), high: Tenths.units(60 + 5 * rng.below(4)) }
+}
+
+// Every mix that has as many sacks as the trial, whether or not it could be made.
+pub fn all_mixes(book: Book) -> List<Mix> { mixes(book.lots.keys(), book.trial.values().sum()) }
+
+fn mixes(ids: [LotId], sacks: Int) -> List<Mix> {
+  if sacks == 0 { return [Map()] }
+  first = ids.first() else return []
+  var found = mixes(ids[1..], sacks)
+  for taken in 1..=sacks {
+    for rest in mixes(ids[1..], sacks - taken) {
+      var mix = copy rest
+      mix[first] = taken
+      found.push(mix)
+    }
+  }
+
+  found
+}
+
+// A lot for each sack.
+fn sacks_of(book: Book, mix: Mix) -> List<Lot> {
+  mix.entry_list().flat_map(entry => List.filled(entry.value, book.lots[entry.key]))
+}
+
+// Whether the mix is priced, tasted, free to use and on target.
+pub fn is_good(book: Book, mix: Mix) -> Bool {
+  for id, sacks in mix {
+    if book.lots[id].price is none { return false }
+    if sacks + book.blends.sum(saved => saved.mix.get(id) else 0) > book.lots[id].sacks {
+      return false
+    }
+  }
+
+  target = book.target else return false
+  var kilos = 0, color = 0, briskness = 0, body = 0
+  for sack in sacks_of(book, mix) {
+    taste = sack.taste else return false
+    kilos += sack.sack_kilos
+    color += sack.sack_kilos * taste.color.units
+    briskness += sack.sack_kilos * taste.briskness.units
+    body += sack.sack_kilos * taste.body.units
+  }
+
+  [(color, target.color), (briskness, target.briskness), (body, target.body)].all(
+    ((sum, range)) => {
+      F64(range.low.units) <= F64(sum) / F64(kilos) <= F64(range.high.units)
+    }
+  )
+}
+
+// The sums are small, so equal fractions give equal floats and unequal ones don't.
+pub fn cents_a_kilo(book: Book, mix: Mix) -> F64 {
+  sacks = sacks_of(book, mix)
+  cents = sacks.sum(sack => sack.sack_kilos * (sack.price else panic("it's priced")).units)
+  F64(cents) / F64(sacks.sum(sack => sack.sack_kilos))
+}

@@ -1,0 +1,58 @@
+// The lots that a search may draw on, as the plain numbers that it works with.
+import ./blend
+import ./book { Book, LotId, Mix, has_sacks_for }
+import ./tea { Lot, Quality, Target, Taste }
+
+// The target sets a floor and a ceiling for each of the three qualities.
+pub const limit_count = 6
+
+// How far one sack is on the right side of each limit, in kilos times tenths of a mark. A blend is
+// on target when its sacks' margins add up to 0 or more for every limit.
+pub type Margins = [Int; limit_count]
+
+pub data Supply { id: LotId, free: Int, sack_kilos: Int, sack_cents: Int, margins: Margins }
+
+// The lots that are tasted and priced, and have sacks free.
+pub fn supplies(book: Book, target: Target) -> List<Supply> {
+  book.lots.filter_map((id, lot) => {
+    taste = try lot.taste
+    price = try lot.price
+    free = book.free(id)
+    if free == 0 { return none }
+
+    Supply {
+      id,
+      free,
+      sack_kilos: lot.sack_kilos,
+      sack_cents: lot.sack_kilos * price.units,
+      margins: margins(lot, taste, target),
+    }
+  })
+}
+
+fn margins(lot: Lot, taste: Taste, target: Target) -> Margins {
+  var found = [0; limit_count]
+  for at, quality in Quality.all {
+    (score, range) = (taste.score(quality), target.range(quality))
+    found[2 * at] = lot.sack_kilos * (score.units - range.low.units)
+    found[2 * at + 1] = lot.sack_kilos * (range.high.units - score.units)
+  }
+
+  found
+}
+
+// Whatever a search proposes has to pass this before she sees it. It shares none of the searches'
+// arithmetic.
+pub fn can_make_on_target(book: Book, mix: Mix) -> Bool {
+  claim result == is_sound(book, mix)
+
+  target = book.target else return false
+  book.overdrawn_lot(mix) is none and blend.is_on_target(book.portions(mix), target)
+}
+
+// The mix is tasted and on target, and no saved blend has a claim on its sacks.
+pub spec fn is_sound(book: Book, mix: Mix) -> Bool {
+  book.target is some(target)
+    and has_sacks_for(book, mix)
+    and blend.matches(book.portions(mix), target)
+}

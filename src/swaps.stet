@@ -1,0 +1,128 @@
+// The search for cheaper swaps. A swap keeps the trial's number of sacks.
+import ./blend { Cost, Portion, is_priced, sack_count, total_cents, total_kilos }
+import ./book { Book, LotId, Mix, sacks_in, set_sacks }
+import ./supplies { Margins, Supply, can_make_on_target, is_sound, limit_count, supplies }
+
+// As many as the dialog shows at once.
+const max_suggestions = 8
+
+// Why there's nothing to search for.
+pub table Unready | message: Str {
+  no_target       | "Press t to set a target first."
+  no_trial        | "Type a trial first, so that I know how many sacks to blend."
+}
+
+// Returns what the trial could become, the cheapest by the kilo first. If the trial is good as it
+// is, they're all cheaper. If it isn't, they're the cheapest ways to mend it.
+pub fn suggest(book: Book) -> List<Mix> {
+  claim if succeeds {
+    every mix in result { is_sound(book, mix) and is_fair_swap(book, mix) }
+  }
+
+  // A lot that hasn't been tasted is never suggested.
+  claim if succeeds {
+    every mix in result {
+      every id, _ in mix { book.lot(id).taste is not none }
+    }
+  }
+
+  target = book.target else fail Unready.no_target
+  if book.trial.is_empty() { fail Unready.no_trial }
+
+  proposals = simple_swaps(book.trial, supplies(book, target))
+  proposals.filter(mix => is_worth_suggesting(book, mix))
+}
+
+fn is_worth_suggesting(book: Book, mix: Mix) -> Bool {
+  claim result == (is_sound(book, mix) and is_fair_swap(book, mix))
+
+  (before, after) = (book.portions(book.trial), book.portions(mix))
+  cost = blend.cost(after) else return false
+  if sack_count(after) != sack_count(before) or not can_make_on_target(book, mix) { return false }
+
+  cost_before = blend.cost(before) else return true
+  cost.is_cheaper_than(cost_before) or not can_make_on_target(book, book.trial)
+}
+
+spec fn is_fair_swap(book: Book, mix: Mix) -> Bool {
+  (before, after) = (book.portions(book.trial), book.portions(mix))
+  is_good_already = is_sound(book, book.trial) and is_priced(before)
+  is_cheaper = total_cents(after) * total_kilos(before) < total_cents(before) * total_kilos(after)
+  is_priced(after)
+    and after.sum(portion => portion.sacks) == before.sum(portion => portion.sacks)
+    and (is_cheaper or not is_good_already)
+}
+
+// ## Sacks of one lot for as many of another
+
+data Totals { cents: Int = 0, kilos: Int = 0, margins: Margins = [0; limit_count] }
+
+fn Totals.add(edit self, supply: Supply, sacks: Int) {
+  @cents += sacks * supply.sack_cents
+  @kilos += sacks * supply.sack_kilos
+  for limit in 0..limit_count { @margins[limit] += sacks * supply.margins[limit] }
+}
+
+data Exchange { from: LotId, to: LotId, sacks: Int, cost: Cost }
+
+// Tries every pair of lots, and returns the cheapest few that land on target.
+fn simple_swaps(trial: Mix, on_hand: [Supply]) -> List<Mix> {
+  // A lot that can't be used has no sacks to give, so it has to be swapped out whole.
+  in_trial = trial.map((id, _) => {
+    on_hand.first_where(supply => supply.id == id)
+      else Supply { id, free: 0, sack_kilos: 0, sack_cents: 0, margins: [0; limit_count] }
+  })
+
+  var totals = Totals {}
+  for supply in in_trial { totals.add(supply, sacks_in(trial, supply.id)) }
+
+  overdrawn = in_trial.filter(supply => sacks_in(trial, supply.id) > supply.free)
+  var found = List<Exchange>()
+  for from in in_trial {
+    if overdrawn.any(other => other.id != from.id) { continue }
+    found.append(on_hand.filter_map(to => best_exchange(trial, totals, from, to)))
+    found.sort_with((a, b) => a.cost.is_cheaper_than(b.cost))
+    found.truncate(max_suggestions)
+  }
+
+  found.map(exchange => exchange.applied_to(trial))
+}
+
+fn best_exchange(trial: Mix, totals: Totals, from: Supply, to: Supply) -> Exchange? {
+  if from.id == to.id { return none }
+
+  // Each sack that's exchanged moves a margin by the same step, so each limit bounds their number.
+  var least = max(sacks_in(trial, from.id) - from.free, 1)
+  var most = min(sacks_in(trial, from.id), to.free - sacks_in(trial, to.id))
+  for limit, margin in totals.margins {
+    step = to.margins[limit] - from.margins[limit]
+    if step > 0 { least = max(least, (-margin).ceil_div(step)) }
+    if step < 0 { most = min(most, margin.floor_div(-step)) }
+    if step == 0 and margin < 0 { return none }
+  }
+
+  if least > most { return none }
+
+  // The cost of a kilo only rises or only falls as more are exchanged, so the best is at one end.
+  (small, large) = (exchange_of(least, totals, from, to), exchange_of(most, totals, from, to))
+  if large.cost.is_cheaper_than(small.cost) { large } else { small }
+}
+
+fn exchange_of(sacks: Int, totals: Totals, from: Supply, to: Supply) -> Exchange {
+  var after = totals
+  after.add(from, -sacks)
+  after.add(to, sacks)
+  Exchange {
+    from: from.id,
+    to: to.id,
+    sacks,
+    cost: Cost { cents: after.cents, kilos: after.kilos },
+  }
+}
+
+fn Exchange.applied_to(self, trial: Mix) -> Mix {
+  var mix = copy trial
+  set_sacks(edit mix, @from, sacks_in(trial, @from) - @sacks)
+  set_sacks(edit mix, @to, sacks_in(trial, @to) + @sacks)
+  mix
+}

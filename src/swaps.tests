@@ -1,0 +1,81 @@
+import ./model { all_mixes, cents_a_kilo, is_good, small_book }
+import ./samples { lot, target }
+import ./tea { Lot }
+
+// The trial starts with ten sacks of the first lot.
+fn book_of(lots: [Lot]) -> Book {
+  var book = Book.new()
+  book.target = target(6.0, 8.0)
+  for each_lot in lots { _ = book.add_lot(each_lot) }
+  book.set_trial_sacks(LotId(0), 10)
+  book
+}
+
+fn recipes(book: Book) -> List<List<Int>> {
+  suggest(book).map(mix => book.lots.keys().map(id => sacks_in(mix, id)))
+}
+
+test "a cheaper lot is swapped in up to the edge of the range" {
+  expect recipes(book_of([lot("Fine", 3.00, 8.0), lot("Plain", 2.00, 4.0)])) == [[5, 5]]
+}
+
+test "a lot that's untasted or still to be auctioned isn't suggested" {
+  lots = [lot("Fine", 3.00, 8.0), lot("Untasted", 0.01, none), lot("Coming", none, 7.0)]
+  expect recipes(book_of(lots)).is_empty()
+}
+
+test "sacks that are in a saved blend aren't suggested" {
+  var book = book_of([lot("Fine", 3.00, 8.0), lot("Plain", 2.00, 4.0)])
+  book.set_trial_sacks(LotId(1), 18)
+  book.save_trial("Last week")
+  book.set_trial_sacks(LotId(0), 10)
+  expect recipes(book) == [[8, 2]]
+}
+
+test "a lighter sack at a higher price is no saving, and nor is an equal price" {
+  lots = [lot("Fine", 3.00, 7.0), lot("Light", 3.01, 7.0, sack_kilos: 30), lot("Same", 3.00, 7.0)]
+  expect recipes(book_of(lots)).is_empty()
+}
+
+test "a trial that misses is mended as cheaply as it can be" {
+  expect recipes(book_of([lot("Plain", 2.00, 4.0), lot("Fine", 3.00, 8.0)])) == [[5, 5]]
+  expect recipes(book_of([lot("Untasted", 2.00, none), lot("Fine", 3.00, 8.0)])) == [[0, 10]]
+  expect recipes(book_of([lot("Few", 2.00, 7.0, sacks: 7), lot("Fine", 3.00, 8.0)])) == [[7, 3]]
+}
+
+test "a search needs a target and a trial" {
+  var book = Book.new()
+  expect suggest(book) fails :no_target
+  book.target = target(6.0, 8.0)
+  expect suggest(book) fails :no_trial
+}
+
+fn changed_lots(book: Book, mix: Mix) -> Int {
+  book.lots.count((id, _) => mix.get(id) != book.trial.get(id))
+}
+
+// The mixes that the model would accept as swaps.
+fn model_swaps(book: Book) -> List<Mix> {
+  all_mixes(book).filter(mix => {
+    is_good(book, mix)
+      and (not is_good(book, book.trial)
+        or cents_a_kilo(book, mix) < cents_a_kilo(book, book.trial))
+  })
+}
+
+test "the suggestions agree with trying every blend" {
+  var books_with_swaps = 0
+  for seed in 0..400 {
+    book = small_book(seed)
+    (allowed, suggested) = (model_swaps(book), suggest(book))
+    expect suggested.all(mix => allowed.has(mix))
+
+    costs = suggested.map(mix => cents_a_kilo(book, mix))
+    simple = allowed.filter(mix => changed_lots(book, mix) == 2)
+    expect costs == costs.sorted_by(cost => cost)
+    expect costs.first() == simple.map(mix => cents_a_kilo(book, mix)).min_by(cost => cost)
+    if not suggested.is_empty() { books_with_swaps += 1 }
+  }
+
+  expect books_with_swaps > 80
+}
