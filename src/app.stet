@@ -1,8 +1,10 @@
 // The state of the interface, and what the buyer can do to it. This knows nothing about the screen.
 import unicode
 import ./blend
-import ./book { Book, LotId, Refusal, sacks_in }
+import ./book { Book, LotId, Mix, Refusal, sacks_in }
 import ./forms { LotForm, Mistake, TargetForm }
+import ./supplies
+import ./swaps
 import ./tea { Sacks }
 
 const max_undo_steps = 100
@@ -16,6 +18,7 @@ pub type Dialog =
   | target(TargetForm)
   | save(name: Text)
   | blends(selected: Size)
+  | swaps(List<Mix>, selected: Size)
 
 // A message about the last key.
 pub type Notice = done(Text) | warning(Text)
@@ -206,6 +209,24 @@ pub fn App.remove_blend(edit self, at: Size) {
   @tell("Deleted {name}, and freed its sacks. Press u to undo.")
 }
 
+// ## Searches
+
+pub fn App.find_swaps(edit self) {
+  found = swaps.suggest(@book) catch unready { return @warn(unready.message) }
+  if not found.is_empty() {
+    @dialog = :swaps(found, 0)
+  } else if supplies.can_make_on_target(@book, @book.trial) {
+    @tell("No cheaper swap was found.")
+  } else {
+    @warn("No swap was found that reaches the target.")
+  }
+}
+
+fn App.try_mix(edit self, mix: Mix) {
+  @change(book => book.set_trial(mix))
+  @tell("That's now the trial. Press u to undo.")
+}
+
 // ## Dialogs
 
 // Acts on the open dialog and closes it, or else leaves it open and says what's wrong.
@@ -216,6 +237,7 @@ pub fn App.accept_dialog(edit self) {
     :target(form) => @change(book => book.target = form.read())
     :save(name) => @save_trial(unicode.trim(name))
     :blends(at) => @copy_blend_to_trial(at)
+    :swaps(mixes, at) => @try_mix(mixes[at])
   } catch problem {
     return @warn(match problem {
       Mistake(mistake) => mistake.message

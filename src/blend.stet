@@ -52,6 +52,13 @@ pub fn Cost.is_cheaper_than(self, other: Cost) -> Bool {
   i128(@cents) * i128(other.kilos) < i128(other.cents) * i128(@kilos)
 }
 
+// What this tea saves, to the nearest cent, against the same weight of the other.
+pub fn Cost.saving_over(self, other: Cost) -> Usd {
+  at_other_price = other.total().mul_div(@kilos, other.kilos, :half_up)
+    else panic("a weight times a mean of prices fits")
+  at_other_price - @total()
+}
+
 // ## Taste
 
 // A weight-averaged score, as a fraction: `points` is the sum of kilos times tenths of a mark.

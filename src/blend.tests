@@ -43,4 +43,5 @@ test "a lighter blend isn't cheaper for being lighter" {
   (light, heavy) = (Cost { cents: 15_000, kilos: 50 }, Cost { cents: 17_500, kilos: 70 })
   expect heavy.is_cheaper_than(light) and not light.is_cheaper_than(heavy)
   expect not light.is_cheaper_than(light)
+  expect heavy.saving_over(light) == 35.00 and light.saving_over(heavy) == -25.00
 }

@@ -1,12 +1,10 @@
 // The dialogs that open over the table. Enter accepts one, and Escape closes it.
 import extra/term_ui as ui
 import ./app { App, Dialog, Notice }
-import ./blend { Portion }
-import ./book { Book }
+import ./blend_lists
 import ./forms { LotForm, TargetForm, usual_sack_kilos }
 import ./styles
 import ./tea { Quality }
-import ./trial_panel
 
 table title(dialog: Dialog) -> Str {
   :lot(none, _)    => "New lot"
@@ -14,6 +12,7 @@ table title(dialog: Dialog) -> Str {
   :target(_)       => "House taste"
   :save(_)         => "Save the trial"
   :blends(_)       => "Saved blends"
+  :swaps(_, _)     => "Swaps that are on target, cheapest first"
 }
 
 pub fn show(edit app: App) {
@@ -30,14 +29,13 @@ fn contents(edit app: App) {
     :lot(_, form) => form_with(app.notice, () => lot_fields(edit form))
     :target(form) => form_with(app.notice, () => target_fields(edit form))
     :save(name) => form_with(app.notice, () => field("Name", edit name, "such as Week 2"))
-    :blends(selected) => saved_blends(app.book, edit selected)
+    :blends(selected) => blend_lists.saved(app.book, edit selected)
+    :swaps(mixes, selected) => blend_lists.swaps(app.book, mixes, edit selected)
   }
 
   if is_accepted { app.accept_dialog() }
   if app.dialog is some(:blends(at)) and ui.is_pressed(:char('d')) { app.remove_blend(at) }
 }
-
-// ## Forms
 
 fn form_with(notice: Notice?, fields: fn() -> Bool) -> Bool {
   is_entered = fields()
@@ -85,34 +83,4 @@ fn target_fields(edit form: TargetForm) -> Bool {
   }
 
   is_entered
-}
-
-// ## Saved blends
-
-// A list in a dialog leaves room for the details below it.
-const list_height: ui.Length = :at_most(8)
-
-fn saved_blends(book: Book, edit selected: Size) -> Bool {
-  selected = ui.list("blends", book.blends.size, selected, height: list_height, at => {
-    saved = book.blends[at]
-    ui.row(gap: 2, () => {
-      ui.label(saved.name, width: :fill)
-      ui.label(trial_panel.summary(book.portions(saved.mix)))
-    })
-  })
-
-  details(book, book.portions(book.blends[selected].mix))
-  styles.help([
-    ("Enter", "copy to the trial"),
-    ("d", "delete and free its sacks"),
-    ("Esc", "close"),
-  ])
-  ui.is_pressed(:enter)
-}
-
-fn details(book: Book, portions: [Portion]) {
-  ui.separator()
-  ui.text(portions.map(portion => "{portion.sacks} × {portion.lot.name}").join(", "))
-  trial_panel.scores(book, portions)
-  ui.label("")
 }

@@ -33,9 +33,10 @@ fn trial_keys(edit app: App) {
   if ui.is_pressed(:char('+')) or ui.is_pressed(:right) { app.add_sacks(1) }
   if ui.is_pressed(:char('-')) or ui.is_pressed(:left) { app.add_sacks(-1) }
   if ui.is_pressed(:char('c')) { app.clear_trial() }
+  if ui.is_pressed(:char('s')) { app.find_swaps() }
   if ui.is_pressed(:char('v')) { app.begin_saving() }
 
-  styles.help([("0-9 + -", "sacks"), ("c", "clear"), ("v", "save blend")])
+  styles.help([("0-9 + -", "sacks"), ("c", "clear"), ("s", "swaps"), ("v", "save blend")])
 }
 
 fn book_keys(edit app: App) {

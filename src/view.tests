@@ -115,3 +115,24 @@ test "a blend that misses is saved with a warning, and a used-up lot goes last" 
   expect desk.press(set_target + "20vStrong\r").contains("isn't known to be on target")
   expect desk.app.rows.map(row => row.free) == [30, 0] and desk.app.selected == 1
 }
+
+test "a swap is looked over, taken and undone" {
+  var desk = Desk.with_two_lots()
+  expect desk.press("s").contains("Press t to set a target first.")
+
+  offered = desk.press(set_target + "10" + down + "10s")
+  expect offered.contains("5 × Kericho → 5 × Nandi saves $300.00")
+  expect offered.contains("20 sacks · 1,200 kg · $2,700.00 · $2.250/kg")
+
+  expect desk.press("\r").contains("20 20 5") and desk.app.dialog is none
+  expect desk.press("s").contains("No cheaper swap was found.")
+  expect desk.press("u").contains("$2.500/kg")
+}
+
+test "a swap that mends a miss says what it costs" {
+  var desk = Desk.with_two_lots()
+  expect desk.press(set_target + down + "20s")
+    .contains("5 × Nandi → 5 × Kericho costs $300.00 more")
+  _ = desk.press(escape)
+  expect desk.press("51s").contains("reaches the target.")
+}
