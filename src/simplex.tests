@@ -1,0 +1,25 @@
+fn up_to(high: F64) -> Bounds { Bounds { low: 0.0, high } }
+
+// Ten sacks of three teas, whose scores are 8, 4 and 6, have to average 6 or more.
+fn three_teas(costs: List<F64>) -> Program {
+  Program.new(costs, [
+    Row { weights: [1.0, 1.0, 1.0], bounds: Bounds { low: 10.0, high: 10.0 } },
+    Row { weights: [1.0, -1.0, 0.0], bounds: up_to(10.0) },
+  ])
+}
+
+test "it finds the cheapest amounts, again after each change of bounds or costs" {
+  var program = three_teas([3.0, 2.0, 2.75])
+  expect program.minimize([up_to(10.0), up_to(10.0), up_to(10.0)]) == :solved([5.0, 5.0, 0.0])
+  expect program.minimize([up_to(10.0), up_to(2.5), up_to(10.0)]) == :solved([2.5, 2.5, 5.0])
+  expect program.minimize([up_to(2.0), up_to(10.0), up_to(5.0)]) == :impossible
+  expect program.minimize([up_to(2.0), up_to(10.0), up_to(6.0)]) == :solved([2.0, 2.0, 6.0])
+
+  program.set_costs([-3.0, 2.0, 1.0])
+  expect program.minimize([up_to(8.0), up_to(10.0), up_to(10.0)]) == :solved([8.0, 0.0, 2.0])
+}
+
+test "with nothing to choose from, a row can't be met" {
+  var program = Program.new([], [Row { weights: [], bounds: Bounds { low: 1.0, high: 1.0 } }])
+  expect program.minimize([]) == :impossible
+}
