@@ -85,7 +85,7 @@ pub fn Program.minimize(edit self, amount_bounds: [Bounds]) -> Outcome {
   :stalled
 }
 
-pub fn dot(weights: [F64], values: [F64]) -> F64 {
+fn dot(weights: [F64], values: [F64]) -> F64 {
   require weights.size == values.size
 
   var sum = 0.0

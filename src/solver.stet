@@ -1,0 +1,184 @@
+// Looks for the best blend of a given number of whole sacks, by branch and bound.
+//
+// It first allows parts of sacks, which is a linear program. If the answer has 7.4 sacks of a lot,
+// it goes on with "7 or fewer" and "8 or more" separately, and drops any branch that can't beat the
+// best whole blend so far. A blend is better if its cost over its weight is lower. That's a ratio,
+// so the linear program minimizes `cost - best_ratio * weight`, which is negative just for better
+// blends.
+import ./simplex { Bounds, Program, Row }
+import ./supplies { Margins, limit_count }
+
+// An amount this near a whole number is taken to be it.
+const whole_tolerance = 1e-7
+
+// A gain smaller than this, in the units of `cost`, is put down to rounding.
+const least_gain = 1e-6
+
+// `cost` and `weight` are for one sack. Every blend's weight has to be above 0.
+pub data Ingredient { least: Int, most: Int, margins: Margins, cost: F64, weight: F64 }
+  where least <= most
+
+pub data Answer {
+  // The sacks of each ingredient in the best blend that was found.
+  sacks: List<Int>?,
+  // False if the search was cut short, so that it may have missed a better blend.
+  is_complete: Bool,
+}
+
+// Narrows one ingredient's bounds, on top of the branch that it came from.
+data Branch { parent: Size?, ingredient: Size, bounds: Bounds }
+
+// A branch that's still to be explored, with its parent's ratio. The lowest goes first.
+data Pending { branch: Size, promise: F64 }
+
+fn is_more_promising(a: Pending, b: Pending) -> Bool { a.promise < b.promise }
+
+type Search {
+  ingredients: [Ingredient],
+  total: Int,
+  program: Program,
+  branches: List<Branch> = [],
+  pending: Heap<Pending> = Heap(),
+  best: List<Int>? = none,
+  best_ratio: F64 = 0.0,
+  is_complete: Bool = true,
+  // What's done outside `program`, in its units.
+  own_work: Int = 0,
+}
+
+// `start` is a blend to beat, and is ignored if it breaks a rule. `max_work` is in multiplications.
+pub fn solve(ingredients: [Ingredient], total: Int, start: List<Int>?, max_work: Int) -> Answer {
+  program = Program.new(ingredients.map(ingredient => ingredient.cost), rows(ingredients, total))
+  var search = Search { ingredients, total, program }
+  if start is some(sacks) and search.is_allowed(sacks) { _ = search.keep_if_better(sacks) }
+
+  search.dive(none, max_work)
+  while search.has_time(max_work) and search.pending.pop(is_more_promising) is some(next) {
+    search.dive(next.branch, max_work)
+  }
+
+  Answer { sacks: search.best, is_complete: search.is_complete }
+}
+
+// One row counts the sacks, and there's one for each limit of the target.
+fn rows(ingredients: [Ingredient], total: Int) -> List<Row> {
+  var found: List<Row> = [
+    Row {
+      weights: ingredients.map(_ => 1.0),
+      bounds: Bounds { low: F64(total), high: F64(total) },
+    },
+  ]
+  for limit in 0..limit_count {
+    var scale = 1
+    for ingredient in ingredients { scale = max(scale, ingredient.margins[limit].abs()) }
+
+    // No weight is above 1, so no blend reaches the upper bound.
+    weights = ingredients.map(ingredient => F64(ingredient.margins[limit]) / F64(scale))
+    found.push(Row { weights, bounds: Bounds { low: 0.0, high: F64(total + 1) } })
+  }
+
+  found
+}
+
+fn Search.has_time(edit self, max_work: Int) -> Bool {
+  if @program.work + @own_work < max_work { return true }
+  @is_complete = false
+  false
+}
+
+// Follows the nearer side of each split, which soon leads to a whole blend, and leaves the other
+// side for later.
+fn Search.dive(edit self, from: Size?, max_work: Int) {
+  var branch = from, bounds = @bounds_at(from)
+  while @has_time(max_work) {
+    amounts = match @program.minimize(bounds) {
+      :solved(found) => found
+      :impossible => return
+      :stalled => return @give_up_on_branch()
+    }
+
+    (cost, weight) = @cost_and_weight(amounts)
+    if @best is not none and cost - @best_ratio * weight > -least_gain { return }
+
+    if most_fractional(amounts) is some(at) {
+      (nearer, further) = split(bounds[at], amounts[at])
+      later = @add_branch(Branch { parent: branch, ingredient: at, bounds: further })
+      @pending.push(Pending { branch: later, promise: cost / weight }, is_more_promising)
+      branch = @add_branch(Branch { parent: branch, ingredient: at, bounds: nearer })
+      bounds[at] = nearer
+    } else {
+      sacks = amounts.map(amount => amount.round().to_int() else panic("an amount has bounds"))
+      if not @is_allowed(sacks) { return @give_up_on_branch() }
+
+      // A better blend changes the costs, so the same branch is solved again.
+      if not @keep_if_better(sacks) { return }
+    }
+  }
+}
+
+// Rounding errors have spoiled the linear program's answer.
+fn Search.give_up_on_branch(edit self) { @is_complete = false }
+
+fn Search.add_branch(edit self, branch: Branch) -> Size {
+  @branches.push(branch)
+  @branches.size - 1
+}
+
+fn Search.bounds_at(edit self, branch: Size?) -> List<Bounds> {
+  var bounds = @ingredients.map(each => Bounds { low: F64(each.least), high: F64(each.most) })
+  var next = branch
+  while next is some(at) {
+    step = @branches[at]
+    edit own = bounds[step.ingredient]
+    own = Bounds { low: max(own.low, step.bounds.low), high: min(own.high, step.bounds.high) }
+    next = step.parent
+    @own_work += limit_count
+  }
+
+  bounds
+}
+
+fn most_fractional(amounts: [F64]) -> Size? {
+  at = try amounts.find_max_by(distance_from_whole)
+  if distance_from_whole(amounts[at]) > whole_tolerance { at } else { none }
+}
+
+fn distance_from_whole(amount: F64) -> F64 { (amount - amount.round()).abs() }
+
+// Returns the bounds on each side of the amount, the nearer side first.
+fn split(bounds: Bounds, amount: F64) -> (Bounds, Bounds) {
+  below = Bounds { low: bounds.low, high: amount.floor() }
+  above = Bounds { low: amount.ceil(), high: bounds.high }
+  if amount - amount.floor() < 0.5 { (below, above) } else { (above, below) }
+}
+
+fn Search.cost_and_weight(self, amounts: [F64]) -> (F64, F64) {
+  var cost = 0.0, weight = 0.0
+  for at, ingredient in @ingredients {
+    cost += amounts[at] * ingredient.cost
+    weight += amounts[at] * ingredient.weight
+  }
+
+  (cost, weight)
+}
+
+// This is exact, so a blend on the very edge of a range counts, and one just outside doesn't.
+fn Search.is_allowed(self, sacks: [Int]) -> Bool {
+  var margins = [0; limit_count]
+  for at, ingredient in @ingredients {
+    if not ingredient.least <= sacks[at] <= ingredient.most { return false }
+    for limit in 0..limit_count { margins[limit] += sacks[at] * ingredient.margins[limit] }
+  }
+
+  sacks.sum() == @total and margins.all(margin => margin >= 0)
+}
+
+fn Search.keep_if_better(edit self, sacks: [Int]) -> Bool {
+  (cost, weight) = @cost_and_weight(sacks.map(count => F64(count)))
+  ratio = cost / weight
+  if @best is not none and ratio >= @best_ratio { return false }
+
+  (@best, @best_ratio) = (copy sacks, ratio)
+  @program.set_costs(@ingredients.map(ingredient => ingredient.cost - ratio * ingredient.weight))
+  true
+}

@@ -1,0 +1,41 @@
+const ample_work = 10_000_000
+
+// Only the first limit matters.
+fn ingredient(cost: F64, margin: Int, least: Int = 0, weight: F64 = 1.0) -> Ingredient {
+  Ingredient { least, most: 10, margins: [margin, 0, 0, 0, 0, 0], cost, weight }
+}
+
+fn best(ingredients: [Ingredient], total: Int, start: List<Int>? = none) -> List<Int>? {
+  answer = solve(ingredients, total, start, ample_work)
+  expect answer.is_complete
+  answer.sacks
+}
+
+test "the best whole blend isn't the best fractional one, rounded" {
+  // With parts of sacks, it would be 1.5 each of the first two, for 6.
+  expect best([ingredient(3.0, 5), ingredient(1.0, -5), ingredient(2.1, 0)], 3) == [1, 1, 1]
+}
+
+test "it goes by cost over weight" {
+  expect best([ingredient(2.0, 0), ingredient(3.0, 0, weight: 2.0)], 4) == [0, 4]
+}
+
+test "an ingredient can be required" {
+  expect best([ingredient(2.0, 0), ingredient(3.0, 0, least: 3)], 4) == [1, 3]
+}
+
+test "there's no answer if only parts of sacks would do" {
+  high = Ingredient { ..ingredient(1.0, 0), margins: [1, -1, 0, 0, 0, 0] }
+  low = Ingredient { ..ingredient(1.0, 0), margins: [-1, 1, 0, 0, 0, 0] }
+  expect best([high, low], 5) is none and best([high, low], 6) == [3, 3] and best([], 1) is none
+}
+
+test "a start that breaks a rule is ignored" {
+  pair = [ingredient(3.0, 5), ingredient(1.0, -5)]
+  expect best(pair, 4, start: [0, 4]) == [2, 2] and best(pair, 4, start: [1, 1]) == [2, 2]
+}
+
+test "a search that runs out of time says so, and keeps what it has" {
+  answer = solve([ingredient(3.0, 5), ingredient(1.0, -5)], 4, [4, 0], max_work: 0)
+  expect answer == Answer { sacks: [4, 0], is_complete: false }
+}
