@@ -4,7 +4,7 @@ import ./blend
 import ./book { Book, LotId, Mix, Refusal, sacks_in }
 import ./forms { LotForm, Mistake, TargetForm }
 import ./supplies
-import ./swaps
+import ./swaps { Suggestions }
 import ./tea { Sacks }
 
 const max_undo_steps = 100
@@ -18,7 +18,7 @@ pub type Dialog =
   | target(TargetForm)
   | save(name: Text)
   | blends(selected: Size)
-  | swaps(List<Mix>, selected: Size)
+  | swaps(Suggestions, selected: Size)
 
 // A message about the last key.
 pub type Notice = done(Text) | warning(Text)
@@ -213,8 +213,10 @@ pub fn App.remove_blend(edit self, at: Size) {
 
 pub fn App.find_swaps(edit self) {
   found = swaps.suggest(@book) catch unready { return @warn(unready.message) }
-  if not found.is_empty() {
+  if not found.mixes.is_empty() {
     @dialog = :swaps(found, 0)
+  } else if not found.is_complete {
+    @warn("The search ran out of time before it found a swap. There may still be one.")
   } else if supplies.can_make_on_target(@book, @book.trial) {
     @tell("No cheaper swap was found.")
   } else {
@@ -237,7 +239,7 @@ pub fn App.accept_dialog(edit self) {
     :target(form) => @change(book => book.target = form.read())
     :save(name) => @save_trial(unicode.trim(name))
     :blends(at) => @copy_blend_to_trial(at)
-    :swaps(mixes, at) => @try_mix(mixes[at])
+    :swaps(found, at) => @try_mix(found.mixes[at])
   } catch problem {
     return @warn(match problem {
       Mistake(mistake) => mistake.message

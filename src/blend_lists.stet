@@ -3,6 +3,7 @@ import extra/term_ui as ui
 import ./blend
 import ./book { Book, Mix, sacks_in }
 import ./styles
+import ./swaps { Suggestions }
 import ./trial_panel
 
 // A list leaves room for the details.
@@ -35,7 +36,12 @@ pub fn saved(book: Book, edit selected: Size) -> Bool {
   ui.is_pressed(:enter)
 }
 
-pub fn swaps(book: Book, mixes: [Mix], edit selected: Size) -> Bool {
+pub fn suggested(book: Book, found: Suggestions, edit selected: Size) -> Bool {
+  if not found.is_complete {
+    ui.label("The search ran out of time, so there may be a cheaper blend.", style: styles.unknown)
+  }
+
+  mixes = found.mixes
   selected = ui.list("swaps", mixes.size, selected, height: list_height, at => {
     mix = mixes[at]
     ui.row(gap: 2, () => {

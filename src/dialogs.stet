@@ -30,7 +30,7 @@ fn contents(edit app: App) {
     :target(form) => form_with(app.notice, () => target_fields(edit form))
     :save(name) => form_with(app.notice, () => field("Name", edit name, "such as Week 2"))
     :blends(selected) => blend_lists.saved(app.book, edit selected)
-    :swaps(mixes, selected) => blend_lists.swaps(app.book, mixes, edit selected)
+    :swaps(found, selected) => blend_lists.suggested(app.book, found, edit selected)
   }
 
   if is_accepted { app.accept_dialog() }

@@ -102,3 +102,7 @@ pub fn cents_a_kilo(book: Book, mix: Mix) -> F64 {
   cents = sacks.sum(sack => sack.sack_kilos * (sack.price else panic("it's priced")).units)
   F64(cents) / F64(sacks.sum(sack => sack.sack_kilos))
 }
+
+pub fn lowest_cost(book: Book, choices: [Mix]) -> F64? {
+  choices.map(mix => cents_a_kilo(book, mix)).min_by(cost => cost)
+}

@@ -7,8 +7,9 @@
 // This suits rows whose largest weight is about 1.
 const tolerance = 1e-9
 
-// Rounding errors build up with each pivot, so the tableau is rebuilt this often.
-const pivots_between_restarts = 300
+// Rounding errors build up with each pivot, so the tableau is rebuilt after this many for each
+// variable. A solve from scratch can take one or two for each.
+const pivots_between_restarts = 20
 
 // A solve that takes more pivots than this for each variable is going round in circles.
 const max_pivots_per_variable = 20
@@ -46,7 +47,16 @@ pub fn Program.set_costs(edit self, take costs: List<F64>) {
   require costs.size == @costs.size
 
   @costs = costs
-  @restart()
+  @reduced_costs = @resting.map(variable => @cost_of(variable))
+  for row, variable in @basic {
+    cost = @cost_of(variable)
+    for column, weight in @tableau[row] { @reduced_costs[column] += cost * weight }
+  }
+}
+
+// A row's sum costs nothing.
+fn Program.cost_of(self, variable: Size) -> F64 {
+  if variable < @costs.size { @costs[variable] } else { 0.0 }
 }
 
 fn Program.restart(edit self) {
@@ -60,7 +70,7 @@ fn Program.restart(edit self) {
 pub fn Program.minimize(edit self, amount_bounds: [Bounds]) -> Outcome {
   require amount_bounds.size == @costs.size
 
-  if @pivots_since_restart > pivots_between_restarts { @restart() }
+  if @pivots_since_restart > pivots_between_restarts * @costs.size { @restart() }
   bounds = amount_bounds + @rows.map(row => row.bounds)
 
   // Each resting variable starts at its cheaper bound, and every pivot keeps that true.

@@ -14,6 +14,8 @@ const whole_tolerance = 1e-7
 // A gain smaller than this, in the units of `cost`, is put down to rounding.
 const least_gain = 1e-6
 
+const aiming_rounds = 3
+
 // `cost` and `weight` are for one sack. Every blend's weight has to be above 0.
 pub data Ingredient { least: Int, most: Int, margins: Margins, cost: F64, weight: F64 }
   where least <= most
@@ -40,21 +42,28 @@ type Search {
   branches: List<Branch> = [],
   pending: Heap<Pending> = Heap(),
   best: List<Int>? = none,
-  best_ratio: F64 = 0.0,
+  best_ratio: F64 = F64.infinity(),
   is_complete: Bool = true,
   // What's done outside `program`, in its units.
   own_work: Int = 0,
 }
 
-// `start` is a blend to beat, and is ignored if it breaks a rule. `max_work` is in multiplications.
+// `start` is returned unless a better blend is found, or it breaks a rule. `max_work` is in
+// multiplications.
 pub fn solve(ingredients: [Ingredient], total: Int, start: List<Int>?, max_work: Int) -> Answer {
   program = Program.new(ingredients.map(ingredient => ingredient.cost), rows(ingredients, total))
   var search = Search { ingredients, total, program }
-  if start is some(sacks) and search.is_allowed(sacks) { _ = search.keep_if_better(sacks) }
-
+  search.aim_at_fractional_best()
   search.dive(none, max_work)
   while search.has_time(max_work) and search.pending.pop(is_more_promising) is some(next) {
     search.dive(next.branch, max_work)
+  }
+
+  // This comes last, because a poor start would aim the search at the wrong ratio.
+  if start is some(sacks)
+      and search.is_allowed(sacks)
+      and search.ratio(sacks) <= search.best_ratio {
+    search.best = sacks
   }
 
   Answer { sacks: search.best, is_complete: search.is_complete }
@@ -84,6 +93,20 @@ fn Search.has_time(edit self, max_work: Int) -> Bool {
   if @program.work + @own_work < max_work { return true }
   @is_complete = false
   false
+}
+
+// Until there's a whole blend to beat, the best ratio with parts of sacks is a close guess at its
+// ratio. Each round gets much nearer to that.
+fn Search.aim_at_fractional_best(edit self) {
+  for _ in 0..aiming_rounds {
+    :solved(amounts) = @program.minimize(@bounds_at(none)) else return
+    (cost, weight) = @cost_and_weight(amounts)
+    @aim_at(cost / weight)
+  }
+}
+
+fn Search.aim_at(edit self, ratio: F64) {
+  @program.set_costs(@ingredients.map(ingredient => ingredient.cost - ratio * ingredient.weight))
 }
 
 // Follows the nearer side of each split, which soon leads to a whole blend, and leaves the other
@@ -173,12 +196,16 @@ fn Search.is_allowed(self, sacks: [Int]) -> Bool {
   sacks.sum() == @total and margins.all(margin => margin >= 0)
 }
 
-fn Search.keep_if_better(edit self, sacks: [Int]) -> Bool {
+fn Search.ratio(self, sacks: [Int]) -> F64 {
   (cost, weight) = @cost_and_weight(sacks.map(count => F64(count)))
-  ratio = cost / weight
-  if @best is not none and ratio >= @best_ratio { return false }
+  cost / weight
+}
+
+fn Search.keep_if_better(edit self, sacks: [Int]) -> Bool {
+  ratio = @ratio(sacks)
+  if ratio >= @best_ratio { return false }
 
   (@best, @best_ratio) = (copy sacks, ratio)
-  @program.set_costs(@ingredients.map(ingredient => ingredient.cost - ratio * ingredient.weight))
+  @aim_at(ratio)
   true
 }

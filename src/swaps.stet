@@ -1,10 +1,11 @@
 // The search for cheaper swaps. A swap keeps the trial's number of sacks.
 import ./blend { Cost, Portion, is_priced, sack_count, total_cents, total_kilos }
 import ./book { Book, LotId, Mix, sacks_in, set_sacks }
+import ./cheapest { cheapest_mix, usual_work }
 import ./supplies { Margins, Supply, can_make_on_target, is_sound, limit_count, supplies }
 
-// As many as the dialog shows at once.
-const max_suggestions = 8
+// With the cheapest blend of all, that's as many as the dialog shows at once.
+const max_simple_swaps = 7
 
 // Why there's nothing to search for.
 pub table Unready | message: Str {
@@ -12,16 +13,19 @@ pub table Unready | message: Str {
   no_trial        | "Type a trial first, so that I know how many sacks to blend."
 }
 
+// `is_complete` is false if the search was cut short, so that it may have missed a cheaper blend.
+pub data Suggestions { mixes: List<Mix>, is_complete: Bool }
+
 // Returns what the trial could become, the cheapest by the kilo first. If the trial is good as it
 // is, they're all cheaper. If it isn't, they're the cheapest ways to mend it.
-pub fn suggest(book: Book) -> List<Mix> {
+pub fn suggest(book: Book, max_work: Int = usual_work) -> Suggestions {
   claim if succeeds {
-    every mix in result { is_sound(book, mix) and is_fair_swap(book, mix) }
+    every mix in result.mixes { is_sound(book, mix) and is_fair_swap(book, mix) }
   }
 
   // A lot that hasn't been tasted is never suggested.
   claim if succeeds {
-    every mix in result {
+    every mix in result.mixes {
       every id, _ in mix { book.lot(id).taste is not none }
     }
   }
@@ -29,8 +33,18 @@ pub fn suggest(book: Book) -> List<Mix> {
   target = book.target else fail Unready.no_target
   if book.trial.is_empty() { fail Unready.no_trial }
 
-  proposals = simple_swaps(book.trial, supplies(book, target))
-  proposals.filter(mix => is_worth_suggesting(book, mix))
+  on_hand = supplies(book, target)
+  var proposals = simple_swaps(book.trial, on_hand)
+
+  // The cheapest blend of all may change many lots at once.
+  start = proposals.first_where(mix => is_worth_suggesting(book, mix)) else book.trial
+  found = cheapest_mix(on_hand, book.trial.values().sum(), start, max_work)
+  if found.mix is some(mix) and not proposals.has(mix) { proposals.insert(0, mix) }
+
+  Suggestions {
+    mixes: proposals.filter(mix => is_worth_suggesting(book, mix)),
+    is_complete: found.is_complete,
+  }
 }
 
 fn is_worth_suggesting(book: Book, mix: Mix) -> Bool {
@@ -82,7 +96,7 @@ fn simple_swaps(trial: Mix, on_hand: [Supply]) -> List<Mix> {
     if overdrawn.any(other => other.id != from.id) { continue }
     found.append(on_hand.filter_map(to => best_exchange(trial, totals, from, to)))
     found.sort_with((a, b) => a.cost.is_cheaper_than(b.cost))
-    found.truncate(max_suggestions)
+    found.truncate(max_simple_swaps)
   }
 
   found.map(exchange => exchange.applied_to(trial))

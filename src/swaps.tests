@@ -1,4 +1,4 @@
-import ./model { all_mixes, cents_a_kilo, is_good, small_book }
+import ./model { all_mixes, cents_a_kilo, is_good, lowest_cost, small_book }
 import ./samples { lot, target }
 import ./tea { Lot }
 
@@ -12,7 +12,7 @@ fn book_of(lots: [Lot]) -> Book {
 }
 
 fn recipes(book: Book) -> List<List<Int>> {
-  suggest(book).map(mix => book.lots.keys().map(id => sacks_in(mix, id)))
+  suggest(book).mixes.map(mix => book.lots.keys().map(id => sacks_in(mix, id)))
 }
 
 test "a cheaper lot is swapped in up to the edge of the range" {
@@ -43,6 +43,17 @@ test "a trial that misses is mended as cheaply as it can be" {
   expect recipes(book_of([lot("Few", 2.00, 7.0, sacks: 7), lot("Fine", 3.00, 8.0)])) == [[7, 3]]
 }
 
+test "two lots are swapped in together if neither would do alone" {
+  var book = book_of([lot("Even", 3.00, 6.0), lot("Strong", 2.90, 8.0), lot("Weak", 2.00, 4.0)])
+  book.target = target(6.0, 6.0)
+  expect recipes(book) == [[0, 5, 5]]
+}
+
+test "a search that's cut short says so, and still has the simple swaps" {
+  found = suggest(book_of([lot("Fine", 3.00, 8.0), lot("Plain", 2.00, 4.0)]), max_work: 0)
+  expect found.mixes.size == 1 and not found.is_complete
+}
+
 test "a search needs a target and a trial" {
   var book = Book.new()
   expect suggest(book) fails :no_target
@@ -67,13 +78,15 @@ test "the suggestions agree with trying every blend" {
   var books_with_swaps = 0
   for seed in 0..400 {
     book = small_book(seed)
-    (allowed, suggested) = (model_swaps(book), suggest(book))
+    (allowed, suggested) = (model_swaps(book), suggest(book).mixes)
+    expect suggest(book).is_complete
     expect suggested.all(mix => allowed.has(mix))
 
     costs = suggested.map(mix => cents_a_kilo(book, mix))
-    simple = allowed.filter(mix => changed_lots(book, mix) == 2)
     expect costs == costs.sorted_by(cost => cost)
-    expect costs.first() == simple.map(mix => cents_a_kilo(book, mix)).min_by(cost => cost)
+    expect lowest_cost(book, suggested) == lowest_cost(book, allowed)
+    expect lowest_cost(book, suggested.filter(mix => changed_lots(book, mix) == 2))
+      == lowest_cost(book, allowed.filter(mix => changed_lots(book, mix) == 2))
     if not suggested.is_empty() { books_with_swaps += 1 }
   }
 
