@@ -1,4 +1,5 @@
-// The cheapest blend on target that can be made from some supplies.
+// The questions that are put to the solver about some supplies.
+import ./blend { Cost }
 import ./book { Mix, sacks_in, set_sacks }
 import ./solver { Ingredient }
 import ./supplies { Supply }
@@ -20,6 +21,38 @@ pub fn cheapest_mix(on_hand: [Supply], total: Int, start: Mix, max_work: Int) ->
   })
 
   best_mix(on_hand, ingredients, total, start, max_work)
+}
+
+// Finds the blend with `least` or more sacks of `lot` that could pay the most for a kilo of it, and
+// still match the cost of `without`. That price is `without`'s cost of a kilo, less what the other
+// lots cost above that for each kilo of `lot`, so the solver minimizes this last ratio.
+pub fn best_use(
+  others: [Supply],
+  lot: Supply,
+  least: Int,
+  total: Int,
+  without: Cost,
+  start: Mix,
+  max_work: Int,
+) -> Found {
+  cents_a_kilo = F64(without.cents) / F64(without.kilos)
+  var ingredients = others.map(supply => Ingredient {
+    least: 0,
+    most: min(supply.free, total),
+    margins: supply.margins,
+    cost: F64(supply.sack_cents) - cents_a_kilo * F64(supply.sack_kilos),
+    weight: 0.0,
+  })
+
+  ingredients.push(Ingredient {
+    least,
+    most: min(lot.free, total),
+    margins: lot.margins,
+    cost: 0.0,
+    weight: F64(lot.sack_kilos),
+  })
+
+  best_mix(others + [lot], ingredients, total, start, max_work)
 }
 
 // There's an ingredient for each supply.

@@ -1,7 +1,7 @@
 // The lots that a search may draw on, as the plain numbers that it works with.
 import ./blend
 import ./book { Book, LotId, Mix, has_sacks_for }
-import ./tea { Lot, Quality, Target, Taste }
+import ./tea { Lot, Price, Quality, Target, Taste }
 
 // The target sets a floor and a ceiling for each of the three qualities.
 pub const limit_count = 6
@@ -12,22 +12,33 @@ pub type Margins = [Int; limit_count]
 
 pub data Supply { id: LotId, free: Int, sack_kilos: Int, sack_cents: Int, margins: Margins }
 
+// Why there's nothing to search for.
+pub table Unready | message: Str {
+  no_target       | "Press t to set a target first."
+  no_trial        | "Type a trial first. A search keeps its number of sacks."
+  untasted        | "That lot hasn't been tasted, so it can't be valued."
+  none_free       | "That lot has no sacks free, so it can't be valued."
+}
+
 // The lots that are tasted and priced, and have sacks free.
 pub fn supplies(book: Book, target: Target) -> List<Supply> {
-  book.lots.filter_map((id, lot) => {
-    taste = try lot.taste
-    price = try lot.price
-    free = book.free(id)
-    if free == 0 { return none }
+  book.lots.filter_map((id, lot) => supply_of(book, id, try lot.price, target))
+}
 
-    Supply {
-      id,
-      free,
-      sack_kilos: lot.sack_kilos,
-      sack_cents: lot.sack_kilos * price.units,
-      margins: margins(lot, taste, target),
-    }
-  })
+// None if the lot is untasted or has no sacks free.
+pub fn supply_of(book: Book, id: LotId, price: Price, target: Target) -> Supply? {
+  lot = book.lot(id)
+  taste = try lot.taste
+  free = book.free(id)
+  if free == 0 { return none }
+
+  Supply {
+    id,
+    free,
+    sack_kilos: lot.sack_kilos,
+    sack_cents: lot.sack_kilos * price.units,
+    margins: margins(lot, taste, target),
+  }
 }
 
 fn margins(lot: Lot, taste: Taste, target: Target) -> Margins {

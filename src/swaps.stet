@@ -2,16 +2,10 @@
 import ./blend { Cost, Portion, is_priced, sack_count, total_cents, total_kilos }
 import ./book { Book, LotId, Mix, sacks_in, set_sacks }
 import ./cheapest { cheapest_mix, usual_work }
-import ./supplies { Margins, Supply, can_make_on_target, is_sound, limit_count, supplies }
+import ./supplies { Margins, Supply, Unready, can_make_on_target, is_sound, limit_count, supplies }
 
 // With the cheapest blend of all, that's as many as the dialog shows at once.
 const max_simple_swaps = 7
-
-// Why there's nothing to search for.
-pub table Unready | message: Str {
-  no_target       | "Press t to set a target first."
-  no_trial        | "Type a trial first, so that I know how many sacks to blend."
-}
 
 // `is_complete` is false if the search was cut short, so that it may have missed a cheaper blend.
 pub data Suggestions { mixes: List<Mix>, is_complete: Bool }

@@ -6,8 +6,10 @@ import unicode
 pub type Usd = Decimal(2)
 pub type Tenths = Decimal(1)
 
+pub const highest_price: Usd = 9999.99
+
 // Dollars for a kilo.
-pub type Price = Usd where 0 <= it <= 9999.99
+pub type Price = Usd where 0 <= it <= highest_price
 
 // Wide enough for marks out of 5, 10 or 100.
 pub type Score = Tenths where 0 <= it <= 100

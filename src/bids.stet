@@ -1,0 +1,157 @@
+// The most that a lot is worth paying: the price above which a blend with it is no cheaper than the
+// cheapest blend without it. Both have as many sacks as the trial. The lot's own price is ignored.
+import ./blend { Cost, Portion, is_priced, sack_count, total_cents, total_kilos }
+import ./book { Book, LotId, Mix, sacks_in }
+import ./cheapest { Found, best_use, cheapest_mix, usual_work }
+import ./supplies { Supply, Unready, can_make_on_target, is_sound, supplies, supply_of }
+import ./tea { Lot, Price, Usd, highest_price }
+
+// A blend that uses the lot, and the highest price at which it saves money.
+pub data Bid { mix: Mix, price: Price }
+
+pub type Worth =
+  // The first bid is the highest. Each of the others uses more of the lot, at a lower price.
+  | up_to(without: Mix, bids: List<Bid>)
+  // It wouldn't save money even as a gift.
+  | nothing
+  // This blend uses it, and none was found without it, so there's no cost to compare with.
+  | needed(Mix)
+  // No blend on target was found, with it or without.
+  | no_blend
+
+// `is_complete` is false if a search was cut short, so that a price may be too high or too low.
+pub data Estimate { lot: LotId, worth: Worth, is_complete: Bool }
+
+pub fn estimate(book: Book, id: LotId, max_work: Int = usual_work) -> Estimate {
+  claim if succeeds and result.worth is :up_to(without, bids) {
+    is_sound(book, without) and not without.has(id) and every bid in bids {
+      is_sound(book, bid.mix) and is_top_price(book, id, bid, without)
+    }
+  }
+
+  claim if succeeds and result.worth is :needed(mix) { is_sound(book, mix) }
+
+  target = book.target else fail Unready.no_target
+  if book.trial.is_empty() { fail Unready.no_trial }
+  if book.lot(id).taste is none { fail Unready.untasted }
+  if book.free(id) == 0 { fail Unready.none_free }
+
+  total = book.trial.values().sum()
+  others = supplies(book, target).filter(supply => supply.id != id)
+  gift = supply_of(book, id, 0, target) else panic("it's tasted, and has sacks free")
+
+  baseline = cheapest_mix(others, total, book.trial, max_work)
+  without = baseline.mix else {
+    found = cheapest_mix(others + [gift], total, Map(), max_work)
+    if found.mix is some(mix) and not can_make_on_target(book, mix) { panic(failed_check) }
+    worth: Worth = if found.mix is some(mix) { :needed(mix) } else { :no_blend }
+    return Estimate { lot: id, worth, is_complete: baseline.is_complete and found.is_complete }
+  }
+
+  if without.has(id) or not can_make_on_target(book, without) { panic(failed_check) }
+  cost = blend.cost(book.portions(without)) else panic(failed_check)
+  uses = best_uses(others, gift, total, cost, max_work)
+  bids = bids_for(book, id, uses.filter_map(found => found.mix), without)
+  Estimate {
+    lot: id,
+    worth: if bids.is_empty() { :nothing } else { :up_to(without, bids) },
+    is_complete: baseline.is_complete and uses.all(found => found.is_complete),
+  }
+}
+
+const failed_check = "the solver checks its answers exactly"
+
+// The first sacks of a lot are worth the most, but she may have to buy it whole. So this finds its
+// best use when a blend must take all that it can hold, then a quarter fewer each time, and at last
+// just one sack.
+fn best_uses(
+  others: [Supply],
+  lot: Supply,
+  total: Int,
+  without: Cost,
+  max_work: Int,
+) -> List<Found> {
+  most = min(lot.free, total)
+  var quotas = List.filled_by(5, step => max((most * (4 - step)).ceil_div(4), 1))
+  quotas.dedup()
+
+  var uses = List<Found>()
+  for least in quotas {
+    start = uses.last()?.mix else Map()
+    uses.push(best_use(others, lot, least, total, without, start, max_work / 2))
+  }
+
+  uses
+}
+
+// Prices the mixes, which use fewer and fewer sacks of the lot, and keeps each that raises the
+// price.
+fn bids_for(book: Book, id: LotId, mixes: [Mix], without: Mix) -> List<Bid> {
+  claim every bid in result {
+    is_sound(book, bid.mix) and is_top_price(book, id, bid, without)
+  }
+
+  var bids = List<Bid>()
+  for mix in mixes {
+    if not can_make_on_target(book, mix) { panic(failed_check) }
+    price = top_price(book, id, mix, without) else continue
+    if bids.first() is some(highest) and price <= highest.price { continue }
+    bids.insert(0, Bid { mix, price })
+  }
+
+  bids
+}
+
+// None if the mix doesn't save money even when the lot is free.
+fn top_price(book: Book, id: LotId, mix: Mix, without: Mix) -> Price? {
+  claim (result is none) == not saves_at(book, id, 0, mix, without)
+  claim if result is some(price) { is_top_price(book, id, Bid { mix, price }, without) }
+
+  if not is_saving(book, id, 0, mix, without) { return none }
+  if is_saving(book, id, highest_price, mix, without) { return highest_price }
+
+  var saving: Price = 0, too_dear: Price = highest_price
+  while too_dear - saving > 0.01 {
+    invariant saving < too_dear
+    invariant saves_at(book, id, saving, mix, without)
+    invariant not saves_at(book, id, too_dear, mix, without)
+
+    middle: Price = Usd.units((saving.units + too_dear.units) / 2)
+    if is_saving(book, id, middle, mix, without) { saving = middle } else { too_dear = middle }
+  }
+
+  saving
+}
+
+fn is_saving(book: Book, id: LotId, price: Price, mix: Mix, without: Mix) -> Bool {
+  claim result == saves_at(book, id, price, mix, without)
+
+  cost = blend.cost(portions_at(book, id, price, mix)) else return false
+  cost_without = blend.cost(book.portions(without)) else return false
+  cost.is_cheaper_than(cost_without)
+}
+
+// The mix as it would be if she bought the lot at this price.
+pub fn portions_at(book: Book, id: LotId, price: Price, mix: Mix) -> List<Portion> {
+  mix.map((other, sacks) => {
+    Portion {
+      lot: if other == id { Lot { ..book.lot(id), price } } else { book.lot(other) },
+      sacks,
+    }
+  })
+}
+
+spec fn saves_at(book: Book, id: LotId, price: Price, mix: Mix, without: Mix) -> Bool {
+  (with_it, other) = (portions_at(book, id, price, mix), book.portions(without))
+  is_priced(with_it)
+    and is_priced(other)
+    and total_kilos(with_it) > 0
+    and total_kilos(other) > 0
+    and total_cents(with_it) * total_kilos(other) < total_cents(other) * total_kilos(with_it)
+}
+
+// The blend saves money at the bid's price, and wouldn't at a cent more.
+spec fn is_top_price(book: Book, id: LotId, bid: Bid, without: Mix) -> Bool {
+  saves_at(book, id, bid.price, bid.mix, without)
+    and (bid.price == highest_price or not saves_at(book, id, bid.price + 0.01, bid.mix, without))
+}

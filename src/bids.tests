@@ -1,0 +1,75 @@
+import ./model { all_mixes, is_good, lowest_cost, small_book }
+import ./samples { lot, target }
+
+// The trial is ten sacks of the first lot, and the last lot is the one to bid for.
+fn worth_of_last(lots: [Lot]) -> Worth {
+  var book = Book.new()
+  book.target = target(6.0, 8.0)
+  for each_lot in lots { _ = book.add_lot(each_lot) }
+  book.set_trial_sacks(LotId(0), 10)
+  estimate(book, LotId(lots.size - 1)).worth
+}
+
+// The sacks of the last lot in each bid, and its price.
+fn bids_for_last(lots: [Lot]) -> List<(Int, Usd)> {
+  :up_to(_, bids) = worth_of_last(lots) else return []
+  bids.map(bid => (Int(sacks_in(bid.mix, LotId(lots.size - 1))), Usd.units(bid.price.units)))
+}
+
+fn in_stock() -> List<Lot> { [lot("Fine", 3.00, 8.0), lot("Plain", 2.00, 4.0)] }
+
+test "a lot is compared with the best blend without it, and not with the trial" {
+  // The trial costs 3.00, but half of each lot in stock makes the same tea as this one for 2.50.
+  expect bids_for_last(in_stock() + [lot("New", none, 6.0)]) == [(10, 2.49)]
+  expect bids_for_last(in_stock() + [lot("Bought", 9.00, 6.0)]) == [(10, 2.49)]
+}
+
+test "a strong lot is worth more than the blend, but less so the more of it is used" {
+  // Four sacks carry six of Plain, and 4 × 3.25 + 6 × 2.00 is the 25.00 that ten sacks cost now.
+  bids = bids_for_last(in_stock() + [lot("New", none, 9.0)])
+  expect bids == [(4, 3.24), (5, 2.99), (8, 2.62)]
+}
+
+test "a lot may be worth nothing, be needed, or not be enough" {
+  expect worth_of_last([lot("Edge", 3.00, 6.0), lot("New", none, 4.0)]) is :nothing
+  expect worth_of_last([lot("Plain", 2.00, 4.0), lot("New", none, 8.0)]) is :needed(_)
+  expect worth_of_last([lot("Plain", 2.00, 4.0), lot("New", none, 5.0)]) is :no_blend
+}
+
+test "a lot needs a tasting and free sacks to be valued" {
+  expect worth_of_last(in_stock() + [lot("New", none, none)]) fails :untasted
+  expect worth_of_last(in_stock() + [lot("New", none, 6.0, sacks: 0)]) fails :none_free
+}
+
+// The cost of the cheapest good blend that uses the lot at this price, or that doesn't use it.
+fn model_cost(book: Book, id: LotId, price: Price?) -> F64? {
+  var priced = copy book
+  priced.replace_lot(id, Lot { ..book.lot(id), price })
+  lowest_cost(priced, all_mixes(book)
+    .filter(mix => { mix.has(id) == (price is not none) and is_good(priced, mix) }))
+}
+
+test "the estimate agrees with trying every blend" {
+  var priced_books = 0
+  for seed in 0..400 {
+    (book, id) = (small_book(seed), LotId(0))
+    if book.lot(id).taste is none or book.free(id) == 0 { continue }
+
+    found = estimate(book, id)
+    (without, as_gift) = (model_cost(book, id, none), model_cost(book, id, 0))
+    expect found.is_complete
+    match found.worth {
+      :no_blend => expect without is none and as_gift is none
+      :needed(_) => expect without is none and as_gift is not none
+      :nothing => expect without is some(cost) and (as_gift else cost) >= cost
+      :up_to(_, bids) => {
+        cost = without else panic("the model found no blend without it")
+        expect model_cost(book, id, bids[0].price) is some(at_price) and at_price < cost
+        expect model_cost(book, id, bids[0].price + 0.01) is some(above) and above >= cost
+        priced_books += 1
+      }
+    }
+  }
+
+  expect priced_books > 40
+}
