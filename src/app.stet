@@ -1,11 +1,12 @@
 // The state of the interface, and what the buyer can do to it. This knows nothing about the screen.
 import unicode
+import ./bids { Estimate }
 import ./blend
 import ./book { Book, LotId, Mix, Refusal, sacks_in }
 import ./forms { LotForm, Mistake, TargetForm }
 import ./supplies
 import ./swaps { Suggestions }
-import ./tea { Sacks }
+import ./tea { Price, Sacks }
 
 const max_undo_steps = 100
 
@@ -19,6 +20,7 @@ pub type Dialog =
   | save(name: Text)
   | blends(selected: Size)
   | swaps(Suggestions, selected: Size)
+  | worth(Estimate, selected: Size)
 
 // A message about the last key.
 pub type Notice = done(Text) | warning(Text)
@@ -30,6 +32,8 @@ pub type App {
   pub readonly selected: Size = 0,
   // Whether the next digit continues a number, and doesn't start one.
   pub readonly is_typing: Bool = false,
+  // The highest bids that have been worked out since the book last changed.
+  pub readonly top_prices: Map<LotId, Price> = Map(),
   // Counts the changes to the book.
   pub readonly revision: Int = 0,
   saved_revision: Int = 0,
@@ -71,6 +75,7 @@ fn App.show_book(edit self, take book: Frozen<Book>) {
   @rows = Frozen.of(rows_of(book))
   @book = book
   @revision += 1
+  @top_prices.clear()
   @stop_typing()
   @selected = min(@selected, max(@rows.size - 1, 0))
   if was_selected is some(id) { @select_lot(id) }
@@ -224,6 +229,21 @@ pub fn App.find_swaps(edit self) {
   }
 }
 
+pub fn App.estimate_worth(edit self) {
+  id = @selected_lot() else return
+  found = bids.estimate(@book, id) catch unready { return @warn(unready.message) }
+  if found.worth is :up_to(_, offers) { @top_prices[id] = offers[0].price }
+  @dialog = :worth(found, 0)
+}
+
+fn App.try_blend_with_lot(edit self, found: Estimate, at: Size) {
+  match found.worth {
+    :up_to(_, offers) => @try_mix(offers[at].mix)
+    :needed(mix) => @try_mix(mix)
+    :nothing | :no_blend => {}
+  }
+}
+
 fn App.try_mix(edit self, mix: Mix) {
   @change(book => book.set_trial(mix))
   @tell("That's now the trial. Press u to undo.")
@@ -240,6 +260,7 @@ pub fn App.accept_dialog(edit self) {
     :save(name) => @save_trial(unicode.trim(name))
     :blends(at) => @copy_blend_to_trial(at)
     :swaps(found, at) => @try_mix(found.mixes[at])
+    :worth(found, at) => @try_blend_with_lot(found, at)
   } catch problem {
     return @warn(match problem {
       Mistake(mistake) => mistake.message

@@ -1,7 +1,8 @@
 // The dialogs that list blends, with the selected one in full below. Each returns true at Enter.
 import extra/term_ui as ui
-import ./blend
-import ./book { Book, Mix, sacks_in }
+import ./bids { Bid, Estimate, portions_at }
+import ./blend { Portion }
+import ./book { Book, LotId, Mix, sacks_in }
 import ./styles
 import ./swaps { Suggestions }
 import ./trial_panel
@@ -9,8 +10,7 @@ import ./trial_panel
 // A list leaves room for the details.
 const list_height: ui.Length = :at_most(8)
 
-fn details(book: Book, mix: Mix) {
-  portions = book.portions(mix)
+fn details(book: Book, portions: [Portion]) {
   ui.separator()
   ui.text(portions.map(portion => "{portion.sacks} × {portion.lot.name}").join(", "))
   ui.label(trial_panel.summary(portions), style: styles.strong)
@@ -27,7 +27,7 @@ pub fn saved(book: Book, edit selected: Size) -> Bool {
     })
   })
 
-  details(book, book.blends[selected].mix)
+  details(book, book.portions(book.blends[selected].mix))
   styles.help([
     ("Enter", "copy to the trial"),
     ("d", "delete and free its sacks"),
@@ -50,7 +50,7 @@ pub fn suggested(book: Book, found: Suggestions, edit selected: Size) -> Bool {
     })
   })
 
-  details(book, mixes[selected])
+  details(book, book.portions(mixes[selected]))
   styles.help([("Enter", "make it the trial"), ("Esc", "close")])
   ui.is_pressed(:enter)
 }
@@ -73,4 +73,46 @@ fn effect_on_cost(book: Book, mix: Mix) -> Text {
   amount = after.saving_over(before).abs().text().with_commas()
   if after.is_cheaper_than(before) { return "saves ${amount}" }
   if before.is_cheaper_than(after) { "costs ${amount} more" } else { "same cost" }
+}
+
+pub fn worth(book: Book, estimate: Estimate, edit selected: Size) -> Bool {
+  name = book.lot(estimate.lot).name
+  ui.text(verdict(name, estimate), style: styles.strong)
+  if not estimate.is_complete {
+    ui.label("The search ran out of time, so this may be off.", style: styles.unknown)
+  }
+
+  match estimate.worth {
+    :up_to(without, offers) => bid_list(book, estimate.lot, without, offers, edit selected)
+    :needed(mix) => details(book, book.portions(mix))
+    :nothing | :no_blend => {
+      styles.help([("Esc", "close")])
+      return ui.is_pressed(:enter)
+    }
+  }
+
+  styles.help([("Enter", "make it the trial"), ("Esc", "close")])
+  ui.is_pressed(:enter)
+}
+
+fn verdict(name: Str, estimate: Estimate) -> Text {
+  match estimate.worth {
+    :up_to(_, offers) => "{name} saves money at up to ${offers[0].price}/kg."
+    :nothing => "No blend was found in which {name} saves money, even as a gift."
+    :needed(_) =>
+      "{name} is needed. No blend on target was found without it, so there's no price to beat."
+    :no_blend => "No blend on target was found, with {name} or without it."
+  }
+}
+
+fn bid_list(book: Book, id: LotId, without: Mix, offers: [Bid], edit selected: Size) {
+  ui.text("Best without it: {trial_panel.summary(book.portions(without))}")
+  ui.label("")
+  selected = ui.list("bids", offers.size, selected, height: list_height, at => {
+    offer = offers[at]
+    sacks = sacks_in(offer.mix, id).with_noun("sack", "sacks")
+    ui.label("Using {sacks} in the blend, pay up to ${offer.price}/kg")
+  })
+
+  details(book, portions_at(book, id, offers[selected].price, offers[selected].mix))
 }

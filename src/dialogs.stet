@@ -13,6 +13,7 @@ table title(dialog: Dialog) -> Str {
   :save(_)         => "Save the trial"
   :blends(_)       => "Saved blends"
   :swaps(_, _)     => "Swaps that are on target, cheapest first"
+  :worth(_, _)     => "What the lot is worth"
 }
 
 pub fn show(edit app: App) {
@@ -31,6 +32,7 @@ fn contents(edit app: App) {
     :save(name) => form_with(app.notice, () => field("Name", edit name, "such as Week 2"))
     :blends(selected) => blend_lists.saved(app.book, edit selected)
     :swaps(found, selected) => blend_lists.suggested(app.book, found, edit selected)
+    :worth(found, selected) => blend_lists.worth(app.book, found, edit selected)
   }
 
   if is_accepted { app.accept_dialog() }

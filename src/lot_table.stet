@@ -8,7 +8,7 @@ import ./tea { Lot, Quality }
 
 table Column | title: Str | width: ui.Length | align: ui.Align {
   lot        | "Lot"      | :fill            | :left
-  price      | "$/kg"     | :fixed(9)        | :right
+  price      | "$/kg"     | :fixed(11)       | :right
   sack_kilos | "kg/sk"    | :fixed(5)        | :right
   color      | "Color"    | :fixed(5)        | :right
   briskness  | "Brisk"    | :fixed(5)        | :right
@@ -43,7 +43,10 @@ fn cell(app: App, row: Row, column: Column) -> Run {
     :lot => Run { text: lot.name, style }
     :price => match lot.price {
       some(price) => Run { text: price.text(), style }
-      none => Run { text: "auction", style: styles.unknown }
+      none => Run {
+        text: if app.top_prices.get(row.id) is some(top) { "bid {top}" } else { "auction" },
+        style: styles.unknown,
+      }
     }
     :sack_kilos => Run { text: "{lot.sack_kilos}", style }
     :color => score_cell(lot, :color, style)

@@ -34,9 +34,16 @@ fn trial_keys(edit app: App) {
   if ui.is_pressed(:char('-')) or ui.is_pressed(:left) { app.add_sacks(-1) }
   if ui.is_pressed(:char('c')) { app.clear_trial() }
   if ui.is_pressed(:char('s')) { app.find_swaps() }
+  if ui.is_pressed(:char('w')) { app.estimate_worth() }
   if ui.is_pressed(:char('v')) { app.begin_saving() }
 
-  styles.help([("0-9 + -", "sacks"), ("c", "clear"), ("s", "swaps"), ("v", "save blend")])
+  styles.help([
+    ("0-9 + -", "sacks"),
+    ("c", "clear"),
+    ("s", "swaps"),
+    ("w", "what the lot is worth"),
+    ("v", "save blend"),
+  ])
 }
 
 fn book_keys(edit app: App) {

@@ -136,3 +136,49 @@ test "a swap that mends a miss says what it costs" {
   _ = desk.press(escape)
   expect desk.press("51s").contains("reaches the target.")
 }
+
+test "a lot at auction is valued, and its bid stays in the table until something changes" {
+  var desk = Desk.with_two_lots()
+  valued = desk.press(set_target + "20aEmbu\t\t40\t\t6\t6\t6\rw")
+  expect valued.contains("Embu saves money at up to $2.49/kg.")
+  expect valued.contains("Best without it: 20 sacks · 1,200 kg · $2,700.00 · $2.250/kg")
+  expect valued.contains("Using 10 sacks in the blend, pay up to $2.49/kg")
+
+  expect desk.press(escape).contains("Embu bid 2.49")
+  tried = desk.press("w\r")
+  expect tried.contains("Embu auction") and tried.contains("Embu has no price yet")
+}
+
+test "it says when a lot has no top price" {
+  var desk = Desk.with_two_lots()
+  expect desk.press(set_target + "20aMeru\t\t40\rw").contains("That lot hasn't been tasted")
+  expect desk.press("d" + up + "w").contains("Kericho is needed.")
+  expect desk.press("\rc99w").contains("No blend on target was found, with Kericho or without it.")
+  expect desk.press("\r").contains("99 sacks") and desk.app.dialog is none
+}
+
+test "no keys or clicks overdraw a lot, or lose the selection" (choices: List<u8>) {
+  var desk = Desk.with_two_lots()
+  _ = desk.press(set_target + "aEmbu\t\t9\t\t6\t6\t6\r5vOne\r4")
+  for choice in choices {
+    events = desk.session.active_events()
+    desk.session.send_event(events[choice % events.size])
+    _ = desk.press("")
+
+    book = desk.app.book
+    expect desk.app.rows.is_empty() or desk.app.selected < book.lots.size
+    expect desk.app.rows.all(row => {
+      used = book.blends.sum(saved => saved.mix.get(row.id) else 0)
+      0 <= row.free == book.lots[row.id].sacks - used
+    })
+  }
+}
+
+test "every screen can be drawn at any size" (columns: u8, rows: u8) {
+  var desk = Desk.new((Int(columns), Int(rows)))
+  _ = desk.press(add_kericho + add_nandi + set_target + "5vOne\r9")
+  for key in ["s", "w", "l", "e", "t", "v"] {
+    _ = desk.press(key)
+    _ = desk.press(escape)
+  }
+}
