@@ -10,9 +10,15 @@ import ./trial_panel
 // A list leaves room for the details.
 const list_height: ui.Length = :at_most(8)
 
-fn details(book: Book, portions: [Portion]) {
+fn recipe(portions: [Portion]) -> Text {
+  portions.map(portion => "{portion.sacks} × {portion.lot.name}").join(", ")
+}
+
+fn details(book: Book, portions: [Portion]) { described(book, portions, recipe(portions)) }
+
+fn described(book: Book, portions: [Portion], description: Str) {
   ui.separator()
-  ui.text(portions.map(portion => "{portion.sacks} × {portion.lot.name}").join(", "))
+  ui.text(description)
   ui.label(trial_panel.summary(portions), style: styles.strong)
   trial_panel.scores(book, portions)
   ui.label("")
@@ -45,27 +51,37 @@ pub fn suggested(book: Book, found: Suggestions, edit selected: Size) -> Bool {
   selected = ui.list("swaps", mixes.size, selected, height: list_height, at => {
     mix = mixes[at]
     ui.row(gap: 2, () => {
-      ui.label(changes(book, mix), width: :fill)
+      ui.label(Changes.of(book, mix).in_brief(), width: :fill)
       ui.label(effect_on_cost(book, mix))
     })
   })
 
-  details(book, book.portions(mixes[selected]))
+  described(book, book.portions(mixes[selected]), Changes.of(book, mixes[selected]).in_full())
   styles.help([("Enter", "make it the trial"), ("Esc", "close")])
   ui.is_pressed(:enter)
 }
 
-// What goes out of the trial, and then what comes in.
-fn changes(book: Book, mix: Mix) -> Text {
-  var going = List<Text>(), coming = List<Text>()
+// What a swap takes out of the trial, and what it puts in.
+data Changes { going: List<Portion> = [], coming: List<Portion> = [] }
+
+fn Changes.of(book: Book, mix: Mix) -> Changes {
+  var changes = Changes {}
   for id, lot in book.lots {
     more = sacks_in(mix, id) - sacks_in(book.trial, id)
-    if more < 0 { going.push("{-more} × {lot.name}") }
-    if more > 0 { coming.push("{more} × {lot.name}") }
+    if more < 0 { changes.going.push(Portion { lot, sacks: -more }) }
+    if more > 0 { changes.coming.push(Portion { lot, sacks: more }) }
   }
 
-  "{going.join(", ")} → {coming.join(", ")}"
+  changes
 }
+
+fn Changes.in_brief(self) -> Text {
+  lots = @going.size + @coming.size
+  if lots == 2 { return "{recipe(@going)} → {recipe(@coming)}" }
+  "Change {blend.sack_count(@going)} sacks across {lots} lots"
+}
+
+fn Changes.in_full(self) -> Text { "Out: {recipe(@going)}\nIn:  {recipe(@coming)}" }
 
 fn effect_on_cost(book: Book, mix: Mix) -> Text {
   after = blend.cost(book.portions(mix)) else panic("a suggestion is priced")

@@ -12,7 +12,7 @@ table title(dialog: Dialog) -> Str {
   :target(_)       => "House taste"
   :save(_)         => "Save the trial"
   :blends(_)       => "Saved blends"
-  :swaps(_, _)     => "Swaps that are on target, cheapest first"
+  :swaps(_, _)     => "Swaps on target, with savings for the same weight of tea"
   :worth(_, _)     => "What the lot is worth"
 }
 

@@ -8,9 +8,10 @@ import ./trial_panel
 
 // This runs again after every key, so change the state only inside a handler.
 pub fn show(edit app: App) {
-  // A notice lasts until the next key.
-  ui.intercept_keys(_ => {
+  // A notice lasts until the next key, and a number until a key that isn't part of it.
+  ui.intercept_keys(event => {
     app.notice = none
+    if event is not :key(:char('0'..='9') | :backspace, _) { app.stop_typing() }
     false
   })
 
@@ -29,7 +30,6 @@ fn trial_keys(edit app: App) {
   }
 
   if ui.is_pressed(:backspace) { app.erase_digit() }
-  if ui.is_pressed(:enter) or ui.is_pressed(:escape) { app.stop_typing() }
   if ui.is_pressed(:char('+')) or ui.is_pressed(:right) { app.add_sacks(1) }
   if ui.is_pressed(:char('-')) or ui.is_pressed(:left) { app.add_sacks(-1) }
   if ui.is_pressed(:char('c')) { app.clear_trial() }

@@ -182,3 +182,16 @@ test "every screen can be drawn at any size" (columns: u8, rows: u8) {
     _ = desk.press(escape)
   }
 }
+
+test "a swap of several lots is spelled out" {
+  var desk = Desk.with_two_lots()
+  offered = desk.press("t6\t6\t6\t6\t6\t6\raEven\t3\t20\t\t6\t6\t6\r10s")
+  expect offered.contains("Change 10 sacks across 3 lots saves $300.00")
+  expect offered.contains("Out: 10 × Even") and offered.contains("In: 5 × Kericho, 5 × Nandi")
+}
+
+test "a digit after a dialog starts a new number" {
+  var desk = Desk.with_two_lots()
+  _ = desk.press("12t" + escape)
+  expect desk.press("3").contains("│ 3 sacks")
+}
