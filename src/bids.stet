@@ -133,6 +133,14 @@ fn is_saving(book: Book, id: LotId, price: Price, mix: Mix, without: Mix) -> Boo
 
 // The mix as it would be if she bought the lot at this price.
 pub fn portions_at(book: Book, id: LotId, price: Price, mix: Mix) -> List<Portion> {
+  claim result.size == mix.size
+  claim every at, entry in mix.entry_list() {
+    lot = book.lot(entry.key)
+    result[at].sacks == entry.value
+      and result[at].lot.sack_kilos == lot.sack_kilos
+      and result[at].lot.price == if entry.key == id { some(price) } else { lot.price }
+  }
+
   mix.map((other, sacks) => {
     Portion {
       lot: if other == id { Lot { ..book.lot(id), price } } else { book.lot(other) },

@@ -120,13 +120,18 @@ pub fn Book.set_trial_sacks(edit self, id: LotId, sacks: Sacks) {
   set_sacks(edit @trial, id, sacks)
 }
 
-pub fn Book.set_trial(edit self, take mix: Mix) {
-  require mix.all((id, sacks) => @lots.has(id) and sacks > 0)
-
-  @trial = mix
+pub fn Book.set_trial(edit self, mix: Mix) {
+  @trial.clear()
+  for id, sacks in mix { @set_trial_sacks(id, sacks) }
 }
 
 pub fn Book.portions(self, mix: Mix) -> List<Portion> {
+  // The searches' claims see a mix through this, so it mustn't drop or alter anything.
+  claim result.size == mix.size
+  claim every at, entry in mix.entry_list() {
+    result[at].sacks == entry.value and @lots.get(entry.key) == result[at].lot
+  }
+
   mix.map((id, sacks) => Portion { lot: @lot(id), sacks })
 }
 
