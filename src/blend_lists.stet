@@ -7,8 +7,9 @@ import ./styles
 import ./swaps { Suggestions }
 import ./trial_panel
 
-// A list leaves room for the details.
+// These scroll, so that the scores and the keys fit on a screen of 24 rows.
 const list_height: ui.Length = :at_most(8)
+const recipe_height: ui.Length = :at_most(5)
 
 fn recipe(portions: [Portion]) -> Text {
   portions.map(portion => "{portion.sacks} × {portion.lot.name}").join(", ")
@@ -18,7 +19,7 @@ fn details(book: Book, portions: [Portion]) { described(book, portions, recipe(p
 
 fn described(book: Book, portions: [Portion], description: Str) {
   ui.separator()
-  ui.text(description)
+  ui.scroll("recipe", height: recipe_height, () => ui.text(description))
   ui.label(trial_panel.summary(portions), style: styles.strong)
   trial_panel.scores(book, portions)
   ui.label("")
@@ -36,7 +37,8 @@ pub fn saved(book: Book, edit selected: Size) -> Bool {
   details(book, book.portions(book.blends[selected].mix))
   styles.help([
     ("Enter", "copy to the trial"),
-    ("d", "delete and free its sacks"),
+    ("d", "delete"),
+    ("Tab", "scroll the recipe"),
     ("Esc", "close"),
   ])
   ui.is_pressed(:enter)
@@ -57,7 +59,7 @@ pub fn suggested(book: Book, found: Suggestions, edit selected: Size) -> Bool {
   })
 
   described(book, book.portions(mixes[selected]), Changes.of(book, mixes[selected]).in_full())
-  styles.help([("Enter", "make it the trial"), ("Esc", "close")])
+  styles.help([("Enter", "make it the trial"), ("Tab", "scroll the recipe"), ("Esc", "close")])
   ui.is_pressed(:enter)
 }
 
@@ -107,7 +109,7 @@ pub fn worth(book: Book, estimate: Estimate, edit selected: Size) -> Bool {
     }
   }
 
-  styles.help([("Enter", "make it the trial"), ("Esc", "close")])
+  styles.help([("Enter", "make it the trial"), ("Tab", "scroll the recipe"), ("Esc", "close")])
   ui.is_pressed(:enter)
 }
 

@@ -195,3 +195,13 @@ test "a digit after a dialog starts a new number" {
   _ = desk.press("12t" + escape)
   expect desk.press("3").contains("│ 3 sacks")
 }
+
+test "a long recipe scrolls, and leaves the scores and the keys in sight" {
+  var desk = Desk.new()
+  for number in 1..=40 { _ = desk.press("aGarden {number}\t2\t5\t\t6\t6\t6\r1") }
+  listed = desk.press(set_target + "vAll\rl")
+  expect listed.contains("on target") and listed.contains("Esc close")
+  expect not listed.contains("× Garden 40")
+  expect desk.press("\t\x1b[F").contains("× Garden 40")
+  expect desk.press("\r").contains("The trial is now a copy of All.")
+}
