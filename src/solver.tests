@@ -1,3 +1,5 @@
+import random
+
 const ample_work = 10_000_000
 
 // Only the first limit matters.
@@ -38,4 +40,27 @@ test "a start that breaks a rule is ignored" {
 test "a search that runs out of time says so, and keeps what it has" {
   answer = solve([ingredient(3.0, 5), ingredient(1.0, -5)], 4, [4, 0], max_work: 0)
   expect answer == Answer { sacks: [4, 0], is_complete: false }
+}
+
+// Its scores are up to 2.5 either side of the middle of ranges that are 0.4 wide.
+fn random_lot(edit rng: random.Rng) -> Ingredient {
+  kilos = 50 + rng.below(26)
+  var margins = [0; limit_count], cents = 250 + rng.below(50)
+  for quality in 0..3 {
+    above = rng.below(51) - 25
+    (margins[2 * quality], margins[2 * quality + 1]) = (kilos * (2 + above), kilos * (2 - above))
+    cents += above
+  }
+
+  Ingredient { least: 0, most: 20, margins, cost: F64(kilos * cents), weight: F64(kilos) }
+}
+
+// This is too large to try every blend, and long enough for rounding errors to build up.
+test "a real week's search finishes, with the same answer in either order" {
+  var rng = random.new(u64(each(0..12)))
+  lots = List.filled_by(30, _ => random_lot(edit rng))
+  forward = solve(lots, 80, none, 50 * ample_work)
+  backward = solve(lots.reversed(), 80, none, 50 * ample_work)
+  expect forward.is_complete and backward.is_complete
+  expect forward.sacks is some(sacks) and backward.sacks == sacks.reversed()
 }
