@@ -20,3 +20,22 @@ SPEC.md leaves these open. Each has the answer that the program goes by until th
 4. A suggested swap uses only sacks that I have free, and if my trial was already good, it's cheaper.
 5. If I pay the price that I'm shown for a lot, the blend that I'm shown with it saves money.
 6. What I've entered is never lost without my being told.
+
+## Other rules
+- Both ends of a range are on target. A score that misses is rounded away from its range.
+- Prices are dollars a kilo, from 0 to 9999.99. Scores run from 0 to 100 with one decimal, a lot has
+  up to 9999 sacks, and a sack weighs 1 to 999 kg. Any other number is refused, and never rounded.
+- A tasting has all three scores or none.
+- Names of lots are unique, and so are names of blends, whatever their case.
+- A lot's Sacks include those in saved blends. It can't be cut below those, or deleted while any are
+  saved. Lots with no sacks free are dimmed and go last.
+- A lot without a price is never in a swap, or in the blends that value another lot. She can still put
+  it in a trial by hand, and save that blend, whose cost is then unknown.
+- A lot that has a price can be valued too. Its price is then ignored.
+- A bid stays in the table until the book next changes.
+- A saved blend's cost and scores go by its lots and the target as they are now.
+- Undo goes back 100 changes, within one run.
+- Only one window can have a book open. Edit the file by hand only while none has, or the next save
+  replaces the edit. A file that breaks a rule is refused and left alone.
+- If a save fails, the top row says so, and it's tried every 2 seconds. If it still fails at the end,
+  the book is printed and the exit code is 1.
