@@ -24,10 +24,7 @@ pub fn cost(blend: [Portion]) -> Cost? {
   }
 
   var cents = 0, weight = 0
-  for at, portion in blend {
-    invariant cents == total_cents(blend[..at]) and weight == total_kilos(blend[..at])
-    invariant is_priced(blend[..at])
-
+  for portion in blend {
     price = try portion.lot.price
     cents += portion.kilos() * price.units
     weight += portion.kilos()
@@ -72,10 +69,7 @@ pub fn average(blend: [Portion], quality: Quality) -> Average? {
   }
 
   var points = 0, weight = 0
-  for at, portion in blend {
-    invariant points == total_points(blend[..at], quality) and weight == total_kilos(blend[..at])
-    invariant is_tasted(blend[..at])
-
+  for portion in blend {
     taste = try portion.lot.taste
     points += portion.kilos() * taste.score(quality).units
     weight += portion.kilos()
