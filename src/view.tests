@@ -205,3 +205,98 @@ test "a long recipe scrolls, and leaves the scores and the keys in sight" {
   expect desk.press("\t\x1b[F").contains("× Garden 40")
   expect desk.press("\r").contains("The trial is now a copy of All.")
 }
+
+// ## Choosing from a list
+
+// Four lots, so that a trial of 10 Kericho and 10 Nandi has five swaps.
+fn Desk.with_several_swaps() -> Desk {
+  var desk = Desk.with_two_lots()
+  _ = desk.press(set_target + "10" + down + "10")
+  _ = desk.press("aMeru\t2.80\t30\t\t8\t8\t8\raSotik\t1.90\t30\t\t4\t4\t4\r")
+  desk
+}
+
+// The trial's sacks of each lot, in the order that the lots were entered.
+fn Desk.trial(self) -> List<Int> {
+  @app.book.lots.keys().map(id => Int(@app.book.trial.get(id) else 0))
+}
+
+test "the selected swap is the one that's spelled out and taken" {
+  (at, going, coming, cost, trial) = each(
+    (0, "10 × Kericho, 10 × Nandi", "5 × Meru, 15 × Sotik", "$2,550.00", [0, 0, 5, 15]),
+    (1, "5 × Kericho", "5 × Sotik", "$2,670.00", [5, 10, 0, 5]),
+    (3, "10 × Kericho", "10 × Meru", "$2,880.00", [0, 10, 10, 0]),
+    (4, "10 × Nandi", "10 × Sotik", "$2,940.00", [10, 0, 0, 10]),
+  )
+  var desk = Desk.with_several_swaps()
+  offered = desk.press("s" + down.repeat(at))
+  expect offered.contains("Out: {going} │") and offered.contains("In: {coming} │")
+  expect offered.contains("20 sacks · 1,200 kg · {cost}")
+
+  expect desk.press("\r").contains("20 sacks · 1,200 kg · {cost}")
+  expect desk.trial() == trial[..]
+}
+
+test "each swap is listed with its own saving" {
+  var desk = Desk.with_several_swaps()
+  offered = desk.press("s")
+  expect offered.contains("Change 20 sacks across 4 lots saves $450.00")
+  expect offered.contains("5 × Kericho → 5 × Sotik saves $330.00")
+  expect offered.contains("5 × Kericho → 5 × Nandi saves $300.00")
+  expect offered.contains("10 × Kericho → 10 × Meru saves $120.00")
+  expect offered.contains("10 × Nandi → 10 × Sotik saves $60.00")
+}
+
+test "the selected bid's blend is shown at that bid's price, and is the one that's taken" {
+  // Each cost is Sotik at 1.90 and Embu at the price, and is below the 2,550.00 without Embu.
+  (at, sacks, price, cost) =
+    each((0, 4, "3.02", "$2,548.80"), (1, 5, "2.79", "$2,547.00"), (2, 10, "2.34", "$2,544.00"))
+  var desk = Desk.with_several_swaps()
+  valued = desk.press("aEmbu\t\t40\t\t9\t9\t9\rw" + down.repeat(at))
+  expect valued.contains("Embu saves money at up to $3.02/kg.")
+  expect valued.contains("Best without it: 20 sacks · 1,200 kg · $2,550.00")
+  expect valued.contains("Using {sacks} sacks in the blend, pay up to ${price}/kg")
+  expect valued.contains("│ {20 - sacks} × Sotik, {sacks} × Embu │")
+  expect valued.contains("│ 20 sacks · 1,200 kg · {cost}")
+
+  expect desk.press(escape).contains("Embu bid 3.02")
+  _ = desk.press("w" + down.repeat(at) + "\r")
+  expect desk.trial() == [0, 0, 0, 20 - sacks, sacks]
+}
+
+// Week 1 has one sack of Kericho, Week 2 has two and Week 3 has three.
+fn Desk.with_three_blends() -> Desk {
+  var desk = Desk.with_two_lots()
+  for week in 1..=3 { _ = desk.press("{week}vWeek {week}\r") }
+  desk
+}
+
+test "the selected saved blend is the one that's shown and copied" {
+  week = each(1..=3)
+  var desk = Desk.with_three_blends()
+  listed = desk.press("l" + up.repeat(3 - week))
+  expect listed.contains("│ {week} × Kericho │")
+  expect listed.contains("Week 1 1 sack ·") and listed.contains("Week 3 3 sacks ·")
+
+  expect desk.press("\r").contains("The trial is now a copy of Week {week}.")
+  expect desk.trial() == [week, 0] and desk.app.book.blends.size == 3
+}
+
+test "the selected saved blend is the one that's deleted" {
+  week = each(1..=3)
+  var desk = Desk.with_three_blends()
+  before = copy desk.app.book.blends
+  deleted = desk.press("l" + up.repeat(3 - week) + "d")
+  expect deleted.contains("Deleted Week {week},") and deleted.contains("8.0 20 {14 + week} ·")
+  expect desk.app.book.blends == before.filter(saved => saved.name != "Week {week}")
+
+  _ = desk.press("u")
+  expect desk.app.book.blends == before
+}
+
+test "the selected lot is the one that's deleted, even when used-up lots have gone last" {
+  var desk = Desk.with_two_lots()
+  _ = desk.press("20vAll\raMeru\t2\t5\r")
+  expect desk.press("d").contains("Removed Meru.")
+  expect desk.app.book.lots.map((_, lot) => copy lot.name) == ["Kericho", "Nandi"]
+}
