@@ -3,6 +3,7 @@ import unicode
 import ./bids { Estimate }
 import ./blend
 import ./book { Book, LotId, Mix, Refusal, sacks_in }
+import ./cheapest { usual_work }
 import ./forms { LotForm, Mistake, TargetForm }
 import ./supplies
 import ./swaps { Suggestions }
@@ -216,8 +217,8 @@ pub fn App.remove_blend(edit self, at: Size) {
 
 // ## Searches
 
-pub fn App.find_swaps(edit self) {
-  found = swaps.suggest(@book) catch unready { return @warn(unready.message) }
+pub fn App.find_swaps(edit self, max_work: Int = usual_work) {
+  found = swaps.suggest(@book, max_work) catch unready { return @warn(unready.message) }
   if not found.mixes.is_empty() {
     @dialog = :swaps(found, 0)
   } else if not found.is_complete {
@@ -229,9 +230,9 @@ pub fn App.find_swaps(edit self) {
   }
 }
 
-pub fn App.estimate_worth(edit self) {
+pub fn App.estimate_worth(edit self, max_work: Int = usual_work) {
   id = @selected_lot() else return
-  found = bids.estimate(@book, id) catch unready { return @warn(unready.message) }
+  found = bids.estimate(@book, id, max_work) catch unready { return @warn(unready.message) }
   if found.worth is :up_to(_, offers) { @top_prices[id] = offers[0].price }
   @dialog = :worth(found, 0)
 }

@@ -49,27 +49,57 @@ fn model_cost(book: Book, id: LotId, price: Price?) -> F64? {
     .filter(mix => { mix.has(id) == (price is not none) and is_good(priced, mix) }))
 }
 
+// Whether trying every blend comes to the same verdict, and the same highest price.
+fn agrees_with_model(book: Book, found: Estimate) -> Bool {
+  id = found.lot
+  (without, as_gift) = (model_cost(book, id, none), model_cost(book, id, 0))
+  match found.worth {
+    :no_blend => without is none and as_gift is none
+    :needed(_) => without is none and as_gift is not none
+    :nothing => without is some(cost) and (as_gift else cost) >= cost
+    :up_to(_, bids) => without is some(cost)
+      and model_cost(book, id, bids[0].price) is some(at_price)
+      and model_cost(book, id, bids[0].price + 0.01) is some(above)
+      and at_price < cost <= above
+  }
+}
+
+fn can_value(book: Book, id: LotId) -> Bool { book.lot(id).taste is not none and book.free(id) > 0 }
+
 test "the estimate agrees with trying every blend" {
   var priced_books = 0
   for seed in 0..400 {
     (book, id) = (small_book(seed), LotId(0))
-    if book.lot(id).taste is none or book.free(id) == 0 { continue }
+    if not can_value(book, id) { continue }
 
     found = estimate(book, id)
-    (without, as_gift) = (model_cost(book, id, none), model_cost(book, id, 0))
-    expect found.is_complete
-    match found.worth {
-      :no_blend => expect without is none and as_gift is none
-      :needed(_) => expect without is none and as_gift is not none
-      :nothing => expect without is some(cost) and (as_gift else cost) >= cost
-      :up_to(_, bids) => {
-        cost = without else panic("the model found no blend without it")
-        expect model_cost(book, id, bids[0].price) is some(at_price) and at_price < cost
-        expect model_cost(book, id, bids[0].price + 0.01) is some(above) and above >= cost
-        priced_books += 1
+    expect found.is_complete and agrees_with_model(book, found)
+    if found.worth is :up_to(_, _) { priced_books += 1 }
+  }
+
+  expect priced_books > 40
+}
+
+// From no work at all to enough for most small books.
+const work_limits = [0, 300, 700, 1000, 1500, 3000]
+
+test "an estimate that's cut short at any point says so, or else is right" {
+  var complete = 0, wrong = 0
+  for seed in 0..300 {
+    (book, id) = (small_book(seed), LotId(0))
+    if not can_value(book, id) { continue }
+
+    full = estimate(book, id)
+    for max_work in work_limits {
+      found = estimate(book, id, max_work)
+      if found.is_complete {
+        expect found == full
+        complete += 1
+      } else if found.worth != full.worth {
+        wrong += 1
       }
     }
   }
 
-  expect priced_books > 40
+  expect complete > 100 and wrong > 100
 }

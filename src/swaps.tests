@@ -92,3 +92,23 @@ test "the suggestions agree with trying every blend" {
 
   expect books_with_swaps > 80
 }
+
+test "a search that's cut short at any point says so, or else has missed nothing" {
+  var complete = 0, missed = 0
+  for seed in 0..200 {
+    book = small_book(seed)
+    (allowed, full) = (model_swaps(book), suggest(book))
+    for max_work in [0, 300, 700, 1500] {
+      found = suggest(book, max_work)
+      expect found.mixes.all(mix => allowed.has(mix))
+      if found.is_complete {
+        expect found == full
+        complete += 1
+      } else if found.mixes != full.mixes {
+        missed += 1
+      }
+    }
+  }
+
+  expect complete > 50 and missed > 50
+}

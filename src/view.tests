@@ -300,3 +300,40 @@ test "the selected lot is the one that's deleted, even when used-up lots have go
   expect desk.press("d").contains("Removed Meru.")
   expect desk.app.book.lots.map((_, lot) => copy lot.name) == ["Kericho", "Nandi"]
 }
+
+// ## Searches that are cut short
+
+test "the swaps carry a warning just when their search ran out of time" {
+  warning = "The search ran out of time, so there may be a cheaper blend."
+  var desk = Desk.with_several_swaps()
+  desk.app.find_swaps(max_work: 0)
+  hurried = desk.press("")
+  expect hurried.contains(warning) and hurried.contains("5 × Kericho → 5 × Sotik")
+
+  _ = desk.press(escape)
+  expect not desk.press("s").contains(warning)
+}
+
+test "a search that ran out of time doesn't say that there's no swap" {
+  var desk = Desk.with_two_lots()
+  _ = desk.press(set_target + "5" + down + "15")
+  desk.app.find_swaps(max_work: 0)
+  expect desk.press("").contains("ran out of time before it found a swap. There may still be one.")
+}
+
+test "an estimate carries a warning just when its search ran out of time" {
+  warning = "The search ran out of time, so this may be off."
+  var desk = Desk.with_several_swaps()
+  _ = desk.press("aEmbu\t\t40\t\t9\t9\t9\r")
+  var has_hurried_bid = false
+  for max_work in 0..5000 by 250 {
+    desk.app.estimate_worth(max_work)
+    shown = desk.press("")
+    expect desk.app.dialog is some(:worth(found, _))
+      and shown.contains(warning) != found.is_complete
+    if shown.contains(warning) and shown.contains("pay up to") { has_hurried_bid = true }
+    _ = desk.press(escape)
+  }
+
+  expect has_hurried_bid and not desk.press("w").contains(warning)
+}
