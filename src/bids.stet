@@ -29,7 +29,7 @@ pub fn estimate(book: Book, id: LotId, max_work: Int = usual_work) -> Estimate {
     }
   }
 
-  claim if succeeds and result.worth is :needed(mix) { is_sound(book, mix) }
+  claim if succeeds and result.worth is :needed(mix) { is_sound(book, mix) and mix.has(id) }
 
   target = book.target else fail Unready.no_target
   if book.trial.is_empty() { fail Unready.no_trial }
@@ -43,9 +43,15 @@ pub fn estimate(book: Book, id: LotId, max_work: Int = usual_work) -> Estimate {
   baseline = cheapest_mix(others, total, book.trial, max_work)
   without = baseline.mix else {
     found = cheapest_mix(others + [gift], total, Map(), max_work)
-    if found.mix is some(mix) and not can_make_on_target(book, mix) { panic(failed_check) }
-    worth: Worth = if found.mix is some(mix) { :needed(mix) } else { :no_blend }
-    return Estimate { lot: id, worth, is_complete: baseline.is_complete and found.is_complete }
+    is_complete = baseline.is_complete and found.is_complete
+    mix = found.mix else return Estimate { lot: id, worth: :no_blend, is_complete }
+    if not can_make_on_target(book, mix) { panic(failed_check) }
+    if mix.has(id) {
+      return Estimate { lot: id, worth: :needed(mix), is_complete }
+    }
+
+    // The first search was cut short, and this is a blend that it missed.
+    mix
   }
 
   if without.has(id) or not can_make_on_target(book, without) { panic(failed_check) }
