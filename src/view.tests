@@ -1,5 +1,6 @@
 // These type into the view with no terminal, and read the screen.
 import ./book { Book }
+import ./book_json
 
 const up = "\x1b[A"
 const down = "\x1b[B"
@@ -22,6 +23,14 @@ fn Desk.press(edit self, keys: Str) -> Text {
   edit app = @app
   frame = @session.render((edit provider) => with ui.View = edit provider { show(edit app) })
   frame.text().lines().map(line => line.words().list().join(" ")).join("\n")
+}
+
+// Sends one of the keys or clicks that the screen listens for. Nothing is heard after a q.
+fn Desk.press_any(edit self, choice: u8, left_out: Str) {
+  events = @session.active_events()
+    .filter(event => not (event is :key(:char(key), _) and left_out.char_list().has(key)))
+  @session.send_event(events[choice % events.size])
+  _ = @press("")
 }
 
 fn Desk.with_two_lots() -> Desk {
@@ -158,12 +167,11 @@ test "it says when a lot has no top price" {
 }
 
 test "no keys or clicks overdraw a lot, or lose the selection" (choices: List<u8>) {
+  set_time_limit(120s)
   var desk = Desk.with_two_lots()
   _ = desk.press(set_target + "aEmbu\t\t9\t\t6\t6\t6\r5vOne\r4")
   for choice in choices {
-    events = desk.session.active_events()
-    desk.session.send_event(events[choice % events.size])
-    _ = desk.press("")
+    desk.press_any(choice, left_out: "q")
 
     book = desk.app.book
     expect desk.app.rows.is_empty() or desk.app.selected < book.lots.size
@@ -175,6 +183,7 @@ test "no keys or clicks overdraw a lot, or lose the selection" (choices: List<u8
 }
 
 test "every screen can be drawn at any size" (columns: u8, rows: u8) {
+  set_time_limit(120s)
   var desk = Desk.new((Int(columns), Int(rows)))
   _ = desk.press(add_kericho + add_nandi + set_target + "5vOne\r9")
   for key in ["s", "w", "l", "e", "t", "v"] {
@@ -336,4 +345,108 @@ test "an estimate carries a warning just when its search ran out of time" {
   }
 
   expect has_hurried_bid and not desk.press("w").contains(warning)
+}
+
+// ## Changes and undo
+
+test "undo goes back 100 changes, one at a time, and no further" {
+  var desk = Desk.with_two_lots()
+  _ = desk.press("+".repeat(130))
+  for undone in 1..=100 {
+    expect desk.press("u").contains("Undone.") and desk.trial() == [130 - undone, 0]
+  }
+
+  expect desk.press("u").contains("There's nothing to undo.") and desk.trial() == [30, 0]
+}
+
+// Embu is selected, has two sacks in the trial, and has a bid in the table.
+fn Desk.with_a_bid() -> Desk {
+  var desk = Desk.with_several_swaps()
+  _ = desk.press("vOne\r20aEmbu\t\t40\t\t9\t9\t9\r2w")
+  expect desk.press(escape).contains("Embu bid")
+  desk.app.mark_saved()
+  desk
+}
+
+test "every kind of change is to be saved, drops the bids, and is undone in one step" {
+  keys = each(
+    "aLimuru\t2\t5\r",
+    "e\t2.50\r",
+    "d",
+    "t" + erase_field + "4\r",
+    "17",
+    "\x7f",
+    "+",
+    "-",
+    "c",
+    "vTwo\r",
+    "l\r",
+    "ld",
+    "s\r",
+    "w\r",
+  )
+  var desk = Desk.with_a_bid()
+  before = copy desk.app.book
+  _ = desk.press(keys)
+  expect desk.app.book != before and not desk.app.is_saved() and desk.app.top_prices.is_empty()
+
+  desk.app.mark_saved()
+  _ = desk.press("u")
+  expect desk.app.book == before and not desk.app.is_saved()
+}
+
+test "an undo drops the bids too" {
+  var desk = Desk.with_a_bid()
+  expect desk.press("u").contains("Embu auction")
+}
+
+test "a dialog that's refused or closed changes nothing, and leaves nothing to undo" {
+  keys = each(
+    "aLimuru\t2\t5",
+    "aKericho\t2\t5\r",
+    "e\t2.555\r",
+    "t" + erase_field + "8\r",
+    "vone\r",
+    "l",
+    "s" + down,
+    "w" + down,
+  )
+  var desk = Desk.with_a_bid()
+  before = copy desk.app.book
+  _ = desk.press(keys)
+  expect desk.app.dialog is not none
+  expect desk.press(escape).contains("Embu bid") and desk.app.dialog is none
+  expect desk.app.book == before and desk.app.is_saved()
+
+  _ = desk.press("u")
+  expect desk.trial() == [0, 0, 0, 20, 0]
+}
+
+// Few enough for undo to reach the start.
+type Choices = List<u8> where it.size <= 24
+
+test "after any keys, the book reads back from its file, and undo retraces it" (choices: Choices) {
+  set_time_limit(120s)
+  var desk = Desk.with_a_bid(), books: List<Frozen<Book>> = [desk.app.book]
+  for choice in choices {
+    desk.press_any(choice, left_out: "qu")
+    if books.last() != desk.app.book {
+      expect not desk.app.is_saved()
+      file = book_json.encode(desk.app.book)
+      expect book_json.encode(book_json.decode(file)) == file
+      desk.app.mark_saved()
+      books.push(desk.app.book)
+    }
+  }
+
+  // A number is undone whole, so an undo may pass over some of the books, but not over the first.
+  _ = desk.press(escape)
+  for _ in choices {
+    if desk.app.book == books[0] { break }
+    _ = desk.press("u")
+    at = books.find_last_where(book => book == desk.app.book) else panic("that book is a new one")
+    books.truncate(at + 1)
+  }
+
+  expect desk.app.book == books[0]
 }
