@@ -25,6 +25,19 @@ pub type Book {
   claim every id: LotId { total_used(@blends, id) <= existing(@lots, id) }
   // A new lot never takes the place of an old one.
   claim every id, _ in @lots { Int(id) < @next_id }
+  // No blend outlives one of its lots.
+  claim is_made_from(@lots, @trial)
+  claim every saved in @blends { is_made_from(@lots, saved.mix) }
+  // A name leads to its own lot, so no two lots have the same name. The file relies on that.
+  claim every id, lot in @lots { @ids_by_name.get(unicode.name_key(lot.name)) == id }
+  claim every key, id in @ids_by_name {
+    @lots.get(id) is some(lot) and unicode.name_key(lot.name) == key
+  }
+
+// Each lot that the mix lists is one of these, and gives it a sack or more.
+pub spec fn is_made_from(lots: Map<LotId, Lot>, mix: Mix) -> Bool {
+  every id, sacks in mix { lots.has(id) and sacks > 0 }
+}
 
 pub spec fn total_used(blends: [SavedBlend], id: LotId) -> Int {
   blends.sum(saved => saved.mix.get(id) else 0)
@@ -75,6 +88,14 @@ pub fn Book.free(self, id: LotId) -> Int {
 }
 
 pub fn Book.add_lot(edit self, take lot: Lot) -> LotId {
+  claim succeeds == (not lot.name.is_blank() and (old self).find_lot(lot.name) is none)
+  claim if fails { identical(self, old self) }
+  claim if succeeds {
+    not (old @lots).has(result)
+      and @lots.get(result) == lot
+      and only_lot_changed(old self, self, result)
+  }
+
   if lot.name.is_blank() { fail Refusal.no_name }
   if @find_lot(lot.name) is not none { fail Refusal.name_taken(lot.name) }
 
@@ -87,6 +108,15 @@ pub fn Book.add_lot(edit self, take lot: Lot) -> LotId {
 
 pub fn Book.replace_lot(edit self, id: LotId, take lot: Lot) {
   require @lots.has(id)
+  claim if fails { identical(self, old self) }
+  claim if succeeds {
+    @lots.get(id) == lot and only_lot_changed(old self, self, id)
+  }
+
+  claim succeeds
+    == (not lot.name.is_blank()
+      and ((old self).find_lot(lot.name) else id) == id
+      and lot.sacks >= total_used(old @blends, id))
 
   if lot.name.is_blank() { fail Refusal.no_name }
   if @find_lot(lot.name) is some(other) and other != id { fail Refusal.name_taken(lot.name) }
@@ -98,11 +128,23 @@ pub fn Book.replace_lot(edit self, id: LotId, take lot: Lot) {
 }
 
 pub fn Book.remove_lot(edit self, id: LotId) {
+  claim fails == (total_used(old @blends, id) > 0)
+  claim if fails { identical(self, old self) }
+  claim if succeeds { not @lots.has(id) and only_lot_changed(old self, self, id) }
+
   if @used(id) > 0 { fail Refusal.lot_in_use(@lot(id).name, @used(id)) }
 
   @ids_by_name.retain((_, other) => other != id)
   @lots.retain((other, _) => other != id)
   @trial.retain((other, _) => other != id)
+}
+
+// All that she entered about anything else is as it was.
+spec fn only_lot_changed(before: Book, after: Book, id: LotId) -> Bool {
+  identical(after.blends, before.blends) and after.target == before.target and every other: LotId {
+    (other == id or after.lots.get(other) == before.lots.get(other))
+      and (not after.lots.has(other) or after.trial.get(other) == before.trial.get(other))
+  }
 }
 
 // ## The trial
@@ -116,11 +158,18 @@ pub fn set_sacks(edit mix: Mix, id: LotId, sacks: Sacks) {
 
 pub fn Book.set_trial_sacks(edit self, id: LotId, sacks: Sacks) {
   require @lots.has(id)
+  claim identical(self, Book { ..old self, trial: @trial })
+  claim every other: LotId {
+    sacks_in(@trial, other) == if other == id { sacks } else { sacks_in(old @trial, other) }
+  }
 
   set_sacks(edit @trial, id, sacks)
 }
 
 pub fn Book.set_trial(edit self, mix: Mix) {
+  claim identical(self, Book { ..old self, trial: @trial })
+  claim every id: LotId { sacks_in(@trial, id) == sacks_in(mix, id) }
+
   @trial.clear()
   for id, sacks in mix { @set_trial_sacks(id, sacks) }
 }
@@ -162,8 +211,18 @@ pub fn Book.save_trial(edit self, name: Str) {
     @blends.size == old @blends.size + 1 and @blends[@blends.size - 1].mix == old @trial
   }
 
+  claim if succeeds {
+    identical(@blends[..old @blends.size], old @blends)
+      and identical(self, Book { ..old self, blends: @blends, trial: @trial })
+  }
+
   claim if fails { identical(self, old self) }
   claim if fails Refusal.too_few_sacks(_, _) { not has_sacks_for(old self, old @trial) }
+  claim succeeds
+    == (not (old @trial).is_empty()
+      and has_sacks_for(old self, old @trial)
+      and not name.is_blank()
+      and not (old @blends).any(saved => is_same_name(saved.name, name)))
 
   if @trial.is_empty() { fail Refusal.empty_blend }
   if @overdrawn_lot(@trial) is some(id) { fail @shortage_of(id) }
@@ -176,6 +235,8 @@ pub fn Book.save_trial(edit self, name: Str) {
 // Frees the blend's sacks.
 pub fn Book.remove_blend(edit self, at: Size) {
   require at < @blends.size
+  claim identical(@blends, (old @blends).without(at))
+  claim identical(self, Book { ..old self, blends: @blends })
 
   @blends.remove(at)
 }
