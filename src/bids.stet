@@ -1,7 +1,7 @@
 // The most that a lot is worth paying: the price above which a blend with it is no cheaper than the
 // cheapest blend without it. Both have as many sacks as the trial. The lot's own price is ignored.
 import ./blend { Cost, Portion, is_priced, sack_count, total_cents, total_kilos }
-import ./book { Book, LotId, Mix, sacks_in }
+import ./book { Book, LotId, Mix, existing, no_lot, portions_of, sacks_in, total_used }
 import ./cheapest { Found, best_use, cheapest_mix, usual_work }
 import ./supplies { Supply, Unready, can_make_on_target, is_sound, supplies, supply_of }
 import ./tea { Lot, Price, Usd, highest_price }
@@ -30,6 +30,12 @@ pub fn estimate(book: Book, id: LotId, max_work: Int = usual_work) -> Estimate {
   }
 
   claim if succeeds and result.worth is :needed(mix) { is_sound(book, mix) and mix.has(id) }
+
+  claim succeeds
+    == (book.target is not none
+      and not book.trial.is_empty()
+      and book.lots.get(id)?.taste is not none
+      and total_used(book.blends, id) < existing(book.lots, id))
 
   target = book.target else fail Unready.no_target
   if book.trial.is_empty() { fail Unready.no_trial }
@@ -139,9 +145,10 @@ fn is_saving(book: Book, id: LotId, price: Price, mix: Mix, without: Mix) -> Boo
 
 // The mix as it would be if she bought the lot at this price.
 pub fn portions_at(book: Book, id: LotId, price: Price, mix: Mix) -> List<Portion> {
+  claim identical(result, bought_at(book, id, price, mix))
   claim result.size == mix.size
   claim every at, entry in mix.entry_list() {
-    lot = book.lot(entry.key)
+    lot = book.lots.get(entry.key) else no_lot
     result[at].sacks == entry.value
       and result[at].lot.sack_kilos == lot.sack_kilos
       and result[at].lot.price == if entry.key == id { some(price) } else { lot.price }
@@ -155,8 +162,15 @@ pub fn portions_at(book: Book, id: LotId, price: Price, mix: Mix) -> List<Portio
   })
 }
 
+spec fn bought_at(book: Book, id: LotId, price: Price, mix: Mix) -> [Portion] {
+  mix.entry_list().map(entry => {
+    lot = book.lots.get(entry.key) else no_lot
+    Portion { lot: if entry.key == id { Lot { ..lot, price } } else { lot }, sacks: entry.value }
+  })
+}
+
 spec fn saves_at(book: Book, id: LotId, price: Price, mix: Mix, without: Mix) -> Bool {
-  (with_it, other) = (portions_at(book, id, price, mix), book.portions(without))
+  (with_it, other) = (bought_at(book, id, price, mix), portions_of(book.lots, without))
   is_priced(with_it)
     and is_priced(other)
     and total_kilos(with_it) > 0

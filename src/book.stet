@@ -175,7 +175,7 @@ pub fn Book.set_trial(edit self, mix: Mix) {
 }
 
 pub fn Book.portions(self, mix: Mix) -> List<Portion> {
-  // The searches' claims see a mix through this, so it mustn't drop or alter anything.
+  claim identical(result, portions_of(@lots, mix))
   claim result.size == mix.size
   claim every at, entry in mix.entry_list() {
     result[at].sacks == entry.value and @lots.get(entry.key) == result[at].lot
@@ -183,6 +183,15 @@ pub fn Book.portions(self, mix: Mix) -> List<Portion> {
 
   mix.map((id, sacks) => Portion { lot: @lot(id), sacks })
 }
+
+// How claims see a mix. Unlike `Book.portions`, this can't panic, so they leave no case out.
+pub spec fn portions_of(lots: Map<LotId, Lot>, mix: Mix) -> [Portion] {
+  mix.entry_list()
+    .map(entry => Portion { lot: lots.get(entry.key) else no_lot, sacks: entry.value })
+}
+
+// No blend with this in it is priced or on target.
+pub const no_lot = Lot { name: "", price: none, sacks: 0, sack_kilos: 1, taste: none }
 
 // Returns a lot of which the mix takes more than is free, if there is one.
 pub fn Book.overdrawn_lot(self, mix: Mix) -> LotId? {

@@ -1,6 +1,6 @@
 // The lots that a search may draw on, as the plain numbers that it works with.
 import ./blend
-import ./book { Book, LotId, Mix, has_sacks_for }
+import ./book { Book, LotId, Mix, has_sacks_for, portions_of }
 import ./tea { Lot, Price, Quality, Target, Taste }
 
 // The target sets a floor and a ceiling for each of the three qualities.
@@ -65,5 +65,5 @@ pub fn can_make_on_target(book: Book, mix: Mix) -> Bool {
 pub spec fn is_sound(book: Book, mix: Mix) -> Bool {
   book.target is some(target)
     and has_sacks_for(book, mix)
-    and blend.matches(book.portions(mix), target)
+    and blend.matches(portions_of(book.lots, mix), target)
 }

@@ -1,6 +1,6 @@
 // The search for cheaper swaps. A swap keeps the trial's number of sacks.
 import ./blend { Cost, Portion, is_priced, sack_count, total_cents, total_kilos }
-import ./book { Book, LotId, Mix, sacks_in, set_sacks }
+import ./book { Book, LotId, Mix, portions_of, sacks_in, set_sacks }
 import ./cheapest { cheapest_mix, usual_work }
 import ./supplies { Margins, Supply, Unready, can_make_on_target, is_sound, limit_count, supplies }
 
@@ -20,9 +20,11 @@ pub fn suggest(book: Book, max_work: Int = usual_work) -> Suggestions {
   // A lot that hasn't been tasted is never suggested.
   claim if succeeds {
     every mix in result.mixes {
-      every id, _ in mix { book.lot(id).taste is not none }
+      every id, _ in mix { book.lots.get(id) is some(lot) and lot.taste is not none }
     }
   }
+
+  claim fails == (book.target is none or book.trial.is_empty())
 
   target = book.target else fail Unready.no_target
   if book.trial.is_empty() { fail Unready.no_trial }
@@ -53,7 +55,7 @@ fn is_worth_suggesting(book: Book, mix: Mix) -> Bool {
 }
 
 spec fn is_fair_swap(book: Book, mix: Mix) -> Bool {
-  (before, after) = (book.portions(book.trial), book.portions(mix))
+  (before, after) = (portions_of(book.lots, book.trial), portions_of(book.lots, mix))
   is_good_already = is_sound(book, book.trial) and is_priced(before)
   is_cheaper = total_cents(after) * total_kilos(before) < total_cents(before) * total_kilos(after)
   is_priced(after)
