@@ -7,9 +7,17 @@ pub data Portion { lot: Lot, sacks: Sacks }
 
 pub fn Portion.kilos(self) -> Int { @sacks * @lot.sack_kilos }
 
-pub fn sack_count(blend: [Portion]) -> Int { blend.sum(portion => portion.sacks) }
+pub fn sack_count(blend: [Portion]) -> Int {
+  claim result == total_sacks(blend)
 
-pub fn kilos(blend: [Portion]) -> Int { blend.sum(portion => portion.kilos()) }
+  blend.sum(portion => portion.sacks)
+}
+
+pub fn kilos(blend: [Portion]) -> Int {
+  claim result == total_kilos(blend)
+
+  blend.sum(portion => portion.kilos())
+}
 
 // ## Cost
 
@@ -33,12 +41,18 @@ pub fn cost(blend: [Portion]) -> Cost? {
   if weight > 0 { Cost { cents, kilos: weight } } else { none }
 }
 
-pub fn Cost.total(self) -> Usd { Usd.units(@cents) }
+pub fn Cost.total(self) -> Usd {
+  claim result.units == @cents
+
+  Usd.units(@cents)
+}
 
 // A tenth of a cent shows the small savings that matter in a large blend.
 pub type FineUsd = Decimal(3)
 
 pub fn Cost.per_kilo(self) -> FineUsd {
+  claim is_nearest(result.units, 10 * @cents, @kilos)
+
   FineUsd.from_ratio(@cents, 100 * @kilos, :half_up) else panic("a mean of prices is small")
 }
 
@@ -51,6 +65,8 @@ pub fn Cost.is_cheaper_than(self, other: Cost) -> Bool {
 
 // What this tea saves, to the nearest cent, against the same weight of the other.
 pub fn Cost.saving_over(self, other: Cost) -> Usd {
+  claim is_nearest(result.units, other.cents * @kilos - @cents * other.kilos, other.kilos)
+
   at_other_price = other.total().mul_div(@kilos, other.kilos, :half_up)
     else panic("a weight times a mean of prices fits")
   at_other_price - @total()
@@ -81,6 +97,9 @@ pub fn average(blend: [Portion], quality: Quality) -> Average? {
 pub type Verdict = too_low | within | too_high
 
 pub fn Average.verdict(self, range: Range) -> Verdict {
+  claim (result is :too_low) == (@points < range.low.units * @kilos)
+  claim (result is :too_high) == (@points > range.high.units * @kilos)
+
   if @points < range.low.units * @kilos { return :too_low }
   if @points > range.high.units * @kilos { :too_high } else { :within }
 }
@@ -91,6 +110,9 @@ pub type Hundredths = Decimal(2)
 pub fn Average.shown(self, range: Range) -> Hundredths {
   claim (range.low.units * 10 <= result.units <= range.high.units * 10)
     == (@verdict(range) == :within)
+
+  // It's less than a hundredth of a mark from the true average.
+  claim -@kilos < result.units * @kilos - 10 * @points < @kilos
 
   Hundredths.units(match @verdict(range) {
     :too_low => (10 * @points).floor_div(@kilos)
@@ -113,6 +135,11 @@ fn is_within(blend: [Portion], quality: Quality, range: Range) -> Bool {
 
 // ## The same in the words of the spec, for claims
 
+// No whole number is nearer to the fraction.
+spec fn is_nearest(whole: Int, numerator: Int, denominator: Int) -> Bool {
+  -denominator <= 2 * (whole * denominator - numerator) <= denominator
+}
+
 pub spec fn is_priced(blend: [Portion]) -> Bool {
   every portion in blend { portion.lot.price is not none }
 }
@@ -120,6 +147,8 @@ pub spec fn is_priced(blend: [Portion]) -> Bool {
 pub spec fn is_tasted(blend: [Portion]) -> Bool {
   every portion in blend { portion.lot.taste is not none }
 }
+
+pub spec fn total_sacks(blend: [Portion]) -> Int { blend.sum(portion => portion.sacks) }
 
 pub spec fn total_kilos(blend: [Portion]) -> Int {
   blend.sum(portion => portion.sacks * portion.lot.sack_kilos)
