@@ -189,3 +189,47 @@ pub spec fn matches(blend: [Portion], target: Target) -> Bool {
     and averages_within(blend, :briskness, target.briskness)
     and averages_within(blend, :body, target.body)
 }
+
+// ## Margins, which the searches go by
+
+// How far a sack of the lot is on the right side of one of the target's six limits.
+pub spec fn sack_margin(lot: Lot, target: Target, limit: Int) -> Int {
+  lot.sack_kilos * match limit {
+    0 => tenths(lot, :color) - target.color.low.units
+    1 => target.color.high.units - tenths(lot, :color)
+    2 => tenths(lot, :briskness) - target.briskness.low.units
+    3 => target.briskness.high.units - tenths(lot, :briskness)
+    4 => tenths(lot, :body) - target.body.low.units
+    else => target.body.high.units - tenths(lot, :body)
+  }
+}
+
+pub spec fn total_margin(blend: [Portion], target: Target, limit: Int) -> Int {
+  blend.sum(portion => portion.sacks * sack_margin(portion.lot, target, limit))
+}
+
+// A tasted blend with no margin below 0 is on target.
+pub proof fn margins_suffice(blend: [Portion], target: Target) {
+  require is_tasted(blend), total_sacks(blend) > 0
+  require every limit in 0..6 { total_margin(blend, target, limit) >= 0 }
+  claim matches(blend, target)
+
+  margins_are_differences(blend, target)
+}
+
+proof fn margins_are_differences(blend: [Portion], target: Target) {
+  spec weight = total_kilos(blend)
+  claim weight >= total_sacks(blend)
+  claim total_margin(blend, target, 0)
+    == total_points(blend, :color) - target.color.low.units * weight
+  claim total_margin(blend, target, 1)
+    == target.color.high.units * weight - total_points(blend, :color)
+  claim total_margin(blend, target, 2)
+    == total_points(blend, :briskness) - target.briskness.low.units * weight
+  claim total_margin(blend, target, 3)
+    == target.briskness.high.units * weight - total_points(blend, :briskness)
+  claim total_margin(blend, target, 4)
+    == total_points(blend, :body) - target.body.low.units * weight
+  claim total_margin(blend, target, 5)
+    == target.body.high.units * weight - total_points(blend, :body)
+}

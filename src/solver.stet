@@ -47,10 +47,30 @@ type Search {
   // What's done outside `program`, in its units.
   own_work: Int = 0,
 }
+  claim if @best is some(sacks) { meets_rules(@ingredients, @total, sacks) }
+
+// There's a number of sacks within the bounds for each ingredient, they add up to the total, and
+// the blend is on the right side of every limit.
+pub spec fn meets_rules(ingredients: [Ingredient], total: Int, sacks: [Int]) -> Bool {
+  sacks.size == ingredients.size
+    and sacks.sum() == total
+    and (every at, ingredient in ingredients { ingredient.least <= sacks[at] <= ingredient.most })
+    and every limit in 0..limit_count {
+      margin_up_to(ingredients, sacks, ingredients.size, limit) >= 0
+    }
+}
+
+// The margin of the sacks of the first `count` ingredients.
+pub spec fn margin_up_to(ingredients: [Ingredient], sacks: [Int], count: Int, limit: Int) -> Int {
+  range_list(0, count)
+    .sum(at => (sacks.get(at) else 0) * (ingredients.get(at)?.margins.get(limit) else 0))
+}
 
 // `start` is returned unless a better blend is found, or it breaks a rule. `max_work` is in
 // multiplications.
 pub fn solve(ingredients: [Ingredient], total: Int, start: List<Int>?, max_work: Int) -> Answer {
+  claim if result.sacks is some(sacks) { meets_rules(ingredients, total, sacks) }
+
   program = Program.new(ingredients.map(ingredient => ingredient.cost), rows(ingredients, total))
   var search = Search { ingredients, total, program }
   search.aim_at_fractional_best()
@@ -187,8 +207,16 @@ fn Search.cost_and_weight(self, amounts: [F64]) -> (F64, F64) {
 
 // This is exact, so a blend on the very edge of a range counts, and one just outside doesn't.
 fn Search.is_allowed(self, sacks: [Int]) -> Bool {
+  claim result == meets_rules(@ingredients, @total, sacks)
+
+  if sacks.size != @ingredients.size { return false }
+
   var margins = [0; limit_count]
   for at, ingredient in @ingredients {
+    invariant every limit in 0..limit_count {
+      margins[limit] == margin_up_to(@ingredients, sacks, at, limit)
+    }
+
     if not ingredient.least <= sacks[at] <= ingredient.most { return false }
     for limit in 0..limit_count { margins[limit] += sacks[at] * ingredient.margins[limit] }
   }
@@ -202,6 +230,8 @@ fn Search.ratio(self, sacks: [Int]) -> F64 {
 }
 
 fn Search.keep_if_better(edit self, sacks: [Int]) -> Bool {
+  proved require meets_rules(@ingredients, @total, sacks)
+
   ratio = @ratio(sacks)
   if ratio >= @best_ratio { return false }
 

@@ -1,6 +1,6 @@
 // The lots that a search may draw on, as the plain numbers that it works with.
 import ./blend
-import ./book { Book, LotId, Mix, has_sacks_for, portions_of }
+import ./book { Book, LotId, Mix, existing, has_sacks_for, portions_of, total_used }
 import ./tea { Lot, Price, Quality, Target, Taste }
 
 // The target sets a floor and a ceiling for each of the three qualities.
@@ -22,11 +22,19 @@ pub table Unready | message: Str {
 
 // The lots that are tasted and priced, and have sacks free.
 pub fn supplies(book: Book, target: Target) -> List<Supply> {
+  claim are_from(book, target, result)
+  claim every supply in result { book.lots.get(supply.id)?.price is not none }
+
   book.lots.filter_map((id, lot) => supply_of(book, id, try lot.price, target))
 }
 
 // None if the lot is untasted or has no sacks free.
 pub fn supply_of(book: Book, id: LotId, price: Price, target: Target) -> Supply? {
+  claim (result is not none)
+    == (book.lots.get(id)?.taste is not none
+      and total_used(book.blends, id) < existing(book.lots, id))
+  claim if result is some(supply) { supply.id == id and is_from(book, target, supply) }
+
   lot = book.lot(id)
   taste = try lot.taste
   free = book.free(id)
@@ -42,6 +50,9 @@ pub fn supply_of(book: Book, id: LotId, price: Price, target: Target) -> Supply?
 }
 
 fn margins(lot: Lot, taste: Taste, target: Target) -> Margins {
+  proved require lot.taste == taste
+  claim every limit in 0..limit_count { result[limit] == blend.sack_margin(lot, target, limit) }
+
   var found = [0; limit_count]
   for at, quality in Quality.all {
     (score, range) = (taste.score(quality), target.range(quality))
@@ -50,6 +61,23 @@ fn margins(lot: Lot, taste: Taste, target: Target) -> Margins {
   }
 
   found
+}
+
+// The supply has the figures of a tasted lot that has sacks free.
+pub spec fn is_from(book: Book, target: Target, supply: Supply) -> Bool {
+  book.lots.get(supply.id) is some(lot)
+    and lot.taste is not none
+    and 0 < supply.free == lot.sacks - total_used(book.blends, supply.id)
+    and supply.sack_kilos == lot.sack_kilos
+    and every limit in 0..limit_count {
+      supply.margins[limit] == blend.sack_margin(lot, target, limit)
+    }
+}
+
+// Each is from a different lot.
+pub spec fn are_from(book: Book, target: Target, on_hand: [Supply]) -> Bool {
+  on_hand.all_distinct(supply => supply.id)
+    and every supply in on_hand { is_from(book, target, supply) }
 }
 
 // Whatever a search proposes has to pass this before she sees it. It shares none of the searches'
