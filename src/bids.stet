@@ -2,8 +2,8 @@
 // cheapest blend without it. Both have as many sacks as the trial. The lot's own price is ignored.
 import ./blend { Cost, Portion, is_priced, sack_count, total_cents, total_kilos }
 import ./book { Book, LotId, Mix, existing, no_lot, portions_of, sacks_in, total_used }
-import ./cheapest { Found, best_use, cheapest_mix, usual_work }
-import ./supplies { Supply, Unready, can_make_on_target, is_sound, supplies, supply_of }
+import ./cheapest { Found, best_use, cheapest_mix, is_blend_of, usual_work }
+import ./supplies { Supply, Unready, are_from, can_make_on_target, is_sound, supplies, supply_of }
 import ./tea { Lot, Price, Usd, highest_price }
 
 // A blend that uses the lot, and the highest price at which it saves money.
@@ -31,6 +31,20 @@ pub fn estimate(book: Book, id: LotId, max_work: Int = usual_work) -> Estimate {
 
   claim if succeeds and result.worth is :needed(mix) { is_sound(book, mix) and mix.has(id) }
 
+  // Every blend has as many sacks as the trial, and each bid's has some of the lot.
+  claim if succeeds and result.worth is :up_to(without, bids) {
+    is_size_of_trial(book, without)
+      and every bid in bids { is_size_of_trial(book, bid.mix) and bid.mix.has(id) }
+  }
+
+  claim if succeeds and result.worth is :needed(mix) { is_size_of_trial(book, mix) }
+
+  // There's a first bid, and none is higher.
+  claim if succeeds and result.worth is :up_to(_, bids) {
+    bids.size > 0 and every bid in bids { bid.price <= bids[0].price }
+  }
+
+  claim if succeeds { result.lot == id }
   claim succeeds
     == (book.target is not none
       and not book.trial.is_empty()
@@ -46,9 +60,9 @@ pub fn estimate(book: Book, id: LotId, max_work: Int = usual_work) -> Estimate {
   others = supplies(book, target).filter(supply => supply.id != id)
   gift = supply_of(book, id, 0, target) else panic("it's tasted, and has sacks free")
 
-  baseline = cheapest_mix(others, total, book.trial, max_work)
+  baseline = cheapest_mix(proof_only(book), others, total, book.trial, max_work)
   without = baseline.mix else {
-    found = cheapest_mix(others + [gift], total, Map(), max_work)
+    found = cheapest_mix(proof_only(book), others + [gift], total, Map(), max_work)
     is_complete = baseline.is_complete and found.is_complete
     mix = found.mix else return Estimate { lot: id, worth: :no_blend, is_complete }
     if not can_make_on_target(book, mix) { panic(failed_check) }
@@ -62,8 +76,13 @@ pub fn estimate(book: Book, id: LotId, max_work: Int = usual_work) -> Estimate {
 
   if without.has(id) or not can_make_on_target(book, without) { panic(failed_check) }
   cost = blend.cost(book.portions(without)) else panic(failed_check)
-  uses = best_uses(others, gift, total, cost, max_work)
-  bids = bids_for(book, id, uses.filter_map(found => found.mix), without)
+  uses = best_uses(proof_only(book), others, gift, total, cost, max_work)
+  mixes = uses.filter_map(found => found.mix)
+  prove every mix in mixes {
+    is_blend_of(book, others + [gift], total, mix) and mix.has(id)
+  }
+
+  bids = bids_for(book, id, mixes, without)
   Estimate {
     lot: id,
     worth: if bids.is_empty() { :nothing } else { :up_to(without, bids) },
@@ -77,12 +96,20 @@ const failed_check = "the solver checks its answers exactly"
 // best use when a blend must take all that it can hold, then a quarter fewer each time, and at last
 // just one sack.
 fn best_uses(
+  book: ProofOnly<Book>,
   others: [Supply],
   lot: Supply,
   total: Int,
   without: Cost,
   max_work: Int,
 ) -> List<Found> {
+  proved require are_from(book, others + [lot]) and total > 0
+  claim every found in result {
+    if found.mix is some(mix) {
+      is_blend_of(book, others + [lot], total, mix) and mix.has(lot.id)
+    }
+  }
+
   most = min(lot.free, total)
   var quotas = List.filled_by(5, step => max((most * (4 - step)).ceil_div(4), 1))
   quotas.dedup()
@@ -90,7 +117,7 @@ fn best_uses(
   var uses = List<Found>()
   for least in quotas {
     start = uses.last()?.mix else Map()
-    uses.push(best_use(others, lot, least, total, without, start, max_work / 2))
+    uses.push(best_use(book, others, lot, least, total, without, start, max_work / 2))
   }
 
   uses
@@ -102,6 +129,8 @@ fn bids_for(book: Book, id: LotId, mixes: [Mix], without: Mix) -> List<Bid> {
   claim every bid in result {
     is_sound(book, bid.mix) and is_top_price(book, id, bid, without)
   }
+
+  claim every bid in result { mixes.has(bid.mix) and bid.price <= result[0].price }
 
   var bids = List<Bid>()
   for mix in mixes {
@@ -160,6 +189,10 @@ pub fn portions_at(book: Book, id: LotId, price: Price, mix: Mix) -> List<Portio
       sacks,
     }
   })
+}
+
+spec fn is_size_of_trial(book: Book, mix: Mix) -> Bool {
+  mix.values().sum() == book.trial.values().sum()
 }
 
 spec fn bought_at(book: Book, id: LotId, price: Price, mix: Mix) -> [Portion] {

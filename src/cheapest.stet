@@ -1,8 +1,8 @@
 // The questions that are put to the solver about some supplies.
-import ./blend { Cost }
-import ./book { Mix, sacks_in, set_sacks }
-import ./solver { Ingredient }
-import ./supplies { Supply }
+import ./blend { Cost, total_margin, total_sacks }
+import ./book { Book, Mix, portions_of, sacks_in }
+import ./solver { Ingredient, margin_up_to, meets_rules }
+import ./supplies { Supply, are_from, is_sound, limit_count }
 
 // The screen waits for a search. This much takes about half a second.
 pub const usual_work = 500_000_000
@@ -11,7 +11,16 @@ pub const usual_work = 500_000_000
 pub data Found { mix: Mix?, is_complete: Bool }
 
 // If `start` can be made from these supplies and is on target, the answer is no dearer.
-pub fn cheapest_mix(on_hand: [Supply], total: Int, start: Mix, max_work: Int) -> Found {
+pub fn cheapest_mix(
+  book: ProofOnly<Book>,
+  on_hand: [Supply],
+  total: Int,
+  start: Mix,
+  max_work: Int,
+) -> Found {
+  proved require are_from(book, on_hand) and total > 0
+  claim if result.mix is some(mix) { is_blend_of(book, on_hand, total, mix) }
+
   ingredients = on_hand.map(supply => Ingredient {
     least: 0,
     most: min(supply.free, total),
@@ -20,13 +29,14 @@ pub fn cheapest_mix(on_hand: [Supply], total: Int, start: Mix, max_work: Int) ->
     weight: F64(supply.sack_kilos),
   })
 
-  best_mix(on_hand, ingredients, total, start, max_work)
+  best_mix(book, on_hand, ingredients, total, start, max_work)
 }
 
 // Finds the blend with `least` or more sacks of `lot` that could pay the most for a kilo of it, and
 // still match the cost of `without`. That price is `without`'s cost of a kilo, less what the other
 // lots cost above that for each kilo of `lot`, so the solver minimizes this last ratio.
 pub fn best_use(
+  book: ProofOnly<Book>,
   others: [Supply],
   lot: Supply,
   least: Int,
@@ -35,6 +45,11 @@ pub fn best_use(
   start: Mix,
   max_work: Int,
 ) -> Found {
+  proved require are_from(book, others + [lot]) and total > 0 and least > 0
+  claim if result.mix is some(mix) {
+    is_blend_of(book, others + [lot], total, mix) and mix.has(lot.id)
+  }
+
   cents_a_kilo = F64(without.cents) / F64(without.kilos)
   var ingredients = others.map(supply => Ingredient {
     least: 0,
@@ -52,24 +67,65 @@ pub fn best_use(
     weight: F64(lot.sack_kilos),
   })
 
-  best_mix(others + [lot], ingredients, total, start, max_work)
+  best_mix(book, others + [lot], ingredients, total, start, max_work)
 }
 
-// There's an ingredient for each supply.
 fn best_mix(
+  book: ProofOnly<Book>,
   on_hand: [Supply],
   ingredients: [Ingredient],
   total: Int,
   start: Mix,
   max_work: Int,
 ) -> Found {
+  proved require are_from(book, on_hand) and total > 0 and stand_for(ingredients, on_hand)
+  claim if result.mix is some(mix) {
+    is_blend_of(book, on_hand, total, mix)
+      and every at, supply in on_hand { ingredients[at].least <= sacks_in(mix, supply.id) }
+  }
+
   answer =
     solver.solve(ingredients, total, on_hand.map(supply => sacks_in(start, supply.id)), max_work)
-  Found { mix: answer.sacks.map(sacks => mix_of(on_hand, sacks)), is_complete: answer.is_complete }
+  sacks = answer.sacks else return Found { mix: none, is_complete: answer.is_complete }
+
+  var mix: Mix = Map()
+  for at, supply in on_hand {
+    invariant every id, taken in mix {
+      taken > 0 and any done in 0..at { on_hand[done].id == id }
+    }
+
+    invariant every done in 0..at { sacks_in(mix, on_hand[done].id) == sacks[done] }
+    invariant mix.values().sum() == sacks[..at].sum()
+    invariant total_sacks(portions_of(book.lots, mix)) == sacks[..at].sum()
+    invariant if book.target is some(target) {
+      every limit in 0..limit_count {
+        total_margin(portions_of(book.lots, mix), target, limit)
+          == margin_up_to(ingredients, sacks, at, limit)
+      }
+    }
+
+    if sacks[at] > 0 { mix[supply.id] = sacks[at] }
+  }
+
+  proof if book.target is some(target) {
+    blend.margins_suffice(portions_of(book.lots, mix), target)
+  }
+
+  Found { mix, is_complete: answer.is_complete }
 }
 
-fn mix_of(on_hand: [Supply], sacks: [Int]) -> Mix {
-  var mix: Mix = Map()
-  for at, supply in on_hand { set_sacks(edit mix, supply.id, sacks[at]) }
-  mix
+// There's an ingredient for each supply, with its margins and no more than its free sacks.
+spec fn stand_for(ingredients: [Ingredient], on_hand: [Supply]) -> Bool {
+  ingredients.size == on_hand.size and every at, supply in on_hand {
+    ingredients[at].margins == supply.margins
+      and 0 <= ingredients[at].least
+      and ingredients[at].most <= supply.free
+  }
+}
+
+// The mix can be made on target, has this many sacks, and takes them all from these supplies.
+pub spec fn is_blend_of(book: Book, on_hand: [Supply], total: Int, mix: Mix) -> Bool {
+  is_sound(book, mix) and mix.values().sum() == total and every id, sacks in mix {
+    sacks > 0 and any supply in on_hand { supply.id == id }
+  }
 }

@@ -22,18 +22,29 @@ pub table Unready | message: Str {
 
 // The lots that are tasted and priced, and have sacks free.
 pub fn supplies(book: Book, target: Target) -> List<Supply> {
-  claim are_from(book, target, result)
+  proved require book.target == target
+  claim are_from(book, result)
   claim every supply in result { book.lots.get(supply.id)?.price is not none }
 
-  book.lots.filter_map((id, lot) => supply_of(book, id, try lot.price, target))
+  var found = List<Supply>()
+  for id, lot in book.lots {
+    invariant are_from(book, found)
+    invariant every supply in found { not _rest.has(supply.id) }
+
+    price = lot.price else continue
+    if supply_of(book, id, price, target) is some(supply) { found.push(supply) }
+  }
+
+  found
 }
 
 // None if the lot is untasted or has no sacks free.
 pub fn supply_of(book: Book, id: LotId, price: Price, target: Target) -> Supply? {
+  proved require book.target == target
   claim (result is not none)
     == (book.lots.get(id)?.taste is not none
       and total_used(book.blends, id) < existing(book.lots, id))
-  claim if result is some(supply) { supply.id == id and is_from(book, target, supply) }
+  claim if result is some(supply) { supply.id == id and is_from(book, supply) }
 
   lot = book.lot(id)
   taste = try lot.taste
@@ -64,8 +75,9 @@ fn margins(lot: Lot, taste: Taste, target: Target) -> Margins {
 }
 
 // The supply has the figures of a tasted lot that has sacks free.
-pub spec fn is_from(book: Book, target: Target, supply: Supply) -> Bool {
-  book.lots.get(supply.id) is some(lot)
+pub spec fn is_from(book: Book, supply: Supply) -> Bool {
+  book.target is some(target)
+    and book.lots.get(supply.id) is some(lot)
     and lot.taste is not none
     and 0 < supply.free == lot.sacks - total_used(book.blends, supply.id)
     and supply.sack_kilos == lot.sack_kilos
@@ -75,9 +87,8 @@ pub spec fn is_from(book: Book, target: Target, supply: Supply) -> Bool {
 }
 
 // Each is from a different lot.
-pub spec fn are_from(book: Book, target: Target, on_hand: [Supply]) -> Bool {
-  on_hand.all_distinct(supply => supply.id)
-    and every supply in on_hand { is_from(book, target, supply) }
+pub spec fn are_from(book: Book, on_hand: [Supply]) -> Bool {
+  on_hand.all_distinct(supply => supply.id) and every supply in on_hand { is_from(book, supply) }
 }
 
 // Whatever a search proposes has to pass this before she sees it. It shares none of the searches'

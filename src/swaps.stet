@@ -34,7 +34,7 @@ pub fn suggest(book: Book, max_work: Int = usual_work) -> Suggestions {
 
   // The cheapest blend of all may change many lots at once.
   start = proposals.first_where(mix => is_worth_suggesting(book, mix)) else book.trial
-  found = cheapest_mix(on_hand, book.trial.values().sum(), start, max_work)
+  found = cheapest_mix(proof_only(book), on_hand, book.trial.values().sum(), start, max_work)
   if found.mix is some(mix) and not proposals.has(mix) { proposals.insert(0, mix) }
 
   Suggestions {
