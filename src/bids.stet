@@ -83,6 +83,8 @@ pub fn estimate(book: Book, id: LotId, max_work: Int = usual_work) -> Estimate {
   }
 
   bids = bids_for(book, id, mixes, without)
+  prove is_size_of_trial(book, without)
+  prove every bid in bids { is_size_of_trial(book, bid.mix) and bid.mix.has(id) }
   Estimate {
     lot: id,
     worth: if bids.is_empty() { :nothing } else { :up_to(without, bids) },

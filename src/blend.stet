@@ -1,19 +1,25 @@
 // What a blend weighs, costs and tastes like. Every comparison is exact, and only figures for the
 // screen are rounded.
-import ./tea { Lot, Quality, Range, Sacks, Target, Usd }
+import ./tea { Lot, Quality, Range, Sacks, Target, Usd, max_lots }
 
 // The sacks that a blend takes from one lot. A blend is a list of these.
 pub data Portion { lot: Lot, sacks: Sacks }
 
+const max_portion_kilos = 9999 * 999
+
 pub fn Portion.kilos(self) -> Int { @sacks * @lot.sack_kilos }
 
 pub fn sack_count(blend: [Portion]) -> Int {
+  require blend.size <= max_lots
+  claim never panics
   claim result == total_sacks(blend)
 
   blend.sum(portion => portion.sacks)
 }
 
 pub fn kilos(blend: [Portion]) -> Int {
+  require blend.size <= max_lots
+  claim never panics
   claim result == total_kilos(blend)
 
   blend.sum(portion => portion.kilos())
@@ -26,13 +32,18 @@ pub data Cost { cents: Int, kilos: Int } where kilos > 0
 
 // None if the blend is empty, or has a lot without a price.
 pub fn cost(blend: [Portion]) -> Cost? {
+  require blend.size <= max_lots
+  claim never panics
   claim (result is not none) == (total_kilos(blend) > 0 and is_priced(blend))
   claim if result is some(found) {
     found.cents == total_cents(blend) and found.kilos == total_kilos(blend)
   }
 
   var cents = 0, weight = 0
-  for portion in blend {
+  for at, portion in blend {
+    invariant 0 <= weight <= at * max_portion_kilos
+      and 0 <= cents <= at * max_portion_kilos * tea.highest_price.units
+
     price = try portion.lot.price
     cents += portion.kilos() * price.units
     weight += portion.kilos()
@@ -75,17 +86,21 @@ pub fn Cost.saving_over(self, other: Cost) -> Usd {
 // ## Taste
 
 // A weight-averaged score, as a fraction: `points` is the sum of kilos times tenths of a mark.
-pub data Average { points: Int, kilos: Int } where kilos > 0
+pub data Average { points: Int, kilos: Int } where 0 < kilos <= max_lots * max_portion_kilos
 
 // None if the blend is empty, or has a lot that hasn't been tasted.
 pub fn average(blend: [Portion], quality: Quality) -> Average? {
+  require blend.size <= max_lots
+  claim never panics
   claim (result is not none) == (total_kilos(blend) > 0 and is_tasted(blend))
   claim if result is some(found) {
     found.points == total_points(blend, quality) and found.kilos == total_kilos(blend)
   }
 
   var points = 0, weight = 0
-  for portion in blend {
+  for at, portion in blend {
+    invariant 0 <= weight <= at * max_portion_kilos and 0 <= points <= at * max_portion_kilos * 1000
+
     taste = try portion.lot.taste
     points += portion.kilos() * taste.score(quality).units
     weight += portion.kilos()
@@ -97,6 +112,7 @@ pub fn average(blend: [Portion], quality: Quality) -> Average? {
 pub type Verdict = too_low | within | too_high
 
 pub fn Average.verdict(self, range: Range) -> Verdict {
+  claim never panics
   claim (result is :too_low) == (@points < range.low.units * @kilos)
   claim (result is :too_high) == (@points > range.high.units * @kilos)
 
@@ -122,6 +138,8 @@ pub fn Average.shown(self, range: Range) -> Hundredths {
 }
 
 pub fn is_on_target(blend: [Portion], target: Target) -> Bool {
+  require blend.size <= max_lots
+  claim never panics
   claim result == matches(blend, target)
 
   is_within(blend, :color, target.color)

@@ -45,3 +45,11 @@ test "a lighter blend isn't cheaper for being lighter" {
   expect not light.is_cheaper_than(light)
   expect heavy.saving_over(light) == 35.00 and light.saving_over(heavy) == -25.00
 }
+
+test "the dearest blend that a book can hold is added up exactly" {
+  set_time_limit(120s)
+  dearest = List.filled(max_lots, portion(9999, 999, 9999.99, 100))
+  expect cost(dearest)?.total() == 89_900_919_098_991_000.00
+    and cost(dearest)?.per_kilo() == 9999.990
+  expect average(dearest, :body)?.shown(Range { low: 0, high: 100 }) == 100.00
+}

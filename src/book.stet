@@ -2,7 +2,7 @@
 // saved.
 import unicode
 import ./blend { Portion }
-import ./tea { Lot, Sacks, Target, is_same_name }
+import ./tea { Lot, Sacks, Target, is_same_name, max_lots }
 
 pub type LotId = distinct Int
 
@@ -25,6 +25,7 @@ pub type Book {
   claim every id: LotId { total_used(@blends, id) <= existing(@lots, id) }
   // A new lot never takes the place of an old one.
   claim every id, _ in @lots { Int(id) < @next_id }
+  claim @lots.size <= max_lots
   // No blend outlives one of its lots.
   claim is_made_from(@lots, @trial)
   claim every saved in @blends { is_made_from(@lots, saved.mix) }
@@ -52,6 +53,7 @@ pub type Refusal =
   | lot_in_use(name: Text, used: Int)
   | too_few_sacks(name: Text, free: Int)
   | empty_blend
+  | too_many_lots
 
 pub fn Refusal.message(self) -> Text {
   match self {
@@ -60,6 +62,7 @@ pub fn Refusal.message(self) -> Text {
     :lot_in_use(name, used) => "Saved blends use {used.with_noun("sack", "sacks")} of {name}."
     :too_few_sacks(name, free) => "{name} has only {free.with_noun("sack", "sacks")} free."
     :empty_blend => "The blend has no sacks in it."
+    :too_many_lots => "A book can't have more than {max_lots.with_commas()} lots."
   }
 }
 
@@ -88,7 +91,10 @@ pub fn Book.free(self, id: LotId) -> Int {
 }
 
 pub fn Book.add_lot(edit self, take lot: Lot) -> LotId {
-  claim succeeds == (not lot.name.is_blank() and (old self).find_lot(lot.name) is none)
+  claim succeeds
+    == (not lot.name.is_blank()
+      and (old self).find_lot(lot.name) is none
+      and old @lots.size < max_lots)
   claim if fails { identical(self, old self) }
   claim if succeeds {
     not (old @lots).has(result)
@@ -98,6 +104,7 @@ pub fn Book.add_lot(edit self, take lot: Lot) -> LotId {
 
   if lot.name.is_blank() { fail Refusal.no_name }
   if @find_lot(lot.name) is not none { fail Refusal.name_taken(lot.name) }
+  if @lots.size == max_lots { fail Refusal.too_many_lots }
 
   id = LotId(@next_id)
   @next_id += 1

@@ -17,6 +17,10 @@ pub type Score = Tenths where 0 <= it <= 100
 pub type Sacks = Int where 0 <= it <= 9999
 pub type SackKilos = Int where 1 <= it <= 999
 
+// A blend of every sack of this many lots, at the highest weight and price, costs just under the
+// most cents that an Int can hold.
+pub const max_lots = 900_000
+
 pub table Quality | title: Str {
   color           | "Color"
   briskness       | "Briskness"
