@@ -2,7 +2,7 @@
 import unicode
 import ./bids { Estimate }
 import ./blend
-import ./book { Book, LotId, Mix, Refusal, sacks_in }
+import ./book { Book, LotId, Mix, Refusal, existing, sacks_in, total_used }
 import ./cheapest { usual_work }
 import ./forms { LotForm, Mistake, TargetForm }
 import ./supplies
@@ -41,8 +41,31 @@ pub type App {
   // Why the latest changes aren't on the disk.
   pub save_failure: Text? = none,
   earlier_books: List<Frozen<Book>> = [],
-  pub dialog: Dialog? = none,
+  pub readonly dialog: Dialog? = none,
   pub notice: Notice? = none,
+}
+  // The table and the open dialog are about the book as it is now.
+  claim are_rows_of(@book, @rows)
+  claim if @dialog is some(dialog) { is_about(@book, dialog) }
+  claim @saved_revision <= @revision
+
+spec fn are_rows_of(book: Book, rows: [Row]) -> Bool {
+  rows.size == book.lots.size and every row in rows {
+    book.lots.has(row.id)
+      and row.free == existing(book.lots, row.id) - total_used(book.blends, row.id)
+  }
+}
+
+pub spec fn is_about(book: Book, dialog: Dialog) -> Bool {
+  match dialog {
+    :lot(some(id), _) => book.lots.has(id)
+    :lot(none, _) | :target(_) | :save(_) => true
+    :blends(at) => at < book.blends.size
+    :swaps(found, at) => at < found.mixes.size
+      and every mix in found.mixes { swaps.is_suggestion(book, mix) }
+    :worth(found, at) => bids.holds_for(book, found)
+      and if found.worth is :up_to(_, offers) { at < offers.size }
+  }
 }
 
 pub fn App.new(take book: Book) -> App {
@@ -52,6 +75,8 @@ pub fn App.new(take book: Book) -> App {
 
 // Lots that are used up go last, so that past weeks stay out of the way.
 fn rows_of(book: Book) -> List<Row> {
+  claim are_rows_of(book, result)
+
   book.lots.map((id, _) => Row { id, free: book.free(id) }).sorted_by(row => row.free == 0)
 }
 
@@ -70,9 +95,14 @@ fn App.select_lot(edit self, id: LotId) {
 
 // ## Changing the book
 
-// The selection stays on its lot, or near where that was.
+// The selection stays on its lot, or near where that was. A dialog was about the old book.
 fn App.show_book(edit self, take book: Frozen<Book>) {
+  claim identical(@book, book) and @dialog is none
+  claim @top_prices.is_empty() and not @is_saved()
+  claim identical(@earlier_books, old @earlier_books)
+
   was_selected = @selected_lot()
+  @dialog = none
   @rows = Frozen.of(rows_of(book))
   @book = book
   @revision += 1
@@ -92,6 +122,12 @@ fn App.change<E>(edit self, apply: fn(edit Book) fails E) {
 }
 
 pub fn App.undo(edit self) {
+  claim if (old @earlier_books).last() is some(earlier) {
+    identical(@book, earlier)
+  } else {
+    identical(@book, old @book)
+  }
+
   earlier = @earlier_books.pop() else return @warn("There's nothing to undo.")
   @show_book(earlier)
   @tell("Undone.")
@@ -209,9 +245,10 @@ fn App.copy_blend_to_trial(edit self, at: Size) {
 }
 
 pub fn App.remove_blend(edit self, at: Size) {
+  claim identical(@book.blends, (old @book).blends.without(at))
+
   name = @book.blends[at].name
   @change(book => book.remove_blend(at))
-  @dialog = none
   @tell("Deleted {name}, and freed its sacks. Press u to undo.")
 }
 
@@ -252,8 +289,22 @@ fn App.try_mix(edit self, mix: Mix) {
 
 // ## Dialogs
 
+// Keeps what she has typed or selected in the open dialog.
+pub fn App.update_dialog(edit self, take dialog: Dialog) {
+  proved require is_about(@book, dialog)
+
+  @dialog = dialog
+}
+
+pub fn App.close_dialog(edit self) { @dialog = none }
+
 // Acts on the open dialog and closes it, or else leaves it open and says what's wrong.
 pub fn App.accept_dialog(edit self) {
+  // The blend that's selected is the one that becomes the trial.
+  claim if selected_mix(old self) is some(mix) {
+    every id: LotId { sacks_in(@book.trial, id) == sacks_in(mix, id) }
+  }
+
   dialog = @dialog else return
   match dialog {
     :lot(edited, form) => @accept_lot(edited, form)
@@ -270,4 +321,17 @@ pub fn App.accept_dialog(edit self) {
   }
 
   @dialog = none
+}
+
+spec fn selected_mix(app: App) -> Mix? {
+  match try app.dialog {
+    :blends(at) => app.book.blends.get(at)?.mix
+    :swaps(found, at) => found.mixes.get(at)
+    :worth(found, at) => match found.worth {
+      :up_to(_, offers) => offers.get(at)?.mix
+      :needed(mix) => mix
+      :nothing | :no_blend => none
+    }
+    :lot(_, _) | :target(_) | :save(_) => none
+  }
 }

@@ -1,7 +1,7 @@
 // The most that a lot is worth paying: the price above which a blend with it is no cheaper than the
 // cheapest blend without it. Both have as many sacks as the trial. The lot's own price is ignored.
 import ./blend { Cost, Portion, is_priced, sack_count, total_cents, total_kilos }
-import ./book { Book, LotId, Mix, existing, no_lot, portions_of, sacks_in, total_used }
+import ./book { Book, LotId, Mix, existing, has_lots_of, no_lot, portions_of, sacks_in, total_used }
 import ./cheapest { Found, best_use, cheapest_mix, is_blend_of, usual_work }
 import ./supplies { Supply, Unready, are_from, can_make_on_target, is_sound, supplies, supply_of }
 import ./tea { Lot, Price, Usd, highest_price }
@@ -44,7 +44,7 @@ pub fn estimate(book: Book, id: LotId, max_work: Int = usual_work) -> Estimate {
     bids.size > 0 and every bid in bids { bid.price <= bids[0].price }
   }
 
-  claim if succeeds { result.lot == id }
+  claim if succeeds { result.lot == id and holds_for(book, result) }
   claim succeeds
     == (book.target is not none
       and not book.trial.is_empty()
@@ -84,7 +84,6 @@ pub fn estimate(book: Book, id: LotId, max_work: Int = usual_work) -> Estimate {
 
   bids = bids_for(book, id, mixes, without)
   prove is_size_of_trial(book, without)
-  prove every bid in bids { is_size_of_trial(book, bid.mix) and bid.mix.has(id) }
   Estimate {
     lot: id,
     worth: if bids.is_empty() { :nothing } else { :up_to(without, bids) },
@@ -128,11 +127,14 @@ fn best_uses(
 // Prices the mixes, which use fewer and fewer sacks of the lot, and keeps each that raises the
 // price.
 fn bids_for(book: Book, id: LotId, mixes: [Mix], without: Mix) -> List<Bid> {
+  proved require every mix in mixes { is_size_of_trial(book, mix) and mix.has(id) }
   claim every bid in result {
     is_sound(book, bid.mix) and is_top_price(book, id, bid, without)
   }
 
-  claim every bid in result { mixes.has(bid.mix) and bid.price <= result[0].price }
+  claim every bid in result {
+    is_size_of_trial(book, bid.mix) and bid.mix.has(id) and bid.price <= result[0].price
+  }
 
   var bids = List<Bid>()
   for mix in mixes {
@@ -191,6 +193,19 @@ pub fn portions_at(book: Book, id: LotId, price: Price, mix: Mix) -> List<Portio
       sacks,
     }
   })
+}
+
+// What the screen relies on while it shows an estimate.
+pub spec fn holds_for(book: Book, estimate: Estimate) -> Bool {
+  book.lots.has(estimate.lot) and match estimate.worth {
+    :up_to(without, bids) => has_lots_of(book, without) and bids.size > 0 and every bid in bids {
+      has_lots_of(book, bid.mix)
+        and is_sound(book, bid.mix)
+        and is_top_price(book, estimate.lot, bid, without)
+    }
+    :needed(mix) => has_lots_of(book, mix) and is_sound(book, mix)
+    :nothing | :no_blend => true
+  }
 }
 
 spec fn is_size_of_trial(book: Book, mix: Mix) -> Bool {

@@ -74,6 +74,10 @@ pub fn Book.lot(self, id: LotId) -> read Lot {
   @lots.get(id) else panic("a lot's id isn't kept after the lot is removed")
 }
 
+pub spec fn has_lots_of(book: Book, mix: Mix) -> Bool {
+  every id, _ in mix { book.lots.has(id) }
+}
+
 pub fn Book.find_lot(self, name: Str) -> LotId? { @ids_by_name.get(unicode.name_key(name)) }
 
 // The sacks of a lot that are in saved blends.

@@ -20,12 +20,12 @@ pub fn show(edit app: App) {
   name = copy title(app.dialog else return)
   ui.dialog(name, name, width: :fixed(76), () => ui.column(padding: (1, 0), () => {
     contents(edit app)
-    if ui.is_pressed(:escape) { app.dialog = none }
+    if ui.is_pressed(:escape) { app.close_dialog() }
   }))
 }
 
 fn contents(edit app: App) {
-  edit dialog = app.dialog else return
+  var dialog = copy (app.dialog else return)
   is_accepted = match edit dialog {
     :lot(_, form) => form_with(app.notice, () => lot_fields(edit form))
     :target(form) => form_with(app.notice, () => target_fields(edit form))
@@ -35,6 +35,7 @@ fn contents(edit app: App) {
     :worth(found, selected) => blend_lists.worth(app.book, found, edit selected)
   }
 
+  app.update_dialog(dialog)
   if is_accepted { app.accept_dialog() }
   if app.dialog is some(:blends(at)) and ui.is_pressed(:char('d')) { app.remove_blend(at) }
 }

@@ -1,6 +1,6 @@
 // The search for cheaper swaps. A swap keeps the trial's number of sacks.
 import ./blend { Cost, Portion, is_priced, sack_count, total_cents, total_kilos }
-import ./book { Book, LotId, Mix, portions_of, sacks_in, set_sacks }
+import ./book { Book, LotId, Mix, has_lots_of, portions_of, sacks_in, set_sacks }
 import ./cheapest { cheapest_mix, usual_work }
 import ./supplies { Margins, Supply, Unready, can_make_on_target, is_sound, limit_count, supplies }
 
@@ -22,6 +22,10 @@ pub fn suggest(book: Book, max_work: Int = usual_work) -> Suggestions {
     every mix in result.mixes {
       every id, _ in mix { book.lots.get(id) is some(lot) and lot.taste is not none }
     }
+  }
+
+  claim if succeeds {
+    every mix in result.mixes { is_suggestion(book, mix) }
   }
 
   claim fails == (book.target is none or book.trial.is_empty())
@@ -52,6 +56,11 @@ fn is_worth_suggesting(book: Book, mix: Mix) -> Bool {
 
   cost_before = blend.cost(before) else return true
   cost.is_cheaper_than(cost_before) or not can_make_on_target(book, book.trial)
+}
+
+// All that `suggest` claims of a mix.
+pub spec fn is_suggestion(book: Book, mix: Mix) -> Bool {
+  has_lots_of(book, mix) and is_sound(book, mix) and is_fair_swap(book, mix)
 }
 
 spec fn is_fair_swap(book: Book, mix: Mix) -> Bool {
