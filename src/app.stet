@@ -2,7 +2,7 @@
 import unicode
 import ./bids { Estimate }
 import ./blend
-import ./book { Book, LotId, Mix, Refusal, existing, sacks_in, total_used }
+import ./book { Book, LotId, Mix, Refusal, existing, has_lots_of, sacks_in, total_used }
 import ./cheapest { usual_work }
 import ./forms { LotForm, Mistake, TargetForm }
 import ./supplies
@@ -154,6 +154,8 @@ pub fn App.begin_editing_lot(edit self) {
 }
 
 fn App.accept_lot(edit self, edited: LotId?, form: LotForm) {
+  proved require if edited is some(id) { @book.lots.has(id) }
+
   lot = form.read()
   if edited is some(id) { return @change(book => book.replace_lot(id, lot)) }
 
@@ -184,6 +186,8 @@ pub fn App.stop_typing(edit self) { @is_typing = false }
 
 // A number is undone whole, and not a digit at a time.
 fn App.type_sacks(edit self, id: LotId, number: Int) {
+  proved require @book.lots.has(id)
+
   sacks = Sacks.of(number) else return @warn("No lot has more than 9999 sacks.")
   if @is_typing {
     var changed = copy @book
@@ -275,6 +279,8 @@ pub fn App.estimate_worth(edit self, max_work: Int = usual_work) {
 }
 
 fn App.try_blend_with_lot(edit self, found: Estimate, at: Size) {
+  proved require bids.holds_for(@book, found)
+
   match found.worth {
     :up_to(_, offers) => @try_mix(offers[at].mix)
     :needed(mix) => @try_mix(mix)
@@ -283,6 +289,8 @@ fn App.try_blend_with_lot(edit self, found: Estimate, at: Size) {
 }
 
 fn App.try_mix(edit self, mix: Mix) {
+  proved require has_lots_of(@book, mix)
+
   @change(book => book.set_trial(mix))
   @tell("That's now the trial. Press u to undo.")
 }

@@ -23,6 +23,7 @@ pub type Worth =
 pub data Estimate { lot: LotId, worth: Worth, is_complete: Bool }
 
 pub fn estimate(book: Book, id: LotId, max_work: Int = usual_work) -> Estimate {
+  proved require book.lots.has(id)
   claim if succeeds and result.worth is :up_to(without, bids) {
     is_sound(book, without) and not without.has(id) and every bid in bids {
       is_sound(book, bid.mix) and is_top_price(book, id, bid, without)
@@ -127,7 +128,11 @@ fn best_uses(
 // Prices the mixes, which use fewer and fewer sacks of the lot, and keeps each that raises the
 // price.
 fn bids_for(book: Book, id: LotId, mixes: [Mix], without: Mix) -> List<Bid> {
-  proved require every mix in mixes { is_size_of_trial(book, mix) and mix.has(id) }
+  proved require has_lots_of(book, without)
+  proved require every mix in mixes {
+    has_lots_of(book, mix) and is_size_of_trial(book, mix) and mix.has(id)
+  }
+
   claim every bid in result {
     is_sound(book, bid.mix) and is_top_price(book, id, bid, without)
   }
@@ -149,6 +154,7 @@ fn bids_for(book: Book, id: LotId, mixes: [Mix], without: Mix) -> List<Bid> {
 
 // None if the mix doesn't save money even when the lot is free.
 fn top_price(book: Book, id: LotId, mix: Mix, without: Mix) -> Price? {
+  proved require has_lots_of(book, mix) and has_lots_of(book, without)
   claim (result is none) == not saves_at(book, id, 0, mix, without)
   claim if result is some(price) { is_top_price(book, id, Bid { mix, price }, without) }
 
@@ -169,6 +175,7 @@ fn top_price(book: Book, id: LotId, mix: Mix, without: Mix) -> Price? {
 }
 
 fn is_saving(book: Book, id: LotId, price: Price, mix: Mix, without: Mix) -> Bool {
+  proved require has_lots_of(book, mix) and has_lots_of(book, without)
   claim result == saves_at(book, id, price, mix, without)
 
   cost = blend.cost(portions_at(book, id, price, mix)) else return false
@@ -178,6 +185,7 @@ fn is_saving(book: Book, id: LotId, price: Price, mix: Mix, without: Mix) -> Boo
 
 // The mix as it would be if she bought the lot at this price.
 pub fn portions_at(book: Book, id: LotId, price: Price, mix: Mix) -> List<Portion> {
+  proved require has_lots_of(book, mix)
   claim identical(result, bought_at(book, id, price, mix))
   claim result.size == mix.size
   claim every at, entry in mix.entry_list() {

@@ -1,8 +1,8 @@
 // The dialogs that list blends, with the selected one in full below. Each returns true at Enter.
 import extra/term_ui as ui
-import ./bids { Bid, Estimate, portions_at }
+import ./bids { Bid, Estimate, holds_for, portions_at }
 import ./blend { Portion }
-import ./book { Book, LotId, Mix, sacks_in }
+import ./book { Book, LotId, Mix, has_lots_of, sacks_in }
 import ./styles
 import ./swaps { Suggestions }
 import ./trial_panel
@@ -45,6 +45,8 @@ pub fn saved(book: Book, edit selected: Size) -> Bool {
 }
 
 pub fn suggested(book: Book, found: Suggestions, edit selected: Size) -> Bool {
+  proved require every mix in found.mixes { has_lots_of(book, mix) }
+
   if not found.is_complete {
     ui.label("The search ran out of time, so there may be a cheaper blend.", style: styles.unknown)
   }
@@ -86,6 +88,8 @@ fn Changes.in_brief(self) -> Text {
 fn Changes.in_full(self) -> Text { "Out: {recipe(@going)}\nIn:  {recipe(@coming)}" }
 
 fn effect_on_cost(book: Book, mix: Mix) -> Text {
+  proved require has_lots_of(book, mix)
+
   after = blend.cost(book.portions(mix)) else panic("a suggestion is priced")
   before = blend.cost(book.portions(book.trial)) else return "${after.per_kilo()}/kg"
   amount = after.saving_over(before).abs().text().with_commas()
@@ -94,6 +98,8 @@ fn effect_on_cost(book: Book, mix: Mix) -> Text {
 }
 
 pub fn worth(book: Book, estimate: Estimate, edit selected: Size) -> Bool {
+  proved require holds_for(book, estimate)
+
   name = book.lot(estimate.lot).name
   ui.text(verdict(name, estimate), style: styles.strong)
   if not estimate.is_complete {
@@ -124,6 +130,9 @@ fn verdict(name: Str, estimate: Estimate) -> Text {
 }
 
 fn bid_list(book: Book, id: LotId, without: Mix, offers: [Bid], edit selected: Size) {
+  proved require has_lots_of(book, without)
+    and every offer in offers { has_lots_of(book, offer.mix) }
+
   ui.text("Best without it: {trial_panel.summary(book.portions(without))}")
   ui.label("")
   selected = ui.list("bids", offers.size, selected, height: list_height, at => {

@@ -71,7 +71,9 @@ pub fn Book.new() -> Book { Book {} }
 // ## Lots
 
 pub fn Book.lot(self, id: LotId) -> read Lot {
-  @lots.get(id) else panic("a lot's id isn't kept after the lot is removed")
+  proved require @lots.has(id)
+
+  @lots.get(id) else panic("every caller proves that the lot is in the book")
 }
 
 pub spec fn has_lots_of(book: Book, mix: Mix) -> Bool {
@@ -89,6 +91,7 @@ fn Book.used(self, id: LotId) -> Int {
 
 // The sacks of a lot that no saved blend uses.
 pub fn Book.free(self, id: LotId) -> Int {
+  proved require @lots.has(id)
   claim result == existing(@lots, id) - total_used(@blends, id)
 
   @lot(id).sacks - @used(id)
@@ -118,7 +121,7 @@ pub fn Book.add_lot(edit self, take lot: Lot) -> LotId {
 }
 
 pub fn Book.replace_lot(edit self, id: LotId, take lot: Lot) {
-  require @lots.has(id)
+  proved require @lots.has(id)
   claim if fails { identical(self, old self) }
   claim if succeeds {
     @lots.get(id) == lot and only_lot_changed(old self, self, id)
@@ -168,7 +171,7 @@ pub fn set_sacks(edit mix: Mix, id: LotId, sacks: Sacks) {
 }
 
 pub fn Book.set_trial_sacks(edit self, id: LotId, sacks: Sacks) {
-  require @lots.has(id)
+  proved require @lots.has(id)
   claim identical(self, Book { ..old self, trial: @trial })
   claim every other: LotId {
     sacks_in(@trial, other) == if other == id { sacks } else { sacks_in(old @trial, other) }
@@ -178,6 +181,7 @@ pub fn Book.set_trial_sacks(edit self, id: LotId, sacks: Sacks) {
 }
 
 pub fn Book.set_trial(edit self, mix: Mix) {
+  proved require has_lots_of(self, mix)
   claim identical(self, Book { ..old self, trial: @trial })
   claim every id: LotId { sacks_in(@trial, id) == sacks_in(mix, id) }
 
@@ -186,6 +190,7 @@ pub fn Book.set_trial(edit self, mix: Mix) {
 }
 
 pub fn Book.portions(self, mix: Mix) -> List<Portion> {
+  proved require has_lots_of(self, mix)
   claim identical(result, portions_of(@lots, mix))
   claim result.size == mix.size
   claim every at, entry in mix.entry_list() {
@@ -206,7 +211,9 @@ pub const no_lot = Lot { name: "", price: none, sacks: 0, sack_kilos: 1, taste: 
 
 // Returns a lot of which the mix takes more than is free, if there is one.
 pub fn Book.overdrawn_lot(self, mix: Mix) -> LotId? {
+  proved require has_lots_of(self, mix)
   claim (result is none) == has_sacks_for(self, mix)
+  claim if result is some(id) { @lots.has(id) }
 
   for id, sacks in mix {
     if sacks > @free(id) { return id }
@@ -215,7 +222,11 @@ pub fn Book.overdrawn_lot(self, mix: Mix) -> LotId? {
   none
 }
 
-pub fn Book.shortage_of(self, id: LotId) -> Refusal { :too_few_sacks(@lot(id).name, @free(id)) }
+pub fn Book.shortage_of(self, id: LotId) -> Refusal {
+  proved require @lots.has(id)
+
+  :too_few_sacks(@lot(id).name, @free(id))
+}
 
 pub spec fn has_sacks_for(book: Book, mix: Mix) -> Bool {
   every id, sacks in mix {

@@ -1,6 +1,6 @@
 // The book as JSON. A blend names its lots, so that a person can read the file and mend it.
 import json { Json }
-import ./book { Book, Mix, Refusal, set_sacks }
+import ./book { Book, Mix, Refusal, has_lots_of, set_sacks }
 import ./tea { Lot, Sacks, Target }
 
 type SacksByName = Map<Text, Sacks>
@@ -28,6 +28,8 @@ pub fn encode(book: Book) -> Text {
 }
 
 fn by_name(book: Book, mix: Mix) -> SacksByName {
+  proved require has_lots_of(book, mix)
+
   Map.of_pairs(mix.map((id, sacks) => (copy book.lot(id).name, sacks)))
 }
 

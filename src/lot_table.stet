@@ -37,6 +37,8 @@ pub fn show(edit app: App) {
 }
 
 fn cell(app: App, row: Row, column: Column) -> Run {
+  proved require app.book.lots.has(row.id)
+
   lot = app.book.lot(row.id)
   style = if row.free == 0 { styles.muted } else { styles.plain }
   match column {

@@ -1,6 +1,6 @@
 // The lots that a search may draw on, as the plain numbers that it works with.
 import ./blend
-import ./book { Book, LotId, Mix, existing, has_sacks_for, portions_of, total_used }
+import ./book { Book, LotId, Mix, existing, has_lots_of, has_sacks_for, portions_of, total_used }
 import ./tea { Lot, Price, Quality, Target, Taste }
 
 // The target sets a floor and a ceiling for each of the three qualities.
@@ -40,7 +40,7 @@ pub fn supplies(book: Book, target: Target) -> List<Supply> {
 
 // None if the lot is untasted or has no sacks free.
 pub fn supply_of(book: Book, id: LotId, price: Price, target: Target) -> Supply? {
-  proved require book.target == target
+  proved require book.target == target and book.lots.has(id)
   claim (result is not none)
     == (book.lots.get(id)?.taste is not none
       and total_used(book.blends, id) < existing(book.lots, id))
@@ -94,6 +94,7 @@ pub spec fn are_from(book: Book, on_hand: [Supply]) -> Bool {
 // Whatever a search proposes has to pass this before she sees it. It shares none of the searches'
 // arithmetic.
 pub fn can_make_on_target(book: Book, mix: Mix) -> Bool {
+  proved require has_lots_of(book, mix)
   claim result == is_sound(book, mix)
 
   target = book.target else return false

@@ -2,7 +2,9 @@
 import ./blend { Cost, Portion, is_priced, sack_count, total_cents, total_kilos }
 import ./book { Book, LotId, Mix, has_lots_of, portions_of, sacks_in, set_sacks }
 import ./cheapest { cheapest_mix, usual_work }
-import ./supplies { Margins, Supply, Unready, can_make_on_target, is_sound, limit_count, supplies }
+import ./supplies {
+  Margins, Supply, Unready, are_from, can_make_on_target, is_sound, limit_count, supplies,
+}
 
 // With the cheapest blend of all, that's as many as the dialog shows at once.
 const max_simple_swaps = 7
@@ -34,21 +36,21 @@ pub fn suggest(book: Book, max_work: Int = usual_work) -> Suggestions {
   if book.trial.is_empty() { fail Unready.no_trial }
 
   on_hand = supplies(book, target)
-  var proposals = simple_swaps(book.trial, on_hand)
+  var proposals = simple_swaps(book, on_hand)
 
   // The cheapest blend of all may change many lots at once.
   start = proposals.first_where(mix => is_worth_suggesting(book, mix)) else book.trial
   found = cheapest_mix(proof_only(book), on_hand, book.trial.values().sum(), start, max_work)
   if found.mix is some(mix) and not proposals.has(mix) { proposals.insert(0, mix) }
 
-  Suggestions {
-    mixes: proposals.filter(mix => is_worth_suggesting(book, mix)),
-    is_complete: found.is_complete,
-  }
+  mixes = proposals.filter(mix => is_worth_suggesting(book, mix))
+  prove every mix in mixes { is_suggestion(book, mix) }
+  Suggestions { mixes, is_complete: found.is_complete }
 }
 
 fn is_worth_suggesting(book: Book, mix: Mix) -> Bool {
-  claim result == (is_sound(book, mix) and is_fair_swap(book, mix))
+  proved require has_lots_of(book, mix)
+  claim result == is_suggestion(book, mix)
 
   (before, after) = (book.portions(book.trial), book.portions(mix))
   cost = blend.cost(after) else return false
@@ -64,6 +66,7 @@ pub spec fn is_suggestion(book: Book, mix: Mix) -> Bool {
 }
 
 spec fn is_fair_swap(book: Book, mix: Mix) -> Bool {
+  opaque
   (before, after) = (portions_of(book.lots, book.trial), portions_of(book.lots, mix))
   is_good_already = is_sound(book, book.trial) and is_priced(before)
   is_cheaper = total_cents(after) * total_kilos(before) < total_cents(before) * total_kilos(after)
@@ -85,12 +88,19 @@ fn Totals.add(edit self, supply: Supply, sacks: Int) {
 data Exchange { from: LotId, to: LotId, sacks: Int, cost: Cost }
 
 // Tries every pair of lots, and returns the cheapest few that land on target.
-fn simple_swaps(trial: Mix, on_hand: [Supply]) -> List<Mix> {
+fn simple_swaps(book: Book, on_hand: [Supply]) -> List<Mix> {
+  proved require are_from(book, on_hand)
+  claim every mix in result { has_lots_of(book, mix) }
+
+  trial = book.trial
+
   // A lot that can't be used has no sacks to give, so it has to be swapped out whole.
   in_trial = trial.map((id, _) => {
     on_hand.first_where(supply => supply.id == id)
       else Supply { id, free: 0, sack_kilos: 0, sack_cents: 0, margins: [0; limit_count] }
   })
+
+  prove every supply in in_trial { book.lots.has(supply.id) }
 
   var totals = Totals {}
   for supply in in_trial { totals.add(supply, sacks_in(trial, supply.id)) }
@@ -98,6 +108,10 @@ fn simple_swaps(trial: Mix, on_hand: [Supply]) -> List<Mix> {
   overdrawn = in_trial.filter(supply => sacks_in(trial, supply.id) > supply.free)
   var found = List<Exchange>()
   for from in in_trial {
+    invariant every exchange in found {
+      book.lots.has(exchange.from) and book.lots.has(exchange.to)
+    }
+
     if overdrawn.any(other => other.id != from.id) { continue }
     found.append(on_hand.filter_map(to => best_exchange(trial, totals, from, to)))
     found.sort_with((a, b) => a.cost.is_cheaper_than(b.cost))
@@ -108,6 +122,8 @@ fn simple_swaps(trial: Mix, on_hand: [Supply]) -> List<Mix> {
 }
 
 fn best_exchange(trial: Mix, totals: Totals, from: Supply, to: Supply) -> Exchange? {
+  claim if result is some(found) { found.from == from.id and found.to == to.id }
+
   if from.id == to.id { return none }
 
   // Each sack that's exchanged moves a margin by the same step, so each limit bounds their number.
@@ -140,6 +156,8 @@ fn exchange_of(sacks: Int, totals: Totals, from: Supply, to: Supply) -> Exchange
 }
 
 fn Exchange.applied_to(self, trial: Mix) -> Mix {
+  claim every id, _ in result { trial.has(id) or id == @from or id == @to }
+
   var mix = copy trial
   set_sacks(edit mix, @from, sacks_in(trial, @from) - @sacks)
   set_sacks(edit mix, @to, sacks_in(trial, @to) + @sacks)
