@@ -23,28 +23,44 @@ pub type Outcome = solved(amounts: List<F64>) | impossible | stalled
 // The variables are numbered with the amounts first, and then the rows' sums. Each row of the
 // tableau gives one basic variable as a weighted sum of the others, which rest at a bound.
 pub type Program {
-  costs: List<F64>,
+  pub readonly costs: List<F64>,
   rows: List<Row>,
-  tableau: List<List<F64>> = [],
+  tableau: List<List<F64>>,
   // What raising each resting variable by 1 would add to the cost.
-  reduced_costs: List<F64> = [],
-  basic: List<Size> = [],
-  resting: List<Size> = [],
+  reduced_costs: List<F64>,
+  basic: List<Size>,
+  resting: List<Size>,
   pivots_since_restart: Int = 0,
-  // About how many multiplications it has done, for a caller that limits its time.
+  // About how many multiplications it has done, for a caller that limits its time. It stops at
+  // the largest Int, which no limit is above.
   pub readonly work: Int = 0,
 }
+  claim @rows.size > 0 and @tableau.size == @rows.size and @basic.size == @rows.size
+  claim @reduced_costs.size == @costs.size and @resting.size == @costs.size
+  claim every row in @rows { row.weights.size == @costs.size }
+  claim every row in @tableau { row.size == @costs.size }
+  claim every variable in @basic { variable < @costs.size + @rows.size }
+  claim every variable in @resting { variable < @costs.size + @rows.size }
 
 pub fn Program.new(take costs: List<F64>, take rows: List<Row>) -> Program {
-  require rows.all(row => row.weights.size == costs.size)
+  require rows.size > 0 and rows.all(row => row.weights.size == costs.size)
+  claim never panics
+  claim result.costs.size == costs.size and result.work == 0
 
-  var program = Program { costs, rows }
-  program.restart()
-  program
+  Program {
+    tableau: rows.map(row => copy row.weights),
+    reduced_costs: costs,
+    resting: List.filled_by(costs.size, column => column),
+    basic: List.filled_by(rows.size, row => costs.size + row),
+    costs,
+    rows,
+  }
 }
 
 pub fn Program.set_costs(edit self, take costs: List<F64>) {
   require costs.size == @costs.size
+  claim never panics
+  claim @costs.size == old @costs.size and @work == old @work
 
   @costs = costs
   @reduced_costs = @resting.map(variable => @cost_of(variable))
@@ -59,16 +75,17 @@ fn Program.cost_of(self, variable: Size) -> F64 {
   if variable < @costs.size { @costs[variable] } else { 0.0 }
 }
 
-fn Program.restart(edit self) {
-  @tableau = @rows.map(row => copy row.weights)
-  @reduced_costs = @costs
-  @resting = List.filled_by(@costs.size, column => column)
-  @basic = List.filled_by(@rows.size, row => @costs.size + row)
-  @pivots_since_restart = 0
-}
+fn Program.restart(edit self) { self = Program { ..Program.new(@costs, @rows), work: @work } }
 
 pub fn Program.minimize(edit self, amount_bounds: [Bounds]) -> Outcome {
   require amount_bounds.size == @costs.size
+  claim never panics
+  claim terminates
+  claim @costs.size == old @costs.size
+  claim if result is :solved(amounts) { amounts.size == @costs.size }
+
+  // So a caller that limits the work makes only so many calls.
+  claim @work > old @work or @work == Int.max_value()
 
   if @pivots_since_restart > pivots_between_restarts * @costs.size { @restart() }
   bounds = amount_bounds + @rows.map(row => row.bounds)
@@ -80,7 +97,7 @@ pub fn Program.minimize(edit self, amount_bounds: [Bounds]) -> Outcome {
   })
 
   for _ in 0..max_pivots_per_variable * bounds.size {
-    @work += @rows.size * bounds.size
+    @work = @work.saturating_add(@rows.size.saturating_mul(bounds.size))
     basic_values = @tableau.map(row => dot(row, resting_values))
     (row, bound) =
       @worst_row(basic_values, bounds) else return :solved(@amounts(basic_values, resting_values))
