@@ -6,7 +6,8 @@
 // so the linear program minimizes `cost - best_ratio * weight`, which is negative just for better
 // blends.
 import ./simplex { Bounds, Program, Row }
-import ./supplies { Margins, limit_count }
+import ./supplies { Margins, limit_count, max_margin }
+import ./tea { Sacks, max_lots }
 
 // An amount this near a whole number is taken to be it.
 const whole_tolerance = 1e-7
@@ -17,7 +18,7 @@ const least_gain = 1e-6
 const aiming_rounds = 3
 
 // `cost` and `weight` are for one sack. Every blend's weight has to be above 0.
-pub data Ingredient { least: Int, most: Int, margins: Margins, cost: F64, weight: F64 }
+pub data Ingredient { least: Sacks, most: Sacks, margins: Margins, cost: F64, weight: F64 }
   where least <= most
 
 pub data Answer {
@@ -37,7 +38,7 @@ fn is_more_promising(a: Pending, b: Pending) -> Bool { a.promise < b.promise }
 
 type Search {
   ingredients: [Ingredient],
-  total: Int,
+  total: Size,
   program: Program,
   branches: List<Branch> = [],
   pending: Heap<Pending> = Heap(),
@@ -48,6 +49,16 @@ type Search {
   own_work: Int = 0,
 }
   claim if @best is some(sacks) { meets_rules(@ingredients, @total, sacks) }
+  claim @program.costs.size == @ingredients.size <= max_lots
+    and @program.work >= 0
+    and @own_work >= 0
+  // A branch comes after its parent, so following the parents ends.
+  claim every at, branch in @branches {
+    branch.ingredient < @ingredients.size and if branch.parent is some(parent) { parent < at }
+  }
+  claim every later in @pending.unordered() { later.branch < @branches.size }
+
+spec fn work_done(search: Search) -> Int { search.program.work + search.own_work }
 
 // There's a number of sacks within the bounds for each ingredient, they add up to the total, and
 // the blend is on the right side of every limit.
@@ -68,7 +79,10 @@ pub spec fn margin_up_to(ingredients: [Ingredient], sacks: [Int], count: Int, li
 
 // `start` is returned unless a better blend is found, or it breaks a rule. `max_work` is in
 // multiplications.
-pub fn solve(ingredients: [Ingredient], total: Int, start: List<Int>?, max_work: Int) -> Answer {
+pub fn solve(ingredients: [Ingredient], total: Size, start: List<Int>?, max_work: Int) -> Answer {
+  require ingredients.size <= max_lots
+  claim never panics
+  claim terminates
   claim if result.sacks is some(sacks) { meets_rules(ingredients, total, sacks) }
 
   program = Program.new(ingredients.map(ingredient => ingredient.cost), rows(ingredients, total))
@@ -76,6 +90,8 @@ pub fn solve(ingredients: [Ingredient], total: Int, start: List<Int>?, max_work:
   search.aim_at_fractional_best()
   search.dive(none, max_work)
   while search.has_time(max_work) and search.pending.pop(is_more_promising) is some(next) {
+    decreases max_work - work_done(search)
+
     search.dive(next.branch, max_work)
   }
 
@@ -90,7 +106,9 @@ pub fn solve(ingredients: [Ingredient], total: Int, start: List<Int>?, max_work:
 }
 
 // One row counts the sacks, and there's one for each limit of the target.
-fn rows(ingredients: [Ingredient], total: Int) -> List<Row> {
+fn rows(ingredients: [Ingredient], total: Size) -> List<Row> {
+  claim result.size > 0 and every row in result { row.weights.size == ingredients.size }
+
   var found: List<Row> = [
     Row {
       weights: ingredients.map(_ => 1.0),
@@ -110,7 +128,7 @@ fn rows(ingredients: [Ingredient], total: Int) -> List<Row> {
 }
 
 fn Search.has_time(edit self, max_work: Int) -> Bool {
-  if @program.work + @own_work < max_work { return true }
+  if @program.work.saturating_add(@own_work) < max_work { return true }
   @is_complete = false
   false
 }
@@ -132,8 +150,18 @@ fn Search.aim_at(edit self, ratio: F64) {
 // Follows the nearer side of each split, which soon leads to a whole blend, and leaves the other
 // side for later.
 fn Search.dive(edit self, from: Size?, max_work: Int) {
+  proved require if from is some(at) { at < @branches.size }
+  claim never panics
+  claim terminates
+  claim identical(@ingredients, old @ingredients) and @total == old @total
+  claim work_done(self) > work_done(old self) or work_done(self) >= max_work
+
   var branch = from, bounds = @bounds_at(from)
   while @has_time(max_work) {
+    invariant bounds.size == @ingredients.size
+    invariant if branch is some(at) { at < @branches.size }
+    decreases max_work - work_done(self)
+
     amounts = match @program.minimize(bounds) {
       :solved(found) => found
       :impossible => return
@@ -150,7 +178,8 @@ fn Search.dive(edit self, from: Size?, max_work: Int) {
       branch = @add_branch(Branch { parent: branch, ingredient: at, bounds: nearer })
       bounds[at] = nearer
     } else {
-      sacks = amounts.map(amount => amount.round().to_int() else panic("an amount has bounds"))
+      // An amount that isn't a number is left out, and then the blend isn't allowed.
+      sacks = amounts.filter_map(amount => amount.round().to_int())
       if not @is_allowed(sacks) { return @give_up_on_branch() }
 
       // A better blend changes the costs, so the same branch is solved again.
@@ -163,19 +192,30 @@ fn Search.dive(edit self, from: Size?, max_work: Int) {
 fn Search.give_up_on_branch(edit self) { @is_complete = false }
 
 fn Search.add_branch(edit self, branch: Branch) -> Size {
+  proved require branch.ingredient < @ingredients.size
+  proved require if branch.parent is some(parent) { parent < @branches.size }
+
   @branches.push(branch)
   @branches.size - 1
 }
 
 fn Search.bounds_at(edit self, branch: Size?) -> List<Bounds> {
+  proved require if branch is some(at) { at < @branches.size }
+  claim never panics
+  claim terminates
+  claim result.size == @ingredients.size and @own_work >= old @own_work
+
   var bounds = @ingredients.map(each => Bounds { low: F64(each.least), high: F64(each.most) })
   var next = branch
   while next is some(at) {
+    invariant if next is some(later) { later < @branches.size }
+    decreases if next is some(later) { later + 1 } else { 0 }
+
     step = @branches[at]
     edit own = bounds[step.ingredient]
     own = Bounds { low: max(own.low, step.bounds.low), high: min(own.high, step.bounds.high) }
     next = step.parent
-    @own_work += limit_count
+    @own_work = @own_work.saturating_add(limit_count)
   }
 
   bounds
@@ -207,6 +247,7 @@ fn Search.cost_and_weight(self, amounts: [F64]) -> (F64, F64) {
 
 // This is exact, so a blend on the very edge of a range counts, and one just outside doesn't.
 fn Search.is_allowed(self, sacks: [Int]) -> Bool {
+  claim never panics
   claim result == meets_rules(@ingredients, @total, sacks)
 
   if sacks.size != @ingredients.size { return false }
@@ -215,6 +256,10 @@ fn Search.is_allowed(self, sacks: [Int]) -> Bool {
   for at, ingredient in @ingredients {
     invariant every limit in 0..limit_count {
       margins[limit] == margin_up_to(@ingredients, sacks, at, limit)
+    }
+
+    invariant every limit in 0..limit_count {
+      -at * 9999 * max_margin <= margins[limit] <= at * 9999 * max_margin
     }
 
     if not ingredient.least <= sacks[at] <= ingredient.most { return false }

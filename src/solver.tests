@@ -3,7 +3,12 @@ import random
 const ample_work = 10_000_000
 
 // Only the first limit matters.
-fn ingredient(cost: F64, margin: Int, least: Int = 0, weight: F64 = 1.0) -> Ingredient {
+fn ingredient(
+  cost: F64,
+  margin: supplies.Margin,
+  least: Sacks = 0,
+  weight: F64 = 1.0,
+) -> Ingredient {
   Ingredient { least, most: 10, margins: [margin, 0, 0, 0, 0, 0], cost, weight }
 }
 
@@ -45,7 +50,7 @@ test "a search that runs out of time says so, and keeps what it has" {
 // Its scores are up to 2.5 either side of the middle of ranges that are 0.4 wide.
 fn random_lot(edit rng: random.Rng) -> Ingredient {
   kilos = 50 + rng.below(26)
-  var margins = [0; limit_count], cents = 250 + rng.below(50)
+  var margins: Margins = [0; limit_count], cents = 250 + rng.below(50)
   for quality in 0..3 {
     above = rng.below(51) - 25
     (margins[2 * quality], margins[2 * quality + 1]) = (kilos * (2 + above), kilos * (2 - above))

@@ -8,7 +8,9 @@ pub const limit_count = 6
 
 // How far one sack is on the right side of each limit, in kilos times tenths of a mark. A blend is
 // on target when its sacks' margins add up to 0 or more for every limit.
-pub type Margins = [Int; limit_count]
+pub type Margins = [Margin; limit_count]
+pub type Margin = Int where -max_margin <= it <= max_margin
+pub const max_margin = 999 * 1000
 
 pub data Supply { id: LotId, free: Int, sack_kilos: Int, sack_cents: Int, margins: Margins }
 
@@ -64,7 +66,7 @@ fn margins(lot: Lot, taste: Taste, target: Target) -> Margins {
   proved require lot.taste == taste
   claim every limit in 0..limit_count { result[limit] == blend.sack_margin(lot, target, limit) }
 
-  var found = [0; limit_count]
+  var found: Margins = [0; limit_count]
   for at, quality in Quality.all {
     (score, range) = (taste.score(quality), target.range(quality))
     found[2 * at] = lot.sack_kilos * (score.units - range.low.units)

@@ -2,9 +2,7 @@
 import ./blend { Cost, Portion, is_priced, sack_count, total_cents, total_kilos }
 import ./book { Book, LotId, Mix, has_lots_of, portions_of, sacks_in, set_sacks }
 import ./cheapest { cheapest_mix, usual_work }
-import ./supplies {
-  Margins, Supply, Unready, are_from, can_make_on_target, is_sound, limit_count, supplies,
-}
+import ./supplies { Supply, Unready, are_from, can_make_on_target, is_sound, limit_count, supplies }
 
 // With the cheapest blend of all, that's as many as the dialog shows at once.
 const max_simple_swaps = 7
@@ -77,7 +75,7 @@ spec fn is_fair_swap(book: Book, mix: Mix) -> Bool {
 
 // ## Sacks of one lot for as many of another
 
-data Totals { cents: Int = 0, kilos: Int = 0, margins: Margins = [0; limit_count] }
+data Totals { cents: Int = 0, kilos: Int = 0, margins: [Int; limit_count] = [0; limit_count] }
 
 fn Totals.add(edit self, supply: Supply, sacks: Int) {
   @cents += sacks * supply.sack_cents
