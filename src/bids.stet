@@ -1,7 +1,9 @@
 // The most that a lot is worth paying: the price above which a blend with it is no cheaper than the
 // cheapest blend without it. Both have as many sacks as the trial. The lot's own price is ignored.
 import ./blend { Cost, Portion, is_priced, sack_count, total_cents, total_kilos }
-import ./book { Book, LotId, Mix, existing, has_lots_of, no_lot, portions_of, sacks_in, total_used }
+import ./book {
+  Book, LotId, Mix, existing, has_few_lots, has_lots_of, no_lot, portions_of, sacks_in, total_used,
+}
 import ./cheapest { Found, best_use, cheapest_mix, is_blend_of, usual_work }
 import ./supplies { Supply, Unready, are_from, can_make_on_target, is_sound, supplies, supply_of }
 import ./tea { Lot, Price, Usd, highest_price }
@@ -24,6 +26,8 @@ pub data Estimate { lot: LotId, worth: Worth, is_complete: Bool }
 
 pub fn estimate(book: Book, id: LotId, max_work: Int = usual_work) -> Estimate {
   proved require book.lots.has(id)
+  claim never panics
+  claim terminates
   claim if succeeds and result.worth is :up_to(without, bids) {
     is_sound(book, without) and not without.has(id) and every bid in bids {
       is_sound(book, bid.mix) and is_top_price(book, id, bid, without)
@@ -57,7 +61,7 @@ pub fn estimate(book: Book, id: LotId, max_work: Int = usual_work) -> Estimate {
   if book.lot(id).taste is none { fail Unready.untasted }
   if book.free(id) == 0 { fail Unready.none_free }
 
-  total = book.trial.values().sum()
+  total = book.trial_size()
   others = supplies(book, target).filter(supply => supply.id != id)
   gift = supply_of(book, id, 0, target) else panic("it's tasted, and has sacks free")
 
@@ -76,6 +80,8 @@ pub fn estimate(book: Book, id: LotId, max_work: Int = usual_work) -> Estimate {
   }
 
   if without.has(id) or not can_make_on_target(book, without) { panic(failed_check) }
+  prove every other, _ in without { book.lots.get(other)?.price is not none }
+  prove is_priced(portions_of(book.lots, without))
   cost = blend.cost(book.portions(without)) else panic(failed_check)
   uses = best_uses(proof_only(book), others, gift, total, cost, max_work)
   mixes = uses.filter_map(found => found.mix)
@@ -92,6 +98,7 @@ pub fn estimate(book: Book, id: LotId, max_work: Int = usual_work) -> Estimate {
   }
 }
 
+// No call gets as far as a panic with this, as `estimate` claims.
 const failed_check = "the solver checks its answers exactly"
 
 // The first sacks of a lot are worth the most, but she may have to buy it whole. So this finds its
@@ -101,11 +108,13 @@ fn best_uses(
   book: ProofOnly<Book>,
   others: [Supply],
   lot: Supply,
-  total: Int,
+  total: Size,
   without: Cost,
   max_work: Int,
 ) -> List<Found> {
   proved require are_from(book, others + [lot]) and total > 0
+  claim never panics
+  claim terminates
   claim every found in result {
     if found.mix is some(mix) {
       is_blend_of(book, others + [lot], total, mix) and mix.has(lot.id)
@@ -130,7 +139,7 @@ fn best_uses(
 fn bids_for(book: Book, id: LotId, mixes: [Mix], without: Mix) -> List<Bid> {
   proved require has_lots_of(book, without)
   proved require every mix in mixes {
-    has_lots_of(book, mix) and is_size_of_trial(book, mix) and mix.has(id)
+    has_lots_of(book, mix) and is_sound(book, mix) and is_size_of_trial(book, mix) and mix.has(id)
   }
 
   claim every bid in result {
@@ -155,6 +164,8 @@ fn bids_for(book: Book, id: LotId, mixes: [Mix], without: Mix) -> List<Bid> {
 // None if the mix doesn't save money even when the lot is free.
 fn top_price(book: Book, id: LotId, mix: Mix, without: Mix) -> Price? {
   proved require has_lots_of(book, mix) and has_lots_of(book, without)
+  claim never panics
+  claim terminates
   claim (result is none) == not saves_at(book, id, 0, mix, without)
   claim if result is some(price) { is_top_price(book, id, Bid { mix, price }, without) }
 
@@ -163,6 +174,7 @@ fn top_price(book: Book, id: LotId, mix: Mix, without: Mix) -> Price? {
 
   var saving: Price = 0, too_dear: Price = highest_price
   while too_dear - saving > 0.01 {
+    decreases too_dear.units - saving.units
     invariant saving < too_dear
     invariant saves_at(book, id, saving, mix, without)
     invariant not saves_at(book, id, too_dear, mix, without)
@@ -176,8 +188,10 @@ fn top_price(book: Book, id: LotId, mix: Mix, without: Mix) -> Price? {
 
 fn is_saving(book: Book, id: LotId, price: Price, mix: Mix, without: Mix) -> Bool {
   proved require has_lots_of(book, mix) and has_lots_of(book, without)
+  claim never panics
   claim result == saves_at(book, id, price, mix, without)
 
+  proof has_few_lots(book, mix)
   cost = blend.cost(portions_at(book, id, price, mix)) else return false
   cost_without = blend.cost(book.portions(without)) else return false
   cost.is_cheaper_than(cost_without)
@@ -186,6 +200,7 @@ fn is_saving(book: Book, id: LotId, price: Price, mix: Mix, without: Mix) -> Boo
 // The mix as it would be if she bought the lot at this price.
 pub fn portions_at(book: Book, id: LotId, price: Price, mix: Mix) -> List<Portion> {
   proved require has_lots_of(book, mix)
+  claim never panics
   claim identical(result, bought_at(book, id, price, mix))
   claim result.size == mix.size
   claim every at, entry in mix.entry_list() {

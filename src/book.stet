@@ -84,6 +84,7 @@ pub fn Book.find_lot(self, name: Str) -> LotId? { @ids_by_name.get(unicode.name_
 
 // The sacks of a lot that are in saved blends.
 fn Book.used(self, id: LotId) -> Int {
+  claim never panics
   claim result == total_used(@blends, id)
 
   @blends.sum(saved => saved.mix.get(id) else 0)
@@ -92,6 +93,7 @@ fn Book.used(self, id: LotId) -> Int {
 // The sacks of a lot that no saved blend uses.
 pub fn Book.free(self, id: LotId) -> Int {
   proved require @lots.has(id)
+  claim never panics
   claim result == existing(@lots, id) - total_used(@blends, id)
 
   @lot(id).sacks - @used(id)
@@ -170,6 +172,14 @@ pub fn set_sacks(edit mix: Mix, id: LotId, sacks: Sacks) {
   if sacks == 0 { mix.retain((other, _) => other != id) } else { mix[id] = sacks }
 }
 
+pub fn Book.trial_size(self) -> Size {
+  claim never panics
+  claim result == @trial.values().sum() and (result == 0) == @trial.is_empty()
+
+  proof has_few_lots(self, @trial)
+  @trial.values().sum()
+}
+
 pub fn Book.set_trial_sacks(edit self, id: LotId, sacks: Sacks) {
   proved require @lots.has(id)
   claim identical(self, Book { ..old self, trial: @trial })
@@ -191,13 +201,23 @@ pub fn Book.set_trial(edit self, mix: Mix) {
 
 pub fn Book.portions(self, mix: Mix) -> List<Portion> {
   proved require has_lots_of(self, mix)
+  claim never panics
+  claim result.size <= max_lots
   claim identical(result, portions_of(@lots, mix))
   claim result.size == mix.size
   claim every at, entry in mix.entry_list() {
     result[at].sacks == entry.value and @lots.get(entry.key) == result[at].lot
   }
 
+  proof has_few_lots(self, mix)
   mix.map((id, sacks) => Portion { lot: @lot(id), sacks })
+}
+
+pub proof fn has_few_lots(book: Book, mix: Mix) {
+  require has_lots_of(book, mix)
+  claim mix.size <= max_lots
+
+  pigeonhole(mix.keys(), id => id, book.lots.keys())
 }
 
 // How claims see a mix. Unlike `Book.portions`, this can't panic, so they leave no case out.
@@ -212,6 +232,7 @@ pub const no_lot = Lot { name: "", price: none, sacks: 0, sack_kilos: 1, taste: 
 // Returns a lot of which the mix takes more than is free, if there is one.
 pub fn Book.overdrawn_lot(self, mix: Mix) -> LotId? {
   proved require has_lots_of(self, mix)
+  claim never panics
   claim (result is none) == has_sacks_for(self, mix)
   claim if result is some(id) { @lots.has(id) }
 

@@ -2,7 +2,7 @@
 import ./blend { Cost, total_margin, total_sacks }
 import ./book { Book, Mix, portions_of, sacks_in }
 import ./solver { Ingredient, margin_up_to, meets_rules }
-import ./supplies { Supply, are_from, is_sound, limit_count }
+import ./supplies { Supply, are_few, are_from, is_sound, limit_count }
 
 // The screen waits for a search. This much takes about half a second.
 pub const usual_work = 500_000_000
@@ -14,11 +14,13 @@ pub data Found { mix: Mix?, is_complete: Bool }
 pub fn cheapest_mix(
   book: ProofOnly<Book>,
   on_hand: [Supply],
-  total: Int,
+  total: Size,
   start: Mix,
   max_work: Int,
 ) -> Found {
   proved require are_from(book, on_hand) and total > 0
+  claim never panics
+  claim terminates
   claim if result.mix is some(mix) { is_blend_of(book, on_hand, total, mix) }
 
   ingredients = on_hand.map(supply => Ingredient {
@@ -40,12 +42,14 @@ pub fn best_use(
   others: [Supply],
   lot: Supply,
   least: Int,
-  total: Int,
+  total: Size,
   without: Cost,
   start: Mix,
   max_work: Int,
 ) -> Found {
-  proved require are_from(book, others + [lot]) and total > 0 and least > 0
+  proved require are_from(book, others + [lot]) and 0 < least <= min(lot.free, total)
+  claim never panics
+  claim terminates
   claim if result.mix is some(mix) {
     is_blend_of(book, others + [lot], total, mix) and mix.has(lot.id)
   }
@@ -74,16 +78,19 @@ fn best_mix(
   book: ProofOnly<Book>,
   on_hand: [Supply],
   ingredients: [Ingredient],
-  total: Int,
+  total: Size,
   start: Mix,
   max_work: Int,
 ) -> Found {
   proved require are_from(book, on_hand) and total > 0 and stand_for(ingredients, on_hand)
+  claim never panics
+  claim terminates
   claim if result.mix is some(mix) {
     is_blend_of(book, on_hand, total, mix)
       and every at, supply in on_hand { ingredients[at].least <= sacks_in(mix, supply.id) }
   }
 
+  proof are_few(book, on_hand)
   answer =
     solver.solve(ingredients, total, on_hand.map(supply => sacks_in(start, supply.id)), max_work)
   sacks = answer.sacks else return Found { mix: none, is_complete: answer.is_complete }

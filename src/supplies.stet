@@ -1,7 +1,7 @@
 // The lots that a search may draw on, as the plain numbers that it works with.
 import ./blend
 import ./book { Book, LotId, Mix, existing, has_lots_of, has_sacks_for, portions_of, total_used }
-import ./tea { Lot, Price, Quality, Target, Taste }
+import ./tea { Lot, Price, Quality, Sacks, Target, Taste, max_lots }
 
 // The target sets a floor and a ceiling for each of the three qualities.
 pub const limit_count = 6
@@ -12,7 +12,10 @@ pub type Margins = [Margin; limit_count]
 pub type Margin = Int where -max_margin <= it <= max_margin
 pub const max_margin = 999 * 1000
 
-pub data Supply { id: LotId, free: Int, sack_kilos: Int, sack_cents: Int, margins: Margins }
+pub const max_sack_cents = 999 * tea.highest_price.units
+
+pub data Supply { id: LotId, free: Sacks, sack_kilos: Int, sack_cents: Int, margins: Margins }
+  where 0 <= sack_kilos <= 999 and 0 <= sack_cents <= max_sack_cents
 
 // Why there's nothing to search for.
 pub table Unready | message: Str {
@@ -25,6 +28,7 @@ pub table Unready | message: Str {
 // The lots that are tasted and priced, and have sacks free.
 pub fn supplies(book: Book, target: Target) -> List<Supply> {
   proved require book.target == target
+  claim never panics
   claim are_from(book, result)
   claim every supply in result { book.lots.get(supply.id)?.price is not none }
 
@@ -43,6 +47,7 @@ pub fn supplies(book: Book, target: Target) -> List<Supply> {
 // None if the lot is untasted or has no sacks free.
 pub fn supply_of(book: Book, id: LotId, price: Price, target: Target) -> Supply? {
   proved require book.target == target and book.lots.has(id)
+  claim never panics
   claim (result is not none)
     == (book.lots.get(id)?.taste is not none
       and total_used(book.blends, id) < existing(book.lots, id))
@@ -93,10 +98,18 @@ pub spec fn are_from(book: Book, on_hand: [Supply]) -> Bool {
   on_hand.all_distinct(supply => supply.id) and every supply in on_hand { is_from(book, supply) }
 }
 
+pub proof fn are_few(book: Book, on_hand: [Supply]) {
+  require are_from(book, on_hand)
+  claim on_hand.size <= max_lots
+
+  pigeonhole(on_hand, supply => supply.id, book.lots.keys())
+}
+
 // Whatever a search proposes has to pass this before she sees it. It shares none of the searches'
 // arithmetic.
 pub fn can_make_on_target(book: Book, mix: Mix) -> Bool {
   proved require has_lots_of(book, mix)
+  claim never panics
   claim result == is_sound(book, mix)
 
   target = book.target else return false

@@ -1,8 +1,12 @@
 // The search for cheaper swaps. A swap keeps the trial's number of sacks.
 import ./blend { Cost, Portion, is_priced, sack_count, total_cents, total_kilos }
-import ./book { Book, LotId, Mix, has_lots_of, portions_of, sacks_in, set_sacks }
+import ./book { Book, LotId, Mix, has_few_lots, has_lots_of, portions_of, sacks_in, set_sacks }
 import ./cheapest { cheapest_mix, usual_work }
-import ./supplies { Supply, Unready, are_from, can_make_on_target, is_sound, limit_count, supplies }
+import ./supplies {
+  Supply, Unready, are_from, can_make_on_target, is_sound, limit_count, max_margin, max_sack_cents,
+  supplies,
+}
+import ./tea { max_lots }
 
 // With the cheapest blend of all, that's as many as the dialog shows at once.
 const max_simple_swaps = 7
@@ -13,6 +17,8 @@ pub data Suggestions { mixes: List<Mix>, is_complete: Bool }
 // Returns what the trial could become, the cheapest by the kilo first. If the trial is good as it
 // is, they're all cheaper. If it isn't, they're the cheapest ways to mend it.
 pub fn suggest(book: Book, max_work: Int = usual_work) -> Suggestions {
+  claim never panics
+  claim terminates
   claim if succeeds {
     every mix in result.mixes { is_sound(book, mix) and is_fair_swap(book, mix) }
   }
@@ -38,16 +44,22 @@ pub fn suggest(book: Book, max_work: Int = usual_work) -> Suggestions {
 
   // The cheapest blend of all may change many lots at once.
   start = proposals.first_where(mix => is_worth_suggesting(book, mix)) else book.trial
-  found = cheapest_mix(proof_only(book), on_hand, book.trial.values().sum(), start, max_work)
+  found = cheapest_mix(proof_only(book), on_hand, book.trial_size(), start, max_work)
   if found.mix is some(mix) and not proposals.has(mix) { proposals.insert(0, mix) }
 
-  mixes = proposals.filter(mix => is_worth_suggesting(book, mix))
-  prove every mix in mixes { is_suggestion(book, mix) }
+  var mixes = List<Mix>()
+  for mix in proposals {
+    invariant every kept in mixes { is_suggestion(book, kept) }
+
+    if is_worth_suggesting(book, mix) { mixes.push(mix) }
+  }
+
   Suggestions { mixes, is_complete: found.is_complete }
 }
 
 fn is_worth_suggesting(book: Book, mix: Mix) -> Bool {
   proved require has_lots_of(book, mix)
+  claim never panics
   claim result == is_suggestion(book, mix)
 
   (before, after) = (book.portions(book.trial), book.portions(mix))
@@ -83,14 +95,37 @@ fn Totals.add(edit self, supply: Supply, sacks: Int) {
   for limit in 0..limit_count { @margins[limit] += sacks * supply.margins[limit] }
 }
 
+// These are no larger than the totals of so many lots could be.
+spec fn are_within(totals: Totals, lots: Int) -> Bool {
+  most = lots * 9999
+  0 <= totals.cents <= most * max_sack_cents
+    and 0 <= totals.kilos <= most * 999
+    and every limit in 0..limit_count {
+      -most * max_margin <= totals.margins[limit] <= most * max_margin
+    }
+}
+
+// These totals include the trial's sacks of this supply, and can't overflow in an exchange.
+spec fn can_give(trial: Mix, totals: Totals, from: Supply) -> Bool {
+  are_within(totals, max_lots) and sacks_in(trial, from.id) * from.sack_kilos <= totals.kilos
+}
+
 data Exchange { from: LotId, to: LotId, sacks: Int, cost: Cost }
+
+// The trial has the sacks to give, and room for those that it gets.
+spec fn fits(exchange: Exchange, trial: Mix) -> Bool {
+  0 < exchange.sacks <= sacks_in(trial, exchange.from)
+    and sacks_in(trial, exchange.to) + exchange.sacks <= 9999
+}
 
 // Tries every pair of lots, and returns the cheapest few that land on target.
 fn simple_swaps(book: Book, on_hand: [Supply]) -> List<Mix> {
   proved require are_from(book, on_hand)
+  claim never panics
   claim every mix in result { has_lots_of(book, mix) }
 
   trial = book.trial
+  proof has_few_lots(book, trial)
 
   // A lot that can't be used has no sacks to give, so it has to be swapped out whole.
   in_trial = trial.map((id, _) => {
@@ -101,17 +136,27 @@ fn simple_swaps(book: Book, on_hand: [Supply]) -> List<Mix> {
   prove every supply in in_trial { book.lots.has(supply.id) }
 
   var totals = Totals {}
-  for supply in in_trial { totals.add(supply, sacks_in(trial, supply.id)) }
+  for at, supply in in_trial {
+    invariant are_within(totals, at)
+    invariant every done in 0..at {
+      sacks_in(trial, in_trial[done].id) * in_trial[done].sack_kilos <= totals.kilos
+    }
+
+    totals.add(supply, sacks_in(trial, supply.id))
+  }
 
   overdrawn = in_trial.filter(supply => sacks_in(trial, supply.id) > supply.free)
   var found = List<Exchange>()
   for from in in_trial {
     invariant every exchange in found {
-      book.lots.has(exchange.from) and book.lots.has(exchange.to)
+      book.lots.has(exchange.from) and book.lots.has(exchange.to) and fits(exchange, trial)
     }
 
     if overdrawn.any(other => other.id != from.id) { continue }
-    found.append(on_hand.filter_map(to => best_exchange(trial, totals, from, to)))
+    for to in on_hand {
+      if best_exchange(trial, totals, from, to) is some(exchange) { found.push(exchange) }
+    }
+
     found.sort_with((a, b) => a.cost.is_cheaper_than(b.cost))
     found.truncate(max_simple_swaps)
   }
@@ -120,7 +165,11 @@ fn simple_swaps(book: Book, on_hand: [Supply]) -> List<Mix> {
 }
 
 fn best_exchange(trial: Mix, totals: Totals, from: Supply, to: Supply) -> Exchange? {
-  claim if result is some(found) { found.from == from.id and found.to == to.id }
+  proved require can_give(trial, totals, from) and to.sack_kilos > 0
+  claim never panics
+  claim if result is some(found) {
+    found.from == from.id and found.to == to.id and fits(found, trial)
+  }
 
   if from.id == to.id { return none }
 
@@ -154,6 +203,8 @@ fn exchange_of(sacks: Int, totals: Totals, from: Supply, to: Supply) -> Exchange
 }
 
 fn Exchange.applied_to(self, trial: Mix) -> Mix {
+  proved require fits(self, trial)
+  claim never panics
   claim every id, _ in result { trial.has(id) or id == @from or id == @to }
 
   var mix = copy trial
