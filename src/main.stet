@@ -6,6 +6,7 @@ import io
 import screen_io { ScreenIo }
 import system
 import terminal
+import unix
 import extra/term_ui as ui
 import ./app { App }
 import ./book { Book }
@@ -52,9 +53,10 @@ fn autosave(file: Path, edit app: App) {
   }
 }
 
-// Takes over the terminal, runs the view until it ends, and then puts the terminal back.
-fn run_on_screen(file: Path, edit app: App) -> ui.Ending {
-  (ending, received) = terminal.full_screen(time_to_stop, screen => with ScreenIo = screen.io() {
+// Takes over the terminal, runs the view until it ends, and then puts the terminal back. Also
+// returns the signal that stopped it, if one did.
+fn run_on_screen(file: Path, edit app: App) -> (ui.Ending, unix.SignalKind?) {
+  terminal.full_screen(time_to_stop, screen => with ScreenIo = screen.io() {
     ui.run(edit app, (edit draft, edit provider) => with ui.View = edit provider {
       view.show(edit draft)
       autosave(file, edit draft)
@@ -62,10 +64,6 @@ fn run_on_screen(file: Path, edit app: App) -> ui.Ending {
   }) catch e {
     fail Failure { message: "can't use the terminal: {e}" }
   }
-
-  // If a signal stopped the program, it exits by that signal once main has returned.
-  if received is some(signal) { Signals.exit_with_signal(signal) }
-  ending
 }
 
 fn run(folder: Path) -> ui.Ending {
@@ -82,13 +80,17 @@ fn run(folder: Path) -> ui.Ending {
 
   file: Path = "{folder}/book.json"
   var app = App.new(load(file))
-  outcome = run_on_screen(file, edit app) catch failure {
+  (ending, received) = run_on_screen(file, edit app) catch failure {
     save_or_print(file, edit app)
     fail failure
   }
 
   save_or_print(file, edit app)
-  outcome
+
+  // The program then exits by that signal once main has returned. This comes after the save, so
+  // that a failure to save still exits with 1.
+  if received is some(signal) { Signals.exit_with_signal(signal) }
+  ending
 }
 
 // This is the last chance to keep her work.

@@ -118,3 +118,88 @@ test "a file that isn't a book is left alone" with scenarios {
     expect read_file(book_file) == "shopping list"
   })
 }
+
+test "every kind of change is on the disk as soon as it's shown" with scenarios {
+  on_machine(() => {
+    program = open()
+    press(program, add_kericho + "t5\t7\t5\t7\t5\t7\r", "5.0–7.0")
+    expect saved_book().lots.size == 1 and saved_book().target is not none
+    press(program, "1", "1 sack")
+    press(program, "5", "15 sacks")
+    expect saved_book().trial.values() == [15]
+    press(program, "vWeek 1\r", "Saved Week 1")
+    expect saved_book().blends.size == 1
+    press(program, "ld", "Deleted Week 1")
+    expect saved_book().blends.is_empty()
+    press(program, "u", "Undone.")
+    expect saved_book().blends.size == 1
+  })
+}
+
+test "a save that failed is tried again every 2 seconds, even under a dialog" with scenarios {
+  on_machine(() => {
+    program = open()
+    set_disk_fault(:full)
+    press(program, add_kericho + "t", "NOT SAVED")
+    wait(5s)
+    expect screen(program).contains("NOT SAVED") and screen(program).contains("House taste")
+
+    set_disk_fault(:ok)
+    wait(2100ms)
+    expect not screen(program).contains("NOT SAVED") and saved_book().lots.size == 1
+  })
+}
+
+type WayOut = q | ctrl_c | sigterm
+
+fn leave(program: HostProcess, way: WayOut) -> Int? {
+  match way {
+    :q => program.type_text("q")
+    :ctrl_c => program.type_text("\x03")
+    :sigterm => program.signal(:term)
+  }
+
+  program.wait_for_exit(10s)
+}
+
+test "however she leaves, a save that failed is tried once more" with scenarios {
+  way = each(WayOut.all)
+  on_machine(() => {
+    program = open()
+    set_disk_fault(:full)
+    press(program, add_kericho, "NOT SAVED")
+
+    set_disk_fault(:ok)
+    _ = leave(program, way)
+    expect saved_book().lots.size == 1
+  })
+}
+
+test "however she leaves, a book that still can't be saved is printed" with scenarios {
+  (way, exit_code) = each((WayOut.q, 1), (WayOut.ctrl_c, 1), (WayOut.sigterm, 1))
+  on_machine(() => {
+    program = open()
+    set_disk_fault(:full)
+    press(program, add_kericho, "NOT SAVED")
+    expect leave(program, way) == exit_code
+    expect program.terminal_output().contains(`"name": "Kericho"`)
+    expect program.terminal_output().contains("can't save the book")
+  })
+}
+
+test "a book that can't be read isn't taken for an empty one" with scenarios {
+  on_machine(() => {
+    write_file("{book_file}/in the way", "")
+    result = run_command("")
+    expect result.exit_code == 1 and result.stderr.contains("can't read the book")
+  })
+}
+
+test "of several windows that open at once, just one gets the book" with scenarios {
+  on_machine(() => {
+    windows = List.filled_by(3, _ => start_command("", has_terminal: true))
+    wait(1s)
+    expect windows.count(window => window.exit_code() is none) == 1
+    expect windows.count(window => screen(window).contains("open in another window")) == 2
+  })
+}
