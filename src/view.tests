@@ -450,3 +450,83 @@ test "after any keys, the book reads back from its file, and undo retraces it" (
 
   expect desk.app.book == books[0]
 }
+
+// ## What the figures say
+
+test "each quality is shown against its own range" {
+  var desk = Desk.new()
+  shown = desk.press("aKericho\t3\t20\t\t2\t5\t9\rt3\t4\t4.5\t5.5\t6\t7.5\r1")
+  expect shown.contains("Color 2.00 3.0–4.0 ●······━━━━━━━······· 1.00 too low")
+  expect shown.contains("Briskness 5.00 4.5–5.5 ·······━━━●━━━······· on target")
+  expect shown.contains("Body 9.00 6.0–7.5 ·······━━━━━━━······● 1.50 too high")
+
+  reopened = desk.press("t")
+  expect reopened.contains("Color from 3.0 Color to 4.0")
+  expect reopened.contains("Body from 6.0 Body to 7.5")
+}
+
+test "both ends of a range are shown as on target, and the least miss isn't" {
+  (kericho, nandi, row) = each(
+    (5, 15, "5.00 5.0–7.0 ·······●━━━━━━······· on target"),
+    (15, 5, "7.00 5.0–7.0 ·······━━━━━━●······· on target"),
+    (1000, 3001, "4.99 5.0–7.0 ······●━━━━━━━······· 0.01 too low"),
+    (3001, 1000, "7.01 5.0–7.0 ·······━━━━━━━●······ 0.01 too high"),
+  )
+  var desk = Desk.with_two_lots()
+  expect desk.press(set_target + "{kericho}{down}{nandi}").contains("Color {row}")
+}
+
+test "a trial is marked just when it takes more sacks than are free" {
+  var desk = Desk.with_two_lots()
+  expect desk.press("20\r").contains("20 20 20 │")
+  expect desk.press("+").contains("20 20 !21 │")
+  expect desk.press("9999+").contains("20 20 !9999 │")
+}
+
+test "a blend that's untasted, or has no target to meet, is saved with a warning" {
+  var desk = Desk.with_two_lots()
+  expect desk.press("1vOne\r").contains("Saved One, though it isn't known to be on target.")
+  expect desk.press(set_target + "aMeru\t2\t5\r1vTwo\r").contains("Saved Two, though it isn't")
+}
+
+test "a saved blend goes by its lots and the target as they are now" {
+  var desk = Desk.with_two_lots()
+  _ = desk.press(set_target + "10" + down + "10vOne\r")
+  _ = desk.press("e\t{erase_field}1\t\t\t{erase_field}2\rt{erase_field}5.5\r")
+  listed = desk.press("l")
+  expect listed.contains("One 20 sacks · 1,200 kg · $2,400.00 · $2.000/kg")
+  expect listed.contains("Color 5.00 5.5–7.0") and listed.contains("0.50 too low")
+}
+
+test "a mend that can't be called a saving isn't" {
+  (price, effect) = each(("2", "same cost"), ("", "$2.000/kg"))
+  var desk = Desk.new()
+  _ = desk.press(set_target + "aEven\t2\t20\t\t6\t6\t6\raMeru\t{price}\t20\r10")
+  expect desk.press("s").contains("10 × Meru → 10 × Even {effect} │")
+}
+
+test "a lot that's needed is shown with the blend that needs it, and Enter takes that" {
+  // Its price is ignored, so the blend has as much of it as the target allows.
+  var desk = Desk.with_two_lots()
+  valued = desk.press(set_target + "20w")
+  expect valued.contains("Kericho is needed.") and valued.contains("5 × Nandi, 15 × Kericho")
+  _ = desk.press("\r")
+  expect desk.trial() == [15, 5]
+}
+
+test "a lot that's worth nothing gets no bid" {
+  var desk = Desk.new()
+  _ = desk.press(set_target + "aEdge\t3\t20\t\t5\t5\t5\r10aWeak\t\t20\t\t4\t4\t4\r")
+  expect desk.press("w").contains("No blend was found in which Weak saves money, even as a gift.")
+  expect desk.press("\r").contains("Weak auction") and desk.trial() == [10, 0]
+}
+
+test "a lot is dimmed just when it has no sacks free" {
+  var desk = Desk.with_two_lots()
+  _ = desk.press("20vAll\raMeru\t2\t5\r")
+  edit app = desk.app
+  frame = desk.session.render((edit provider) => with ui.View = edit provider { show(edit app) })
+  dimmed = frame.runs().flat_map(runs => runs.filter(run => run.style.dim))
+  expect dimmed.any(run => run.text.contains("Kericho"))
+  expect not dimmed.any(run => run.text.contains("Nandi"))
+}
