@@ -105,3 +105,17 @@ trial = {f"Lot {number}": 9999 for number in range(500)}
 book = {"target": target(70, 75), "lots": lots, "blends": [], "trial": trial}
 steps = [(END + "w", "What the lot is worth")] + week_steps("")[1:]
 check_last_blend(run("limits", book, steps), 500 * 9999)
+
+# A book opens with the most lots that it can hold. With one more, it's refused and left alone.
+lots = [{"name": f"Lot {number}", "sacks": 1, "sack_kilos": 60} for number in range(900_000)]
+book = {"lots": lots, "blends": [], "trial": {}}
+saved = run("most-lots", book, [(END + "1", "cost unknown")])
+assert len(saved["lots"]) == 900_000 and saved["trial"] == {"Lot 899999": 1}
+
+lots.append({"name": "Extra", "sacks": 1, "sack_kilos": 60})
+with open("most-lots/book.json", "w") as file:
+    file.write(json.dumps(book))
+refused = subprocess.run([os.environ["PROGRAM"], "most-lots"], capture_output=True, text=True)
+assert refused.returncode == 1 and "more than 900,000 lots" in refused.stderr, refused
+with open("most-lots/book.json") as file:
+    assert file.read() == json.dumps(book)
