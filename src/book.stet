@@ -80,7 +80,15 @@ pub spec fn has_lots_of(book: Book, mix: Mix) -> Bool {
   every id, _ in mix { book.lots.has(id) }
 }
 
-pub fn Book.find_lot(self, name: Str) -> LotId? { @ids_by_name.get(unicode.name_key(name)) }
+pub fn Book.find_lot(self, name: Str) -> LotId? {
+  claim every id, lot in @lots {
+    (result == id) == (unicode.name_key(lot.name) == unicode.name_key(name))
+  }
+
+  claim if result is some(id) { @lots.has(id) }
+
+  @ids_by_name.get(unicode.name_key(name))
+}
 
 // The sacks of a lot that are in saved blends.
 fn Book.used(self, id: LotId) -> Int {
@@ -165,7 +173,11 @@ spec fn only_lot_changed(before: Book, after: Book, id: LotId) -> Bool {
 
 // ## The trial
 
-pub fn sacks_in(mix: Mix, id: LotId) -> Sacks { mix.get(id) else 0 }
+pub fn sacks_in(mix: Mix, id: LotId) -> Sacks {
+  claim if mix.has(id) { result == mix[id] } else { result == 0 }
+
+  mix.get(id) else 0
+}
 
 // A mix never lists a lot that it takes nothing from.
 pub fn set_sacks(edit mix: Mix, id: LotId, sacks: Sacks) {
