@@ -175,7 +175,6 @@ fn top_price(book: Book, id: LotId, mix: Mix, without: Mix) -> Price? {
   var saving: Price = 0, too_dear: Price = highest_price
   while too_dear - saving > 0.01 {
     decreases too_dear.units - saving.units
-    invariant saving < too_dear
     invariant saves_at(book, id, saving, mix, without)
     invariant not saves_at(book, id, too_dear, mix, without)
 

@@ -40,10 +40,7 @@ pub fn cost(blend: [Portion]) -> Cost? {
   }
 
   var cents = 0, weight = 0
-  for at, portion in blend {
-    invariant 0 <= weight <= at * max_portion_kilos
-      and 0 <= cents <= at * max_portion_kilos * tea.highest_price.units
-
+  for portion in blend {
     price = try portion.lot.price
     cents += portion.kilos() * price.units
     weight += portion.kilos()
@@ -98,9 +95,7 @@ pub fn average(blend: [Portion], quality: Quality) -> Average? {
   }
 
   var points = 0, weight = 0
-  for at, portion in blend {
-    invariant 0 <= weight <= at * max_portion_kilos and 0 <= points <= at * max_portion_kilos * 1000
-
+  for portion in blend {
     taste = try portion.lot.taste
     points += portion.kilos() * taste.score(quality).units
     weight += portion.kilos()

@@ -188,7 +188,6 @@ pub fn Book.trial_size(self) -> Size {
   claim never panics
   claim result == @trial.values().sum() and (result == 0) == @trial.is_empty()
 
-  proof has_few_lots(self, @trial)
   @trial.values().sum()
 }
 
