@@ -36,25 +36,50 @@ A search for swaps stops after about half a second, and an estimate after about 
 ample for 60 lots. The screen says so if one was cut short.
 
 ## What's proved
+**The book**
 - Blends use whole sacks, and all saved blends together never use more of a lot than exists, even in
   a book that was read from an edited file.
-- A blend's cost and its weight-averaged scores are added up exactly. A score is never rounded into
-  its range, or out of it.
+- Every lot in a blend or the trial is in the book, and no two lots have the same name. Nothing on
+  the screen, in a search or in a save looks up a lot that's gone.
+- Adding, editing or deleting a lot, or saving a blend, is refused just when a rule says so, and the
+  book is then as it was. Otherwise it leaves the other lots and the other saved blends alone.
+
+**The figures**
+- A blend's cost and its weight-averaged scores are added up exactly, and can't overflow.
+- The cost of a kilo and a saving are rounded to the nearest. A score is rounded by less than 0.01,
+  and never into its range or out of it.
+
+**The searches**
 - A suggested swap keeps every weight-averaged score within its range, has no untasted or unpriced
   lot, uses only free sacks, and keeps the number of sacks. If the trial was already priced, on
   target and within the free sacks, the swap is cheaper by the kilo.
 - At a price that's given for a lot, the blend that's given with it is cheaper by the kilo than the
   one without the lot, and at a cent more it isn't, unless the price is the highest that can be
-  entered. Both blends are tasted, on target and within the free sacks.
+  entered. The first price is the highest of those given.
+- Every blend in an estimate is tasted, on target and within the free sacks, and has as many sacks as
+  the trial. Those that are offered with the lot use some of it, and the one without it uses none.
+- For any book, both searches end and never panic. They refuse only for want of a target or a trial,
+  or, to value a lot, of its tasting or a free sack.
+- The swaps or bids in an open dialog hold for the book as it is now. Accepting one, or a saved
+  blend, makes the selected blend the trial.
 
-The searches themselves aren't proved. The rules for what they find hold because each proposed blend
-is checked exactly, on every call, and it's that check that's proved.
+**Where the proofs stop**
+- The searches propose blends by floating-point arithmetic, and each proposal is checked exactly, on
+  every call. It's those checks that are proved, so a search that found nothing would pass too.
+- They don't say how long a search takes. They assume that memory doesn't run out, and that the
+  library's comparison of names returns.
+- They end at the values that the screen is given. The rest of the program isn't proved never to
+  panic. A panic on the screen undoes that one key, and the last row says so.
 
 ## What's only tested
-- That the searches find the cheapest blend and the highest price. They're compared with trying every
-  blend on hundreds of small books, and run on books of thousands of lots.
-- The screen, the forms, undo, and the figure given for a saving.
-- Saving and loading, including a full disk, a power cut and a second window.
+- That the searches find the cheapest blend and the highest price, or else say that they were cut
+  short. They're compared with trying every blend on hundreds of small books, cut short at several
+  points on those, and run on books of thousands of lots.
+- The screen: that each figure is drawn in its place, that the keys act on the selected lot, swap,
+  bid or saved blend, and that a search that was cut short carries its warning.
+- The forms, and undo, for each kind of change and back to its limit.
+- That the file holds the book, and reads back the same.
+- Saving, including a full disk, a power cut, Ctrl-C, SIGTERM and a second window.
 
 ## Where things are
 | In src/ | |
