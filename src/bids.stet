@@ -219,15 +219,23 @@ pub fn portions_at(book: Book, id: LotId, price: Price, mix: Mix) -> List<Portio
 
 // What the screen relies on while it shows an estimate.
 pub spec fn holds_for(book: Book, estimate: Estimate) -> Bool {
-  book.lots.has(estimate.lot) and match estimate.worth {
-    :up_to(without, bids) => has_lots_of(book, without) and bids.size > 0 and every bid in bids {
-      has_lots_of(book, bid.mix)
-        and is_sound(book, bid.mix)
-        and is_top_price(book, estimate.lot, bid, without)
-    }
-    :needed(mix) => has_lots_of(book, mix) and is_sound(book, mix)
+  id = estimate.lot
+  book.lots.has(id) and match estimate.worth {
+    :up_to(without, bids) => can_replace_trial(book, without)
+      and not without.has(id)
+      and bids.size > 0
+      and every bid in bids {
+        can_replace_trial(book, bid.mix)
+          and bid.mix.has(id)
+          and is_top_price(book, id, bid, without)
+      }
+    :needed(mix) => can_replace_trial(book, mix) and mix.has(id)
     :nothing | :no_blend => true
   }
+}
+
+spec fn can_replace_trial(book: Book, mix: Mix) -> Bool {
+  has_lots_of(book, mix) and is_sound(book, mix) and is_size_of_trial(book, mix)
 }
 
 spec fn is_size_of_trial(book: Book, mix: Mix) -> Bool {
