@@ -1,6 +1,6 @@
 import ./model { all_mixes, cents_a_kilo, is_good, lowest_cost, small_book }
 import ./samples { lot, target }
-import ./tea { Lot }
+import ./tea { Lot, Range, Target, Taste, Tenths, Usd }
 
 // The trial starts with ten sacks of the first lot.
 fn book_of(lots: [Lot]) -> Book {
@@ -111,4 +111,33 @@ test "a search that's cut short at any point says so, or else has missed nothing
   }
 
   expect complete > 50 and missed > 50
+}
+
+test "the only blend on target is found, though it's on the very edge of a range" {
+  var book = Book.new()
+  for at, (price, sacks, color, briskness, body) in [
+    (300, 40, 501, 1000, 499),
+    (190, 4, 1, 501, 499),
+    (320, 1, 999, 499, 500),
+    (240, 1, 999, 500, 1000),
+    (310, 2, 500, 499, 1),
+    (210, 1, 499, 499, 0),
+  ] {
+    taste = Taste {
+      color: Tenths.units(color),
+      briskness: Tenths.units(briskness),
+      body: Tenths.units(body),
+    }
+
+    _ = book.add_lot(Lot { ..lot("Lot {at}", Usd.units(price), none, sacks), taste })
+  }
+
+  book.target = Target {
+    color: Range { low: 21.5, high: 21.5 },
+    briskness: Range { low: 57.1, high: 57.2 },
+    body: Range { low: 35.6, high: 35.7 },
+  }
+
+  book.set_trial_sacks(LotId(0), 7)
+  expect recipes(book) == [[1, 4, 0, 0, 2, 0]] and suggest(book).is_complete
 }
