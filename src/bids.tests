@@ -1,4 +1,4 @@
-import ./model { all_mixes, is_good, lowest_cost, small_book }
+import ./model { all_mixes, book_around_blend, is_good, lowest_cost, small_book }
 import ./samples { lot, target }
 
 // The trial is ten sacks of the first lot, and the last lot is the one to bid for.
@@ -110,4 +110,23 @@ test "a lot isn't called needed beside a blend that does without it" {
   (seed, max_work) = each((41, 700), (258, 1000), (1196, 3000))
   found = estimate(small_book(seed), LotId(0), max_work)
   expect found.worth is :nothing | :up_to(_, _) and not found.is_complete
+}
+
+test "an estimate that says it's complete does as well as a blend that's known to be good" {
+  set_time_limit(120s)
+  var complete = 0
+  for seed in 0..20_000 {
+    (book, known) = book_around_blend(seed)
+    found = estimate(book, LotId(0))
+    if not found.is_complete { continue }
+
+    expect found.worth is not :no_blend
+    if found.worth is :up_to(without, bids) {
+      expect (top_price(book, LotId(0), known, without) else 0) <= bids[0].price
+    }
+
+    complete += 1
+  }
+
+  expect complete > 19_990
 }

@@ -106,3 +106,46 @@ pub fn cents_a_kilo(book: Book, mix: Mix) -> F64 {
 pub fn lowest_cost(book: Book, choices: [Mix]) -> F64? {
   choices.map(mix => cents_a_kilo(book, mix)).min_by(cost => cost)
 }
+
+// A book that's hard on floats, and a blend that's known to be good in it. The target is as narrow
+// as it can be around that blend, and the scores are either far apart or nearly the same. The blend
+// has some of the first lot, and the trial is all of that lot.
+pub fn book_around_blend(seed: Int) -> (Book, Mix) {
+  var rng = random.new(u64(seed)), book = Book.new(), known: Mix = Map()
+  for at in 0..4 + rng.below(4) {
+    sacks = rng.below(2) * rng.below(9) + if at == 0 { 1 } else { 0 }
+    id = book.add_lot(Lot {
+      name: "Lot {at}",
+      price: Usd.units(180 + 10 * rng.below(18)),
+      sacks: if rng.below(2) == 0 { max(sacks, 1) } else { 40 },
+      sack_kilos: if seed % 2 == 0 { 60 } else { [1, 2, 60, 998, 999][rng.below(5)] },
+      taste: Taste {
+        color: awkward_score(edit rng),
+        briskness: awkward_score(edit rng),
+        body: awkward_score(edit rng),
+      },
+    })
+
+    if sacks > 0 { known[id] = sacks }
+  }
+
+  sacks = sacks_of(book, known)
+  book.target = Target {
+    color: range_around(sacks, taste => taste.color),
+    briskness: range_around(sacks, taste => taste.briskness),
+    body: range_around(sacks, taste => taste.body),
+  }
+
+  book.set_trial_sacks(LotId(0), sacks.size)
+  (book, known)
+}
+
+fn awkward_score(edit rng: random.Rng) -> Tenths {
+  Tenths.units([0, 1, 499, 500, 501, 999, 1000][rng.below(7)])
+}
+
+fn range_around(sacks: [Lot], score_of: fn(Taste) -> Tenths) -> Range {
+  kilos = sacks.sum(sack => sack.sack_kilos)
+  points = sacks.sum(sack => sack.sack_kilos * score_of(sack.taste else panic("it's tasted")).units)
+  Range { low: Tenths.units(points.floor_div(kilos)), high: Tenths.units(points.ceil_div(kilos)) }
+}

@@ -1,4 +1,4 @@
-import ./model { all_mixes, cents_a_kilo, is_good, lowest_cost, small_book }
+import ./model { all_mixes, book_around_blend, cents_a_kilo, is_good, lowest_cost, small_book }
 import ./samples { lot, target }
 import ./tea { Lot, Range, Target, Taste, Tenths, Usd }
 
@@ -140,4 +140,20 @@ test "the only blend on target is found, though it's on the very edge of a range
 
   book.set_trial_sacks(LotId(0), 7)
   expect recipes(book) == [[1, 4, 0, 0, 2, 0]] and suggest(book).is_complete
+}
+
+test "a search that says it's complete does as well as a blend that's known to be good" {
+  set_time_limit(120s)
+  var complete = 0
+  for seed in 0..20_000 {
+    (book, known) = book_around_blend(seed)
+    found = suggest(book)
+    if not found.is_complete { continue }
+
+    best = found.mixes.first() else book.trial
+    expect is_good(book, best) and cents_a_kilo(book, best) <= cents_a_kilo(book, known)
+    complete += 1
+  }
+
+  expect complete > 19_990
 }
