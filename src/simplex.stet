@@ -3,9 +3,14 @@
 //
 // Every bound is finite, so any basis can be a starting point. A solve therefore begins where the
 // last one ended, and takes only a few pivots if the bounds have changed little.
+//
+// Rounding errors can spoil the tableau. So what it rules out is checked against the original rows.
 
-// This suits rows whose largest weight is about 1.
-const tolerance = 1e-9
+// This suits rows whose largest weight is about 1, and whose smallest is 1e-6 or more.
+const tolerance = 1e-7
+
+// About how far off a short sum of floats can be, as a share of the sizes of its terms.
+const rounding_error = 1e-15
 
 // Rounding errors build up with each pivot, so the tableau is rebuilt after this many for each
 // variable. A solve from scratch can take one or two for each.
@@ -89,6 +94,22 @@ pub fn Program.minimize(edit self, amount_bounds: [Bounds]) -> Outcome {
 
   if @pivots_since_restart > pivots_between_restarts * @costs.size { @restart() }
   bounds = amount_bounds + @rows.map(row => row.bounds)
+  outcome = @pivot_until_solved(bounds)
+  if outcome is not :stalled { return outcome }
+
+  @restart()
+  @pivot_until_solved(bounds)
+}
+
+// There are bounds for every variable.
+fn Program.pivot_until_solved(edit self, bounds: [Bounds]) -> Outcome {
+  proved require bounds.size == @costs.size + @rows.size
+  proved require @pivots_since_restart <= pivots_between_restarts * @costs.size
+  claim never panics
+  claim terminates
+  claim @costs.size == old @costs.size and @rows.size == old @rows.size
+  claim if result is :solved(amounts) { amounts.size == @costs.size }
+  claim @work > old @work or @work == Int.max_value()
 
   // Each resting variable starts at its cheaper bound, and every pivot keeps that true.
   var resting_values = List.filled_by(@resting.size, column => {
@@ -103,12 +124,14 @@ pub fn Program.minimize(edit self, amount_bounds: [Bounds]) -> Outcome {
       @worst_row(basic_values, bounds) else return :solved(@amounts(basic_values, resting_values))
 
     must_rise = basic_values[row] < bound
-    column = @cheapest_column(row, must_rise, resting_values, bounds) else return :impossible
+    column = @cheapest_column(row, must_rise, resting_values, bounds) else {
+      return if @is_out_of_reach(row, must_rise, bounds) { :impossible } else { :stalled }
+    }
+
     @pivot(row, column)
     resting_values[column] = bound
   }
 
-  @restart()
   :stalled
 }
 
@@ -184,4 +207,65 @@ fn Program.amounts(self, basic_values: [F64], resting_values: [F64]) -> List<F64
   for column, variable in @resting { values[variable] = resting_values[column] }
   values.truncate(@costs.size)
   values
+}
+
+// ## Checks against the original rows
+
+// No amounts within these bounds that meet the rows cost less than this. After a solve with the
+// same bounds, it's about the cost of the answer, unless rounding errors spoiled that.
+pub fn Program.cost_floor(self, amount_bounds: [Bounds]) -> F64 {
+  require amount_bounds.size == @costs.size
+  claim never panics
+
+  factors = @row_factors(@reduced_costs).map(factor => -factor)
+  @lowest_sum(@costs, factors, amount_bounds + @rows.map(row => row.bounds))
+}
+
+// Confirms that no amounts can bring this row of the tableau to its bound.
+fn Program.is_out_of_reach(self, row: Size, must_rise: Bool, bounds: [Bounds]) -> Bool {
+  proved require row < @rows.size and bounds.size == @costs.size + @rows.size
+  claim never panics
+
+  var factors = @row_factors(@tableau[row])
+  if @basic[row] >= @costs.size { factors[@basic[row] - @costs.size] = -1.0 }
+  sign = if must_rise { 1.0 } else { -1.0 }
+  @lowest_sum(List.filled(@costs.size, 0.0), factors.map(factor => sign * factor), bounds) > 0.0
+}
+
+// The weight of each original row's sum among the resting variables, or 0 if it's basic.
+fn Program.row_factors(self, weights: [F64]) -> List<F64> {
+  proved require weights.size == @costs.size
+  claim never panics
+  claim result.size == @rows.size
+
+  var factors = List.filled(@rows.size, 0.0)
+  for column, variable in @resting {
+    if variable >= @costs.size { factors[variable - @costs.size] = weights[column] }
+  }
+
+  factors
+}
+
+// The least that the cost can be within the bounds, when each row's weighted amounts less its sum,
+// times its factor, are added to it. That adds 0 wherever the rows are met, so this is a floor on
+// the cost even if the factors are wrong.
+fn Program.lowest_sum(self, costs: [F64], factors: [F64], bounds: [Bounds]) -> F64 {
+  proved require costs.size == @costs.size and factors.size == @rows.size
+  proved require bounds.size == @costs.size + @rows.size
+  claim never panics
+
+  var weights = costs + factors.map(factor => -factor), size_of_terms = 0.0
+  for at, row in @rows {
+    for variable, weight in row.weights {
+      weights[variable] += factors[at] * weight
+      size_of_terms += (factors[at] * weight * bounds[variable].high).abs()
+    }
+  }
+
+  var lowest = 0.0
+  for variable, own in bounds {
+    lowest += min(weights[variable] * own.low, weights[variable] * own.high)
+  }
+
+  lowest - rounding_error * size_of_terms
 }

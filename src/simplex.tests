@@ -23,3 +23,19 @@ test "with nothing to choose from, a row can't be met" {
   var program = Program.new([], [Row { weights: [], bounds: Bounds { low: 1.0, high: 1.0 } }])
   expect program.minimize([]) == :impossible
 }
+
+test "the floor is the cost of the answer, and stays below it when the tableau is spoiled" {
+  var program = three_teas([3.0, 2.0, 2.75])
+  bounds = [up_to(10.0), up_to(2.5), up_to(10.0)]
+  expect program.minimize(bounds) == :solved([2.5, 2.5, 5.0])
+  expect 26.2499 < program.cost_floor(bounds) <= 26.25
+
+  program.reduced_costs[each(0..3)] += each(-1.0, 0.01, 7.0)
+  expect program.cost_floor(bounds) <= 26.25
+}
+
+test "a tableau that's spoiled doesn't make a program impossible" {
+  var program = three_teas([3.0, 2.0, 2.75])
+  program.tableau[0] = [0.0, 0.0, 0.0]
+  expect program.minimize([up_to(10.0), up_to(10.0), up_to(10.0)]) == :solved([5.0, 5.0, 0.0])
+}

@@ -15,6 +15,9 @@ const whole_tolerance = 1e-7
 // A gain smaller than this, in the units of `cost`, is put down to rounding.
 const least_gain = 1e-6
 
+// A search isn't complete unless it rules out a gain of this much, which is half a cent.
+const noticeable_gain = 0.5
+
 const aiming_rounds = 3
 
 // `cost` and `weight` are for one sack. Every blend's weight has to be above 0.
@@ -169,7 +172,9 @@ fn Search.dive(edit self, from: Size?, max_work: Int) {
     }
 
     (cost, weight) = @cost_and_weight(amounts)
-    if @best is not none and cost - @best_ratio * weight > -least_gain { return }
+    if @best is not none and cost - @best_ratio * weight > -least_gain {
+      return @drop_branch(bounds)
+    }
 
     if most_fractional(amounts) is some(at) {
       (nearer, further) = split(bounds[at], amounts[at])
@@ -183,9 +188,15 @@ fn Search.dive(edit self, from: Size?, max_work: Int) {
       if not @is_allowed(sacks) { return @give_up_on_branch() }
 
       // A better blend changes the costs, so the same branch is solved again.
-      if not @keep_if_better(sacks) { return }
+      if not @keep_if_better(sacks) { return @drop_branch(bounds) }
     }
   }
+}
+
+// The linear program says that the branch has nothing better, and this checks that.
+fn Search.drop_branch(edit self, bounds: [Bounds]) {
+  is_confirmed = @program.cost_floor(bounds) > -noticeable_gain
+  if not is_confirmed { @give_up_on_branch() }
 }
 
 // Rounding errors have spoiled the linear program's answer.
