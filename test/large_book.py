@@ -15,8 +15,11 @@ from fractions import Fraction
 QUALITIES = ["color", "briskness", "body"]
 END, ENTER = "\x1b[F", "\r"
 
+# A search takes a few seconds at most. This leaves room for a slow, busy machine.
+MOST_SECONDS = 20
 
-def run(folder, book, steps):
+
+def run(folder, book, steps, most_seconds=60):
     """Types each step's keys, waits for its text, and at the end returns the saved book."""
     os.mkdir(folder)
     with open(f"{folder}/book.json", "w") as file:
@@ -31,7 +34,8 @@ def run(folder, book, steps):
             start, output = time.monotonic(), b""
             os.write(keyboard, keys.encode())
             while expected.encode() not in output:
-                assert select.select([keyboard], [], [], 60)[0], (keys, output[-3000:])
+                left = max(start + most_seconds - time.monotonic(), 0)
+                assert select.select([keyboard], [], [], left)[0], (folder, keys, output[-3000:])
                 output += os.read(keyboard, 65536)
             print(f"{folder}: {keys!r} took {time.monotonic() - start:.2f} s")
 
@@ -105,6 +109,12 @@ trial = {f"Lot {number}": 9999 for number in range(500)}
 book = {"target": target(70, 75), "lots": lots, "blends": [], "trial": trial}
 steps = [(END + "w", "What the lot is worth")] + week_steps("")[1:]
 check_last_blend(run("limits", book, steps), 500 * 9999)
+
+# A search is cut short in time when both the stock and the trial have very many lots.
+lots = [make_lot(number, 1, 1, 40, random.randint(50, 75)) for number in range(80_000)]
+trial = {f"Lot {number}": 40 for number in range(40_000)}
+book = {"target": target(6.5, 7), "lots": lots, "blends": [], "trial": trial}
+run("half", book, [("s", "ran out of time")], MOST_SECONDS)
 
 # A book opens with the most lots that it can hold. With one more, it's refused and left alone.
 lots = [{"name": f"Lot {number}", "sacks": 1, "sack_kilos": 60} for number in range(900_000)]
