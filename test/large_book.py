@@ -29,19 +29,23 @@ def run(folder, book, steps, most_seconds=60):
     fcntl.ioctl(terminal, termios.TIOCSWINSZ, struct.pack("4H", 50, 120, 0, 0))
     program = subprocess.Popen([os.environ["PROGRAM"], folder], stdin=terminal, stdout=terminal)
     os.close(terminal)
+
+    def read_before(deadline, context):
+        left = max(deadline - time.monotonic(), 0)
+        assert select.select([keyboard], [], [], left)[0], (folder, "took too long", context)
+        return os.read(keyboard, 65536)
+
     try:
         for keys, expected in [("", "Trial blend")] + steps:
             start, output = time.monotonic(), b""
             os.write(keyboard, keys.encode())
             while expected.encode() not in output:
-                left = max(start + most_seconds - time.monotonic(), 0)
-                assert select.select([keyboard], [], [], left)[0], (folder, keys, output[-3000:])
-                output += os.read(keyboard, 65536)
+                output += read_before(start + most_seconds, (keys, output[-3000:]))
             print(f"{folder}: {keys!r} took {time.monotonic() - start:.2f} s")
 
         os.write(keyboard, b"q")
         try:
-            while os.read(keyboard, 65536):
+            while read_before(start + most_seconds, "q"):
                 pass
         except OSError:
             pass  # On Linux, this is how a read says that the program has closed the terminal.
@@ -110,11 +114,18 @@ book = {"target": target(70, 75), "lots": lots, "blends": [], "trial": trial}
 steps = [(END + "w", "What the lot is worth")] + week_steps("")[1:]
 check_last_blend(run("limits", book, steps), 500 * 9999)
 
-# A search is cut short in time when both the stock and the trial have very many lots.
+# Both searches stop in time on a very large stock, however much of it is in the trial. Enter closes
+# any dialog, so the program quits as soon as it has answered.
 lots = [make_lot(number, 1, 1, 40, random.randint(50, 75)) for number in range(80_000)]
+for key in "ws":
+    for in_trial in [1, 300, 40_000, 80_000]:
+        trial = {f"Lot {number}": 39 for number in range(in_trial)}
+        book = {"target": target(6.5, 7), "lots": lots, "blends": [], "trial": trial}
+        run(f"{key}-{in_trial}", book, [(key + ENTER, "")], MOST_SECONDS)
+
 trial = {f"Lot {number}": 40 for number in range(40_000)}
 book = {"target": target(6.5, 7), "lots": lots, "blends": [], "trial": trial}
-run("half", book, [("s", "ran out of time")], MOST_SECONDS)
+run("cut-short", book, [("s", "ran out of time")], MOST_SECONDS)
 
 # A book opens with the most lots that it can hold. With one more, it's refused and left alone.
 lots = [{"name": f"Lot {number}", "sacks": 1, "sack_kilos": 60} for number in range(900_000)]
