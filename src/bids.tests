@@ -107,7 +107,7 @@ test "an estimate that's cut short at any point says so, or else is right" {
 test "a lot isn't called needed beside a blend that does without it" {
   // With this little work, the search without the lot finds nothing. The one with it then finds a
   // blend that leaves it out.
-  (seed, max_work) = each((41, 700), (258, 1000), (1196, 3000))
+  (seed, max_work) = each((41, 800), (258, 1000), (1196, 3000))
   found = estimate(small_book(seed), LotId(0), max_work)
   expect found.worth is :nothing | :up_to(_, _) and not found.is_complete
 }

@@ -82,7 +82,8 @@ fn Program.cost_of(self, variable: Size) -> F64 {
 
 fn Program.restart(edit self) { self = Program { ..Program.new(@costs, @rows), work: @work } }
 
-pub fn Program.minimize(edit self, amount_bounds: [Bounds]) -> Outcome {
+// Stalls if `work` reaches `max_work`.
+pub fn Program.minimize(edit self, amount_bounds: [Bounds], max_work: Int) -> Outcome {
   require amount_bounds.size == @costs.size
   claim never panics
   claim terminates
@@ -90,26 +91,30 @@ pub fn Program.minimize(edit self, amount_bounds: [Bounds]) -> Outcome {
   claim if result is :solved(amounts) { amounts.size == @costs.size }
 
   // So a caller that limits the work makes only so many calls.
-  claim @work > old @work or @work == Int.max_value()
+  claim @work > old @work or old @work == @work >= max_work
+
+  // It goes past the limit by one pivot at most.
+  claim @work <= max(old @work, max_work + @rows.size * (@costs.size + @rows.size))
 
   if @pivots_since_restart > pivots_between_restarts * @costs.size { @restart() }
   bounds = amount_bounds + @rows.map(row => row.bounds)
-  outcome = @pivot_until_solved(bounds)
+  outcome = @pivot_until_solved(bounds, max_work)
   if outcome is not :stalled { return outcome }
 
   @restart()
-  @pivot_until_solved(bounds)
+  @pivot_until_solved(bounds, max_work)
 }
 
 // There are bounds for every variable.
-fn Program.pivot_until_solved(edit self, bounds: [Bounds]) -> Outcome {
+fn Program.pivot_until_solved(edit self, bounds: [Bounds], max_work: Int) -> Outcome {
   proved require bounds.size == @costs.size + @rows.size
   proved require @pivots_since_restart <= pivots_between_restarts * @costs.size
   claim never panics
   claim terminates
   claim @costs.size == old @costs.size and @rows.size == old @rows.size
   claim if result is :solved(amounts) { amounts.size == @costs.size }
-  claim @work > old @work or @work == Int.max_value()
+  claim @work > old @work or old @work == @work >= max_work
+  claim @work <= max(old @work, max_work + @rows.size * bounds.size)
 
   // Each resting variable starts at its cheaper bound, and every pivot keeps that true.
   var resting_values = List.filled_by(@resting.size, column => {
@@ -118,6 +123,7 @@ fn Program.pivot_until_solved(edit self, bounds: [Bounds]) -> Outcome {
   })
 
   for _ in 0..max_pivots_per_variable * bounds.size {
+    if @work >= max_work { break }
     @work = @work.saturating_add(@rows.size.saturating_mul(bounds.size))
     basic_values = @tableau.map(row => dot(row, resting_values))
     (row, bound) =

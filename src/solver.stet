@@ -90,7 +90,7 @@ pub fn solve(ingredients: [Ingredient], total: Size, start: List<Int>?, max_work
 
   program = Program.new(ingredients.map(ingredient => ingredient.cost), rows(ingredients, total))
   var search = Search { ingredients, total, program }
-  search.aim_at_fractional_best()
+  search.aim_at_fractional_best(max_work)
   search.dive(none, max_work)
   while search.has_time(max_work) and search.pending.pop(is_more_promising) is some(next) {
     decreases max_work - work_done(search)
@@ -138,9 +138,9 @@ fn Search.has_time(edit self, max_work: Int) -> Bool {
 
 // Until there's a whole blend to beat, the best ratio with parts of sacks is a close guess at its
 // ratio. Each round gets much nearer to that.
-fn Search.aim_at_fractional_best(edit self) {
+fn Search.aim_at_fractional_best(edit self, max_work: Int) {
   for _ in 0..aiming_rounds {
-    :solved(amounts) = @program.minimize(@bounds_at(none)) else return
+    :solved(amounts) = @program.minimize(@bounds_at(none), max_work) else return
     (cost, weight) = @cost_and_weight(amounts)
     @aim_at(cost / weight)
   }
@@ -165,7 +165,7 @@ fn Search.dive(edit self, from: Size?, max_work: Int) {
     invariant if branch is some(at) { at < @branches.size }
     decreases max_work - work_done(self)
 
-    amounts = match @program.minimize(bounds) {
+    amounts = match @program.minimize(bounds, max_work) {
       :solved(found) => found
       :impossible => return
       :stalled => return @give_up_on_branch()
@@ -199,7 +199,7 @@ fn Search.drop_branch(edit self, bounds: [Bounds]) {
   if not is_confirmed { @give_up_on_branch() }
 }
 
-// Rounding errors have spoiled the linear program's answer.
+// The linear program ran out of time, or rounding errors have spoiled its answer.
 fn Search.give_up_on_branch(edit self) { @is_complete = false }
 
 fn Search.add_branch(edit self, branch: Branch) -> Size {

@@ -4,19 +4,26 @@ import ./book { Book, LotId, Mix, has_few_lots, has_lots_of, portions_of, sacks_
 import ./cheapest { cheapest_mix, usual_work }
 import ./supplies {
   Supply, Unready, are_from, can_make_on_target, is_sound, limit_count, max_margin, max_sack_cents,
-  supplies,
+  supplies, supply_of,
 }
-import ./tea { max_lots }
+import ./tea { Target, max_lots }
 
 // With the cheapest blend of all, that's as many as the dialog shows at once.
 const max_simple_swaps = 7
+
+// This many pairs of lots take about a quarter of a second to try.
+const usual_pairs = 2_000_000
 
 // `is_complete` is false if the search was cut short, so that it may have missed a cheaper blend.
 pub data Suggestions { mixes: List<Mix>, is_complete: Bool }
 
 // Returns what the trial could become, the cheapest by the kilo first. If the trial is good as it
 // is, they're all cheaper. If it isn't, they're the cheapest ways to mend it.
-pub fn suggest(book: Book, max_work: Int = usual_work) -> Suggestions {
+pub fn suggest(
+  book: Book,
+  max_work: Int = usual_work,
+  max_pairs: Size = usual_pairs,
+) -> Suggestions {
   claim never panics
   claim terminates
   claim if succeeds {
@@ -40,7 +47,8 @@ pub fn suggest(book: Book, max_work: Int = usual_work) -> Suggestions {
   if book.trial.is_empty() { fail Unready.no_trial }
 
   on_hand = supplies(book, target)
-  var proposals = simple_swaps(book, on_hand)
+  simple = simple_swaps(book, target, on_hand, max_pairs)
+  var proposals = simple.mixes
 
   // The cheapest blend of all may change many lots at once.
   start = proposals.first_where(mix => is_worth_suggesting(book, mix)) else book.trial
@@ -54,7 +62,7 @@ pub fn suggest(book: Book, max_work: Int = usual_work) -> Suggestions {
     if is_worth_suggesting(book, mix) { mixes.push(mix) }
   }
 
-  Suggestions { mixes, is_complete: found.is_complete }
+  Suggestions { mixes, is_complete: simple.is_complete and found.is_complete }
 }
 
 fn is_worth_suggesting(book: Book, mix: Mix) -> Bool {
@@ -118,20 +126,16 @@ spec fn fits(exchange: Exchange, trial: Mix) -> Bool {
     and sacks_in(trial, exchange.to) + exchange.sacks <= 9999
 }
 
-// Tries every pair of lots, and returns the cheapest few that land on target.
-fn simple_swaps(book: Book, on_hand: [Supply]) -> List<Mix> {
-  proved require are_from(book, on_hand)
+// Tries pairs of lots, up to about `max_pairs`, and returns the cheapest few that land on target.
+fn simple_swaps(book: Book, target: Target, on_hand: [Supply], max_pairs: Size) -> Suggestions {
+  proved require book.target == target and are_from(book, on_hand)
   claim never panics
-  claim every mix in result { has_lots_of(book, mix) }
+  claim every mix in result.mixes { has_lots_of(book, mix) }
 
   trial = book.trial
   proof has_few_lots(book, trial)
 
-  // A lot that can't be used has no sacks to give, so it has to be swapped out whole.
-  in_trial = trial.map((id, _) => {
-    on_hand.first_where(supply => supply.id == id)
-      else Supply { id, free: 0, sack_kilos: 0, sack_cents: 0, margins: [0; limit_count] }
-  })
+  in_trial = trial.map((id, _) => supply_in_trial(book, id, target))
 
   prove every supply in in_trial { book.lots.has(supply.id) }
 
@@ -146,13 +150,19 @@ fn simple_swaps(book: Book, on_hand: [Supply]) -> List<Mix> {
   }
 
   overdrawn = in_trial.filter(supply => sacks_in(trial, supply.id) > supply.free)
-  var found = List<Exchange>()
+  var found = List<Exchange>(), pairs = 0, is_complete = true
   for from in in_trial {
     invariant every exchange in found {
       book.lots.has(exchange.from) and book.lots.has(exchange.to) and fits(exchange, trial)
     }
 
     if overdrawn.any(other => other.id != from.id) { continue }
+    if pairs >= max_pairs {
+      is_complete = false
+      break
+    }
+
+    pairs += on_hand.size
     for to in on_hand {
       if best_exchange(trial, totals, from, to) is some(exchange) { found.push(exchange) }
     }
@@ -161,7 +171,20 @@ fn simple_swaps(book: Book, on_hand: [Supply]) -> List<Mix> {
     found.truncate(max_simple_swaps)
   }
 
-  found.map(exchange => exchange.applied_to(trial))
+  Suggestions { mixes: found.map(exchange => exchange.applied_to(trial)), is_complete }
+}
+
+// A lot that can't be used has no sacks to give, so it has to be swapped out whole.
+fn supply_in_trial(book: Book, id: LotId, target: Target) -> Supply {
+  proved require book.target == target and book.lots.has(id)
+  claim never panics
+  claim result.id == id
+
+  if book.lot(id).price is some(price) and supply_of(book, id, price, target) is some(supply) {
+    return supply
+  }
+
+  Supply { id, free: 0, sack_kilos: 0, sack_cents: 0, margins: [0; limit_count] }
 }
 
 fn best_exchange(trial: Mix, totals: Totals, from: Supply, to: Supply) -> Exchange? {

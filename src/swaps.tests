@@ -1,6 +1,6 @@
 import ./model { all_mixes, book_around_blend, cents_a_kilo, is_good, lowest_cost, small_book }
 import ./samples { lot, target }
-import ./tea { Lot, Range, Target, Taste, Tenths, Usd }
+import ./tea { Lot, Range, Taste, Tenths, Usd }
 
 // The trial starts with ten sacks of the first lot.
 fn book_of(lots: [Lot]) -> Book {
@@ -52,6 +52,14 @@ test "two lots are swapped in together if neither would do alone" {
 test "a search that's cut short says so, and still has the simple swaps" {
   found = suggest(book_of([lot("Fine", 3.00, 8.0), lot("Plain", 2.00, 4.0)]), max_work: 0)
   expect found.mixes.size == 1 and not found.is_complete
+}
+
+test "a search that can't try every pair of lots says so, and still has the cheapest blend" {
+  var book = book_of([lot("Fine", 3.00, 7.0), lot("Good", 2.50, 7.0), lot("Plain", 2.00, 7.0)])
+  book.set_trial_sacks(LotId(1), 10)
+  (some_pairs, every_pair) = (suggest(book, max_pairs: 3), suggest(book, max_pairs: 6))
+  expect every_pair.is_complete and every_pair.mixes.size == 4
+  expect not some_pairs.is_complete and some_pairs.mixes == every_pair.mixes.first_items(3)
 }
 
 test "a search needs a target and a trial" {
