@@ -347,6 +347,17 @@ test "an estimate carries a warning just when its search ran out of time" {
   expect has_hurried_bid and not desk.press("w").contains(warning)
 }
 
+test "a bid in the table is marked just when its search ran out of time" {
+  var desk = Desk.with_several_swaps()
+  _ = desk.press("aEmbu\t\t40\t\t9\t9\t9\r")
+  desk.app.estimate_worth(max_work: 1000)
+  expect desk.press("").contains("this may be off")
+  expect desk.press(escape).contains("Embu bid 2.79? 60")
+
+  _ = desk.press("w")
+  expect desk.press(escape).contains("Embu bid 3.02 60")
+}
+
 // ## Changes and undo
 
 test "undo goes back 100 changes, one at a time, and no further" {
