@@ -1,6 +1,8 @@
 // These type into the view with no terminal, and read the screen.
-import ./book { Book }
+import ./book { Book, LotId }
 import ./book_json
+import ./model { small_book }
+import ./tea { Lot }
 
 const up = "\x1b[A"
 const down = "\x1b[B"
@@ -356,6 +358,32 @@ test "a bid in the table is marked just when its search ran out of time" {
 
   _ = desk.press("w")
   expect desk.press(escape).contains("Embu bid 3.02 60")
+}
+
+// The screens that follow a search with this much work, before and after Escape.
+fn screens_after(book: Book, key: Str, max_work: Int) -> [Text; 2] {
+  var desk = Desk { app: App.new(book), session: ui.Session.new((80, 24)) }
+  if key == "s" { desk.app.find_swaps(max_work) } else { desk.app.estimate_worth(max_work) }
+  [desk.press(""), desk.press(escape)]
+}
+
+test "no screen shows a hurried search's answer as sure, unless it's the full search's" {
+  set_time_limit(120s)
+  key = each("s", "w")
+  for seed in 0..100 {
+    // The first lot is selected, and is put up for auction so that the table shows its bid.
+    var book = small_book(seed)
+    book.replace_lot(LotId(0), Lot { ..book.lot(LotId(0)), price: none })
+    untouched = Desk { app: App.new(book), session: ui.Session.new((80, 24)) }.press("")
+    full = screens_after(book, key, 1_000_000)
+    for max_work in [0, 700, 1000, 1500, 3000] {
+      for at, shown in screens_after(book, key, max_work) {
+        is_in_doubt = shown.contains("ran out of time")
+          or shown.words().any(word => word.contains(".") and word.ends_with("?"))
+        expect shown == full[at] or shown == untouched or is_in_doubt
+      }
+    }
+  }
 }
 
 // ## Changes and undo
