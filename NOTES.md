@@ -33,8 +33,8 @@ SPEC.md leaves these open. Each has the answer that the program goes by until th
 - A lot without a price is never in a swap, or in the blends that value another lot. She can still put
   it in a trial by hand, and save that blend, whose cost is then unknown.
 - A lot that has a price can be valued too. Its price is then ignored.
-- A bid stays in the table until the book next changes. The table doesn't say whether its search was
-  cut short.
+- The highest bid for a lot without a price stays in the table until her next change to the book. A
+  `?` after it says that its search was cut short.
 - A saved blend's cost and scores go by its lots and the target as they are now.
 - Undo goes back 100 changes, within one run.
 - Only one window can have a book open. Edit the file by hand only while none has, or the next save

@@ -7,7 +7,7 @@ import ./cheapest { usual_work }
 import ./forms { LotForm, Mistake, TargetForm }
 import ./supplies
 import ./swaps { Suggestions }
-import ./tea { Price, Sacks }
+import ./tea { Sacks }
 
 const max_undo_steps = 100
 
@@ -33,8 +33,8 @@ pub type App {
   pub readonly selected: Size = 0,
   // Whether the next digit continues a number, and doesn't start one.
   pub readonly is_typing: Bool = false,
-  // The highest bids that have been worked out since the book last changed.
-  pub readonly top_prices: Map<LotId, Price> = Map(),
+  // Those that have been worked out since the book last changed.
+  pub readonly estimates: Map<LotId, Estimate> = Map(),
   // Counts the changes to the book.
   pub readonly revision: Int = 0,
   saved_revision: Int = 0,
@@ -46,6 +46,7 @@ pub type App {
 }
   // The table and the open dialog are about the book as it is now.
   claim are_rows_of(@book, @rows)
+  claim every id, found in @estimates { found.lot == id and bids.holds_for(@book, found) }
   claim if @dialog is some(dialog) { is_about(@book, dialog) }
   claim @saved_revision <= @revision
 
@@ -98,7 +99,7 @@ fn App.select_lot(edit self, id: LotId) {
 // The selection stays on its lot, or near where that was. A dialog was about the old book.
 fn App.show_book(edit self, take book: Frozen<Book>) {
   claim identical(@book, book) and @dialog is none
-  claim @top_prices.is_empty() and not @is_saved()
+  claim @estimates.is_empty() and not @is_saved()
   claim identical(@earlier_books, old @earlier_books)
 
   was_selected = @selected_lot()
@@ -106,7 +107,7 @@ fn App.show_book(edit self, take book: Frozen<Book>) {
   @rows = Frozen.of(rows_of(book))
   @book = book
   @revision += 1
-  @top_prices.clear()
+  @estimates.clear()
   @stop_typing()
   @selected = min(@selected, max(@rows.size - 1, 0))
   if was_selected is some(id) { @select_lot(id) }
@@ -274,7 +275,7 @@ pub fn App.find_swaps(edit self, max_work: Int = usual_work) {
 pub fn App.estimate_worth(edit self, max_work: Int = usual_work) {
   id = @selected_lot() else return
   found = bids.estimate(@book, id, max_work) catch unready { return @warn(unready.message) }
-  if found.worth is :up_to(_, offers) { @top_prices[id] = offers[0].price }
+  @estimates[id] = found
   @dialog = :worth(found, 0)
 }
 

@@ -2,13 +2,14 @@
 import extra/term_ui as ui
 import extra/tui { Run }
 import ./app { App, Row }
+import ./bids { Estimate }
 import ./book { sacks_in }
 import ./styles
 import ./tea { Lot, Quality }
 
 table Column | title: Str | width: ui.Length | align: ui.Align {
   lot        | "Lot"      | :fill            | :left
-  price      | "$/kg"     | :fixed(11)       | :right
+  price      | "$/kg"     | :fixed(12)       | :right
   sack_kilos | "kg/sk"    | :fixed(5)        | :right
   color      | "Color"    | :fixed(5)        | :right
   briskness  | "Brisk"    | :fixed(5)        | :right
@@ -45,10 +46,7 @@ fn cell(app: App, row: Row, column: Column) -> Run {
     :lot => Run { text: lot.name, style }
     :price => match lot.price {
       some(price) => Run { text: price.text(), style }
-      none => Run {
-        text: if app.top_prices.get(row.id) is some(top) { "bid {top}" } else { "auction" },
-        style: styles.unknown,
-      }
+      none => Run { text: auction_text(app.estimates.get(row.id)), style: styles.unknown }
     }
     :sack_kilos => Run { text: "{lot.sack_kilos}", style }
     :color => score_cell(lot, :color, style)
@@ -58,6 +56,12 @@ fn cell(app: App, row: Row, column: Column) -> Run {
     :free => Run { text: "{row.free}", style }
     :trial => trial_cell(app, row)
   }
+}
+
+fn auction_text(estimate: read Estimate?) -> Text {
+  found = estimate else return "auction"
+  :up_to(_, offers) = found.worth else return "auction"
+  if found.is_complete { "bid {offers[0].price}" } else { "bid {offers[0].price}?" }
 }
 
 fn score_cell(lot: Lot, quality: Quality, style: tui.Style) -> Run {

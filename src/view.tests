@@ -427,7 +427,7 @@ test "every kind of change is to be saved, drops the bids, and is undone in one 
   var desk = Desk.with_a_bid()
   before = copy desk.app.book
   _ = desk.press(keys)
-  expect desk.app.book != before and not desk.app.is_saved() and desk.app.top_prices.is_empty()
+  expect desk.app.book != before and not desk.app.is_saved() and desk.app.estimates.is_empty()
 
   desk.app.mark_saved()
   _ = desk.press("u")
