@@ -2,6 +2,8 @@
 import ./book { Book, LotId }
 import ./book_json
 import ./model { small_book }
+import ./samples
+import ./swaps
 import ./tea { Lot }
 
 const up = "\x1b[A"
@@ -568,4 +570,27 @@ test "a lot is dimmed just when it has no sacks free" {
   dimmed = frame.runs().flat_map(runs => runs.filter(run => run.style.dim))
   expect dimmed.any(run => run.text.contains("Kericho"))
   expect not dimmed.any(run => run.text.contains("Nandi"))
+}
+
+// ## A save that has failed
+
+// It has eight swaps, and the first has a long recipe.
+fn Desk.with_many_lots(size: (Int, Int)) -> Desk {
+  var book = Book.new()
+  book.target = samples.target(5.0, 7.0)
+  for number in 1..=20 {
+    book.set_trial_sacks(book.add_lot(samples.lot("Garden {number}", 3.00, 6.0, sacks: 2)), 1)
+    _ = book.add_lot(samples.lot("Estate {number}", 2.00, 6.0, sacks: 1))
+  }
+
+  Desk { app: App.new(book), session: ui.Session.new(size) }
+}
+
+test "the tallest list of swaps doesn't hide that a save has failed" {
+  var desk = Desk.with_many_lots((80, 24))
+  desk.app.save_failure = "the disk is full"
+  found = swaps.suggest(desk.app.book)
+  desk.app.update_dialog(:swaps(swaps.Suggestions { ..found, is_complete: false }, 0))
+  shown = desk.press("")
+  expect shown.starts_with("NOT SAVED: the disk is full") and shown.contains("Esc close")
 }
