@@ -594,3 +594,16 @@ test "the tallest list of swaps doesn't hide that a save has failed" {
   shown = desk.press("")
   expect shown.starts_with("NOT SAVED: the disk is full") and shown.contains("Esc close")
 }
+
+test "a failed save is on the top row, under any dialog and at any height" {
+  set_time_limit(120s)
+  rows = each(2, 8, 12, 20, 24)
+  var desk = Desk.with_many_lots((80, rows))
+  _ = desk.press("vOne\rl\r")
+  desk.app.save_failure = "the disk is full"
+  for key in ["s", "w", "l", "a", "e", "t", "v"] {
+    expect desk.press(key).starts_with("NOT SAVED: the disk is full")
+    expect desk.app.dialog is not none
+    expect desk.press(escape).starts_with("NOT SAVED: the disk is full")
+  }
+}
