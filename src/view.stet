@@ -15,13 +15,18 @@ pub fn show(edit app: App) {
     false
   })
 
-  if app.save_failure is some(reason) { ui.label("NOT SAVED: {reason}", style: styles.bad) }
+  if app.save_failure is not none { ui.label("") }  // This leaves room for the warning below.
   lot_table.show(edit app)
   trial_panel.show(app.book)
   if app.dialog is none { styles.notice(app.notice) } else { ui.label("") }
   trial_keys(edit app)
   book_keys(edit app)
   dialogs.show(edit app)
+
+  // It comes last, so that no dialog covers it.
+  if app.save_failure is some(reason) {
+    ui.overlay(:top_left, width: :fill, () => ui.label("NOT SAVED: {reason}", style: styles.bad))
+  }
 }
 
 fn trial_keys(edit app: App) {
