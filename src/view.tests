@@ -98,6 +98,14 @@ test "a number is typed, corrected, nudged and undone whole" {
   expect desk.press("c").contains("type a number of sacks")
 }
 
+test "part of a sack is refused, and its digits don't start a new number" {
+  var desk = Desk.with_two_lots()
+  refused = desk.press("12.5")
+  expect desk.trial() == [12, 0] and refused.contains("Type whole sacks, with no point or comma.")
+  expect desk.press("\x7f5").contains("125 sacks")
+  expect desk.press(",0\r7").contains("│ 7 sacks")
+}
+
 test "the trial says why it can't be made, tasted or costed" {
   var desk = Desk.with_two_lots()
   _ = desk.press(set_target)
