@@ -106,6 +106,19 @@ test "part of a sack is refused, and its digits don't start a new number" {
   expect desk.press(",0\r7").contains("│ 7 sacks")
 }
 
+type NumberKeys = List<u8> where 1 <= it.size <= 8
+
+test "a number that's typed becomes the lot's sacks, or else she's warned" (choices: NumberKeys) {
+  typed = choices.map(choice => "{"0123456789.,".char_list()[choice % 12]}").join("")
+  var desk = Desk.with_two_lots()
+  _ = desk.press("3\r" + typed)
+  if typed.parse_digits(10) is some(number) and number <= 9999 {
+    expect desk.trial() == [Int(number), 0] and desk.app.notice is none
+  } else {
+    expect desk.app.notice is some(:warning(_))
+  }
+}
+
 test "the trial says why it can't be made, tasted or costed" {
   var desk = Desk.with_two_lots()
   _ = desk.press(set_target)
