@@ -25,6 +25,8 @@ SPEC.md leaves these open. Each has the answer that the program goes by until th
 - Both ends of a range are on target. A score that misses is rounded away from its range.
 - Prices are dollars a kilo, from 0 to 9999.99. Scores run from 0 to 100 with one decimal, a lot has
   up to 9999 sacks, and a sack weighs 1 to 999 kg. Any other number is refused, and never rounded.
+- In the trial, a point, a comma or a digit that would go past 9999 is refused with a warning, and the
+  digits before it stand.
 - A book holds up to 900,000 lots, since a blend of many more could cost too much to add up exactly.
 - A tasting has all three scores or none.
 - Names of lots are unique, and so are names of blends, whatever their case.

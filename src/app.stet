@@ -33,6 +33,8 @@ pub type App {
   pub readonly selected: Size = 0,
   // Whether the next digit continues a number, and doesn't start one.
   pub readonly is_typing: Bool = false,
+  // Whether that number has a point or a comma in it, so that no more digits are taken.
+  has_separator: Bool = false,
   // Those that have been worked out since the book last changed.
   pub readonly estimates: Map<LotId, Estimate> = Map(),
   // Counts the changes to the book.
@@ -174,16 +176,24 @@ pub fn App.remove_lot(edit self) {
 // ## The trial
 
 pub fn App.type_digit(edit self, digit: Int) {
+  if @has_separator { return @type_separator() }
   id = @selected_lot() else return
   @type_sacks(id, if @is_typing { 10 * sacks_in(@book.trial, id) + digit } else { digit })
 }
 
+// The digits of 12.5 or 1,000 would otherwise be taken for two numbers.
+pub fn App.type_separator(edit self) {
+  @has_separator = true
+  @warn("Type whole sacks, with no point or comma. Backspace takes it back.")
+}
+
 pub fn App.erase_digit(edit self) {
+  if replace(edit @has_separator, false) { return }
   id = @selected_lot() else return
   @type_sacks(id, sacks_in(@book.trial, id) / 10)
 }
 
-pub fn App.stop_typing(edit self) { @is_typing = false }
+pub fn App.stop_typing(edit self) { (@is_typing, @has_separator) = (false, false) }
 
 // A number is undone whole, and not a digit at a time.
 fn App.type_sacks(edit self, id: LotId, number: Int) {

@@ -11,7 +11,7 @@ pub fn show(edit app: App) {
   // A notice lasts until the next key, and a number until a key that isn't part of it.
   ui.intercept_keys(event => {
     app.notice = none
-    if event is not :key(:char('0'..='9') | :backspace, _) { app.stop_typing() }
+    if event is not :key(:char('0'..='9' | '.' | ',') | :backspace, _) { app.stop_typing() }
     false
   })
 
@@ -34,6 +34,7 @@ fn trial_keys(edit app: App) {
     if ui.is_pressed(:char(key)) { app.type_digit(digit) }
   }
 
+  if ui.is_pressed(:char('.')) or ui.is_pressed(:char(',')) { app.type_separator() }
   if ui.is_pressed(:backspace) { app.erase_digit() }
   if ui.is_pressed(:char('+')) or ui.is_pressed(:right) { app.add_sacks(1) }
   if ui.is_pressed(:char('-')) or ui.is_pressed(:left) { app.add_sacks(-1) }
