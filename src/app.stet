@@ -324,6 +324,13 @@ pub fn App.accept_dialog(edit self) {
     every id: LotId { sacks_in(@book.trial, id) == sacks_in(mix, id) }
   }
 
+  // That leaves her lots, her saved blends and the target alone.
+  claim if selected_mix(old self) is not none {
+    identical(@book.lots, (old @book).lots)
+      and identical(@book.blends, (old @book).blends)
+      and @book.target == (old @book).target
+  }
+
   dialog = @dialog else return
   match dialog {
     :lot(edited, form) => @accept_lot(edited, form)

@@ -34,12 +34,12 @@ pub fn estimate(book: Book, id: LotId, max_work: Int = usual_work) -> Estimate {
     }
   }
 
-  claim if succeeds and result.worth is :needed(mix) { is_sound(book, mix) and mix.has(id) }
+  claim if succeeds and result.worth is :needed(mix) { is_sound(book, mix) and takes_from(mix, id) }
 
   // Every blend has as many sacks as the trial, and each bid's has some of the lot.
   claim if succeeds and result.worth is :up_to(without, bids) {
     is_size_of_trial(book, without)
-      and every bid in bids { is_size_of_trial(book, bid.mix) and bid.mix.has(id) }
+      and every bid in bids { is_size_of_trial(book, bid.mix) and takes_from(bid.mix, id) }
   }
 
   claim if succeeds and result.worth is :needed(mix) { is_size_of_trial(book, mix) }
@@ -86,7 +86,7 @@ pub fn estimate(book: Book, id: LotId, max_work: Int = usual_work) -> Estimate {
   uses = best_uses(proof_only(book), others, gift, total, cost, max_work)
   mixes = uses.filter_map(found => found.mix)
   prove every mix in mixes {
-    is_blend_of(book, others + [gift], total, mix) and mix.has(id)
+    is_blend_of(book, others + [gift], total, mix) and takes_from(mix, id)
   }
 
   bids = bids_for(book, id, mixes, without)
@@ -117,7 +117,7 @@ fn best_uses(
   claim terminates
   claim every found in result {
     if found.mix is some(mix) {
-      is_blend_of(book, others + [lot], total, mix) and mix.has(lot.id)
+      is_blend_of(book, others + [lot], total, mix) and takes_from(mix, lot.id)
     }
   }
 
@@ -139,7 +139,10 @@ fn best_uses(
 fn bids_for(book: Book, id: LotId, mixes: [Mix], without: Mix) -> List<Bid> {
   proved require has_lots_of(book, without)
   proved require every mix in mixes {
-    has_lots_of(book, mix) and is_sound(book, mix) and is_size_of_trial(book, mix) and mix.has(id)
+    has_lots_of(book, mix)
+      and is_sound(book, mix)
+      and is_size_of_trial(book, mix)
+      and takes_from(mix, id)
   }
 
   claim every bid in result {
@@ -147,7 +150,7 @@ fn bids_for(book: Book, id: LotId, mixes: [Mix], without: Mix) -> List<Bid> {
   }
 
   claim every bid in result {
-    is_size_of_trial(book, bid.mix) and bid.mix.has(id) and bid.price <= result[0].price
+    is_size_of_trial(book, bid.mix) and takes_from(bid.mix, id) and bid.price <= result[0].price
   }
 
   var bids = List<Bid>()
@@ -226,13 +229,16 @@ pub spec fn holds_for(book: Book, estimate: Estimate) -> Bool {
       and bids.size > 0
       and every bid in bids {
         can_replace_trial(book, bid.mix)
-          and bid.mix.has(id)
+          and takes_from(bid.mix, id)
           and is_top_price(book, id, bid, without)
       }
-    :needed(mix) => can_replace_trial(book, mix) and mix.has(id)
+    :needed(mix) => can_replace_trial(book, mix) and takes_from(mix, id)
     :nothing | :no_blend => true
   }
 }
+
+// A mix could list a lot with no sacks, so this says more than `has` does.
+spec fn takes_from(mix: Mix, id: LotId) -> Bool { (mix.get(id) else 0) > 0 }
 
 spec fn can_replace_trial(book: Book, mix: Mix) -> Bool {
   has_lots_of(book, mix) and is_sound(book, mix) and is_size_of_trial(book, mix)

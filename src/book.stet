@@ -245,7 +245,7 @@ pub fn Book.overdrawn_lot(self, mix: Mix) -> LotId? {
   proved require has_lots_of(self, mix)
   claim never panics
   claim (result is none) == has_sacks_for(self, mix)
-  claim if result is some(id) { @lots.has(id) }
+  claim if result is some(id) { @lots.has(id) and sacks_in(mix, id) > @free(id) }
 
   for id, sacks in mix {
     if sacks > @free(id) { return id }
@@ -274,6 +274,7 @@ pub fn Book.save_trial(edit self, name: Str) {
     @blends.size == old @blends.size + 1 and @blends[@blends.size - 1].mix == old @trial
   }
 
+  claim if succeeds { @blends[@blends.size - 1].name == name and @trial.is_empty() }
   claim if succeeds {
     identical(@blends[..old @blends.size], old @blends)
       and identical(self, Book { ..old self, blends: @blends, trial: @trial })
@@ -285,7 +286,7 @@ pub fn Book.save_trial(edit self, name: Str) {
     == (not (old @trial).is_empty()
       and has_sacks_for(old self, old @trial)
       and not name.is_blank()
-      and not (old @blends).any(saved => is_same_name(saved.name, name)))
+      and not (old @blends).any(saved => unicode.name_key(saved.name) == unicode.name_key(name)))
 
   if @trial.is_empty() { fail Refusal.empty_blend }
   if @overdrawn_lot(@trial) is some(id) { fail @shortage_of(id) }
