@@ -12,6 +12,15 @@ SPEC.md leaves these open. Each has the answer that the program goes by until th
 - **What is a lot at auction compared with?** With the cheapest blend of the trial's size that can be
   found without it, and not with the trial as typed. A careless trial would otherwise raise the bid.
 - **Can a blend that misses the target be saved?** Yes, with a warning. Only a lack of sacks stops it.
+- **Must she buy a lot at auction whole?** The first price, which is the one in the table, is for the
+  blend in which the lot is worth most, and that may use only a few of its sacks. The cost of the rest
+  isn't counted. The table could instead show the price for using as many as the blend can hold.
+- **Is a saved blend a record of that week?** No. Its cost and scores go by its lots and the target as
+  they are now, so editing a price changes what an old blend cost. It could instead keep its figures.
+- **May the file be edited by hand while the book is open?** No. The next save replaces the edit and
+  doesn't say so, which is an exception to rule 6. It could instead notice, and keep the edited copy.
+- **Should deleting ask first?** No, since it can be undone. But `d` in the list of blends also closes
+  the list, so a second `d` deletes the selected lot, and says so. The list could instead stay open.
 
 ## Rules that must always hold
 1. My blends use whole sacks, and all my saved blends together never use more of a lot than exists.
@@ -37,9 +46,9 @@ SPEC.md leaves these open. Each has the answer that the program goes by until th
 - A lot that has a price can be valued too. Its price is then ignored.
 - The highest bid for a lot without a price stays in the table until her next change to the book. A
   `?` after it says that its search was cut short.
-- A saved blend's cost and scores go by its lots and the target as they are now.
-- Undo goes back 100 changes, within one run.
-- Only one window can have a book open. Edit the file by hand only while none has, or the next save
-  replaces the edit. A file that breaks a rule is refused and left alone.
+- Undo goes back 100 changes, within one run. Typing a number or accepting a form counts as a change
+  even if it leaves the book as it was.
+- A search that rounding errors kept from finishing also says that it ran out of time.
+- Only one window can have a book open. A file that breaks a rule is refused and left alone.
 - If a save fails, the top row says so, and it's tried every 2 seconds. If it still fails at the end,
   the book is printed and the exit code is 1.

@@ -32,8 +32,9 @@ In the sample, `s` saves $561.10, and `w` on Embu BP1 7708 gives $3.38 a kilo.
 | `l` and then `d` | delete a saved blend, which frees its sacks |
 | `u`, `q` | undo, quit |
 
-A search for swaps stops after about half a second, and an estimate after about two. That's usually
-ample for 60 lots. The screen says so if one was cut short.
+A search for swaps stops after about a second, and an estimate after about three. That's usually
+ample for 60 lots, unless a range has the same score at both ends. The screen says so if one was cut
+short, and the table then shows its bid with a `?`.
 
 ## What's proved
 **The book**
@@ -60,12 +61,16 @@ ample for 60 lots. The screen says so if one was cut short.
   the trial. Those that are offered with the lot use some of it, and the one without it uses none.
 - For any book, both searches end and never panic. They refuse only for want of a target or a trial,
   or, to value a lot, of its tasting or a free sack.
-- The swaps or bids in an open dialog hold for the book as it is now. Accepting one, or a saved
-  blend, makes the selected blend the trial.
+- The swaps or bids in an open dialog, and the bids in the table, hold for the book as it is now.
+  Accepting one, or a saved blend, makes the selected blend the trial, and leaves the lots, the saved
+  blends and the target alone.
 
 **Where the proofs stop**
 - The searches propose blends by floating-point arithmetic, and each proposal is checked exactly, on
   every call. It's those checks that are proved, so a search that found nothing would pass too.
+- A search that rules out some blends checks that again from the original figures, to within half a
+  cent on the whole blend, and otherwise says that it was cut short. That check is in floating point,
+  and is only tested.
 - They don't say how long a search takes. They assume that memory doesn't run out, and that the
   library's comparison of names returns.
 - They end at the values that the screen is given. The rest of the program isn't proved never to
@@ -74,10 +79,11 @@ ample for 60 lots. The screen says so if one was cut short.
 ## What's only tested
 - That the searches find the cheapest blend and the highest price, or else say that they were cut
   short. They're compared with trying every blend on hundreds of small books, cut short at several
-  points on those, and run on books of thousands of lots.
+  points on those, held to a known blend on 20,000 books with very narrow targets, and timed on books
+  of up to 80,000 lots.
 - The screen: that each figure is drawn in its place, that the keys act on the selected lot, swap,
-  bid or saved blend, and that a search that was cut short carries its warning.
-- The forms, and undo, for each kind of change and back to its limit.
+  bid or saved blend, and that the warnings of a search cut short or a failed save are shown.
+- The forms, typing the trial, and undo, for each kind of change and back to its limit.
 - That the file holds the book, and reads back the same.
 - Saving, including a full disk, a power cut, Ctrl-C, SIGTERM and a second window.
 
