@@ -3,20 +3,9 @@
 ## Open questions
 SPEC.md leaves these open. Each has the answer that the program goes by until the owner gives one.
 
-- **Do sacks differ in weight?** SPEC.md averages by weight, but doesn't list a weight among what she
-  enters. Each lot has its own whole number of kilos a sack, and the form offers 60.
-- **What stays the same in a swap?** The number of sacks. The weight can then change, so "cheaper"
-  means cheaper by the kilo, and a suggestion shows the new weight.
-- **What if the trial misses the target?** Then there's no good blend to be cheaper than, so the
-  search offers the cheapest ways to reach the target, and says when they cost more.
-- **What is a lot at auction compared with?** With the cheapest blend of the trial's size that can be
-  found without it, and not with the trial as typed. A careless trial would otherwise raise the bid.
-- **Can a blend that misses the target be saved?** Yes, with a warning. Only a lack of sacks stops it.
 - **Must she buy a lot at auction whole?** The first price, which is the one in the table, is for the
   blend in which the lot is worth most, and that may use only a few of its sacks. The cost of the rest
   isn't counted. The table could instead show the price for using as many as the blend can hold.
-- **Is a saved blend a record of that week?** No. Its cost and scores go by its lots and the target as
-  they are now, so editing a price changes what an old blend cost. It could instead keep its figures.
 - **May the file be edited by hand while the book is open?** No. The next save replaces the edit and
   doesn't say so, which is an exception to rule 6. It could instead notice, and keep the edited copy.
 - **Should deleting ask first?** No, since it can be undone. But `d` in the list of blends also closes
@@ -31,6 +20,16 @@ SPEC.md leaves these open. Each has the answer that the program goes by until th
 6. What I've entered is never lost without my being told.
 
 ## Other rules
+- Each lot has its own whole number of kilos a sack, and the form offers 60.
+- A swap keeps the number of sacks. The weight can then change, so "cheaper" means cheaper by the
+  kilo, and a suggestion shows the new weight.
+- If the trial misses the target, the search offers the cheapest ways to reach it, and says when they
+  cost more.
+- A lot at auction is compared with the cheapest blend of the trial's size that can be found without
+  it, and not with the trial as typed.
+- A blend that misses the target can be saved, with a warning. Only a lack of sacks stops it.
+- A saved blend's cost and scores go by its lots and the target as they are now, so editing a price
+  changes what an old blend cost.
 - Both ends of a range are on target. A score that misses is rounded away from its range.
 - Prices are dollars a kilo, from 0 to 9999.99. Scores run from 0 to 100 with one decimal, a lot has
   up to 9999 sacks, and a sack weighs 1 to 999 kg. Any other number is refused, and never rounded.
