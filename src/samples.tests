@@ -18,3 +18,6 @@ pub fn target(low: Score, high: Score) -> Target {
   range = Range { low, high }
   Target { color: range, briskness: range, body: range }
 }
+
+// The week of made-up lots that README.md shows.
+pub const week: [u8] = embed "../sample/book.json"

@@ -4,7 +4,7 @@ import ./book_json
 import ./model { small_book }
 import ./samples
 import ./swaps
-import ./tea { Lot }
+import ./tea { Lot, Sacks }
 
 const up = "\x1b[A"
 const down = "\x1b[B"
@@ -238,6 +238,71 @@ test "a long recipe scrolls, and leaves the scores and the keys in sight" {
   expect not listed.contains("× Garden 40")
   expect desk.press("\t\x1b[F").contains("× Garden 40")
   expect desk.press("\r").contains("The trial is now a copy of All.")
+}
+
+// ## Bidding for a whole lot
+
+fn Desk.of(take book: Book, size: (Int, Int) = (80, 24)) -> Desk {
+  Desk { app: App.new(book), session: ui.Session.new(size) }
+}
+
+// The trial is 5 Plain and 5 Fine. New is selected, and has `saved` of its sacks in a saved blend.
+fn Desk.with_new_lot(sacks: Sacks, saved: Sacks = 0) -> Desk {
+  var book = Book.new()
+  book.target = samples.target(6.0, 7.0)
+  plain = book.add_lot(samples.lot("Plain", 2.00, 5.0, sacks: 10))
+  fine = book.add_lot(samples.lot("Fine", 4.00, 7.0, sacks: 10))
+  book.set_trial_sacks(book.add_lot(samples.lot("New", none, 8.0, sacks)), saved)
+  if saved > 0 { book.save_trial("Earlier") }
+  for id in [plain, fine] { book.set_trial_sacks(id, 5) }
+
+  var desk = Desk.of(book)
+  _ = desk.press(down + down)
+  desk
+}
+
+test "the bid is the price for the whole lot, and its blend is selected" {
+  var desk = Desk.with_new_lot(5)
+  valued = desk.press("w")
+  expect valued.contains("New saves money at up to $3.99/kg for all 5 sacks.")
+  expect valued.lines().filter_map(line => line.cut_text("Using ").1?.cut('/').0) == [
+    "2 sacks in the blend, pay up to $4.99",
+    "3 sacks in the blend, pay up to $4.66",
+    "4 sacks in the blend, pay up to $4.49",
+    "5 sacks in the blend, pay up to $3.99",
+  ]
+  expect valued.contains("│ 5 × Plain, 5 × New │")
+
+  expect desk.press(escape).contains("New bid 3.99 60")
+  _ = desk.press("w\r")
+  expect desk.trial() == [5, 0, 5]
+}
+
+test "a lot that no blend can use whole is priced for part of it" {
+  // With 8 sacks the blend scores too high, and 12 are more than the trial has.
+  sacks: Sacks = each(8, 12)
+  var desk = Desk.with_new_lot(sacks)
+  expect desk.press("w")
+    .contains("New saves money at up to $4.99/kg, but only for 2 of its {sacks} sacks.")
+  expect desk.press(escape).contains("New part 4.99 60")
+  _ = desk.press("w\r")
+  expect desk.trial() == [6, 2, 2]
+}
+
+test "the whole lot is its free sacks" {
+  var desk = Desk.with_new_lot(8, saved: 2)
+  expect desk.press("w").contains("New saves money at up to $3.66/kg for all 6 sacks.")
+  expect desk.press(escape).contains("New bid 3.66 60")
+}
+
+test "the sample has a lot to bid for whole, and one that's only worth a part" {
+  var desk = Desk.of(book_json.decode(samples.week))
+  expect desk.press(down.repeat(9) + "w").contains("at up to $3.32/kg for all 20 sacks.")
+  _ = desk.press(escape)
+  expect desk.press(down + "w").contains("at up to $2.73/kg, but only for 3 of its")
+  shown = desk.press(escape)
+  expect shown.contains("Embu BP1 7708 bid 3.32 66")
+  expect shown.contains("Kirinyaga PF1 8134 part 2.73 70")
 }
 
 // ## Choosing from a list
