@@ -2,7 +2,7 @@
 // tries every blend, and calls nothing that measures one.
 import random
 import ./book { Book, LotId, Mix }
-import ./tea { Lot, Range, Target, Taste, Tenths, Usd }
+import ./tea { Lot, Price, Range, Target, Taste, Tenths, Usd }
 
 // A book of a few lots, some untasted, unpriced or partly in a saved blend, with a trial of any
 // kind. Half of them use so few values that there are many ties.
@@ -105,6 +105,17 @@ pub fn cents_a_kilo(book: Book, mix: Mix) -> F64 {
 
 pub fn lowest_cost(book: Book, choices: [Mix]) -> F64? {
   choices.map(mix => cents_a_kilo(book, mix)).min_by(cost => cost)
+}
+
+// Whether she saves money by buying the lot at this price: some good blend with `least` or more of
+// its sacks is cheaper than every good blend without it.
+pub fn saves_money(book: Book, id: LotId, price: Price, least: Int) -> Bool {
+  var bought = copy book
+  bought.replace_lot(id, Lot { ..book.lot(id), price })
+  good = all_mixes(bought).filter(mix => is_good(bought, mix))
+  with_it = lowest_cost(bought, good.filter(mix => (mix.get(id) else 0) >= least)) else return false
+  without = lowest_cost(bought, good.filter(mix => not mix.has(id))) else return false
+  with_it < without
 }
 
 // A book that's hard on floats, and a blend that's known to be good in it. The target is as narrow

@@ -1,10 +1,10 @@
 // These type into the view with no terminal, and read the screen.
 import ./book { Book, LotId }
 import ./book_json
-import ./model { small_book }
+import ./model { saves_money, small_book }
 import ./samples
 import ./swaps
-import ./tea { Lot, Sacks }
+import ./tea { Lot, Price, Sacks, Usd }
 
 const up = "\x1b[A"
 const down = "\x1b[B"
@@ -303,6 +303,41 @@ test "the sample has a lot to bid for whole, and one that's only worth a part" {
   shown = desk.press(escape)
   expect shown.contains("Embu BP1 7708 bid 3.32 66")
   expect shown.contains("Kirinyaga PF1 8134 part 2.73 70")
+}
+
+// The price that follows this word in the table, unless it's marked as in doubt.
+fn price_after(screen: Str, word: Str) -> Price? {
+  rest = try screen.cut_text(" {word} ").1
+  Price.of(try Usd.read(rest.cut(' ').0))
+}
+
+test "a bid is the most that saves money on every free sack, and a part means that none does" {
+  set_time_limit(120s)
+  var wholes = 0, parts = 0
+  for seed in 0..1000 {
+    var book = small_book(seed)
+    (id, free) = (LotId(0), book.free(LotId(0)))
+    if free == 0 { continue }
+
+    book.replace_lot(id, Lot { ..book.lot(id), price: none })
+    var desk = Desk.of(book)
+    _ = desk.press("w")
+    shown = desk.press(escape)
+    if price_after(shown, "bid") is some(price) {
+      expect saves_money(book, id, price, free) and not saves_money(book, id, price + 0.01, free)
+      _ = desk.press("w\r")
+      expect desk.trial()[0] == free
+      wholes += 1
+    } else if price_after(shown, "part") is some(price) {
+      expect not saves_money(book, id, 0, free)
+      expect saves_money(book, id, price, 1) and not saves_money(book, id, price + 0.01, 1)
+      parts += 1
+    } else {
+      expect not saves_money(book, id, 0, 1)
+    }
+  }
+
+  expect wholes > 40 and parts > 40
 }
 
 // ## Choosing from a list
