@@ -3,11 +3,8 @@
 ## Open questions
 SPEC.md leaves these open. Each has the answer that the program goes by until the owner gives one.
 
-- **Must she buy a lot at auction whole?** The first price, which is the one in the table, is for the
-  blend in which the lot is worth most, and that may use only a few of its sacks. The cost of the rest
-  isn't counted. The table could instead show the price for using as many as the blend can hold.
 - **May the file be edited by hand while the book is open?** No. The next save replaces the edit and
-  doesn't say so, which is an exception to rule 6. It could instead notice, and keep the edited copy.
+  doesn't say so, which is an exception to rule 7. It could instead notice, and keep the edited copy.
 - **Should deleting ask first?** No, since it can be undone. But `d` in the list of blends also closes
   the list, so a second `d` deletes the selected lot, and says so. The list could instead stay open.
 
@@ -17,7 +14,9 @@ SPEC.md leaves these open. Each has the answer that the program goes by until th
 3. A lot that I haven't tasted is never suggested.
 4. A suggested swap uses only sacks that I have free, and if my trial was already good, it's cheaper.
 5. If I pay the price that I'm shown for a lot, the blend that I'm shown with it saves money.
-6. What I've entered is never lost without my being told.
+6. If I pay a price shown as `bid` for all of a lot's free sacks, a blend that uses every one of them
+   is on target and saves money.
+7. What I've entered is never lost without my being told.
 
 ## Other rules
 - Each lot has its own whole number of kilos a sack, and the form offers 60.
@@ -43,8 +42,10 @@ SPEC.md leaves these open. Each has the answer that the program goes by until th
 - A lot without a price is never in a swap, or in the blends that value another lot. She can still put
   it in a trial by hand, and save that blend, whose cost is then unknown.
 - A lot that has a price can be valued too. Its price is then ignored.
-- The highest bid for a lot without a price stays in the table until her next change to the book. A
-  `?` after it says that its search was cut short.
+- A lot at auction is bought whole, which means all of its free sacks. A price is for `part` of it
+  only if no blend with them all was found that saves money, even as a gift.
+- The `bid` or `part` price of a lot without a price stays in the table until her next change to the
+  book. A `?` after it says that its search was cut short, which the dialog says in words.
 - Undo goes back 100 changes, within one run. Typing a number or accepting a form counts as a change
   even if it leaves the book as it was.
 - A search that rounding errors kept from finishing also says that it ran out of time.

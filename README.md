@@ -18,11 +18,14 @@ The book is FOLDER/book.json, and is saved at each change. The screen needs 80 c
    A `!` marks more sacks than are free.
 4. Press `s` for swaps. The first is the cheapest blend that was found with that many sacks, and the
    rest exchange one lot for another. To start from nothing, type the total against any lot first.
-5. Press `w` on a lot to see what it's worth: the highest price at which a blend with it beats the
-   cheapest blend without it. The price falls as you use more of the lot, so it shows several.
+5. Press `w` on a lot to see what it's worth: the highest price at which a blend with all of its free
+   sacks beats the cheapest blend without it. The table shows that as `bid 3.32`. If there's no such
+   blend, as when the lot is larger than the trial, it shows the highest price for some of the sacks,
+   as `part 2.73`. **The other sacks aren't counted in that price,** though you'd pay for them too.
+   The price falls as you use more of the lot, so the dialog lists several.
 6. Press `v` to save the blend, which sets its sacks aside. Next week, `l` and Enter start from it.
 
-In the sample, `s` saves $561.10, and `w` on Embu BP1 7708 gives $3.38 a kilo.
+In the sample, `s` saves $561.10, and `w` on Embu BP1 7708 gives $3.32 a kilo for all 20 sacks.
 
 | Other keys | |
 |-|-|
@@ -34,7 +37,7 @@ In the sample, `s` saves $561.10, and `w` on Embu BP1 7708 gives $3.38 a kilo.
 
 A search for swaps stops after about a second, and an estimate after about three. That's usually
 ample for 60 lots, unless a range has the same score at both ends. The screen says so if one was cut
-short, and the table then shows its bid with a `?`.
+short, and the table then shows its `bid` or `part` price with a `?`.
 
 ## What's proved
 **The book**
@@ -56,7 +59,9 @@ short, and the table then shows its bid with a `?`.
   target and within the free sacks, the swap is cheaper by the kilo.
 - At a price that's given for a lot, the blend that's given with it is cheaper by the kilo than the
   one without the lot, and at a cent more it isn't, unless the price is the highest that can be
-  entered. The first price is the highest of those given.
+  entered. The first price in the list is the highest of those given.
+- A price is quoted for the whole lot just when a blend in the list uses all of its free sacks. At that
+  price, such a blend is on target and saves money. Otherwise the first price in the list is quoted.
 - Every blend in an estimate is tasted, on target and within the free sacks, and has as many sacks as
   the trial. Those that are offered with the lot use some of it, and the one without it uses none.
 - For any book, both searches end and never panic. They refuse only for want of a target or a trial,
@@ -77,12 +82,13 @@ short, and the table then shows its bid with a `?`.
   panic. A panic on the screen undoes that one key, and the last row says so.
 
 ## What's only tested
-- That the searches find the cheapest blend and the highest price, or else say that they were cut
-  short. They're compared with trying every blend on hundreds of small books, cut short at several
-  points on those, held to a known blend on 20,000 books with very narrow targets, and timed on books
-  of up to 80,000 lots.
-- The screen: that each figure is drawn in its place, that the keys act on the selected lot, swap,
-  bid or saved blend, and that the warnings of a search cut short or a failed save are shown.
+- That the searches find the cheapest blend and the highest price, for a whole lot or a part, or else
+  say that they were cut short. They're compared with trying every blend on hundreds of small books,
+  cut short at several points on those, held to a known blend on 20,000 books with very narrow
+  targets, and timed on books of up to 80,000 lots.
+- The screen: that each figure is drawn in its place, that `bid` goes with the price for a whole lot,
+  that the keys act on the selected lot, swap, bid or saved blend, and that the warnings of a search
+  cut short or a failed save are shown.
 - The forms, typing the trial, and undo, for each kind of change and back to its limit.
 - That the file holds the book, and reads back the same.
 - Saving, including a full disk, a power cut, Ctrl-C, SIGTERM and a second window.

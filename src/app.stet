@@ -286,7 +286,8 @@ pub fn App.estimate_worth(edit self, max_work: Int = usual_work) {
   id = @selected_lot() else return
   found = bids.estimate(@book, id, max_work) catch unready { return @warn(unready.message) }
   @estimates[id] = found
-  @dialog = :worth(found, 0)
+  selected = if found.worth is :up_to(_, offers) { bids.quote(@book, id, offers).at } else { 0 }
+  @dialog = :worth(found, selected)
 }
 
 fn App.try_blend_with_lot(edit self, found: Estimate, at: Size) {

@@ -98,10 +98,40 @@ pub fn estimate(book: Book, id: LotId, max_work: Int = usual_work) -> Estimate {
   }
 }
 
+// The bid that she's told to go by, and its place in the list. `is_whole` says that its blend uses
+// all of the lot's free sacks.
+pub data Quote { at: Size, price: Price, is_whole: Bool }
+
+// She has to buy the lot whole, so a higher price for part of it is quoted only as a last resort.
+pub fn quote(book: Book, id: LotId, bids: [Bid]) -> Quote {
+  proved require book.lots.has(id) and bids.size > 0
+  claim result.at < bids.size and result.price == bids[result.at].price
+  claim result.is_whole == any bid in bids { takes_all(book, bid.mix, id) }
+  claim if result.is_whole { takes_all(book, bids[result.at].mix, id) } else { result.at == 0 }
+
+  free = book.free(id)
+  whole = bids.find_where(bid => sacks_in(bid.mix, id) == free)
+  at = whole else 0
+  Quote { at, price: bids[at].price, is_whole: whole is not none }
+}
+
+// **She never overpays.** At a price that's quoted for a whole lot, a blend that leaves none of it
+// over is on target and saves money.
+pub proof fn whole_quote_is_safe(book: Book, found: Estimate) {
+  require holds_for(book, found)
+  claim if found.worth is :up_to(without, bids) and quote(book, found.lot, bids).is_whole {
+    any bid in bids {
+      takes_all(book, bid.mix, found.lot)
+        and can_replace_trial(book, bid.mix)
+        and saves_at(book, found.lot, quote(book, found.lot, bids).price, bid.mix, without)
+    }
+  }
+}
+
 // No call gets as far as a panic with this, as `estimate` claims.
 const failed_check = "the solver checks its answers exactly"
 
-// The first sacks of a lot are worth the most, but she may have to buy it whole. So this finds its
+// The first sacks of a lot are worth the most, but she has to buy it whole. So this finds its
 // best use when a blend must take all that it can hold, then a quarter fewer each time, and at last
 // just one sack.
 fn best_uses(
@@ -239,6 +269,11 @@ pub spec fn holds_for(book: Book, estimate: Estimate) -> Bool {
 
 // A mix could list a lot with no sacks, so this says more than `has` does.
 spec fn takes_from(mix: Mix, id: LotId) -> Bool { (mix.get(id) else 0) > 0 }
+
+// With the saved blends, the mix uses every sack of the lot.
+spec fn takes_all(book: Book, mix: Mix, id: LotId) -> Bool {
+  (mix.get(id) else 0) + total_used(book.blends, id) == existing(book.lots, id)
+}
 
 spec fn can_replace_trial(book: Book, mix: Mix) -> Bool {
   has_lots_of(book, mix) and is_sound(book, mix) and is_size_of_trial(book, mix)

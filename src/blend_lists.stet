@@ -1,6 +1,6 @@
 // The dialogs that list blends, with the selected one in full below. Each returns true at Enter.
 import extra/term_ui as ui
-import ./bids { Bid, Estimate, holds_for, portions_at }
+import ./bids { Bid, Estimate, holds_for, portions_at, quote }
 import ./blend { Portion }
 import ./book { Book, LotId, Mix, has_lots_of, sacks_in }
 import ./styles
@@ -100,8 +100,7 @@ fn effect_on_cost(book: Book, mix: Mix) -> Text {
 pub fn worth(book: Book, estimate: Estimate, edit selected: Size) -> Bool {
   proved require holds_for(book, estimate)
 
-  name = book.lot(estimate.lot).name
-  ui.text(verdict(name, estimate), style: styles.strong)
+  ui.text(verdict(book, estimate), style: styles.strong)
   if not estimate.is_complete {
     ui.label("The search ran out of time, so this may be off.", style: styles.unknown)
   }
@@ -119,14 +118,26 @@ pub fn worth(book: Book, estimate: Estimate, edit selected: Size) -> Bool {
   ui.is_pressed(:enter)
 }
 
-fn verdict(name: Str, estimate: Estimate) -> Text {
+fn verdict(book: Book, estimate: Estimate) -> Text {
+  proved require holds_for(book, estimate)
+
+  name = book.lot(estimate.lot).name
   match estimate.worth {
-    :up_to(_, offers) => "{name} saves money at up to ${offers[0].price}/kg."
+    :up_to(_, offers) => "{name} saves money at up to {terms(book, estimate.lot, offers)}."
     :nothing => "No blend was found in which {name} saves money, even as a gift."
     :needed(_) =>
       "{name} is needed. No blend on target was found without it, so there's no price to beat."
     :no_blend => "No blend on target was found, with {name} or without it."
   }
+}
+
+fn terms(book: Book, id: LotId, offers: [Bid]) -> Text {
+  proved require book.lots.has(id) and offers.size > 0
+
+  quoted = quote(book, id, offers)
+  free = book.free(id).with_noun("sack", "sacks")
+  if quoted.is_whole { return "${quoted.price}/kg for all {free}" }
+  "${quoted.price}/kg, but only for {sacks_in(offers[quoted.at].mix, id)} of its {free}"
 }
 
 fn bid_list(book: Book, id: LotId, without: Mix, offers: [Bid], edit selected: Size) {

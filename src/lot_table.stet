@@ -2,14 +2,14 @@
 import extra/term_ui as ui
 import extra/tui { Run }
 import ./app { App, Row }
-import ./bids { Estimate }
-import ./book { sacks_in }
+import ./bids
+import ./book { LotId, sacks_in }
 import ./styles
 import ./tea { Lot, Quality }
 
 table Column | title: Str | width: ui.Length | align: ui.Align {
   lot        | "Lot"      | :fill            | :left
-  price      | "$/kg"     | :fixed(12)       | :right
+  price      | "$/kg"     | :fixed(13)       | :right
   sack_kilos | "kg/sk"    | :fixed(5)        | :right
   color      | "Color"    | :fixed(5)        | :right
   briskness  | "Brisk"    | :fixed(5)        | :right
@@ -46,7 +46,7 @@ fn cell(app: App, row: Row, column: Column) -> Run {
     :lot => Run { text: lot.name, style }
     :price => match lot.price {
       some(price) => Run { text: price.text(), style }
-      none => Run { text: auction_text(app.estimates.get(row.id)), style: styles.unknown }
+      none => Run { text: auction_text(app, row.id), style: styles.unknown }
     }
     :sack_kilos => Run { text: "{lot.sack_kilos}", style }
     :color => score_cell(lot, :color, style)
@@ -58,10 +58,12 @@ fn cell(app: App, row: Row, column: Column) -> Run {
   }
 }
 
-fn auction_text(estimate: read Estimate?) -> Text {
-  found = estimate else return "auction"
+fn auction_text(app: App, id: LotId) -> Text {
+  found = app.estimates.get(id) else return "auction"
   :up_to(_, offers) = found.worth else return "auction"
-  if found.is_complete { "bid {offers[0].price}" } else { "bid {offers[0].price}?" }
+  quoted = bids.quote(app.book, id, offers)
+  text = if quoted.is_whole { "bid {quoted.price}" } else { "part {quoted.price}" }
+  if found.is_complete { text } else { "{text}?" }
 }
 
 fn score_cell(lot: Lot, quality: Quality, style: tui.Style) -> Run {

@@ -17,9 +17,11 @@ const set_target = "t5\t7\t5\t7\t5\t7\r"
 
 type Desk { app: App, session: ui.Session }
 
-fn Desk.new(size: (Int, Int) = (80, 24)) -> Desk {
-  Desk { app: App.new(Book.new()), session: ui.Session.new(size) }
+fn Desk.of(take book: Book, size: (Int, Int) = (80, 24)) -> Desk {
+  Desk { app: App.new(book), session: ui.Session.new(size) }
 }
+
+fn Desk.new(size: (Int, Int) = (80, 24)) -> Desk { Desk.of(Book.new(), size) }
 
 // Types the keys, and returns the screen with each run of spaces made into one.
 fn Desk.press(edit self, keys: Str) -> Text {
@@ -174,11 +176,11 @@ test "a swap that mends a miss says what it costs" {
 test "a lot at auction is valued, and its bid stays in the table until something changes" {
   var desk = Desk.with_two_lots()
   valued = desk.press(set_target + "20aEmbu\t\t40\t\t6\t6\t6\rw")
-  expect valued.contains("Embu saves money at up to $2.49/kg.")
+  expect valued.contains("Embu saves money at up to $2.49/kg, but only for 10 of its 40 sacks.")
   expect valued.contains("Best without it: 20 sacks · 1,200 kg · $2,700.00 · $2.250/kg")
   expect valued.contains("Using 10 sacks in the blend, pay up to $2.49/kg")
 
-  expect desk.press(escape).contains("Embu bid 2.49")
+  expect desk.press(escape).contains("Embu part 2.49")
   tried = desk.press("w\r")
   expect tried.contains("Embu auction") and tried.contains("Embu has no price yet")
 }
@@ -242,10 +244,6 @@ test "a long recipe scrolls, and leaves the scores and the keys in sight" {
 
 // ## Bidding for a whole lot
 
-fn Desk.of(take book: Book, size: (Int, Int) = (80, 24)) -> Desk {
-  Desk { app: App.new(book), session: ui.Session.new(size) }
-}
-
 // The trial is 5 Plain and 5 Fine. New is selected, and has `saved` of its sacks in a saved blend.
 fn Desk.with_new_lot(sacks: Sacks, saved: Sacks = 0) -> Desk {
   var book = Book.new()
@@ -299,10 +297,34 @@ test "the sample has a lot to bid for whole, and one that's only worth a part" {
   var desk = Desk.of(book_json.decode(samples.week))
   expect desk.press(down.repeat(9) + "w").contains("at up to $3.32/kg for all 20 sacks.")
   _ = desk.press(escape)
-  expect desk.press(down + "w").contains("at up to $2.73/kg, but only for 3 of its")
+  expect desk.press(down + "w").contains("$2.73/kg, but only for 3 of │ │\n│ │ its 40 sacks.")
   shown = desk.press(escape)
   expect shown.contains("Embu BP1 7708 bid 3.32 66")
   expect shown.contains("Kirinyaga PF1 8134 part 2.73 70")
+}
+
+test "a lot that saves money only in part isn't bid for, though a blend could hold it all" {
+  // After the first, each sack of Weak needs one of Fine, so all 5 are too dear even as a gift.
+  var desk = Desk.new()
+  _ = desk.press(set_target + "aEven\t2\t10\t\t5\t5\t5\raGood\t2.50\t1\t\t6\t6\t6\r")
+  _ = desk.press("aFine\t9\t9\t\t6\t6\t6\raWeak\t\t5\t\t4\t4\t4\r10")
+  expect desk.press("w").contains("at up to $1.49/kg, but only for 1 of its 5 sacks.")
+  expect desk.press(escape).contains("Weak part 1.49 60")
+}
+
+test "the widest price in the table keeps the mark of a search that was cut short" {
+  (sacks, word) = each((1, "bid"), (20, "part"))
+  var desk = Desk.new()
+  _ = desk.press(set_target + "aFine\t9999\t20\t\t5\t5\t5\raWeak\t1\t20\t\t4.9\t4.9\t4.9\r")
+  _ = desk.press("aNew\t\t{sacks}\t\t9\t9\t9\r10")
+  var has_mark = false
+  for max_work in 0..3000 by 100 {
+    desk.app.estimate_worth(max_work)
+    _ = desk.press("")
+    if desk.press(escape).contains("New {word} 9999.99? 60") { has_mark = true }
+  }
+
+  expect has_mark
 }
 
 // The price that follows this word in the table, unless it's marked as in doubt.
@@ -387,13 +409,13 @@ test "the selected bid's blend is shown at that bid's price, and is the one that
     each((0, 4, "3.02", "$2,548.80"), (1, 5, "2.79", "$2,547.00"), (2, 10, "2.34", "$2,544.00"))
   var desk = Desk.with_several_swaps()
   valued = desk.press("aEmbu\t\t40\t\t9\t9\t9\rw" + down.repeat(at))
-  expect valued.contains("Embu saves money at up to $3.02/kg.")
+  expect valued.contains("Embu saves money at up to $3.02/kg, but only for 4 of its 40 sacks.")
   expect valued.contains("Best without it: 20 sacks · 1,200 kg · $2,550.00")
   expect valued.contains("Using {sacks} sacks in the blend, pay up to ${price}/kg")
   expect valued.contains("│ {20 - sacks} × Sotik, {sacks} × Embu │")
   expect valued.contains("│ 20 sacks · 1,200 kg · {cost}")
 
-  expect desk.press(escape).contains("Embu bid 3.02")
+  expect desk.press(escape).contains("Embu part 3.02")
   _ = desk.press("w" + down.repeat(at) + "\r")
   expect desk.trial() == [0, 0, 0, 20 - sacks, sacks]
 }
@@ -477,15 +499,15 @@ test "a bid in the table is marked just when its search ran out of time" {
   _ = desk.press("aEmbu\t\t40\t\t9\t9\t9\r")
   desk.app.estimate_worth(max_work: 1000)
   expect desk.press("").contains("this may be off")
-  expect desk.press(escape).contains("Embu bid 2.79? 60")
+  expect desk.press(escape).contains("Embu part 2.79? 60")
 
   _ = desk.press("w")
-  expect desk.press(escape).contains("Embu bid 3.02 60")
+  expect desk.press(escape).contains("Embu part 3.02 60")
 }
 
 // The screens that follow a search with this much work, before and after Escape.
 fn screens_after(book: Book, key: Str, max_work: Int) -> [Text; 2] {
-  var desk = Desk { app: App.new(book), session: ui.Session.new((80, 24)) }
+  var desk = Desk.of(book)
   if key == "s" { desk.app.find_swaps(max_work) } else { desk.app.estimate_worth(max_work) }
   [desk.press(""), desk.press(escape)]
 }
@@ -497,7 +519,7 @@ test "no screen shows a hurried search's answer as sure, unless it's the full se
     // The first lot is selected, and is put up for auction so that the table shows its bid.
     var book = small_book(seed)
     book.replace_lot(LotId(0), Lot { ..book.lot(LotId(0)), price: none })
-    untouched = Desk { app: App.new(book), session: ui.Session.new((80, 24)) }.press("")
+    untouched = Desk.of(book).press("")
     full = screens_after(book, key, 1_000_000)
     for max_work in [0, 700, 1000, 1500, 3000] {
       for at, shown in screens_after(book, key, max_work) {
@@ -525,7 +547,7 @@ test "undo goes back 100 changes, one at a time, and no further" {
 fn Desk.with_a_bid() -> Desk {
   var desk = Desk.with_several_swaps()
   _ = desk.press("vOne\r20aEmbu\t\t40\t\t9\t9\t9\r2w")
-  expect desk.press(escape).contains("Embu bid")
+  expect desk.press(escape).contains("Embu part")
   desk.app.mark_saved()
   desk
 }
@@ -577,7 +599,7 @@ test "a dialog that's refused or closed changes nothing, and leaves nothing to u
   before = copy desk.app.book
   _ = desk.press(keys)
   expect desk.app.dialog is not none
-  expect desk.press(escape).contains("Embu bid") and desk.app.dialog is none
+  expect desk.press(escape).contains("Embu part") and desk.app.dialog is none
   expect desk.app.book == before and desk.app.is_saved()
 
   _ = desk.press("u")
@@ -704,7 +726,7 @@ fn Desk.with_many_lots(size: (Int, Int)) -> Desk {
     _ = book.add_lot(samples.lot("Estate {number}", 2.00, 6.0, sacks: 1))
   }
 
-  Desk { app: App.new(book), session: ui.Session.new(size) }
+  Desk.of(book, size)
 }
 
 test "the tallest list of swaps doesn't hide that a save has failed" {
