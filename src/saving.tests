@@ -1,12 +1,13 @@
 // These tests run the real main on a simulated machine, with a terminal and a disk.
 import extra/tui
 import server/scenarios {
-  HostProcess, becomes_true, read_file, run_command, set_disk_fault, start_command, wait,
-  write_file,
+  HostProcess, becomes_true, read_file, read_file_bytes, run_command, set_disk_fault, start_command,
+  wait, write_file,
 }
-import ./book { Book }
+import ./book { Book, LotId }
 import ./book_json
 import ./main
+import ./samples
 
 const book_file = "tea-book/book.json"
 const add_kericho = "aKericho\t3.00\t20\r"
@@ -201,5 +202,52 @@ test "of several windows that open at once, just one gets the book" with scenari
     wait(1s)
     expect windows.count(window => window.exit_code() is none) == 1
     expect windows.count(window => screen(window).contains("open in another window")) == 2
+  })
+}
+
+// ## A file that's edited by hand
+
+fn copy_name(number: Int) -> Text { "book.edited-{number}.json" }
+
+fn kept_copy(number: Int) -> List<u8>? { read_file_bytes("tea-book/{copy_name(number)}") }
+
+fn open_sample() -> HostProcess {
+  write_file(book_file, samples.week)
+  open()
+}
+
+// Returns what the file then holds.
+fn add_lot_by_hand() -> List<u8> {
+  lot = `{"name": "By hand", "sacks": 3, "sack_kilos": 60},`
+  edited = samples.week.replace(`"lots": [`, `"lots": [` + lot)
+  write_file(book_file, edited)
+  edited
+}
+
+test "a hand edit is kept in a copy, which is named until Esc or else at the end" with scenarios {
+  on_machine(() => {
+    program = open_sample()
+    edited = add_lot_by_hand()
+    press(program, "+", "41 sacks")
+    expect kept_copy(1) == edited and screen(program).contains(copy_name(1))
+    expect saved_book().lots.size == 11 and saved_book().trial.get(LotId(0)) == 13
+
+    press(program, "+", "42 sacks")
+    expect kept_copy(2) is none and screen(program).contains(copy_name(1))
+    program.type_text("\x1b")
+    expect becomes_true(1s, () => not screen(program).contains("book.edited"))
+
+    write_file(book_file, "oops")
+    program.type_text("+")
+    expect quit(program) == 0 and kept_copy(2) == copy "oops".bytes and kept_copy(1) == edited
+    expect screen(program).contains(copy_name(2)) and not screen(program).contains(copy_name(1))
+  })
+}
+
+test "a hand edit stays in the file if she changes nothing" with scenarios {
+  on_machine(() => {
+    program = open_sample()
+    edited = add_lot_by_hand()
+    expect quit(program) == 0 and read_file_bytes(book_file) == edited and kept_copy(1) is none
   })
 }
