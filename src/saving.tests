@@ -1,8 +1,8 @@
 // These tests run the real main on a simulated machine, with a terminal and a disk.
 import extra/tui
 import server/scenarios {
-  HostProcess, becomes_true, read_file, read_file_bytes, run_command, set_disk_fault, start_command,
-  wait, write_file,
+  HostProcess, becomes_true, read_file, read_file_bytes, remove_file, run_command, set_disk_fault,
+  start_command, wait, write_file,
 }
 import ./book { Book, LotId }
 import ./book_json
@@ -249,5 +249,74 @@ test "a hand edit stays in the file if she changes nothing" with scenarios {
     program = open_sample()
     edited = add_lot_by_hand()
     expect quit(program) == 0 and read_file_bytes(book_file) == edited and kept_copy(1) is none
+  })
+}
+
+fn kept_copies() -> List<List<u8>> {
+  var found = List<List<u8>>()
+  while kept_copy(found.size + 1) is some(bytes) { found.push(bytes) }
+  found
+}
+
+type Step = hand_edit | removal | change | escape | full_disk | mended_disk
+type Steps = List<Step> where it.size <= 12
+
+test "no save loses an edit or copies anything else" (steps: Steps, way: WayOut) with scenarios {
+  set_time_limit(120s)
+  on_machine(() => {
+    program = open_sample()
+
+    // Her edits, less those that she replaced herself before there was a copy.
+    var edits = List<List<u8>>(), cleared = 0
+    for at, step in steps {
+      if step is :hand_edit | :removal { edits.truncate(kept_copies().size) }
+      match step {
+        :hand_edit => {
+          edits.push([0xff, u8(at)])  // These are all of one size, and aren't even text.
+          write_file(book_file, edits[edits.size - 1])
+        }
+        :removal => remove_file(book_file)
+        :change => program.type_text("+")
+        :escape => {
+          cleared = kept_copies().size
+          program.type_text("\x1b")
+        }
+        :full_disk => set_disk_fault(:full, optional: true)
+        :mended_disk => set_disk_fault(:ok)
+      }
+
+      wait(3s)
+      expect_kept_and_named(program, edits, cleared)
+    }
+
+    _ = leave(program, way)
+    expect_kept_and_named(program, edits, cleared)
+  })
+}
+
+// Each edit has one copy, unless it's still in the file. All but the first `cleared` are named.
+fn expect_kept_and_named(program: HostProcess, edits: [List<u8>], cleared: Int) {
+  copies = kept_copies()
+  is_last_in_file = edits.last() is some(last) and read_file_bytes(book_file) == last
+  expect copies[..] == edits or (is_last_in_file and copies[..] == edits[..edits.size - 1])
+  for number in 1..=copies.size {
+    expect screen(program).contains(copy_name(number)) == (number > cleared)
+  }
+}
+
+test "whatever fails during a save, an edit is in the file or in a copy" with scenarios {
+  on_machine(() => {
+    program = open_sample()
+    edited = add_lot_by_hand()
+    exit_code = simulate(() => {
+      program.type_text("+q")
+      program.wait_for_exit(10m)
+    })
+
+    expect kept_copies().all(bytes => bytes == edited)
+    expect kept_copy(1) == edited or (read_file_bytes(book_file) == edited and exit_code != 0)
+    if exit_code == 0 {
+      expect screen(program).contains(copy_name(kept_copies().size))
+    }
   })
 }
