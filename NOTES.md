@@ -3,8 +3,6 @@
 ## Open questions
 SPEC.md leaves these open. Each has the answer that the program goes by until the owner gives one.
 
-- **May the file be edited by hand while the book is open?** No. The next save replaces the edit and
-  doesn't say so, which is an exception to rule 7. It could instead notice, and keep the edited copy.
 - **Should deleting ask first?** No, since it can be undone. But `d` in the list of blends also closes
   the list, so a second `d` deletes the selected lot, and says so. The list could instead stay open.
 
@@ -16,7 +14,7 @@ SPEC.md leaves these open. Each has the answer that the program goes by until th
 5. If I pay the price that I'm shown for a lot, the blend that I'm shown with it saves money.
 6. If I pay a price shown as `bid` for all of a lot's free sacks, a blend that uses every one of them
    is on target and saves money.
-7. What I've entered is never lost without my being told.
+7. What I've entered, on the screen or in the file, is never lost without my being told.
 
 ## Other rules
 - Each lot has its own whole number of kilos a sack, and the form offers 60.
@@ -50,5 +48,7 @@ SPEC.md leaves these open. Each has the answer that the program goes by until th
   even if it leaves the book as it was.
 - A search that rounding errors kept from finishing also says that it ran out of time.
 - Only one window can have a book open. A file that breaks a rule is refused and left alone.
+- A copy of a hand edit takes the lowest number that's unused. The bottom row names every copy that
+  was made since the last Esc at the table, even under a dialog.
 - If a save fails, the top row says so, and it's tried every 2 seconds. If it still fails at the end,
   the book is printed and the exit code is 1.

@@ -10,6 +10,15 @@ at auction is worth paying.
 
 The book is FOLDER/book.json, and is saved at each change. The screen needs 80 columns and 24 rows.
 
+If you edit book.json while the book is open, the next save first keeps your version, byte for byte,
+as book.edited-1.json or the next unused number, and then saves the book on the screen. Nothing is
+merged. The screen names the copy until you press Esc at the table, and if you quit first, the name is
+printed. If the copy can't be made, your edit stays and the save fails. If you change nothing on the
+screen, your edit stays too, and is read the next time. There are two limits:
+- An edit made in the last instant of a save, just as the new file takes its place, is lost with no
+  copy.
+- If the program is killed outright or the power fails, a copy is kept but may not have been named.
+
 ## A week's work
 1. Press `t` and give the range for color, briskness and body, on whatever scale you taste by.
 2. Press `a` for each lot. Leave the price blank if it's still to be auctioned, and the scores blank
@@ -70,6 +79,10 @@ short, and the table then shows its `bid` or `part` price with a `?`.
   Accepting one, or a saved blend, makes the selected blend the trial, and leaves the lots, the saved
   blends and the target alone.
 
+**The file**
+- A save that finds something unexpected in book.json replaces it only after those bytes were saved
+  as a new file. No other code writes or removes a file. Knowing what to expect there is only tested.
+
 **Where the proofs stop**
 - The searches propose blends by floating-point arithmetic, and each proposal is checked exactly, on
   every call. It's those checks that are proved, so a search that found nothing would pass too.
@@ -92,6 +105,7 @@ short, and the table then shows its `bid` or `part` price with a `?`.
 - The forms, typing the trial, and undo, for each kind of change and back to its limit.
 - That the file holds the book, and reads back the same.
 - Saving, including a full disk, a power cut, Ctrl-C, SIGTERM and a second window.
+- That a hand edit is noticed, and that its copy is numbered, named on the screen and printed.
 
 ## Where things are
 | In src/ | |
@@ -101,6 +115,6 @@ short, and the table then shows its `bid` or `part` price with a `?`.
 | supplies, cheapest, solver, simplex | The arithmetic under them |
 | app, forms | What each command does |
 | view, lot_table, trial_panel, dialogs, blend_lists, styles | The screen and its keys |
-| main, book_json | Loading and saving |
+| main, book_json, file_history | Loading and saving |
 
 NOTES.md has the open questions and the smaller rules.

@@ -42,6 +42,9 @@ pub type App {
   saved_revision: Int = 0,
   // Why the latest changes aren't on the disk.
   pub save_failure: Text? = none,
+  // The files that hand edits have been kept in, and how many of the first she has cleared.
+  copies: List<Text> = [],
+  cleared_copies: Size = 0,
   earlier_books: List<Frozen<Book>> = [],
   pub readonly dialog: Dialog? = none,
   pub notice: Notice? = none,
@@ -146,6 +149,19 @@ pub fn App.mark_saved(edit self) {
 fn App.tell(edit self, message: Str) { @notice = :done(message) }
 
 fn App.warn(edit self, message: Str) { @notice = :warning(message) }
+
+// ## Hand edits of the file
+
+// Takes the names of all the copies that have been made in this run.
+pub fn App.note_copies(edit self, take names: List<Text>) { @copies = names }
+
+pub fn App.clear_copies(edit self) { @cleared_copies = @copies.size }
+
+pub fn App.copies_message(self) -> Text? {
+  names = @copies[@cleared_copies..]
+  if names.is_empty() { return none }
+  "Your hand edit is kept in {names.join(", ")}."
+}
 
 // ## Lots
 

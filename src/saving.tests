@@ -1,8 +1,9 @@
 // These tests run the real main on a simulated machine, with a terminal and a disk.
+import sim
 import extra/tui
 import server/scenarios {
-  HostProcess, becomes_true, read_file, read_file_bytes, remove_file, run_command, set_disk_fault,
-  start_command, wait, write_file,
+  HostProcess, becomes_true, main_host, read_file, read_file_bytes, remove_file, run_command,
+  set_disk_fault, start_command, wait, write_file,
 }
 import ./book { Book, LotId }
 import ./book_json
@@ -252,6 +253,93 @@ test "a hand edit stays in the file if she changes nothing" with scenarios {
   })
 }
 
+test "a missing file is written again, and one that has appeared is kept" with scenarios {
+  on_machine(() => {
+    program = open()
+    write_file(book_file, "")
+    press(program, add_kericho, copy_name(1))
+    expect kept_copy(1)?.size == 0
+
+    remove_file(book_file)
+    press(program, "5", "5 sacks")
+    expect saved_book().trial.values() == [5] and kept_copy(2) is none
+  })
+}
+
+test "a copy takes the first number that's unused" with scenarios {
+  on_machine(() => {
+    for number in [1, 3] { write_file("tea-book/{copy_name(number)}", "older") }
+    program = open_sample()
+    for number in [2, 4] {
+      edited = add_lot_by_hand()
+      press(program, "+", copy_name(number))
+      expect kept_copy(number) == edited
+    }
+
+    expect [1, 3].all(number => kept_copy(number) == copy "older".bytes)
+  })
+}
+
+test "if the copy can't be made, the edit stays and the save has failed" with scenarios {
+  on_machine(() => {
+    program = open_sample()
+    edited = add_lot_by_hand()
+    main_host().edit_disk(disk => disk.denied = ["tea-book/{copy_name(1)}"])
+    press(program, "+", "NOT SAVED")
+    expect quit(program) == 1 and program.terminal_output().contains(`"Kericho BP1 4471": 13`)
+    expect read_file_bytes(book_file) == edited and kept_copy(1) is none
+  })
+}
+
+test "a save that failed at any point is retried, and copies nothing but the edit" with scenarios {
+  (failing, is_edited) = (each(0..30), each(false, true))
+  on_machine(() => {
+    program = open_sample()
+    edited = if is_edited { some(add_lot_by_hand()) } else { none }
+    main_host().edit_disk(disk => disk.failing_changes = [failing])
+    press(program, "+", "41 sacks")
+    if failing is 0 | 29 {
+      expect screen(program).contains("NOT SAVED") == (failing == 0)
+    }
+
+    wait(3s)
+    expect not screen(program).contains("NOT SAVED") and saved_book().trial.get(LotId(0)) == 13
+    expect kept_copy(1) == edited and kept_copies().all(bytes => bytes == edited)
+    expect screen(program).contains(copy_name(kept_copies().size)) == is_edited
+  })
+}
+
+test "an edit during a save is kept, unless it comes just before the rename" with scenarios {
+  set_time_limit(120s)
+  on_machine(() => {
+    program = open_sample()
+    var lost = List<Int>()
+    for operation in 1..=30 {
+      edited = "edit {operation}"
+      (_, was_edited) = sim.pause_at_file_operation(
+        operation,
+        1m,
+        () => {
+          program.type_text("+")
+          wait(5s)
+        },
+        _ => write_file(book_file, edited),
+      )
+
+      program.type_text("-")
+      wait(5s)
+      if was_edited is not none and not kept_copies().has(copy edited.bytes) {
+        lost.push(operation)
+      }
+
+      if operation == 30 { expect was_edited is none }  // So no operation was left out.
+    }
+
+    // These are the calls from the last look at the file up to the rename, as README.md warns.
+    expect lost.size == 5 and lost[4] == lost[0] + 4
+  })
+}
+
 fn kept_copies() -> List<List<u8>> {
   var found = List<List<u8>>()
   while kept_copy(found.size + 1) is some(bytes) { found.push(bytes) }
@@ -315,7 +403,7 @@ test "whatever fails during a save, an edit is in the file or in a copy" with sc
 
     expect kept_copies().all(bytes => bytes == edited)
     expect kept_copy(1) == edited or (read_file_bytes(book_file) == edited and exit_code != 0)
-    if exit_code == 0 {
+    if exit_code == 0 and read_file_bytes(book_file) != edited {
       expect screen(program).contains(copy_name(kept_copies().size))
     }
   })

@@ -21,12 +21,22 @@ pub fn show(edit app: App) {
   if app.dialog is none { styles.notice(app.notice) } else { ui.label("") }
   trial_keys(edit app)
   book_keys(edit app)
+  kept_copies(app)  // This leaves room for the same message below, however it wraps.
   dialogs.show(edit app)
 
-  // It comes last, so that no dialog covers it.
+  // These come last, so that no dialog covers them.
+  if app.copies_message() is not none {
+    ui.overlay(:bottom_left, width: :fill, () => kept_copies(app))
+  }
+
   if app.save_failure is some(reason) {
     ui.overlay(:top_left, width: :fill, () => ui.label("NOT SAVED: {reason}", style: styles.bad))
   }
+}
+
+fn kept_copies(app: App) {
+  message = app.copies_message() else return
+  ui.text("{message} Esc clears this.", style: styles.bad)
 }
 
 fn trial_keys(edit app: App) {
@@ -59,6 +69,7 @@ fn book_keys(edit app: App) {
   if ui.is_pressed(:char('t')) { app.begin_editing_target() }
   if ui.is_pressed(:char('l')) { app.list_blends() }
   if ui.is_pressed(:char('u')) { app.undo() }
+  if ui.is_pressed(:escape) { app.clear_copies() }
   if ui.is_pressed(:char('q')) { ui.quit() }
 
   styles.help([

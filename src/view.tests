@@ -750,3 +750,22 @@ test "a failed save is on the top row, under any dialog and at any height" {
     expect desk.press(escape).starts_with("NOT SAVED: the disk is full")
   }
 }
+
+test "a kept copy is named under any dialog, until Esc is pressed at the table" {
+  set_time_limit(120s)
+  (rows, count) = each((2, 1), (12, 1), (24, 1), (24, 9))
+  names = List.filled_by(count, at => "book.edited-{at + 1}.json")
+  var desk = Desk.with_many_lots((80, rows))
+  _ = desk.press("vOne\rl\r")
+  desk.app.save_failure = "the disk is full"
+  desk.app.note_copies(names)
+  for key in ["s", "w", "l", "a", "e", "t", "v"] {
+    for shown in [desk.press(key), desk.press(escape)] {
+      expect shown.starts_with("NOT SAVED") and names.all(name => shown.contains(name))
+    }
+  }
+
+  expect rows < 24 or desk.press("+u").contains("q quit")
+  cleared = desk.press(escape)
+  expect cleared.starts_with("NOT SAVED") and not cleared.contains("book.edited")
+}
