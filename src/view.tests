@@ -450,6 +450,26 @@ test "the selected saved blend is the one that's deleted" {
   expect desk.app.book.blends == before
 }
 
+test "the list of blends stays open after d, even when none is left" {
+  var desk = Desk.of(book_json.decode(samples.week))
+  _ = desk.press("c" + down.repeat(6) + "5vWeek 2\r" + up.repeat(4) + "4")
+  before = copy desk.app.book
+  expect desk.app.selected_lot() == before.find_lot("Kisii PD 0918")
+
+  listed = desk.press("ld")
+  expect listed.contains("Deleted Week 2, and freed its sacks. Press Esc and then u to undo.")
+  expect listed.contains("Week 1 40 sacks") and listed.contains("│ 14 × Kericho BP1 4471,")
+
+  emptied = desk.press("d")
+  expect emptied.contains("Deleted Week 1,") and emptied.contains("No saved blends are left.")
+  expect desk.press("d") == emptied and desk.app.book.blends.is_empty()
+  expect desk.app.book.lots == before.lots and desk.app.book.trial == before.trial
+
+  expect not desk.press(each(escape, "\r")).contains("Saved blends")
+  _ = desk.press("uu")
+  expect desk.app.book == before
+}
+
 test "the selected lot is the one that's deleted, even when used-up lots have gone last" {
   var desk = Desk.with_two_lots()
   _ = desk.press("20vAll\raMeru\t2\t5\r")
