@@ -470,6 +470,37 @@ test "the list of blends stays open after d, even when none is left" {
   expect desk.app.book == before
 }
 
+// Each is any byte, or else one of the keys that act in the list.
+type ListKey = byte(u8) | delete | move_up | move_down | tab
+type ListKeys = List<ListKey> where it.size <= 12
+
+test "until Esc or Enter, keys in the list only delete the selected blend" (keys: ListKeys) {
+  set_time_limit(120s)
+  var desk = Desk.with_three_blends(), weeks: List<Int> = [1, 2, 3], selected = 2
+  _ = desk.press(down + "4l")  // Nandi is in no blend, so nothing would stop its deletion.
+  before = copy desk.app.book
+  for key in keys {
+    typed = match key {
+      :byte(code) => "{Char(' ' + code % 95)}"
+      :delete => "d"
+      :move_up => up
+      :move_down => down
+      :tab => "\t\t"
+    }
+
+    if typed == "d" and not weeks.is_empty() { _ = weeks.remove(selected) }
+    if typed == up { selected -= 1 }
+    if typed == down { selected += 1 }
+    selected = max(min(selected, weeks.size - 1), 0)
+
+    shown = desk.press(typed)
+    expect desk.app.book.lots == before.lots and desk.app.book.trial == before.trial
+    expect desk.app.book.blends.map(saved => copy saved.name) == weeks.map(week => "Week {week}")
+    expect shown.contains("Saved blends")
+    if weeks.get(selected) is some(week) { expect shown.contains("│ {week} × Kericho │") }
+  }
+}
+
 test "the selected lot is the one that's deleted, even when used-up lots have gone last" {
   var desk = Desk.with_two_lots()
   _ = desk.press("20vAll\raMeru\t2\t5\r")
