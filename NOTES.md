@@ -1,10 +1,7 @@
 # Notes
 
 ## Open questions
-SPEC.md leaves these open. Each has the answer that the program goes by until the owner gives one.
-
-- **Should deleting ask first?** No, since it can be undone. But `d` in the list of blends also closes
-  the list, so a second `d` deletes the selected lot, and says so. The list could instead stay open.
+None.
 
 ## Rules that must always hold
 1. My blends use whole sacks, and all my saved blends together never use more of a lot than exists.
@@ -15,6 +12,7 @@ SPEC.md leaves these open. Each has the answer that the program goes by until th
 6. If I pay a price shown as `bid` for all of a lot's free sacks, a blend that uses every one of them
    is on target and saves money.
 7. What I've entered, on the screen or in the file, is never lost without my being told.
+8. No key pressed in the list of blends deletes a lot.
 
 ## Other rules
 - Each lot has its own whole number of kilos a sack, and the form offers 60.
@@ -44,6 +42,9 @@ SPEC.md leaves these open. Each has the answer that the program goes by until th
   only if no blend with them all was found that saves money, even as a gift.
 - The `bid` or `part` price of a lot without a price stays in the table until her next change to the
   book. A `?` after it says that its search was cut short, which the dialog says in words.
+- Deleting doesn't ask first, since it can be undone. After `d`, the list of blends stays open and names
+  the blend until it's closed. The blend that took its place is selected, or else the last. When none
+  is left it says so, `d` does nothing, and Esc or Enter closes it.
 - Undo goes back 100 changes, within one run. Typing a number or accepting a form counts as a change
   even if it leaves the book as it was.
 - A search that rounding errors kept from finishing also says that it ran out of time.

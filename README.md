@@ -41,7 +41,7 @@ In the sample, `s` saves $561.10, and `w` on Embu BP1 7708 gives $3.32 a kilo fo
 | `+` `-` or → ← | one sack more or fewer |
 | Backspace, `c` | erase a digit, or clear the trial |
 | `e`, `d` | edit or delete the lot |
-| `l` and then `d` | delete a saved blend, which frees its sacks |
+| `l` and then `d` | delete a saved blend, which frees its sacks. The list stays open until Esc |
 | `u`, `q` | undo, quit |
 
 A search for swaps stops after about a second, and an estimate after about three. That's usually
@@ -56,6 +56,8 @@ short, and the table then shows its `bid` or `part` price with a `?`.
   the screen, in a search or in a save looks up a lot that's gone.
 - Adding, editing or deleting a lot, or saving a blend, is refused just when a rule says so, and the
   book is then as it was. Otherwise it leaves the other lots and the other saved blends alone.
+- The list of blends leaves the lots alone, whatever key it's given, and deleting a blend leaves it
+  open. That the table gets no keys meanwhile is only tested.
 
 **The figures**
 - A blend's cost and its weight-averaged scores are added up exactly, and can't overflow.

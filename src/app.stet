@@ -19,7 +19,8 @@ pub type Dialog =
   | lot(LotId?, LotForm)
   | target(TargetForm)
   | save(name: Text)
-  | blends(selected: Size)
+  // It names the blend that was last deleted from this list, which may then be empty.
+  | blends(selected: Size, deleted: Text?)
   | swaps(Suggestions, selected: Size)
   | worth(Estimate, selected: Size)
 
@@ -66,7 +67,7 @@ pub spec fn is_about(book: Book, dialog: Dialog) -> Bool {
   match dialog {
     :lot(some(id), _) => book.lots.has(id)
     :lot(none, _) | :target(_) | :save(_) => true
-    :blends(at) => at < book.blends.size
+    :blends(at, _) => at < book.blends.size or book.blends.is_empty()
     :swaps(found, at) => at < found.mixes.size
       and every mix in found.mixes { swaps.is_suggestion(book, mix) }
     :worth(found, at) => bids.holds_for(book, found)
@@ -265,22 +266,25 @@ fn App.save_trial(edit self, name: Str) {
 
 pub fn App.list_blends(edit self) {
   if @book.blends.is_empty() { return @warn("No blends have been saved yet.") }
-  @dialog = :blends(@book.blends.size - 1)
+  @dialog = :blends(@book.blends.size - 1, none)
 }
 
 // Last week's recipe is the usual start for this week's.
 fn App.copy_blend_to_trial(edit self, at: Size) {
+  if @book.blends.is_empty() { return }
   saved = copy @book.blends[at]
   @change(book => book.set_trial(saved.mix))
   @tell("The trial is now a copy of {saved.name}. Press u to undo.")
 }
 
+// The list stays open, so that another d can't reach the table and delete a lot.
 pub fn App.remove_blend(edit self, at: Size) {
   claim identical(@book.blends, (old @book).blends.without(at))
+  claim identical(@book.lots, (old @book).lots) and @dialog is some(:blends(_, _))
 
   name = @book.blends[at].name
   @change(book => book.remove_blend(at))
-  @tell("Deleted {name}, and freed its sacks. Press u to undo.")
+  @dialog = :blends(min(at, max(@book.blends.size - 1, 0)), name)
 }
 
 // ## Searches
@@ -353,7 +357,7 @@ pub fn App.accept_dialog(edit self) {
     :lot(edited, form) => @accept_lot(edited, form)
     :target(form) => @change(book => book.target = form.read())
     :save(name) => @save_trial(unicode.trim(name))
-    :blends(at) => @copy_blend_to_trial(at)
+    :blends(at, _) => @copy_blend_to_trial(at)
     :swaps(found, at) => @try_mix(found.mixes[at])
     :worth(found, at) => @try_blend_with_lot(found, at)
   } catch problem {
@@ -368,7 +372,7 @@ pub fn App.accept_dialog(edit self) {
 
 spec fn selected_mix(app: App) -> Mix? {
   match try app.dialog {
-    :blends(at) => app.book.blends.get(at)?.mix
+    :blends(at, _) => app.book.blends.get(at)?.mix
     :swaps(found, at) => found.mixes.get(at)
     :worth(found, at) => match found.worth {
       :up_to(_, offers) => offers.get(at)?.mix

@@ -25,7 +25,17 @@ fn described(book: Book, portions: [Portion], description: Str) {
   ui.label("")
 }
 
-pub fn saved(book: Book, edit selected: Size) -> Bool {
+pub fn saved(book: Book, deleted: Text?, edit selected: Size) -> Bool {
+  if deleted is some(name) {
+    styles.notice(:done("Deleted {name}, and freed its sacks. Press Esc and then u to undo."))
+  }
+
+  if book.blends.is_empty() {
+    ui.label("No saved blends are left.")
+    styles.help([("Esc", "close")])
+    return ui.is_pressed(:enter)
+  }
+
   selected = ui.list("blends", book.blends.size, selected, height: list_height, at => {
     listed = book.blends[at]
     ui.row(gap: 2, () => {

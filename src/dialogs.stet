@@ -11,7 +11,7 @@ table title(dialog: Dialog) -> Str {
   :lot(some(_), _) => "Edit lot"
   :target(_)       => "House taste"
   :save(_)         => "Save the trial"
-  :blends(_)       => "Saved blends"
+  :blends(_, _)    => "Saved blends"
   :swaps(_, _)     => "Swaps on target, with savings for the same weight of tea"
   :worth(_, _)     => "What the lot is worth"
 }
@@ -25,19 +25,26 @@ pub fn show(edit app: App) {
 }
 
 fn contents(edit app: App) {
+  // **No key in the list of blends deletes a lot,** or changes one.
+  claim if (old app).dialog is some(:blends(_, _)) { identical(app.book.lots, (old app).book.lots) }
+
   var dialog = copy (app.dialog else return)
   is_accepted = match edit dialog {
     :lot(_, form) => form_with(app.notice, () => lot_fields(edit form))
     :target(form) => form_with(app.notice, () => target_fields(edit form))
     :save(name) => form_with(app.notice, () => field("Name", edit name, "such as Week 2"))
-    :blends(selected) => blend_lists.saved(app.book, edit selected)
+    :blends(selected, deleted) => blend_lists.saved(app.book, deleted, edit selected)
     :swaps(found, selected) => blend_lists.suggested(app.book, found, edit selected)
     :worth(found, selected) => blend_lists.worth(app.book, found, edit selected)
   }
 
   app.update_dialog(dialog)
   if is_accepted { app.accept_dialog() }
-  if app.dialog is some(:blends(at)) and ui.is_pressed(:char('d')) { app.remove_blend(at) }
+  if app.dialog is some(:blends(at, _))
+      and at < app.book.blends.size
+      and ui.is_pressed(:char('d')) {
+    app.remove_blend(at)
+  }
 }
 
 fn form_with(notice: Notice?, fields: fn() -> Bool) -> Bool {

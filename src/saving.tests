@@ -133,6 +133,7 @@ test "every kind of change is on the disk as soon as it's shown" with scenarios 
     expect saved_book().blends.size == 1
     press(program, "ld", "Deleted Week 1")
     expect saved_book().blends.is_empty()
+    press(program, "\r", "Blending to the Sample")
     press(program, "u", "Undone.")
     expect saved_book().blends.size == 1
   })

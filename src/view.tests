@@ -142,7 +142,7 @@ test "a saved blend's sacks are set aside until it's deleted" {
   expect desk.press("\r").contains("8.0 20 5 !15")
   expect desk.press("v").contains("Kericho has only 5 sacks free.") and desk.app.dialog is none
   expect desk.press("d").contains("Saved blends use 15 sacks of Nandi.")
-  expect desk.press("ld").contains("8.0 20 20 15")
+  expect desk.press("ld" + escape).contains("8.0 20 20 15")
   expect desk.press("l").contains("No blends have been saved yet.")
 }
 
@@ -443,7 +443,8 @@ test "the selected saved blend is the one that's deleted" {
   var desk = Desk.with_three_blends()
   before = copy desk.app.book.blends
   deleted = desk.press("l" + up.repeat(3 - week) + "d")
-  expect deleted.contains("Deleted Week {week},") and deleted.contains("8.0 20 {14 + week} ·")
+  expect deleted.contains("Deleted Week {week},")
+  expect desk.press(escape).contains("8.0 20 {14 + week} ·")
   expect desk.app.book.blends == before.filter(saved => saved.name != "Week {week}")
 
   _ = desk.press("u")
@@ -616,7 +617,7 @@ test "every kind of change is to be saved, drops the bids, and is undone in one 
     "c",
     "vTwo\r",
     "l\r",
-    "ld",
+    "ld\x1b",
     "s\r",
     "w\r",
   )
