@@ -767,6 +767,25 @@ test "a lot is dimmed just when it has no sacks free" {
   expect not dimmed.any(run => run.text.contains("Nandi"))
 }
 
+// ## Long names
+
+fn table_of(names: [Str], columns: Int) -> Text {
+  var book = Book.new()
+  for name in names { _ = book.add_lot(samples.lot(name, 3.00, 6.0)) }
+  Desk.of(book, (columns, 24)).press("")
+}
+
+test "two invoices from one garden are told apart" {
+  names = ["Kapsumbeiwa Estate PF1 24117", "Kapsumbeiwa Estate PF1 24118", "Kirinyaga PF1 8134"]
+  narrow = table_of(names, 80)
+  for shown in ["Kapsumbe… PF1 24117", "Kapsumbe… PF1 24118", "Kirinyaga PF1 8134"] {
+    expect narrow.contains("│ {shown} 3.00")
+  }
+
+  wide = table_of(names, 100)
+  expect names.all(name => wide.contains("│ {name} 3.00"))
+}
+
 // ## A save that has failed
 
 // It has eight swaps, and the first has a long recipe.
