@@ -1,4 +1,5 @@
 // These type into the view with no terminal, and read the screen.
+import extra/tui
 import ./book { Book, LotId }
 import ./book_json
 import ./model { saves_money, small_book }
@@ -784,6 +785,35 @@ test "two invoices from one garden are told apart" {
 
   wide = table_of(names, 100)
   expect names.all(name => wide.contains("│ {name} 3.00"))
+}
+
+// One column wide, two columns wide, and one made of two code points.
+const letters: [Str; 5] = ["a", "B", "7", "茶", "e\u{301}"]
+
+type Letters = List<u8> where 1 <= it.size <= 50
+
+test "a name is whole if it fits, and else keeps its ends" (
+  choices: Letters,
+  wider: u8,
+  is_long: Bool,
+) {
+  set_time_limit(120s)
+  parts = choices.map(choice => letters[choice % 5])
+  (name, ending) = (parts.join(""), parts.last_items(10).join(""))
+
+  // A table that's longer than the screen gives a column to its scroll bar.
+  others = List.filled_by(if is_long { 30 } else { 0 }, number => "Lot {number}")
+  room = (if is_long { 18 } else { 19 }) + Int(wider % 24)
+  row = table_of([name[..]] + others.map(other => other[..]), 80 + wider % 24).lines()[2]
+  shown = row.words().list()[1]
+  if tui.display_width(name) <= room {
+    expect shown == name
+  } else {
+    (start, some(end)) = shown.cut_text("…") else panic("it isn't marked as cut")
+    expect name.starts_with(start) and name.ends_with(end)
+    expect tui.display_width(shown) >= room - 1
+    expect end == ending or tui.display_width(ending) >= room
+  }
 }
 
 // ## A save that has failed
