@@ -33,6 +33,8 @@ None.
 - A book holds up to 900,000 lots, since a blend of many more could cost too much to add up exactly.
 - A tasting has all three scores or none.
 - Names of lots are unique, and so are names of blends, whatever their case.
+- A name that doesn't fit in the table is cut in the middle, with `…`, and its last 10 characters show.
+  If even those are too wide for the column, it shows as much of its end as fits.
 - A lot's Sacks include those in saved blends. It can't be cut below those, or deleted while any are
   saved. Lots with no sacks free are dimmed and go last.
 - A lot without a price is never in a swap, or in the blends that value another lot. She can still put

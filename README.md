@@ -104,6 +104,7 @@ short, and the table then shows its `bid` or `part` price with a `?`.
 - The screen: that each figure is drawn in its place, that `bid` goes with the price for a whole lot,
   that the keys act on the selected lot, swap, bid or saved blend, and that the warnings of a search
   cut short or a failed save are shown.
+- That a long name in the table keeps its last 10 characters.
 - The forms, typing the trial, and undo, for each kind of change and back to its limit.
 - That the file holds the book, and reads back the same.
 - Saving, including a full disk, a power cut, Ctrl-C, SIGTERM and a second window.

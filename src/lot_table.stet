@@ -1,4 +1,5 @@
 // The table of lots.
+import unicode
 import extra/term_ui as ui
 import extra/tui { Run }
 import ./app { App, Row }
@@ -6,6 +7,9 @@ import ./bids
 import ./book { LotId, sacks_in }
 import ./styles
 import ./tea { Lot, Quality }
+
+// A name ends in its invoice number, so this many characters are kept when it's cut.
+const kept_ending = 10
 
 table Column | title: Str | width: ui.Length | align: ui.Align {
   lot        | "Lot"      | :fill            | :left
@@ -30,11 +34,29 @@ pub fn show(edit app: App) {
     selected = ui.table_list("lots", headings, app.rows.size, app.selected, (row, at) => {
       column = Column.all[at]
       content = cell(app, app.rows[row], column)
+      if column is :lot { return name_label(content) }
       ui.label(content.text, style: content.style, align: column.align)
     })
 
     app.select(selected)
   })
+}
+
+fn name_label(name: Run) {
+  ui.with_size(height: :fixed(1), (columns, _) => {
+    ui.label(cut_in_middle(name.text, columns), style: name.style)
+  })
+}
+
+fn cut_in_middle(name: Str, columns: Size) -> Text {
+  if tui.display_width(name) <= columns { return name }
+
+  // A tab's width would depend on where the cut falls.
+  line = name.replace("\t", " ")
+  start = unicode.first_graphemes(line, max(unicode.grapheme_count(line) - kept_ending, 0))
+  ending = line[start.size..]
+  room = columns - tui.display_width(ending)
+  if room > 0 { tui.truncate(start, room) + ending } else { unicode.truncate_start(line, columns) }
 }
 
 fn cell(app: App, row: Row, column: Column) -> Run {

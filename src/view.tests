@@ -787,6 +787,11 @@ test "two invoices from one garden are told apart" {
   expect names.all(name => wide.contains("│ {name} 3.00"))
 }
 
+test "a name with a tab or a control character in it keeps its ending" {
+  expect table_of(["Kapsumbeiwa\tEstate\tPF1\t24117"], 80).contains("│ Kapsumbe… PF1 24117 3.00")
+  expect table_of(["K\x07psumbeiwa Estate PF1\n24117"], 80).contains("│ K?psumbe… PF1?24117 3.00")
+}
+
 // One column wide, two columns wide, and one made of two code points.
 const letters: [Str; 5] = ["a", "B", "7", "茶", "e\u{301}"]
 
