@@ -787,6 +787,12 @@ test "two invoices from one garden are told apart" {
   expect names.all(name => wide.contains("│ {name} 3.00"))
 }
 
+test "a name that just fits is whole, and one that's a letter longer is cut" {
+  shown = table_of(["Kapsumbei PF1 24117", "Kapsumbeiw PF1 24118"], 80)
+  expect shown.contains("│ Kapsumbei PF1 24117 3.00")
+  expect shown.contains("│ Kapsumbe… PF1 24118 3.00")
+}
+
 test "a name with a tab or a control character in it keeps its ending" {
   expect table_of(["Kapsumbeiwa\tEstate\tPF1\t24117"], 80).contains("│ Kapsumbe… PF1 24117 3.00")
   expect table_of(["K\x07psumbeiwa Estate PF1\n24117"], 80).contains("│ K?psumbe… PF1?24117 3.00")
@@ -806,9 +812,9 @@ test "a name is whole if it fits, and else keeps its ends" (
   parts = choices.map(choice => letters[choice % 5])
   (name, ending) = (parts.join(""), parts.last_items(10).join(""))
 
-  // A table that's longer than the screen gives a column to its scroll bar.
+  // A table that's longer than the screen has a scroll bar, which mustn't cover the name.
   others = List.filled_by(if is_long { 30 } else { 0 }, number => "Lot {number}")
-  room = (if is_long { 18 } else { 19 }) + Int(wider % 24)
+  room = 19 + Int(wider % 24)
   row = table_of([name[..]] + others.map(other => other[..]), 80 + wider % 24).lines()[2]
   shown = row.words().list()[1]
   if tui.display_width(name) <= room {
