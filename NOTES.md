@@ -51,7 +51,7 @@ None.
   even if it leaves the book as it was.
 - A search that rounding errors kept from finishing also says that it ran out of time.
 - Only one window can have a book open. A file that breaks a rule is refused and left alone.
-- A copy of a hand edit takes the lowest number that's unused. The bottom row names every copy that
-  was made since the last Esc at the table, even under a dialog.
+- A copy of a hand edit takes the lowest number that's unused, and has the permissions of any new file.
+  The bottom row names every copy that was made since the last Esc at the table, even under a dialog.
 - If a save fails, the top row says so, and it's tried every 2 seconds. If it still fails at the end,
   the book is printed and the exit code is 1.

@@ -17,7 +17,8 @@ printed. If the copy can't be made, your edit stays and the save fails. If you c
 screen, your edit stays too, and is read the next time. There are two limits:
 - An edit made in the last instant of a save, just as the new file takes its place, is lost with no
   copy.
-- If the program is killed outright or the power fails, a copy is kept but may not have been named.
+- If the program is killed outright, its window is closed or the power fails, a copy is kept, but its
+  name isn't printed.
 
 ## A week's work
 1. Press `t` and give the range for color, briskness and body, on whatever scale you taste by.
