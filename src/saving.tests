@@ -394,16 +394,24 @@ fn expect_kept_and_named(program: HostProcess, edits: [List<u8>], cleared: Int) 
 }
 
 test "whatever fails during a save, an edit is in the file or in a copy" with scenarios {
+  can_panic = each(false, true)
+  left_out: List<sim.FaultKind> = if can_panic { [] } else { [:task_panic] }
   on_machine(() => {
     program = open_sample()
     edited = add_lot_by_hand()
-    exit_code = simulate(() => {
+    exit_code = simulate(except: left_out, () => {
       program.type_text("+q")
       program.wait_for_exit(10m)
     })
 
     expect kept_copies().all(bytes => bytes == edited)
-    expect kept_copy(1) == edited or (read_file_bytes(book_file) == edited and exit_code != 0)
+    expect kept_copy(1) == edited or read_file_bytes(book_file) == edited
+
+    // A panic on the screen undoes the +, which leaves nothing to save.
+    if exit_code == 0 and not can_panic {
+      expect kept_copy(1) == edited and saved_book().trial.get(LotId(0)) == 13
+    }
+
     if exit_code == 0 and read_file_bytes(book_file) != edited {
       expect screen(program).contains(copy_name(kept_copies().size))
     }
