@@ -158,11 +158,7 @@ pub fn App.note_copies(edit self, take names: List<Text>) { @copies = names }
 
 pub fn App.clear_copies(edit self) { @cleared_copies = @copies.size }
 
-pub fn App.copies_message(self) -> Text? {
-  names = @copies[@cleared_copies..]
-  if names.is_empty() { return none }
-  "Your hand edit is kept in {names.join(", ")}."
-}
+pub fn App.uncleared_copies(self) -> [Text] { @copies[@cleared_copies..] }
 
 // ## Lots
 

@@ -147,9 +147,10 @@ fn save_or_print(folder: Path, edit app: App) {
   print_copies(edit app)
 }
 
+// Each has its own line, since the terminal would wrap a long one in the middle of a name.
 fn print_copies(edit app: App) {
   app.note_copies(FileHistory.copies())
-  if app.copies_message() is some(message) { Console.print(message) }
+  for name in app.uncleared_copies() { Console.print("Your hand edit is kept in {name}.") }
 }
 
 fn main() -> u8 {

@@ -246,6 +246,19 @@ test "a hand edit is kept in a copy, which is named until Esc or else at the end
   })
 }
 
+test "several copies are each named whole at the end" with scenarios {
+  on_machine(() => {
+    program = open_sample()
+    for number in 1..=3 {
+      _ = add_lot_by_hand()
+      press(program, "+", copy_name(number))
+    }
+
+    _ = leave(program, :sigterm)
+    for number in 1..=3 { expect screen(program).contains(copy_name(number)) }
+  })
+}
+
 test "a hand edit stays in the file if she changes nothing" with scenarios {
   on_machine(() => {
     program = open_sample()

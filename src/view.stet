@@ -25,7 +25,7 @@ pub fn show(edit app: App) {
   dialogs.show(edit app)
 
   // These come last, so that no dialog covers them.
-  if app.copies_message() is not none {
+  if not app.uncleared_copies().is_empty() {
     ui.overlay(:bottom_left, width: :fill, () => kept_copies(app))
   }
 
@@ -35,8 +35,9 @@ pub fn show(edit app: App) {
 }
 
 fn kept_copies(app: App) {
-  message = app.copies_message() else return
-  ui.text("{message} Esc clears this.", style: styles.bad)
+  names = app.uncleared_copies()
+  if names.is_empty() { return }
+  ui.text("Your hand edit is kept in {names.join(", ")}. Esc clears this.", style: styles.bad)
 }
 
 fn trial_keys(edit app: App) {
