@@ -1,28 +1,40 @@
 # Notes
 
 ## Open questions
-None.
+1. Should a trial stay on the screen after it's saved? A save has always emptied it, and the sale sheet
+   values nothing without one, but the ticket's case 5 saves the trial and then has `b` value lots. So
+   for now a trial stays just when it left held sacks out, and any other is emptied as before.
+2. Is a `needed` lot meant to become ordinary stock when it's won? The ticket holds only `bid` lots, so
+   for now it isn't held, and the trial is left alone.
 
 ## Rules that must always hold
 1. My blends use whole sacks, and all my saved blends together never use more of a lot than exists.
 2. A suggested swap keeps every weight-averaged score within its range.
 3. A lot that I haven't tasted is never suggested.
 4. A suggested swap uses only sacks that I have free, and if my trial was already good, it's cheaper.
+   A trial that leaves held sacks out isn't good.
 5. If I pay the price that I'm shown for a lot, the blend that I'm shown with it saves money.
 6. If I pay a price shown as `bid` for all of a lot's free sacks, a blend that uses every one of them
    is on target and saves money.
 7. What I've entered, on the screen or in the file, is never lost without my being told.
 8. No key pressed in the list of blends deletes a lot.
+9. Every blend that's suggested to me, or that a lot's price rests on, uses all the free sacks of every
+   held lot but the one being valued.
+10. After I win a lot at or under its `bid`, the trial is on target, uses every held sack, and is
+    cheaper by the kilo than the best blend found without that lot.
+11. The sale sheet never shows a price from before my last change.
+12. Only a priced, tasted lot is held.
 
 ## Other rules
 - Each lot has its own whole number of kilos a sack, and the form offers 60.
 - A swap keeps the number of sacks. The weight can then change, so "cheaper" means cheaper by the
   kilo, and a suggestion shows the new weight.
-- If the trial misses the target, the search offers the cheapest ways to reach it, and says when they
-  cost more.
+- If the trial misses the target or leaves held sacks out, the search offers the cheapest ways to mend
+  it, and says when they cost more.
 - A lot at auction is compared with the cheapest blend of the trial's size that can be found without
   it, and not with the trial as typed.
-- A blend that misses the target can be saved, with a warning. Only a lack of sacks stops it.
+- A blend that misses the target or leaves held sacks out can be saved, with a warning. Only a lack of
+  sacks stops it.
 - A saved blend's cost and scores go by its lots and the target as they are now, so editing a price
   changes what an old blend cost.
 - Both ends of a range are on target. A score that misses is rounded away from its range.
@@ -44,9 +56,21 @@ None.
   only if no blend with them all was found that saves money, even as a gift.
 - The `bid` or `part` price of a lot without a price stays in the table until her next change to the
   book. A `?` after it says that its search was cut short, which the dialog says in words.
+- A hold lasts until it's released, even when the lot has no sacks free. It then asks nothing of a
+  blend, until a deleted blend frees some.
+- `s` says how many sacks are held whenever it offers nothing, and `w` and the sale sheet do when they
+  find no blend at all. `w` doesn't count the lot's own. If the count is 0, nothing is said.
+- The sale sheet opens even without a target or a trial, so that a `d` after it can't reach the table.
+  Its rows then have no values, and a lot that's won becomes ordinary stock.
+- The sheet values the selected lot, then those below it, and then those above. While it asks what was
+  paid, it values only that lot.
+- A key that follows Esc during one lot's estimate can't be told from Alt with that key. So in the
+  sheet, Alt with any key acts as Esc alone.
+- A lot that `u` brings back to the sheet is selected.
+- A `bid` that's marked with `?` is won like any other.
 - Deleting doesn't ask first, since it can be undone. After `d`, the list of blends stays open and names
-  the blend until it's closed. The blend that took its place is selected, or else the last. When none
-  is left it says so, `d` does nothing, and Esc or Enter closes it.
+  the blend until it's closed. The blend that took its place is selected, or else the last. The list
+  opens even if it's empty. It then says so, `d` does nothing, and Esc or Enter closes it.
 - Undo goes back 100 changes, within one run. Typing a number or accepting a form counts as a change
   even if it leaves the book as it was.
 - A search that rounding errors kept from finishing also says that it ran out of time.
