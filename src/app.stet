@@ -19,7 +19,7 @@ pub type Dialog =
   | lot(LotId?, LotForm)
   | target(TargetForm)
   | save(name: Text)
-  // It names the blend that was last deleted from this list, which may then be empty.
+  // The list may be empty. It names the blend that was last deleted from it.
   | blends(selected: Size, deleted: Text?)
   | swaps(Suggestions, selected: Size)
   | worth(Estimate, selected: Size)
@@ -260,10 +260,8 @@ fn App.save_trial(edit self, name: Str) {
   }
 }
 
-pub fn App.list_blends(edit self) {
-  if @book.blends.is_empty() { return @warn("No blends have been saved yet.") }
-  @dialog = :blends(@book.blends.size - 1, none)
-}
+// It opens even if it's empty, so that a d after it can't reach the table and delete a lot.
+pub fn App.list_blends(edit self) { @dialog = :blends(max(@book.blends.size - 1, 0), none) }
 
 // Last week's recipe is the usual start for this week's.
 fn App.copy_blend_to_trial(edit self, at: Size) {

@@ -31,7 +31,9 @@ pub fn saved(book: Book, deleted: Text?, edit selected: Size) -> Bool {
   }
 
   if book.blends.is_empty() {
-    ui.label("No saved blends are left.")
+    ui.label(
+      if deleted is none { "No blends have been saved yet." } else { "No saved blends are left." }
+    )
     styles.help([("Esc", "close")])
     return ui.is_pressed(:enter)
   }

@@ -472,6 +472,14 @@ test "the list of blends stays open after d, even when none is left" {
   expect desk.app.book == before
 }
 
+test "with no saved blends, l opens the empty list, and a d after it deletes nothing" {
+  var desk = Desk.with_two_lots()
+  before = copy desk.app.book
+  listed = desk.press("ld")
+  expect listed.contains("Saved blends") and listed.contains("No blends have been saved yet.")
+  expect not desk.press(each(escape, "\r")).contains("Saved blends") and desk.app.book == before
+}
+
 // Each is any byte, or else one of the keys that act in the list.
 type ListKey = byte(u8) | delete | move_up | move_down | tab
 type ListKeys = List<ListKey> where it.size <= 12
