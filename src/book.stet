@@ -1,5 +1,5 @@
-// The buyer's records: her lots, the house taste, the trial blend and the blends that she has
-// saved.
+// The buyer's records: her lots and which of them she holds, the house taste, the trial blend and
+// the blends that she has saved.
 import unicode
 import ./blend { Portion }
 import ./tea { Lot, Sacks, Target, is_same_name, max_lots }
@@ -13,6 +13,8 @@ pub data SavedBlend { name: Text, mix: Mix }
 
 pub type Book {
   pub readonly lots: Map<LotId, Lot> = Map(),
+  // The lots whose free sacks must all go into the next blend.
+  pub readonly held: Set<LotId> = Set(),
   pub readonly blends: List<SavedBlend> = [],
   // A trial holds no sacks, so it may ask for more than there are.
   pub readonly trial: Mix = Map(),
@@ -26,6 +28,8 @@ pub type Book {
   // A new lot never takes the place of an old one.
   claim every id, _ in @lots { Int(id) < @next_id }
   claim @lots.size <= max_lots
+  // **Only a priced, tasted lot is held.**
+  claim every id in @held { @lots.get(id) is some(lot) and can_be_held(lot) }
   // No blend outlives one of its lots.
   claim is_made_from(@lots, @trial)
   claim every saved in @blends { is_made_from(@lots, saved.mix) }
@@ -39,6 +43,8 @@ pub type Book {
 pub spec fn is_made_from(lots: Map<LotId, Lot>, mix: Mix) -> Bool {
   every id, sacks in mix { lots.has(id) and sacks > 0 }
 }
+
+pub spec fn can_be_held(lot: Lot) -> Bool { lot.price is not none and lot.taste is not none }
 
 pub spec fn total_used(blends: [SavedBlend], id: LotId) -> Int {
   blends.sum(saved => saved.mix.get(id) else 0)
@@ -54,6 +60,8 @@ pub type Refusal =
   | too_few_sacks(name: Text, free: Int)
   | empty_blend
   | too_many_lots
+  | no_price(name: Text)
+  | no_tasting(name: Text)
 
 pub fn Refusal.message(self) -> Text {
   match self {
@@ -63,6 +71,8 @@ pub fn Refusal.message(self) -> Text {
     :too_few_sacks(name, free) => "{name} has only {free.with_noun("sack", "sacks")} free."
     :empty_blend => "The blend has no sacks in it."
     :too_many_lots => "A book can't have more than {max_lots.with_commas()} lots."
+    :no_price(name) => "{name} has no price, so it can't be held."
+    :no_tasting(name) => "{name} hasn't been tasted, so it can't be held."
   }
 }
 
@@ -116,6 +126,7 @@ pub fn Book.add_lot(edit self, take lot: Lot) -> LotId {
   claim if succeeds {
     not (old @lots).has(result)
       and @lots.get(result) == lot
+      and not @held.has(result)
       and only_lot_changed(old self, self, result)
   }
 
@@ -137,6 +148,7 @@ pub fn Book.replace_lot(edit self, id: LotId, take lot: Lot) {
     @lots.get(id) == lot and only_lot_changed(old self, self, id)
   }
 
+  claim if succeeds { @held.has(id) == ((old @held).has(id) and can_be_held(lot)) }
   claim succeeds
     == (not lot.name.is_blank()
       and ((old self).find_lot(lot.name) else id) == id
@@ -146,6 +158,7 @@ pub fn Book.replace_lot(edit self, id: LotId, take lot: Lot) {
   if @find_lot(lot.name) is some(other) and other != id { fail Refusal.name_taken(lot.name) }
   if lot.sacks < @used(id) { fail Refusal.lot_in_use(lot.name, @used(id)) }
 
+  if lot.price is none or lot.taste is none { @release(id) }
   @ids_by_name.retain((_, other) => other != id)
   @ids_by_name[unicode.name_key(lot.name)] = id
   @lots[id] = lot
@@ -158,6 +171,7 @@ pub fn Book.remove_lot(edit self, id: LotId) {
 
   if @used(id) > 0 { fail Refusal.lot_in_use(@lot(id).name, @used(id)) }
 
+  @release(id)
   @ids_by_name.retain((_, other) => other != id)
   @lots.retain((other, _) => other != id)
   @trial.retain((other, _) => other != id)
@@ -167,8 +181,32 @@ pub fn Book.remove_lot(edit self, id: LotId) {
 spec fn only_lot_changed(before: Book, after: Book, id: LotId) -> Bool {
   identical(after.blends, before.blends) and after.target == before.target and every other: LotId {
     (other == id or after.lots.get(other) == before.lots.get(other))
+      and (other == id or after.held.has(other) == before.held.has(other))
       and (not after.lots.has(other) or after.trial.get(other) == before.trial.get(other))
   }
+}
+
+// ## Holds
+
+pub fn Book.hold(edit self, id: LotId) {
+  proved require @lots.has(id)
+  claim succeeds == can_be_held((old @lots)[id])
+  claim identical(self, Book { ..old self, held: @held })
+  claim every other: LotId {
+    @held.has(other) == ((old @held).has(other) or (other == id and succeeds))
+  }
+
+  lot = @lot(id)
+  if lot.price is none { fail Refusal.no_price(lot.name) }
+  if lot.taste is none { fail Refusal.no_tasting(lot.name) }
+  @held.add(id)
+}
+
+pub fn Book.release(edit self, id: LotId) {
+  claim identical(self, Book { ..old self, held: @held })
+  claim every other: LotId { @held.has(other) == ((old @held).has(other) and other != id) }
+
+  @held.swap_remove(id)
 }
 
 // ## The trial

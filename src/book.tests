@@ -54,3 +54,19 @@ test "lots and blends need names of their own, and a blend needs sacks" {
   save(edit book, "Week 1", id, 1)
   expect save(edit book, "week 1", id, 1) fails :name_taken(_)
 }
+
+test "a hold outlasts an edit, unless that blanks the price or the scores" {
+  (edited, stays_held) = each(
+    (lot("Renamed", 2.75, 7.0, sacks: 5), true),
+    (lot("Kericho", none, 6.0), false),
+    (lot("Kericho", 2.50, none), false),
+  )
+  var book = Book.new()
+  id = book.add_lot(lot("Kericho", 2.50, 6.0))
+  book.hold(id)
+  book.replace_lot(id, edited)
+  expect book.held.has(id) == stays_held
+
+  book.remove_lot(id)
+  expect book.held.is_empty()
+}

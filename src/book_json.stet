@@ -1,13 +1,29 @@
 // The book as JSON. A blend names its lots, so that a person can read the file and mend it.
 import json { Json }
 import ./book { Book, Mix, Refusal, has_lots_of, set_sacks }
-import ./tea { Lot, Sacks, Target }
+import ./tea { Lot, Price, SackKilos, Sacks, Target, Taste }
 
 type SacksByName = Map<Text, Sacks>
 
+data StoredLot {
+  name: Text,
+  price: Price?,
+  sacks: Sacks,
+  sack_kilos: SackKilos,
+  taste: Taste?,
+  held: Bool = false,
+}
+
+StoredLot is Json { omits_defaults = true }
+
 data StoredBlend { name: Text, sacks: SacksByName }
 
-data StoredBook { target: Target?, lots: List<Lot>, blends: List<StoredBlend>, trial: SacksByName }
+data StoredBook {
+  target: Target?,
+  lots: List<StoredLot>,
+  blends: List<StoredBlend>,
+  trial: SacksByName,
+}
 
 StoredBook is Json { is_saved = true }
 
@@ -16,7 +32,10 @@ pub data Damaged { reason: Text }
 pub fn encode(book: Book) -> Text {
   stored = StoredBook {
     target: book.target,
-    lots: book.lots.values(),
+    lots: book.lots.map((id, lot) => {
+      Lot { name, price, sacks, sack_kilos, taste } = lot
+      StoredLot { name, price, sacks, sack_kilos, taste, held: book.held.has(id) }
+    }),
     blends: book.blends.map(saved => StoredBlend {
       name: saved.name,
       sacks: by_name(book, saved.mix),
@@ -42,7 +61,11 @@ pub fn decode(bytes: [u8]) -> Book {
 fn enter(stored: StoredBook) -> Book {
   var book = Book.new()
   book.target = stored.target
-  for lot in stored.lots { _ = book.add_lot(lot) }
+  for lot in stored.lots {
+    StoredLot { name, price, sacks, sack_kilos, taste, held } = lot
+    id = book.add_lot(Lot { name, price, sacks, sack_kilos, taste })
+    if held { book.hold(id) }
+  }
 
   for saved in stored.blends {
     book.set_trial(by_id(book, saved.sacks))
