@@ -7,7 +7,7 @@ import ./cheapest { usual_work }
 import ./forms { LotForm, Mistake, TargetForm }
 import ./supplies
 import ./swaps { Suggestions }
-import ./tea { Sacks }
+import ./tea { Lot, Sacks }
 
 const max_undo_steps = 100
 
@@ -173,10 +173,32 @@ fn App.accept_lot(edit self, edited: LotId?, form: LotForm) {
   proved require if edited is some(id) { @book.lots.has(id) }
 
   lot = form.read()
-  if edited is some(id) { return @change(book => book.replace_lot(id, lot)) }
+  if edited is some(id) { return @replace_lot(id, lot) }
 
   @change(book => { _ = book.add_lot(lot) })
   if @book.find_lot(lot.name) is some(id) { @select_lot(id) }
+}
+
+fn App.replace_lot(edit self, id: LotId, lot: Lot) {
+  proved require @book.lots.has(id)
+
+  was_held = @book.held.has(id)
+  @change(book => book.replace_lot(id, lot))
+  if was_held and not @book.held.has(id) {
+    @warn("{lot.name} is released, since only a priced, tasted lot can be held.")
+  }
+}
+
+pub fn App.hold_or_release(edit self) {
+  id = @selected_lot() else return
+  name = @book.lot(id).name
+  if @book.held.has(id) {
+    @change(book => book.release(id))
+    return @tell("{name} is released.")
+  }
+
+  @change(book => book.hold(id)) catch refusal { return @warn(refusal.message()) }
+  @tell("{name} is held, so the blend must use all of its free sacks.")
 }
 
 pub fn App.remove_lot(edit self) {
@@ -252,12 +274,24 @@ pub fn App.begin_saving(edit self) {
 fn App.save_trial(edit self, name: Str) {
   is_on_target =
     @book.target is some(target) and blend.is_on_target(@book.portions(@book.trial), target)
-  @change(book => book.save_trial(name))
-  if is_on_target {
-    @tell("Saved {name}, and set its sacks aside.")
-  } else {
-    @warn("Saved {name}, though it isn't known to be on target. Press u to undo.")
+  (trial, left_out) = (copy @book.trial, @book.held_left_out(@book.trial))
+  @change(book => {
+    book.save_trial(name)
+
+    // Those sacks still need a blend, and the searches need a trial to take its size from.
+    if left_out > 0 { book.set_trial(trial) }
+  })
+
+  var faults = List<Text>()
+  if not is_on_target { faults.push("isn't known to be on target") }
+  if left_out > 0 {
+    faults.push("leaves out {left_out.with_noun("held sack", "held sacks")}")
   }
+
+  if faults.is_empty() { return @tell("Saved {name}, and set its sacks aside.") }
+
+  kept = if left_out > 0 { "It's still the trial. " } else { "" }
+  @warn("Saved {name}, though it {faults.join(" and ")}. {kept}Press u to undo.")
 }
 
 // It opens even if it's empty, so that a d after it can't reach the table and delete a lot.

@@ -209,6 +209,23 @@ pub fn Book.release(edit self, id: LotId) {
   @held.swap_remove(id)
 }
 
+// The free sacks of held lots that the mix doesn't use.
+pub fn Book.held_left_out(self, mix: Mix) -> Int {
+  claim never panics
+  claim result >= 0 and (result == 0) == uses_held(self, mix, none)
+
+  var left_out = 0
+  for id in @held { left_out += max(@free(id) - sacks_in(mix, id), 0) }
+  left_out
+}
+
+// Between them, the mix and the saved blends use every sack of each held lot but `valued`.
+pub spec fn uses_held(book: Book, mix: Mix, valued: LotId?) -> Bool {
+  every id in book.held {
+    id == valued or (mix.get(id) else 0) + total_used(book.blends, id) >= existing(book.lots, id)
+  }
+}
+
 // ## The trial
 
 pub fn sacks_in(mix: Mix, id: LotId) -> Sacks {

@@ -67,6 +67,7 @@ fn cell(app: App, row: Row, column: Column) -> Run {
   match column {
     :lot => Run { text: lot.name, style }
     :price => match lot.price {
+      some(price) if app.book.held.has(row.id) => Run { text: "held {price}", style }
       some(price) => Run { text: price.text(), style }
       none => Run { text: auction_text(app, row.id), style: styles.unknown }
     }

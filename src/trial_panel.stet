@@ -16,8 +16,18 @@ pub fn show(book: Book) {
     }
 
     scores(book, portions)
-    ui.label(problem(book, portions), style: styles.bad)
+    problems(book, portions)
   })
+}
+
+// Takes one row, or two if the trial leaves held sacks out and has another problem too.
+fn problems(book: Book, portions: [Portion]) {
+  (other, left_out) = (problem(book, portions), book.held_left_out(book.trial))
+  if left_out == 0 or not other.is_empty() { ui.label(other, style: styles.bad) }
+  if left_out > 0 {
+    sacks = left_out.with_noun("held sack", "held sacks")
+    ui.label("The trial leaves out {sacks}.", style: styles.bad)
+  }
 }
 
 pub fn summary(portions: [Portion]) -> Text {

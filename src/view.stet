@@ -67,6 +67,7 @@ fn book_keys(edit app: App) {
   if ui.is_pressed(:char('a')) { app.begin_new_lot() }
   if ui.is_pressed(:char('e')) { app.begin_editing_lot() }
   if ui.is_pressed(:char('d')) { app.remove_lot() }
+  if ui.is_pressed(:char('h')) { app.hold_or_release() }
   if ui.is_pressed(:char('t')) { app.begin_editing_target() }
   if ui.is_pressed(:char('l')) { app.list_blends() }
   if ui.is_pressed(:char('u')) { app.undo() }
@@ -77,6 +78,7 @@ fn book_keys(edit app: App) {
     ("a", "add lot"),
     ("e", "edit"),
     ("d", "delete"),
+    ("h", "hold"),
     ("t", "target"),
     ("l", "list blends"),
     ("u", "undo"),

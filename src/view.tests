@@ -627,6 +627,7 @@ test "every kind of change is to be saved, drops the bids, and is undone in one 
     "vTwo\r",
     "l\r",
     "ld\x1b",
+    up + "h",
     "s\r",
     "w\r",
   )
@@ -888,4 +889,66 @@ test "a kept copy is named under any dialog, until Esc is pressed at the table" 
   expect rows < 24 or desk.press("+u").contains("q quit")
   cleared = desk.press(escape)
   expect cleared.starts_with("NOT SAVED") and not cleared.contains("book.edited")
+}
+
+// ## Held lots
+
+fn Desk.at_small_sale() -> Desk { Desk.of(samples.small_sale()) }
+
+fn Desk.held(self) -> List<Text> {
+  @app.book.held.map(id => copy @app.book.lots[id].name).sorted()
+}
+
+test "h holds the selected lot or releases it, and the panel counts what the trial leaves out" {
+  var desk = Desk.at_small_sale()
+  expect desk.press("").contains("d delete h hold t target l list blends u undo q quit")
+
+  held = desk.press(down + "h")
+  expect held.contains("Fine held 4.00 60") and held.contains("Plain 2.00 60")
+  expect held.contains("The trial leaves out 3 held sacks.")
+  expect desk.press("7").contains("The trial leaves out 1 held sack.")
+  expect not desk.press("+").contains("leaves out")
+
+  // A sack too many of one lot doesn't make up for those of another.
+  both = desk.press("+" + up + "h")
+  expect both.contains("Fine has only 8 sacks free.") and both.contains("leaves out 5 held sacks.")
+  expect desk.press("c").contains("The trial leaves out 18 held sacks.")
+
+  released = desk.press("h")
+  expect released.contains("Plain is released.") and released.contains("Plain 2.00 60")
+  expect desk.held() == ["Fine"] and desk.press("u").contains("Plain held 2.00 60")
+}
+
+test "only a priced, tasted lot is held, and an edit that blanks either releases it" {
+  (blanking, reason) = each(
+    ("\t" + erase_field, "Plain has no price, so it can't be held."),
+    ("\t\t\t" + "\t{erase_field}".repeat(3), "Plain hasn't been tasted, so it can't be held."),
+  )
+  var desk = Desk.at_small_sale()
+  expect desk.press(down + down + "h").contains("Ash has no price, so it can't be held.")
+  expect desk.press("u").contains("There's nothing to undo.")
+
+  before = desk.press(up + up + "he\t{erase_field}2.10\r")
+  expect before.contains("Plain held 2.10 60 5.0") and not before.contains("released")
+  expect desk.press("e{blanking}\r").contains("Plain is released,") and desk.held().is_empty()
+  expect desk.press("h").contains(reason)
+  expect desk.press("u").contains("Plain held 2.10 60 5.0 5.0 5.0")
+}
+
+test "a trial that leaves held sacks out is saved with a warning, and stays the trial" {
+  var desk = Desk.at_small_sale()
+  saved = desk.press(down + "hvOne\r")
+  expect saved.contains("Saved One, though it leaves out 3 held sacks. It's still the trial.")
+  expect saved.contains("Fine held 4.00 60 7.0 7.0 7.0 8 3 !5")
+
+  expect desk.press("c2" + up + "5vTwo\r")
+    .contains("though it isn't known to be on target and leaves out 1 held sack.")
+}
+
+test "a trial that uses every held sack is saved and emptied, and the hold asks no more" {
+  var desk = Desk.at_small_sale()
+  saved = desk.press(down + "h8vOne\r")
+  expect saved.contains("Saved One, and set its sacks aside.") and desk.app.book.trial.is_empty()
+  expect saved.contains("Fine held 4.00 60 7.0 7.0 7.0 8 0") and not saved.contains("leaves out")
+  expect desk.press("ld" + escape).contains("The trial leaves out 8 held sacks.")
 }
