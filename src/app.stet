@@ -5,7 +5,6 @@ import ./blend
 import ./book { Book, LotId, Mix, Refusal, existing, has_lots_of, sacks_in, total_used }
 import ./cheapest { usual_work }
 import ./forms { LotForm, Mistake, TargetForm }
-import ./supplies
 import ./swaps { Suggestions }
 import ./tea { Lot, Sacks }
 
@@ -323,7 +322,7 @@ pub fn App.find_swaps(edit self, max_work: Int = usual_work) {
     @dialog = :swaps(found, 0)
   } else if not found.is_complete {
     @warn("The search ran out of time before it found a swap. There may still be one.")
-  } else if supplies.can_make_on_target(@book, @book.trial) {
+  } else if not swaps.needs_mending(@book, @book.trial) {
     @tell("No cheaper swap was found.")
   } else {
     @warn("No swap was found that reaches the target.")

@@ -1,8 +1,10 @@
 // The most that a lot is worth paying: the price above which a blend with it is no cheaper than the
-// cheapest blend without it. Both have as many sacks as the trial. The lot's own price is ignored.
+// cheapest blend without it. Both have as many sacks as the trial, and use every other held lot.
+// The lot's own price and hold are ignored.
 import ./blend { Cost, Portion, is_priced, sack_count, total_cents, total_kilos }
 import ./book {
   Book, LotId, Mix, existing, has_few_lots, has_lots_of, no_lot, portions_of, sacks_in, total_used,
+  uses_held,
 }
 import ./cheapest { Found, best_use, cheapest_mix, is_blend_of, usual_work }
 import ./supplies { Supply, Unready, are_from, can_make_on_target, is_sound, supplies, supply_of }
@@ -44,6 +46,13 @@ pub fn estimate(book: Book, id: LotId, max_work: Int = usual_work) -> Estimate {
 
   claim if succeeds and result.worth is :needed(mix) { is_size_of_trial(book, mix) }
 
+  // No blend leaves out a sack of another lot that's held.
+  claim if succeeds and result.worth is :up_to(without, bids) {
+    uses_held(book, without, id) and every bid in bids { uses_held(book, bid.mix, id) }
+  }
+
+  claim if succeeds and result.worth is :needed(mix) { uses_held(book, mix, id) }
+
   // There's a first bid, and none is higher.
   claim if succeeds and result.worth is :up_to(_, bids) {
     bids.size > 0 and every bid in bids { bid.price <= bids[0].price }
@@ -63,7 +72,8 @@ pub fn estimate(book: Book, id: LotId, max_work: Int = usual_work) -> Estimate {
 
   total = book.trial_size()
   others = supplies(book, target).filter(supply => supply.id != id)
-  gift = supply_of(book, id, 0, target) else panic("it's tasted, and has sacks free")
+  own = supply_of(book, id, 0, target) else panic("it's tasted, and has sacks free")
+  gift = Supply { ..own, least: 0 }
 
   baseline = cheapest_mix(proof_only(book), others, total, book.trial, max_work)
   without = baseline.mix else {
@@ -122,7 +132,7 @@ pub proof fn whole_quote_is_safe(book: Book, found: Estimate) {
   claim if found.worth is :up_to(without, bids) and quote(book, found.lot, bids).is_whole {
     any bid in bids {
       takes_all(book, bid.mix, found.lot)
-        and can_replace_trial(book, bid.mix)
+        and can_replace_trial(book, found.lot, bid.mix)
         and saves_at(book, found.lot, quote(book, found.lot, bids).price, bid.mix, without)
     }
   }
@@ -132,8 +142,8 @@ pub proof fn whole_quote_is_safe(book: Book, found: Estimate) {
 const failed_check = "the solver checks its answers exactly"
 
 // The first sacks of a lot are worth the most, but she has to buy it whole. So this finds its
-// best use when a blend must take all that it can hold, then a quarter fewer each time, and at last
-// just one sack.
+// best use when a blend must take all that it has room for, then a quarter fewer each time, and at
+// last just one sack.
 fn best_uses(
   book: ProofOnly<Book>,
   others: [Supply],
@@ -142,7 +152,7 @@ fn best_uses(
   without: Cost,
   max_work: Int,
 ) -> List<Found> {
-  proved require are_from(book, others + [lot]) and total > 0
+  proved require are_from(book, others + [lot]) and lot.least == 0 and total > 0
   claim never panics
   claim terminates
   claim every found in result {
@@ -151,7 +161,7 @@ fn best_uses(
     }
   }
 
-  most = min(lot.free, total)
+  most = min(lot.free, total - others.sum(supply => supply.least))
   var quotas = List.filled_by(5, step => max((most * (4 - step)).ceil_div(4), 1))
   quotas.dedup()
 
@@ -173,10 +183,13 @@ fn bids_for(book: Book, id: LotId, mixes: [Mix], without: Mix) -> List<Bid> {
       and is_sound(book, mix)
       and is_size_of_trial(book, mix)
       and takes_from(mix, id)
+      and uses_held(book, mix, id)
   }
 
   claim every bid in result {
-    is_sound(book, bid.mix) and is_top_price(book, id, bid, without)
+    is_sound(book, bid.mix)
+      and uses_held(book, bid.mix, id)
+      and is_top_price(book, id, bid, without)
   }
 
   claim every bid in result {
@@ -254,15 +267,15 @@ pub fn portions_at(book: Book, id: LotId, price: Price, mix: Mix) -> List<Portio
 pub spec fn holds_for(book: Book, estimate: Estimate) -> Bool {
   id = estimate.lot
   book.lots.has(id) and match estimate.worth {
-    :up_to(without, bids) => can_replace_trial(book, without)
+    :up_to(without, bids) => can_replace_trial(book, id, without)
       and not without.has(id)
       and bids.size > 0
       and every bid in bids {
-        can_replace_trial(book, bid.mix)
+        can_replace_trial(book, id, bid.mix)
           and takes_from(bid.mix, id)
           and is_top_price(book, id, bid, without)
       }
-    :needed(mix) => can_replace_trial(book, mix) and takes_from(mix, id)
+    :needed(mix) => can_replace_trial(book, id, mix) and takes_from(mix, id)
     :nothing | :no_blend => true
   }
 }
@@ -275,8 +288,11 @@ spec fn takes_all(book: Book, mix: Mix, id: LotId) -> Bool {
   (mix.get(id) else 0) + total_used(book.blends, id) == existing(book.lots, id)
 }
 
-spec fn can_replace_trial(book: Book, mix: Mix) -> Bool {
-  has_lots_of(book, mix) and is_sound(book, mix) and is_size_of_trial(book, mix)
+spec fn can_replace_trial(book: Book, valued: LotId, mix: Mix) -> Bool {
+  has_lots_of(book, mix)
+    and is_sound(book, mix)
+    and is_size_of_trial(book, mix)
+    and uses_held(book, mix, valued)
 }
 
 spec fn is_size_of_trial(book: Book, mix: Mix) -> Bool {

@@ -1,4 +1,4 @@
-import ./model { all_mixes, book_around_blend, is_good, lowest_cost, small_book }
+import ./model { Holds, all_mixes, book_around_blend, is_good, lowest_cost, small_book }
 import ./samples { lot, target }
 
 // The trial is ten sacks of the first lot, and the last lot is the one to bid for.
@@ -41,9 +41,25 @@ test "a lot needs a tasting and free sacks to be valued" {
   expect worth_of_last(in_stock() + [lot("New", none, 6.0, sacks: 0)]) fails :none_free
 }
 
+test "a lot is valued in the room that held lots leave, and its own hold is ignored" {
+  var book = samples.small_sale()
+  (fine, ash, cedar) = (LotId(1), LotId(2), LotId(4))
+  unheld = estimate(book, fine)
+  book.hold(fine)
+  expect estimate(book, fine) == unheld
+
+  // One sack takes the place of one of the 2 Plain, and a second would score too high.
+  for id in [ash, cedar] {
+    :up_to(without, bids) = estimate(book, id).worth else panic("it has a price")
+    expect without.values() == [2, 8]
+    expect bids.size == 1 and bids[0].mix.values() == [1, 8, 1] and bids[0].price == 1.99
+  }
+}
+
 // The cost of the cheapest good blend that uses the lot at this price, or that doesn't use it.
 fn model_cost(book: Book, id: LotId, price: Price?) -> F64? {
   var priced = copy book
+  priced.release(id)
   priced.replace_lot(id, Lot { ..book.lot(id), price })
   lowest_cost(priced, all_mixes(book)
     .filter(mix => { mix.has(id) == (price is not none) and is_good(priced, mix) }))
@@ -67,9 +83,11 @@ fn agrees_with_model(book: Book, found: Estimate) -> Bool {
 fn can_value(book: Book, id: LotId) -> Bool { book.lot(id).taste is not none and book.free(id) > 0 }
 
 test "the estimate agrees with trying every blend" {
+  set_time_limit(120s)
+  holds = each(Holds.all)
   var priced_books = 0
   for seed in 0..400 {
-    (book, id) = (small_book(seed), LotId(0))
+    (book, id) = (holds.book(seed), LotId(0))
     if not can_value(book, id) { continue }
 
     found = estimate(book, id)
@@ -84,9 +102,10 @@ test "the estimate agrees with trying every blend" {
 const work_limits = [0, 300, 700, 1000, 1500, 3000]
 
 test "an estimate that's cut short at any point says so, or else is right" {
+  holds = each(Holds.all)
   var complete = 0, wrong = 0
   for seed in 0..300 {
-    (book, id) = (small_book(seed), LotId(0))
+    (book, id) = (holds.book(seed), LotId(0))
     if not can_value(book, id) { continue }
 
     full = estimate(book, id)

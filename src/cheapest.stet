@@ -3,6 +3,7 @@ import ./blend { Cost, total_margin, total_sacks }
 import ./book { Book, Mix, portions_of, sacks_in }
 import ./solver { Ingredient, margin_up_to, meets_rules }
 import ./supplies { Supply, are_few, are_from, is_sound, limit_count }
+import ./tea { Sacks }
 
 // The screen waits for a search. This much takes about half a second.
 pub const usual_work = 500_000_000
@@ -24,8 +25,8 @@ pub fn cheapest_mix(
   claim if result.mix is some(mix) { is_blend_of(book, on_hand, total, mix) }
 
   ingredients = on_hand.map(supply => Ingredient {
-    least: 0,
-    most: min(supply.free, total),
+    least: supply.least,
+    most: most_of(supply, total),
     margins: supply.margins,
     cost: F64(supply.sack_cents),
     weight: F64(supply.sack_kilos),
@@ -33,6 +34,9 @@ pub fn cheapest_mix(
 
   best_mix(book, on_hand, ingredients, total, start, max_work)
 }
+
+// A held lot may be larger than the whole blend, and the solver then finds that there's none.
+fn most_of(supply: Supply, total: Size) -> Sacks { max(supply.least, min(supply.free, total)) }
 
 // Finds the blend with `least` or more sacks of `lot` that could pay the most for a kilo of it, and
 // still match the cost of `without`. That price is `without`'s cost of a kilo, less what the other
@@ -47,7 +51,8 @@ pub fn best_use(
   start: Mix,
   max_work: Int,
 ) -> Found {
-  proved require are_from(book, others + [lot]) and 0 < least <= min(lot.free, total)
+  proved require are_from(book, others + [lot]) and lot.least == 0
+  proved require 0 < least <= min(lot.free, total)
   claim never panics
   claim terminates
   claim if result.mix is some(mix) {
@@ -56,8 +61,8 @@ pub fn best_use(
 
   cents_a_kilo = F64(without.cents) / F64(without.kilos)
   var ingredients = others.map(supply => Ingredient {
-    least: 0,
-    most: min(supply.free, total),
+    least: supply.least,
+    most: most_of(supply, total),
     margins: supply.margins,
     cost: F64(supply.sack_cents) - cents_a_kilo * F64(supply.sack_kilos),
     weight: 0.0,
@@ -121,18 +126,22 @@ fn best_mix(
   Found { mix, is_complete: answer.is_complete }
 }
 
-// There's an ingredient for each supply, with its margins and no more than its free sacks.
+// There's an ingredient for each supply, with its margins and within its limits.
 spec fn stand_for(ingredients: [Ingredient], on_hand: [Supply]) -> Bool {
   ingredients.size == on_hand.size and every at, supply in on_hand {
     ingredients[at].margins == supply.margins
-      and 0 <= ingredients[at].least
+      and supply.least <= ingredients[at].least
       and ingredients[at].most <= supply.free
   }
 }
 
-// The mix can be made on target, has this many sacks, and takes them all from these supplies.
+// The mix can be made on target, and has this many sacks. It takes them all from these supplies,
+// and as many from each as it must.
 pub spec fn is_blend_of(book: Book, on_hand: [Supply], total: Int, mix: Mix) -> Bool {
-  is_sound(book, mix) and mix.values().sum() == total and every id, sacks in mix {
-    sacks > 0 and any supply in on_hand { supply.id == id }
-  }
+  is_sound(book, mix)
+    and mix.values().sum() == total
+    and (every id, sacks in mix {
+      sacks > 0 and any supply in on_hand { supply.id == id }
+    })
+    and every supply in on_hand { supply.least <= (mix.get(supply.id) else 0) }
 }

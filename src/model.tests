@@ -39,6 +39,31 @@ pub fn small_book(seed: Int) -> Book {
   book
 }
 
+// The same book with a lot or two held, where they can be. Half of the trials use every held sack,
+// and the rest are larger than they were, so that there's often room for those.
+pub fn book_with_holds(seed: Int) -> Book {
+  var rng = random.new(u64(seed) + 1_000_000), book = small_book(seed)
+  ids = book.lots.keys()
+  for _ in 0..1 + rng.below(2) {
+    id = ids[rng.below(ids.size)]
+    if book.lots[id].price is none or book.lots[id].taste is none { continue }
+    book.hold(id)
+    if seed % 4 < 2 { book.set_trial_sacks(id, book.free(id)) }
+  }
+
+  if seed % 4 >= 2 { book.set_trial_sacks(ids[rng.below(ids.size)], 4) }
+  book
+}
+
+pub type Holds = no_holds | some_holds
+
+pub fn Holds.book(self, seed: Int) -> Book {
+  match self {
+    :no_holds => small_book(seed)
+    :some_holds => book_with_holds(seed)
+  }
+}
+
 fn score(edit rng: random.Rng, grain: Int) -> Tenths {
   Tenths.units(40 + rng.below(40 / grain + 1) * grain)
 }
@@ -70,8 +95,13 @@ fn sacks_of(book: Book, mix: Mix) -> List<Lot> {
   mix.entry_list().flat_map(entry => List.filled(entry.value, book.lots[entry.key]))
 }
 
-// Whether the mix is priced, tasted, free to use and on target.
+// Whether the mix is priced, tasted, free to use and on target, and leaves no held sack over.
 pub fn is_good(book: Book, mix: Mix) -> Bool {
+  for id in book.held {
+    used = book.blends.sum(saved => saved.mix.get(id) else 0) + (mix.get(id) else 0)
+    if used < book.lots[id].sacks { return false }
+  }
+
   for id, sacks in mix {
     if book.lots[id].price is none { return false }
     if sacks + book.blends.sum(saved => saved.mix.get(id) else 0) > book.lots[id].sacks {
@@ -111,6 +141,7 @@ pub fn lowest_cost(book: Book, choices: [Mix]) -> F64? {
 // its sacks is cheaper than every good blend without it.
 pub fn saves_money(book: Book, id: LotId, price: Price, least: Int) -> Bool {
   var bought = copy book
+  bought.release(id)
   bought.replace_lot(id, Lot { ..book.lot(id), price })
   good = all_mixes(bought).filter(mix => is_good(bought, mix))
   with_it = lowest_cost(bought, good.filter(mix => (mix.get(id) else 0) >= least)) else return false

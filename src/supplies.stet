@@ -14,8 +14,15 @@ pub const max_margin = 999 * 1000
 
 pub const max_sack_cents = 999 * tea.highest_price.units
 
-pub data Supply { id: LotId, free: Sacks, sack_kilos: Int, sack_cents: Int, margins: Margins }
-  where 0 <= sack_kilos <= 999 and 0 <= sack_cents <= max_sack_cents
+pub data Supply {
+  id: LotId,
+  // The fewest sacks that a blend may take, which is all of the free ones if the lot is held.
+  least: Sacks,
+  free: Sacks,
+  sack_kilos: Int,
+  sack_cents: Int,
+  margins: Margins,
+} where least <= free and 0 <= sack_kilos <= 999 and 0 <= sack_cents <= max_sack_cents
 
 // Why there's nothing to search for.
 pub table Unready | message: Str {
@@ -31,6 +38,7 @@ pub fn supplies(book: Book, target: Target) -> List<Supply> {
   claim never panics
   claim are_from(book, result)
   claim every supply in result { book.lots.get(supply.id)?.price is not none }
+  claim cover_held(book, result, none)
 
   var found = List<Supply>()
   for id, lot in book.lots {
@@ -52,6 +60,7 @@ pub fn supply_of(book: Book, id: LotId, price: Price, target: Target) -> Supply?
     == (book.lots.get(id)?.taste is not none
       and total_used(book.blends, id) < existing(book.lots, id))
   claim if result is some(supply) { supply.id == id and is_from(book, supply) }
+  claim if result is some(supply) and book.held.has(id) { supply.least == supply.free }
 
   lot = book.lot(id)
   taste = try lot.taste
@@ -60,6 +69,7 @@ pub fn supply_of(book: Book, id: LotId, price: Price, target: Target) -> Supply?
 
   Supply {
     id,
+    least: if book.held.has(id) { free } else { 0 },
     free,
     sack_kilos: lot.sack_kilos,
     sack_cents: lot.sack_kilos * price.units,
@@ -96,6 +106,15 @@ pub spec fn is_from(book: Book, supply: Supply) -> Bool {
 // Each is from a different lot.
 pub spec fn are_from(book: Book, on_hand: [Supply]) -> Bool {
   on_hand.all_distinct(supply => supply.id) and every supply in on_hand { is_from(book, supply) }
+}
+
+// Each held lot but `valued` is used up, or has a supply that a blend must take whole.
+pub spec fn cover_held(book: Book, on_hand: [Supply], valued: LotId?) -> Bool {
+  every id in book.held {
+    id == valued
+      or total_used(book.blends, id) == existing(book.lots, id)
+      or any supply in on_hand { supply.id == id and supply.least == supply.free }
+  }
 }
 
 pub proof fn are_few(book: Book, on_hand: [Supply]) {

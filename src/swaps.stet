@@ -1,6 +1,8 @@
 // The search for cheaper swaps. A swap keeps the trial's number of sacks.
 import ./blend { Cost, Portion, is_priced, sack_count, total_cents, total_kilos }
-import ./book { Book, LotId, Mix, has_few_lots, has_lots_of, portions_of, sacks_in, set_sacks }
+import ./book {
+  Book, LotId, Mix, has_few_lots, has_lots_of, portions_of, sacks_in, set_sacks, uses_held,
+}
 import ./cheapest { cheapest_mix, usual_work }
 import ./supplies {
   Supply, Unready, are_from, can_make_on_target, is_sound, limit_count, max_margin, max_sack_cents,
@@ -35,6 +37,11 @@ pub fn suggest(
     every mix in result.mixes {
       every id, _ in mix { book.lots.get(id) is some(lot) and lot.taste is not none }
     }
+  }
+
+  // No held sack is left out.
+  claim if succeeds {
+    every mix in result.mixes { uses_held(book, mix, none) }
   }
 
   claim if succeeds {
@@ -72,21 +79,33 @@ fn is_worth_suggesting(book: Book, mix: Mix) -> Bool {
 
   (before, after) = (book.portions(book.trial), book.portions(mix))
   cost = blend.cost(after) else return false
-  if sack_count(after) != sack_count(before) or not can_make_on_target(book, mix) { return false }
+  if sack_count(after) != sack_count(before) or needs_mending(book, mix) { return false }
 
   cost_before = blend.cost(before) else return true
-  cost.is_cheaper_than(cost_before) or not can_make_on_target(book, book.trial)
+  cost.is_cheaper_than(cost_before) or needs_mending(book, book.trial)
+}
+
+pub fn needs_mending(book: Book, mix: Mix) -> Bool {
+  proved require has_lots_of(book, mix)
+  claim never panics
+  claim result != (is_sound(book, mix) and uses_held(book, mix, none))
+
+  not can_make_on_target(book, mix) or book.held_left_out(mix) > 0
 }
 
 // All that `suggest` claims of a mix.
 pub spec fn is_suggestion(book: Book, mix: Mix) -> Bool {
-  has_lots_of(book, mix) and is_sound(book, mix) and is_fair_swap(book, mix)
+  has_lots_of(book, mix)
+    and is_sound(book, mix)
+    and uses_held(book, mix, none)
+    and is_fair_swap(book, mix)
 }
 
 spec fn is_fair_swap(book: Book, mix: Mix) -> Bool {
   opaque
   (before, after) = (portions_of(book.lots, book.trial), portions_of(book.lots, mix))
-  is_good_already = is_sound(book, book.trial) and is_priced(before)
+  is_good_already =
+    is_sound(book, book.trial) and uses_held(book, book.trial, none) and is_priced(before)
   is_cheaper = total_cents(after) * total_kilos(before) < total_cents(before) * total_kilos(after)
   is_priced(after)
     and after.sum(portion => portion.sacks) == before.sum(portion => portion.sacks)
@@ -150,6 +169,7 @@ fn simple_swaps(book: Book, target: Target, on_hand: [Supply], max_pairs: Size) 
   }
 
   overdrawn = in_trial.filter(supply => sacks_in(trial, supply.id) > supply.free)
+  left_out = on_hand.filter(supply => sacks_in(trial, supply.id) < supply.least)
   var found = List<Exchange>(), pairs = 0, is_complete = true
   for from in in_trial {
     invariant every exchange in found {
@@ -164,6 +184,7 @@ fn simple_swaps(book: Book, target: Target, on_hand: [Supply], max_pairs: Size) 
 
     pairs += on_hand.size
     for to in on_hand {
+      if left_out.any(other => other.id != to.id) { continue }
       if best_exchange(trial, totals, from, to) is some(exchange) { found.push(exchange) }
     }
 
@@ -184,7 +205,7 @@ fn supply_in_trial(book: Book, id: LotId, target: Target) -> Supply {
     return supply
   }
 
-  Supply { id, free: 0, sack_kilos: 0, sack_cents: 0, margins: [0; limit_count] }
+  Supply { id, least: 0, free: 0, sack_kilos: 0, sack_cents: 0, margins: [0; limit_count] }
 }
 
 fn best_exchange(trial: Mix, totals: Totals, from: Supply, to: Supply) -> Exchange? {
@@ -196,9 +217,11 @@ fn best_exchange(trial: Mix, totals: Totals, from: Supply, to: Supply) -> Exchan
 
   if from.id == to.id { return none }
 
+  (giver_has, taker_has) = (sacks_in(trial, from.id), sacks_in(trial, to.id))
+  var least = max(max(giver_has - from.free, to.least - taker_has), 1)
+  var most = min(giver_has - from.least, to.free - taker_has)
+
   // Each sack that's exchanged moves a margin by the same step, so each limit bounds their number.
-  var least = max(sacks_in(trial, from.id) - from.free, 1)
-  var most = min(sacks_in(trial, from.id), to.free - sacks_in(trial, to.id))
   for limit, margin in totals.margins {
     step = to.margins[limit] - from.margins[limit]
     if step > 0 { least = max(least, (-margin).ceil_div(step)) }

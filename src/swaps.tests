@@ -1,4 +1,4 @@
-import ./model { all_mixes, book_around_blend, cents_a_kilo, is_good, lowest_cost, small_book }
+import ./model { Holds, all_mixes, book_around_blend, cents_a_kilo, is_good, lowest_cost }
 import ./samples { lot, target }
 import ./tea { Lot, Range, Taste, Tenths, Usd }
 
@@ -62,6 +62,23 @@ test "a search that can't try every pair of lots says so, and still has the chea
   expect not some_pairs.is_complete and some_pairs.mixes == every_pair.mixes.first_items(3)
 }
 
+test "a held lot is brought in whole at any cost, and isn't swapped out" {
+  var book = book_of([lot("Even", 2.50, 6.0), lot("Dear", 9.00, 7.0, sacks: 4)])
+  book.hold(LotId(1))
+  expect recipes(book) == [[6, 4]]
+
+  book.set_trial(suggest(book).mixes[0])
+  expect recipes(book).is_empty()
+}
+
+test "held sacks may fill the blend, but there's none if they don't fit" {
+  (first, second, fits) = each((6, 4, true), (6, 5, false), (11, 0, false), (9999, 9999, false))
+  var book =
+    book_of([lot("Even", 2.50, 6.0), lot("A", 3.00, 7.0, first), lot("B", 3.00, 7.0, second)])
+  for id in [LotId(1), LotId(2)] { book.hold(id) }
+  expect suggest(book).is_complete and suggest(book).mixes.size == if fits { 1 } else { 0 }
+}
+
 test "a search needs a target and a trial" {
   var book = Book.new()
   expect suggest(book) fails :no_target
@@ -83,9 +100,11 @@ fn model_swaps(book: Book) -> List<Mix> {
 }
 
 test "the suggestions agree with trying every blend" {
+  set_time_limit(120s)
+  holds = each(Holds.all)
   var books_with_swaps = 0
   for seed in 0..400 {
-    book = small_book(seed)
+    book = holds.book(seed)
     (allowed, suggested) = (model_swaps(book), suggest(book).mixes)
     expect suggest(book).is_complete
     expect suggested.all(mix => allowed.has(mix))
@@ -102,9 +121,11 @@ test "the suggestions agree with trying every blend" {
 }
 
 test "a search that's cut short at any point says so, or else has missed nothing" {
+  set_time_limit(120s)
+  holds = each(Holds.all)
   var complete = 0, missed = 0
   for seed in 0..200 {
-    book = small_book(seed)
+    book = holds.book(seed)
     (allowed, full) = (model_swaps(book), suggest(book))
     for max_work in [0, 300, 700, 1500] {
       found = suggest(book, max_work)
