@@ -5,6 +5,7 @@ import ./blend
 import ./book { Book, LotId, Mix, Refusal, existing, has_lots_of, sacks_in, total_used }
 import ./cheapest { usual_work }
 import ./forms { LotForm, Mistake, TargetForm }
+import ./supplies { held_reminder }
 import ./swaps { Suggestions }
 import ./tea { Lot, Sacks }
 
@@ -320,12 +321,16 @@ pub fn App.find_swaps(edit self, max_work: Int = usual_work) {
   found = swaps.suggest(@book, max_work) catch unready { return @warn(unready.message) }
   if not found.mixes.is_empty() {
     @dialog = :swaps(found, 0)
-  } else if not found.is_complete {
-    @warn("The search ran out of time before it found a swap. There may still be one.")
-  } else if not swaps.needs_mending(@book, @book.trial) {
-    @tell("No cheaper swap was found.")
+    return
+  }
+
+  held = held_reminder(@book).map(reminder => "\n{reminder}") else ""
+  if not found.is_complete {
+    @warn("The search ran out of time before it found a swap. There may still be one.{held}")
+  } else if swaps.needs_mending(@book, @book.trial) {
+    @warn("No swap was found that reaches the target.{held}")
   } else {
-    @warn("No swap was found that reaches the target.")
+    @tell("No cheaper swap was found.{held}")
   }
 }
 

@@ -4,6 +4,7 @@ import ./bids { Bid, Estimate, holds_for, portions_at, quote }
 import ./blend { Portion }
 import ./book { Book, LotId, Mix, has_lots_of, sacks_in }
 import ./styles
+import ./supplies { held_reminder }
 import ./swaps { Suggestions }
 import ./trial_panel
 
@@ -115,6 +116,10 @@ pub fn worth(book: Book, estimate: Estimate, edit selected: Size) -> Bool {
   ui.text(verdict(book, estimate), style: styles.strong)
   if not estimate.is_complete {
     ui.label("The search ran out of time, so this may be off.", style: styles.unknown)
+  }
+
+  if estimate.worth is :no_blend and held_reminder(book, estimate.lot) is some(reminder) {
+    ui.text(reminder)
   }
 
   match estimate.worth {

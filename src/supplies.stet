@@ -32,6 +32,13 @@ pub table Unready | message: Str {
   none_free       | "That lot has no sacks free, so it can't be valued."
 }
 
+// For a search that found no blend, since the holds may be why. None if they asked nothing of it.
+pub fn held_reminder(book: Book, valued: LotId? = none) -> Text? {
+  sacks = book.held.filter(id => id != valued).map(id => book.free(id)).sum()
+  if sacks == 0 { return none }
+  "{sacks.with_noun("sack is", "sacks are")} held. At the table, h releases a lot."
+}
+
 // The lots that are tasted and priced, and have sacks free.
 pub fn supplies(book: Book, target: Target) -> List<Supply> {
   proved require book.target == target

@@ -935,6 +935,27 @@ test "only a priced, tasted lot is held, and an edit that blanks either releases
   expect desk.press("u").contains("Plain held 2.10 60 5.0 5.0 5.0")
 }
 
+test "a trial that leaves held sacks out is mended, even at a cost" {
+  var desk = Desk.at_small_sale()
+  expect desk.press(down + "hs").contains("3 × Plain → 3 × Fine costs $360.00 more")
+  expect desk.app.dialog is some(:swaps(found, _)) and found.mixes.size == 1
+  expect not desk.press("\r").contains("leaves out") and desk.trial()[..2] == [2, 8]
+  expect desk.press("s").contains("No cheaper swap was found.\n8 sacks are held.")
+}
+
+test "s and w say how many sacks are held when they find no blend" {
+  reminder = "10 sacks are held. At the table, h releases a lot."
+  var desk = Desk.at_small_sale()
+  expect desk.press("hs").contains("reaches the target.\n{reminder}") and desk.app.dialog is none
+  expect desk.press(down + down + "w").contains(reminder)
+
+  // No blend has 95 sacks, and the hold on Plain has no part in valuing Plain.
+  _ = desk.press(escape)
+  own = desk.press(up + up + "90w")
+  expect own.contains("No blend on target was found") and not own.contains("are held")
+  expect not desk.press("\rhs").contains("held")
+}
+
 test "a trial that leaves held sacks out is saved with a warning, and stays the trial" {
   var desk = Desk.at_small_sale()
   saved = desk.press(down + "hvOne\r")
