@@ -1,11 +1,13 @@
 // The state of the interface, and what the buyer can do to it. This knows nothing about the screen.
+part sale
+
 import unicode
 import ./bids { Estimate }
 import ./blend
 import ./book { Book, LotId, Mix, Refusal, existing, has_lots_of, sacks_in, total_used }
 import ./cheapest { usual_work }
 import ./forms { LotForm, Mistake, TargetForm }
-import ./supplies { held_reminder }
+import ./supplies { held_reminder, unready }
 import ./swaps { Suggestions }
 import ./tea { Lot, Sacks }
 
@@ -37,7 +39,7 @@ pub type App {
   // Whether that number has a point or a comma in it, so that no more digits are taken.
   has_separator: Bool = false,
   // Those that have been worked out since the book last changed.
-  pub readonly estimates: Map<LotId, Estimate> = Map(),
+  pub readonly estimates: Map<LotId, Frozen<Estimate>> = Map(),
   // Counts the changes to the book.
   pub readonly revision: Int = 0,
   saved_revision: Int = 0,
@@ -47,12 +49,14 @@ pub type App {
   copies: List<Text> = [],
   cleared_copies: Size = 0,
   earlier_books: List<Frozen<Book>> = [],
+  pub readonly sheet: Sheet? = none,
   pub readonly dialog: Dialog? = none,
   pub notice: Notice? = none,
 }
-  // The table and the open dialog are about the book as it is now.
+  // The table, the sheet, the prices on both and the open dialog are about the book as it is now.
   claim are_rows_of(@book, @rows)
   claim every id, found in @estimates { found.lot == id and bids.holds_for(@book, found) }
+  claim if @sheet is some(sheet) { is_sheet_of(@book, sheet) }
   claim if @dialog is some(dialog) { is_about(@book, dialog) }
   claim @saved_revision <= @revision
 
@@ -318,7 +322,7 @@ pub fn App.remove_blend(edit self, at: Size) {
 // ## Searches
 
 pub fn App.find_swaps(edit self, max_work: Int = usual_work) {
-  found = swaps.suggest(@book, max_work) catch unready { return @warn(unready.message) }
+  found = swaps.suggest(@book, max_work) catch reason { return @warn(reason.message) }
   if not found.mixes.is_empty() {
     @dialog = :swaps(found, 0)
     return
@@ -336,8 +340,8 @@ pub fn App.find_swaps(edit self, max_work: Int = usual_work) {
 
 pub fn App.estimate_worth(edit self, max_work: Int = usual_work) {
   id = @selected_lot() else return
-  found = bids.estimate(@book, id, max_work) catch unready { return @warn(unready.message) }
-  @estimates[id] = found
+  found = bids.estimate(@book, id, max_work) catch reason { return @warn(reason.message) }
+  @estimates[id] = Frozen.of(found)
   selected = if found.worth is :up_to(_, offers) { bids.quote(@book, id, offers).at } else { 0 }
   @dialog = :worth(found, selected)
 }

@@ -3,8 +3,8 @@ import unicode
 import extra/term_ui as ui
 import extra/tui { Run }
 import ./app { App, Row }
-import ./bids
-import ./book { LotId, sacks_in }
+import ./bids { Estimate }
+import ./book { Book, LotId, sacks_in }
 import ./styles
 import ./tea { Lot, Quality }
 
@@ -42,7 +42,7 @@ pub fn show(edit app: App) {
   })
 }
 
-fn name_label(name: Run) {
+pub fn name_label(name: Run) {
   ui.with_size(height: :fixed(1), (columns, _) => {
     ui.label(cut_in_middle(name.text, columns), style: name.style)
   })
@@ -83,9 +83,22 @@ fn cell(app: App, row: Row, column: Column) -> Run {
 
 fn auction_text(app: App, id: LotId) -> Text {
   found = app.estimates.get(id) else return "auction"
-  :up_to(_, offers) = found.worth else return "auction"
-  quoted = bids.quote(app.book, id, offers)
-  text = if quoted.is_whole { "bid {quoted.price}" } else { "part {quoted.price}" }
+  if found.worth is :up_to(_, _) { worth_text(app.book, found) } else { "auction" }
+}
+
+pub fn worth_text(book: Book, found: Estimate) -> Text {
+  proved require bids.holds_for(book, found)
+
+  text = match found.worth {
+    :up_to(_, offers) => {
+      quoted = bids.quote(book, found.lot, offers)
+      if quoted.is_whole { "bid {quoted.price}" } else { "part {quoted.price}" }
+    }
+    :nothing => "no saving"
+    :needed(_) => "needed"
+    :no_blend => "no blend"
+  }
+
   if found.is_complete { text } else { "{text}?" }
 }
 

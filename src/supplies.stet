@@ -32,6 +32,11 @@ pub table Unready | message: Str {
   none_free       | "That lot has no sacks free, so it can't be valued."
 }
 
+// Why no lot can be valued, if that's so.
+pub fn unready(book: Book) -> Unready? {
+  if book.target is none { :no_target } else if book.trial.is_empty() { :no_trial } else { none }
+}
+
 // For a search that found no blend, since the holds may be why. None if they asked nothing of it.
 pub fn held_reminder(book: Book, valued: LotId? = none) -> Text? {
   sacks = book.held.filter(id => id != valued).map(id => book.free(id)).sum()

@@ -3,6 +3,7 @@ import extra/term_ui as ui
 import ./app { App }
 import ./dialogs
 import ./lot_table
+import ./sale_sheet
 import ./styles
 import ./trial_panel
 
@@ -16,11 +17,17 @@ pub fn show(edit app: App) {
   })
 
   if app.save_failure is not none { ui.label("") }  // This leaves room for the warning below.
-  lot_table.show(edit app)
+  is_at_sale = app.sheet is not none
+  if is_at_sale { sale_sheet.show(edit app) } else { lot_table.show(edit app) }
   trial_panel.show(app.book)
   if app.dialog is none { styles.notice(app.notice) } else { ui.label("") }
-  trial_keys(edit app)
-  book_keys(edit app)
+  if is_at_sale {
+    sale_sheet.keys(edit app)
+  } else {
+    trial_keys(edit app)
+    book_keys(edit app)
+  }
+
   kept_copies(app)  // This leaves room for the same message below, however it wraps.
   dialogs.show(edit app)
 
@@ -52,6 +59,7 @@ fn trial_keys(edit app: App) {
   if ui.is_pressed(:char('c')) { app.clear_trial() }
   if ui.is_pressed(:char('s')) { app.find_swaps() }
   if ui.is_pressed(:char('w')) { app.estimate_worth() }
+  if ui.is_pressed(:char('b')) { app.open_sheet() }
   if ui.is_pressed(:char('v')) { app.begin_saving() }
 
   styles.help([
@@ -59,6 +67,7 @@ fn trial_keys(edit app: App) {
     ("c", "clear"),
     ("s", "swaps"),
     ("w", "what the lot is worth"),
+    ("b", "sale"),
     ("v", "save blend"),
   ])
 }

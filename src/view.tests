@@ -1,11 +1,12 @@
 // These type into the view with no terminal, and read the screen.
+import random
 import extra/tui
 import ./book { Book, LotId }
 import ./book_json
 import ./model { saves_money, small_book }
 import ./samples
 import ./swaps
-import ./tea { Lot, Price, Sacks, Usd }
+import ./tea { Lot, Price, Sacks, Taste, Tenths, Usd }
 
 const up = "\x1b[A"
 const down = "\x1b[B"
@@ -214,7 +215,7 @@ test "every screen can be drawn at any size" (columns: u8, rows: u8) {
   set_time_limit(120s)
   var desk = Desk.new((Int(columns), Int(rows)))
   _ = desk.press(add_kericho + add_nandi + set_target + "5vOne\r9")
-  for key in ["s", "w", "l", "e", "t", "v"] {
+  for key in ["s", "w", "l", "e", "t", "v", "b"] {
     _ = desk.press(key)
     _ = desk.press(escape)
   }
@@ -972,4 +973,165 @@ test "a trial that uses every held sack is saved and emptied, and the hold asks 
   expect saved.contains("Saved One, and set its sacks aside.") and desk.app.book.trial.is_empty()
   expect saved.contains("Fine held 4.00 60 7.0 7.0 7.0 8 0") and not saved.contains("leaves out")
   expect desk.press("ld" + escape).contains("The trial leaves out 8 held sacks.")
+}
+
+// ## The sale sheet
+
+// Lets time pass until the next timer, and returns the screen.
+fn Desk.tick(edit self) -> Text {
+  @session.advance(@session.next_timeout() else 0ms)
+  @press("")
+}
+
+// Types the keys, and returns the screen once nothing more happens by itself.
+fn Desk.settle(edit self, keys: Str) -> Text {
+  var shown = @press(keys)
+  while @session.next_timeout() is not none { shown = @tick() }
+  shown
+}
+
+// The rows of the sheet that are on the screen, such as "Ash 3 bid 4.66".
+fn sheet_rows(screen: Str) -> List<Text> {
+  panel = screen.cut_text("Worth, $/kg").1 else return []
+  panel.cut_text("╰").0
+    .lines()[1..]
+    .map(
+      line => line.words().filter(word => word.char_count() > 1 or word.is_ascii() or word == "…")
+    )
+    .filter(words => not words.is_empty())
+    .map(words => words.join(" "))
+}
+
+fn Desk.highlighted(edit self) -> Text {
+  edit app = @app
+  frame = @session.render((edit provider) => with ui.View = edit provider { show(edit app) })
+  ui.highlighted_text(frame).words().list().join(" ")
+}
+
+const first_sheet: List<Text> = [
+  "Ash 3 bid 4.66", "Birch 3 bid 4.66", "Cedar 12 part 4.99", "Dust 2 no saving", "Elm 4 untasted",
+]
+
+test "the sheet lists the lots at auction, and the table then shows their prices" {
+  var desk = Desk.at_small_sale()
+  expect desk.press("").contains("w what the lot is worth b sale v save blend")
+  expect sheet_rows(desk.press("b"))
+    == ["Ash 3 …", "Birch 3 …", "Cedar 12 …", "Dust 2 …", "Elm 4 untasted"]
+
+  filled = desk.settle("")
+  expect sheet_rows(filled) == first_sheet and desk.highlighted() == "Ash 3 bid 4.66"
+  expect filled.contains("10 sacks · 600 kg · $1,800.00 · $3.000/kg")
+
+  shown = desk.press(escape)
+  expect shown.contains("Ash bid 4.66 60") and shown.contains("Cedar part 4.99 60")
+  expect shown.contains("Dust auction 60") and desk.app.is_saved()
+}
+
+test "the rows fill in one at a time, from the selected one on" {
+  var desk = Desk.at_small_sale(), order = List<Text>()
+  _ = desk.press("b" + down + down)
+  while desk.session.next_timeout() is not none {
+    valued = sheet_rows(desk.tick()).filter(row => not row.ends_with("…") and not order.has(row))
+    expect valued.size <= 1
+    order.append(valued)
+  }
+
+  expect order == [4, 2, 3, 0, 1].map(at => copy first_sheet[at])
+}
+
+test "the sheet goes by the free sacks, and leaves out a lot that has none" {
+  var desk = Desk.at_small_sale()
+  _ = desk.press("c" + down + down + "3" + down + "1vOne\r10")
+  expect sheet_rows(desk.press("b")) == ["Birch 2 …", "Cedar 12 …", "Dust 2 …", "Elm 4 untasted"]
+}
+
+test "without a target or a trial, the sheet says so and values nothing" {
+  (has_target, message) = each((false, "set a target first."), (true, "Type a trial first."))
+  var book = samples.small_sale()
+  if has_target { book.set_trial(Map()) } else { book.target = none }
+  var desk = Desk.of(book)
+  shown = desk.settle("b")
+  expect shown.contains(message) and desk.app.estimates.is_empty()
+  expect sheet_rows(shown) == ["Ash 3", "Birch 3", "Cedar 12", "Dust 2", "Elm 4 untasted"]
+}
+
+test "the sheet values lots beside those that are held, before and after a save" {
+  var desk = Desk.at_small_sale()
+  _ = desk.press(down + "hs")
+  _ = desk.press(escape)
+  shown = desk.settle("b")
+  expect sheet_rows(shown)[0] == "Ash 3 part 1.99" and not shown.contains("are held")
+
+  _ = desk.press(escape)
+  expect desk.press("vOne\r").contains("Fine held 4.00 60 7.0 7.0 7.0 8 3")
+  saved = desk.settle("b")
+  expect sheet_rows(saved)[0] == "Ash 3 needed" and sheet_rows(saved)[3] == "Dust 2 no blend"
+  expect saved.contains("3 sacks are held.")
+}
+
+test "the sheet says how many sacks are held when it finds no blend" {
+  var desk = Desk.at_small_sale()
+  shown = desk.settle("hb")
+  expect sheet_rows(shown) == [
+    "Ash 3 no blend", "Birch 3 no blend", "Cedar 12 no blend", "Dust 2 no blend", "Elm 4 untasted",
+  ]
+  expect shown.contains("10 sacks are held. At the table, h releases a lot.")
+}
+
+test "a row is marked if its search was cut short, and else is what the full search finds" {
+  var marked = Set<Text>()
+  for max_work in 0..3000 by 100 {
+    var desk = Desk.at_small_sale()
+    _ = desk.press("b")
+    for _ in 0..4 { desk.app.value_next_lot(max_work) }
+    for at, row in sheet_rows(desk.press("")) {
+      if row.ends_with("?") { marked.add(row) } else { expect row == first_sheet[at] }
+    }
+  }
+
+  expect ["Ash 3 no saving?", "Ash 3 bid 4.66?", "Cedar 12 part 3.99?"].all(row => marked.has(row))
+}
+
+test "an Esc that arrives with the next key closes the sheet, and that key does nothing" {
+  var desk = Desk.at_small_sale()
+  _ = desk.press("b")
+  expect desk.press(escape + "d").contains("Blending to the Sample") and desk.app.is_saved()
+}
+
+// 20 lots in stock and 40 at auction, with a trial of 200 sacks.
+fn large_sale() -> Book {
+  var rng = random.new(1), book = Book.new()
+  book.target = samples.target(6.0, 7.0)
+  for number in 0..60 {
+    marks = List.filled_by(3, _ => Tenths.units(40 + rng.below(51)))
+    price = Usd.units(marks.sum(mark => mark.units) + rng.below(60))
+    id = book.add_lot(Lot {
+      name: "Lot {number}",
+      price: if number < 20 { price } else { none },
+      sacks: 10 + rng.below(31),
+      sack_kilos: 50 + rng.below(26),
+      taste: Taste { color: marks[0], briskness: marks[1], body: marks[2] },
+    })
+
+    if number < 20 { book.set_trial_sacks(id, 10) }
+  }
+
+  book
+}
+
+test "on a long sheet, every row fills in and agrees with w, and the last can be reached" {
+  set_time_limit(120s)
+  var desk = Desk.of(large_sale()), by_hand = Desk.of(large_sale())
+  _ = by_hand.press(down.repeat(20))
+  _ = desk.settle("b")
+  for number in 20..60 {
+    _ = by_hand.press("w")
+    row = by_hand.press(escape).cut_text("Lot {number} ").1 else panic("it's in the table")
+    worth = if row.starts_with("auction") { "no saving" } else { row.words().list()[..2].join(" ") }
+    expect desk.highlighted() == "Lot {number} {desk.app.book.free(LotId(number))} {worth}"
+    _ = by_hand.press(down)
+    _ = desk.press(down)
+  }
+
+  expect desk.app.estimates == by_hand.app.estimates
 }

@@ -1,0 +1,57 @@
+// The sale sheet, which takes the table's place and lists the lots at auction.
+part of app
+
+// The rows are valued one at a time, with a pause before each in which keys are read.
+pub type Pace = busy | pausing | finished
+
+pub data Sheet { rows: Frozen<List<Row>>, selected: Size, pace: Pace = :busy }
+
+spec fn is_sheet_of(book: Book, sheet: Sheet) -> Bool {
+  every row in sheet.rows { book.lots.has(row.id) }
+}
+
+fn rows_on_sale(book: Book, rows: [Row]) -> List<Row> {
+  proved require are_rows_of(book, rows)
+  claim every row in result { book.lots.has(row.id) }
+
+  rows.filter(row => row.free > 0 and book.lot(row.id).price is none)
+}
+
+// It opens even if it's empty or nothing can be valued, so that the next key can't reach the table.
+pub fn App.open_sheet(edit self) {
+  @sheet = Sheet { rows: Frozen.of(rows_on_sale(@book, @rows)), selected: 0 }
+}
+
+pub fn App.close_sheet(edit self) { @sheet = none }
+
+pub fn App.select_on_sheet(edit self, row: Size) {
+  if edit @sheet is some(sheet) { sheet.selected = row }
+}
+
+// ## Valuing the rows
+
+pub fn App.awaits_value(self, id: LotId) -> Bool {
+  proved require @book.lots.has(id)
+
+  unready(@book) is none and @book.lot(id).taste is not none and not @estimates.has(id)
+}
+
+pub fn App.pause_valuing(edit self) {
+  if edit @sheet is some(sheet) { sheet.pace = :pausing }
+}
+
+// The selected lot goes first, and then those that will be sold after it.
+pub fn App.value_next_lot(edit self, max_work: Int = usual_work) {
+  sheet = copy (@sheet else return)
+  next = sheet.rows[sheet.selected..].first_where(row => @awaits_value(row.id))
+    else sheet.rows.first_where(row => @awaits_value(row.id))
+  if next is some(row) { @value(row.id, max_work) }
+  @sheet = Sheet { ..sheet, pace: if next is none { :finished } else { :busy } }
+}
+
+fn App.value(edit self, id: LotId, max_work: Int = usual_work) {
+  proved require @book.lots.has(id)
+
+  found = bids.estimate(@book, id, max_work) catch _ { panic("only a lot that can be is valued") }
+  @estimates[id] = Frozen.of(found)
+}

@@ -1,0 +1,84 @@
+// The screen of the sale sheet, and what each key does there.
+import extra/term_ui as ui
+import extra/tui { Run }
+import ./app { App }
+import ./book { LotId }
+import ./lot_table { name_label, worth_text }
+import ./styles
+import ./supplies { held_reminder, unready }
+
+// An Esc is known to be one only after 50 ms with no other key, so this has to be longer.
+const pause_for_keys = 60ms
+
+table Column | title: Str    | width: ui.Length | align: ui.Align {
+  lot        | "Lot"         | :fill            | :left
+  free       | "Free"        | :fixed(4)        | :right
+  worth      | "Worth, $/kg" | :fixed(13)       | :right
+}
+
+pub fn show(edit app: App) {
+  sheet = copy (app.sheet else return)
+  ui.panel("Sale sheet", height: :fill, padding: (1, 0), () => {
+    if remark(app) is some(message) { ui.text(message, style: styles.unknown) }
+    if sheet.rows.is_empty() { return ui.text("No lots are at auction.") }
+
+    headings = Column.all.map(column => {
+      ui.TableColumn { title: column.title, width: column.width, align: column.align }
+    })
+
+    selected = ui.table_list("sale", headings, sheet.rows.size, sheet.selected, (at, column) => {
+      row = sheet.rows[at]
+      match Column.all[column] {
+        :lot => name_label(Run { text: app.book.lot(row.id).name })
+        :free => ui.label("{row.free}", align: :right)
+        :worth => ui.label(worth(app, row.id), style: styles.strong, align: :right)
+      }
+    })
+
+    app.select_on_sheet(selected)
+  })
+
+  fill_in(edit app)
+}
+
+// Why the rows have no values, or why some may have no blend.
+fn remark(app: App) -> Text? {
+  if unready(app.book) is some(reason) { return "Nothing is valued. {reason.message}" }
+
+  // The table's estimates may include those of lots in stock.
+  has_no_blend =
+    app.estimates.any((id, found) => found.worth is :no_blend and app.book.lot(id).price is none)
+  if has_no_blend { held_reminder(app.book) } else { none }
+}
+
+fn worth(app: App, id: LotId) -> Text {
+  proved require app.book.lots.has(id)
+
+  if app.estimates.get(id) is some(found) { return worth_text(app.book, found) }
+  if app.awaits_value(id) { return "…" }
+  if app.book.lot(id).taste is none { "untasted" } else { "" }
+}
+
+// A timer counts from the start of the event that set it, and goes before any keys once it's due.
+// So the pause is set by an event of its own, after the work. Otherwise a slow estimate would use
+// it up, and a key would wait for the next estimate too.
+fn fill_in(edit app: App) {
+  match (app.sheet else return).pace {
+    :busy => if ui.every("after work", 1ms) { app.pause_valuing() }
+    :pausing => if ui.every("pause", pause_for_keys) { app.value_next_lot() }
+    :finished => {}
+  }
+}
+
+pub fn keys(edit app: App) {
+  // An Esc and another key that both wait for one estimate arrive as Alt with that key.
+  ui.intercept_keys(event => {
+    is_escape = app.dialog is none and event is :key(_, mods) and mods.has_alt
+    if is_escape { app.close_sheet() }
+    is_escape
+  })
+
+  if ui.is_pressed(:escape) { app.close_sheet() }
+
+  styles.help([("Esc", "back to the table")])
+}
