@@ -115,6 +115,7 @@ fn App.show_book(edit self, take book: Frozen<Book>) {
   was_selected = @selected_lot()
   @dialog = none
   @rows = Frozen.of(rows_of(book))
+  @sheet = @sheet.map(sheet => sheet.with_rows(rows_on_sale(book, @rows)))
   @book = book
   @revision += 1
   @estimates.clear()
@@ -206,7 +207,12 @@ pub fn App.hold_or_release(edit self) {
 }
 
 pub fn App.remove_lot(edit self) {
-  id = @selected_lot() else return
+  if @selected_lot() is some(id) { @remove(id) }
+}
+
+fn App.remove(edit self, id: LotId) {
+  proved require @book.lots.has(id)
+
   name = @book.lot(id).name
   @change(book => book.remove_lot(id)) catch refusal { return @warn(refusal.message()) }
   @tell("Removed {name}. Press u to undo.")

@@ -17,6 +17,20 @@ fn rows_on_sale(book: Book, rows: [Row]) -> List<Row> {
   rows.filter(row => row.free > 0 and book.lot(row.id).price is none)
 }
 
+fn Sheet.selected_lot(self) -> LotId? { @rows.get(@selected)?.id }
+
+// A lot that has come back is selected. Otherwise the selection stays on its lot, and if that has
+// gone, it's on the next one or else the last.
+fn Sheet.with_rows(self, take rows: List<Row>) -> Sheet {
+  claim identical(result.rows.value, rows)
+
+  earlier = Set.of(@rows.map(row => row.id))
+  selected = rows.find_where(row => not earlier.has(row.id))
+    else rows.find_where(row => row.id == @selected_lot())
+    else min(@selected, max(rows.size - 1, 0))
+  Sheet { rows: Frozen.of(rows), selected }
+}
+
 // It opens even if it's empty or nothing can be valued, so that the next key can't reach the table.
 pub fn App.open_sheet(edit self) {
   @sheet = Sheet { rows: Frozen.of(rows_on_sale(@book, @rows)), selected: 0 }
@@ -54,4 +68,15 @@ fn App.value(edit self, id: LotId, max_work: Int = usual_work) {
 
   found = bids.estimate(@book, id, max_work) catch _ { panic("only a lot that can be is valued") }
   @estimates[id] = Frozen.of(found)
+}
+
+// ## Lots that have been sold
+
+pub fn App.remove_lost_lot(edit self) {
+  id = (@sheet else return).selected_lot() else return
+  if @book.trial.has(id) {
+    return @warn("{@book.lot(id).name} is in the trial, so it can't be deleted here.")
+  }
+
+  @remove(id)
 }

@@ -78,7 +78,9 @@ pub fn keys(edit app: App) {
     is_escape
   })
 
+  if ui.is_pressed(:char('d')) { app.remove_lost_lot() }
+  if ui.is_pressed(:char('u')) { app.undo() }
   if ui.is_pressed(:escape) { app.close_sheet() }
 
-  styles.help([("Esc", "back to the table")])
+  styles.help([("d", "lost, so delete"), ("u", "undo"), ("Esc", "back to the table")])
 }

@@ -1098,6 +1098,61 @@ test "an Esc that arrives with the next key closes the sheet, and that key does 
   expect desk.press(escape + "d").contains("Blending to the Sample") and desk.app.is_saved()
 }
 
+test "d deletes a lost lot and selects the next or else the last, and u brings it back" {
+  var desk = Desk.at_small_sale()
+  _ = desk.settle("b" + down.repeat(3))
+  for (name, next) in [("Dust", "Elm 4 untasted"), ("Elm", "Cedar 12 …"), ("Cedar", "Birch 3 …")] {
+    expect desk.press("d").contains("Removed {name}.") and desk.highlighted() == next
+  }
+
+  emptied = desk.press("dd")
+  expect emptied.contains("Sale sheet") and emptied.contains("No lots are at auction.")
+  expect desk.press("d").contains("Sale sheet") and desk.app.book.lots.size == 2
+
+  expect sheet_rows(desk.settle("uuuuu")) == first_sheet
+  expect desk.highlighted() == "Dust 2 no saving"
+    and desk.app.book.lots == samples.small_sale().lots
+}
+
+test "d on the sheet is refused for a lot that's in the trial or a saved blend" {
+  (saving, reason) =
+    each(("", "Ash is in the trial"), ("vOne\r", "Saved blends use 1 sack of Ash."))
+  var desk = Desk.at_small_sale()
+  _ = desk.press(down + down + "1" + saving)
+  before = copy desk.app.book
+  expect desk.press("bd").contains(reason) and desk.app.book == before
+}
+
+test "the sheet stays open when u takes away its trial or one of its lots" {
+  var desk = Desk.with_two_lots()
+  _ = desk.press(set_target + "aEmbu\t\t40\t\t6\t6\t6\r" + up + up + "20")
+  expect sheet_rows(desk.settle("b")) == ["Embu 40 part 2.49"]
+
+  no_trial = desk.settle("u")
+  expect sheet_rows(no_trial) == ["Embu 40"] and no_trial.contains("Type a trial first.")
+  expect desk.settle("u").contains("No lots are at auction.")
+}
+
+test "the selection stays on its lot when u takes away one above it" {
+  var desk = Desk.at_small_sale()
+  _ = desk.press(down + "e\t{erase_field}\rb" + down)
+  expect desk.highlighted() == "Ash 3 …"
+  expect sheet_rows(desk.settle("u")) == first_sheet and desk.highlighted() == "Ash 3 bid 4.66"
+}
+
+test "the table gets no keys while the sheet is open, and Esc there clears no copy's name" {
+  var desk = Desk.at_small_sale()
+  desk.app.note_copies(["book.edited-1.json"])
+  before = desk.press("")
+  _ = desk.press("b")
+  for code in 0..95 {
+    key = "{Char(' ' + u8(code))}"
+    if key != "d" { expect desk.press(key).contains("Sale sheet") }
+  }
+
+  expect desk.press(down + "\x1b[C\x7f" + escape) == before and not desk.session.has_quit()
+}
+
 // 20 lots in stock and 40 at auction, with a trial of 200 sacks.
 fn large_sale() -> Book {
   var rng = random.new(1), book = Book.new()
