@@ -6,10 +6,10 @@ import ./bids { Estimate }
 import ./blend
 import ./book { Book, LotId, Mix, Refusal, existing, has_lots_of, sacks_in, total_used }
 import ./cheapest { usual_work }
-import ./forms { LotForm, Mistake, TargetForm }
+import ./forms { LotForm, Mistake, TargetForm, read_price }
 import ./supplies { held_reminder, unready }
 import ./swaps { Suggestions }
-import ./tea { Lot, Sacks }
+import ./tea { Lot, Price, Sacks }
 
 const max_undo_steps = 100
 
@@ -25,6 +25,8 @@ pub type Dialog =
   | blends(selected: Size, deleted: Text?)
   | swaps(Suggestions, selected: Size)
   | worth(Estimate, selected: Size)
+  // It asks what she paid for a lot on the sheet.
+  | won(LotId, price: Text)
 
 // A message about the last key.
 pub type Notice = done(Text) | warning(Text)
@@ -69,7 +71,7 @@ spec fn are_rows_of(book: Book, rows: [Row]) -> Bool {
 
 pub spec fn is_about(book: Book, dialog: Dialog) -> Bool {
   match dialog {
-    :lot(some(id), _) => book.lots.has(id)
+    :lot(some(id), _) | :won(id, _) => book.lots.has(id)
     :lot(none, _) | :target(_) | :save(_) => true
     :blends(at, _) => at < book.blends.size or book.blends.is_empty()
     :swaps(found, at) => at < found.mixes.size
@@ -402,6 +404,7 @@ pub fn App.accept_dialog(edit self) {
     :blends(at, _) => @copy_blend_to_trial(at)
     :swaps(found, at) => @try_mix(found.mixes[at])
     :worth(found, at) => @try_blend_with_lot(found, at)
+    :won(id, price) => @win(id, read_price(price))
   } catch problem {
     return @warn(match problem {
       Mistake(mistake) => mistake.message
@@ -421,6 +424,6 @@ spec fn selected_mix(app: App) -> Mix? {
       :needed(mix) => mix
       :nothing | :no_blend => none
     }
-    :lot(_, _) | :target(_) | :save(_) => none
+    :lot(_, _) | :target(_) | :save(_) | :won(_, _) => none
   }
 }

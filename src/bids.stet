@@ -125,6 +125,15 @@ pub fn quote(book: Book, id: LotId, bids: [Bid]) -> Quote {
   Quote { at, price: bids[at].price, is_whole: whole is not none }
 }
 
+// The bid that's quoted for the whole lot, if one is.
+pub fn whole_bid(book: Book, found: Estimate) -> Bid? {
+  proved require holds_for(book, found)
+
+  :up_to(_, bids) = found.worth else return none
+  quoted = quote(book, found.lot, bids)
+  if quoted.is_whole { bids[quoted.at] } else { none }
+}
+
 // **She never overpays.** At a price that's quoted for a whole lot, a blend that leaves none of it
 // over is on target and saves money.
 pub proof fn whole_quote_is_safe(book: Book, found: Estimate) {

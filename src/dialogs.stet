@@ -3,6 +3,7 @@ import extra/term_ui as ui
 import ./app { App, Dialog, Notice }
 import ./blend_lists
 import ./forms { LotForm, TargetForm, usual_sack_kilos }
+import ./sale_sheet
 import ./styles
 import ./tea { Quality }
 
@@ -14,6 +15,7 @@ table title(dialog: Dialog) -> Str {
   :blends(_, _)    => "Saved blends"
   :swaps(_, _)     => "Swaps on target, with savings for the same weight of tea"
   :worth(_, _)     => "What the lot is worth"
+  :won(_, _)       => "What did you pay?"
 }
 
 pub fn show(edit app: App) {
@@ -36,6 +38,10 @@ fn contents(edit app: App) {
     :blends(selected, deleted) => blend_lists.saved(app.book, deleted, edit selected)
     :swaps(found, selected) => blend_lists.suggested(app.book, found, edit selected)
     :worth(found, selected) => blend_lists.worth(app.book, found, edit selected)
+    :won(id, price) => form_with(app.notice, () => {
+      ui.text("{app.book.lot(id).name}  {sale_sheet.worth(app, id)}", style: styles.strong)
+      field("Price, $/kg", edit price)
+    })
   }
 
   app.update_dialog(dialog)

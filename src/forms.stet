@@ -80,7 +80,7 @@ fn TargetForm.read_range(self, quality: Quality) -> Range {
   Range { low, high }
 }
 
-fn read_price(text: Str) -> Price {
+pub fn read_price(text: Str) -> Price {
   if Usd.read(text.trim()) is some(amount) and Price.of(amount) is some(price) { return price }
   fail Mistake { message: "The price must be from 0 to 9999.99, in whole cents." }
 }

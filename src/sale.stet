@@ -72,6 +72,34 @@ fn App.value(edit self, id: LotId, max_work: Int = usual_work) {
 
 // ## Lots that have been sold
 
+pub fn App.begin_winning(edit self) {
+  id = (@sheet else return).selected_lot() else return
+  @dialog = :won(id, "")
+}
+
+fn App.win(edit self, id: LotId, price: Price) {
+  proved require @book.lots.has(id)
+
+  if @awaits_value(id) { @value(id) }
+  name = @book.lot(id).name
+  bid = if @estimates.get(id) is some(found) { bids.whole_bid(@book, found) } else { none }
+  @change(book => {
+    book.replace_lot(id, Lot { ..book.lot(id), price })
+    if bid is some(taken) {
+      book.hold(id)
+      book.set_trial(taken.mix)
+    }
+  })
+
+  won = "Won {name} at ${price}"
+  match bid {
+    none => @tell("{won}. It's ordinary stock, and isn't held.")
+    some(taken) if price > taken.price =>
+      @warn("{won}, but its bid was ${taken.price}. It's held, and its blend is the trial.")
+    some(_) => @tell("{won}. It's held, and its blend is the trial.")
+  }
+}
+
 pub fn App.remove_lost_lot(edit self) {
   id = (@sheet else return).selected_lot() else return
   if @book.trial.has(id) {

@@ -51,7 +51,7 @@ fn remark(app: App) -> Text? {
   if has_no_blend { held_reminder(app.book) } else { none }
 }
 
-fn worth(app: App, id: LotId) -> Text {
+pub fn worth(app: App, id: LotId) -> Text {
   proved require app.book.lots.has(id)
 
   if app.estimates.get(id) is some(found) { return worth_text(app.book, found) }
@@ -63,6 +63,9 @@ fn worth(app: App, id: LotId) -> Text {
 // So the pause is set by an event of its own, after the work. Otherwise a slow estimate would use
 // it up, and a key would wait for the next estimate too.
 fn fill_in(edit app: App) {
+  // While she types what she paid, no key waits for a value that the win would throw away.
+  if app.dialog is some(:won(id, _)) and not app.awaits_value(id) { return }
+
   match (app.sheet else return).pace {
     :busy => if ui.every("after work", 1ms) { app.pause_valuing() }
     :pausing => if ui.every("pause", pause_for_keys) { app.value_next_lot() }
@@ -78,9 +81,15 @@ pub fn keys(edit app: App) {
     is_escape
   })
 
+  if ui.is_pressed(:enter) { app.begin_winning() }
   if ui.is_pressed(:char('d')) { app.remove_lost_lot() }
   if ui.is_pressed(:char('u')) { app.undo() }
   if ui.is_pressed(:escape) { app.close_sheet() }
 
-  styles.help([("d", "lost, so delete"), ("u", "undo"), ("Esc", "back to the table")])
+  styles.help([
+    ("Enter", "won"),
+    ("d", "lost, so delete"),
+    ("u", "undo"),
+    ("Esc", "back to the table"),
+  ])
 }

@@ -139,6 +139,18 @@ test "every kind of change is on the disk as soon as it's shown" with scenarios 
   })
 }
 
+test "the sheet fills in by itself, and a lot that's won is still held after a power cut"
+    with scenarios {
+  on_machine(() => {
+    write_file(book_file, book_json.encode(samples.small_sale()))
+    program = open()
+    press(program, "b", "no saving")
+    press(program, "\r4.60\r", "bid 2.66")
+    scenarios.power_loss()
+    expect screen(open()).contains("held 4.60")
+  })
+}
+
 test "a save that failed is tried again every 2 seconds, even under a dialog" with scenarios {
   on_machine(() => {
     program = open()

@@ -3,7 +3,7 @@ import random
 import extra/tui
 import ./book { Book, LotId }
 import ./book_json
-import ./model { saves_money, small_book }
+import ./model { Holds, all_mixes, cents_a_kilo, is_good, lowest_cost, saves_money, small_book }
 import ./samples
 import ./swaps
 import ./tea { Lot, Price, Sacks, Taste, Tenths, Usd }
@@ -629,6 +629,7 @@ test "every kind of change is to be saved, drops the bids, and is undone in one 
     "l\r",
     "ld\x1b",
     up + "h",
+    "b\r2.50\r\x1b",
     "s\r",
     "w\r",
   )
@@ -687,7 +688,7 @@ test "after any keys, the book reads back from its file, and undo retraces it" (
   }
 
   // A number is undone whole, so an undo may pass over some of the books, but not over the first.
-  _ = desk.press(escape)
+  for _ in 0..2 { _ = desk.press(escape) }  // A dialog may be open over the sheet.
   for _ in choices {
     if desk.app.book == books[0] { break }
     _ = desk.press("u")
@@ -995,11 +996,8 @@ fn sheet_rows(screen: Str) -> List<Text> {
   panel = screen.cut_text("Worth, $/kg").1 else return []
   panel.cut_text("╰").0
     .lines()[1..]
-    .map(
-      line => line.words().filter(word => word.char_count() > 1 or word.is_ascii() or word == "…")
-    )
-    .filter(words => not words.is_empty())
-    .map(words => words.join(" "))
+    .map(line => copy line.replace("│", "").replace("┃", "").trim())
+    .filter(row => not row.is_empty())
 }
 
 fn Desk.highlighted(edit self) -> Text {
@@ -1189,4 +1187,183 @@ test "on a long sheet, every row fills in and agrees with w, and the last can be
   }
 
   expect desk.app.estimates == by_hand.app.estimates
+}
+
+// ## Winning a lot
+
+test "a lot that's won at its bid is held, its blend is the trial, and the rest are valued afresh" {
+  var desk = Desk.at_small_sale()
+  _ = desk.settle("b")
+  expect desk.press("\r").contains("Ash bid 4.66")
+
+  won = desk.press("4.60\r")
+  expect won.contains("Won Ash at $4.60. It's held, and its blend is the trial.")
+  expect won.contains("$2.980/kg") and desk.trial() == [6, 1, 3, 0, 0, 0, 0]
+  expect sheet_rows(won) == ["Birch 3 …", "Cedar 12 …", "Dust 2 …", "Elm 4 untasted"]
+  filled = desk.settle("")
+  expect sheet_rows(filled)[1] == "Cedar 12 part 3.99" and filled.contains("Won Ash")
+  expect desk.highlighted() == "Birch 3 bid 2.66"
+
+  again = desk.settle("\r2.50\r")
+  expect again.contains("$2.930/kg") and desk.trial() == [4, 0, 3, 3, 0, 0, 0]
+  expect sheet_rows(again) == ["Cedar 12 no saving", "Dust 2 bid 0.99", "Elm 4 untasted"]
+  expect desk.held() == ["Ash", "Birch"]
+
+  expect sheet_rows(desk.settle("uu")) == first_sheet and desk.highlighted() == "Ash 3 bid 4.66"
+  expect desk.app.book.value == samples.small_sale()
+}
+
+test "a lot that's won shows as held in the table, and can be valued and released there" {
+  var desk = Desk.at_small_sale()
+  _ = desk.settle("b\r4.60\r")
+  shown = desk.press(escape)
+  expect shown.contains("Ash held 4.60 60") and shown.contains("Birch bid 2.66 60")
+  expect desk.press(down + down + "w").contains("$4.66/kg for all 3 sacks.")
+
+  var reopened = Desk.of(book_json.decode(book_json.encode(desk.app.book)))
+  expect reopened.press("").contains("Ash held 4.60 60")
+  expect sheet_rows(reopened.settle(down + down + "hb"))[..2]
+    == ["Birch 3 bid 4.39", "Cedar 12 part 4.59"]
+}
+
+test "what she paid has to be a price, and Esc goes back to the sheet" {
+  var desk = Desk.at_small_sale()
+  _ = desk.settle("b")
+  refused = desk.press("\r" + each("", " ", "4.605", "10000", "-1", "du") + "\r")
+  expect refused.contains("The price must be from 0 to 9999.99, in whole cents.")
+  expect desk.press("4" + escape + "\r").contains("What did you pay?")
+
+  back = desk.press(escape)
+  expect sheet_rows(back) == first_sheet and not back.contains("What did you pay?")
+  expect desk.app.is_saved()
+}
+
+test "paying more than the bid is accepted, with a warning" {
+  (paid, cost, is_warned) =
+    each(("4.66", "2.998", false), ("4.67", "3.001", true), ("5.00", "3.100", true))
+  var desk = Desk.at_small_sale()
+  won = desk.press("b\r{paid}\r")
+  expect won.contains("but its bid was $4.66.") == is_warned
+  expect (desk.app.notice is some(:warning(_))) == is_warned
+  expect won.contains("${cost}/kg") and desk.trial()[..3] == [6, 1, 3] and desk.held() == ["Ash"]
+}
+
+test "after a lot is won as stock, the rest are deleted in turn, and the empty sheet stays open" {
+  var desk = Desk.at_small_sale()
+  won = desk.settle("b" + down + down + "\r4.00\r")
+  expect won.contains("Won Cedar at $4.00. It's ordinary stock, and isn't held.")
+  expect sheet_rows(won)[..2] == ["Ash 3 bid 3.99", "Birch 3 bid 3.99"]
+  expect desk.highlighted().starts_with("Dust")
+
+  for name in ["Dust", "Elm", "Birch", "Ash"] { expect desk.press("d").contains("Removed {name}.") }
+  before = copy desk.app.book
+  expect desk.press("d\r").contains("No lots are at auction.") and desk.app.dialog is none
+  expect desk.app.book == before and desk.press(escape).contains("Cedar 4.00 60")
+}
+
+test "any lot without a bid becomes ordinary stock, and the trial is as it was" {
+  (keys, at, worth) = each(
+    ("", 2, "Cedar 12 part 4.99"),
+    ("", 3, "Dust 2 no saving"),
+    ("", 4, "Elm 4 untasted"),
+    ("h", 0, "Ash 3 no blend"),
+    ("14", 0, "Ash 3 needed"),
+    ("c", 0, "Ash 3"),
+  )
+  var desk = Desk.at_small_sale()
+  _ = desk.settle(keys + "b" + down.repeat(at))
+  expect desk.highlighted() == worth
+
+  (trial, held) = (desk.trial(), desk.held())
+  expect desk.press("\r1\r").contains("It's ordinary stock, and isn't held.")
+  expect desk.trial() == trial and desk.held() == held
+  expect desk.app.book.lots[LotId(2 + at)].price == 1.00
+}
+
+test "the lot that she's asked about is valued while she types, and no other" {
+  var desk = Desk.at_small_sale()
+  expect desk.press("b" + down + "\r").contains("│ Birch … │")
+  expect desk.settle(down).contains("│ Birch bid 4.66 │") and desk.app.estimates.size == 1
+  _ = desk.press(escape)
+  expect sheet_rows(desk.settle("")) == first_sheet and desk.highlighted() == "Birch 3 bid 4.66"
+}
+
+test "Embu is won in the sample" {
+  var desk = Desk.of(book_json.decode(samples.week))
+  expect sheet_rows(desk.settle("b"))
+    == ["Embu BP1 7708 20 bid 3.32", "Kirinyaga PF1 8134 40 part 2.73"]
+
+  won = desk.settle("\r3.10\r")
+  expect won.contains("$6,971.02 · $2.546/kg")
+    and desk.trial() == [0, 0, 9, 0, 0, 5, 0, 6, 0, 20, 0]
+  expect sheet_rows(won) == ["Kirinyaga PF1 8134 40 part 2.52"]
+}
+
+test "on a long sheet, she can move, win and leave while rows are still to be valued" {
+  var desk = Desk.of(large_sale())
+  _ = desk.press("b")
+  expect sheet_rows(desk.press(down.repeat(39))).last()?.starts_with("Lot 59") == true
+  expect desk.press("\r2\r").contains("Won Lot 59") and desk.highlighted().starts_with("Lot 58")
+  expect sheet_rows(desk.press("")).all(row => row.ends_with("…"))
+  expect desk.press(escape).contains("Blending to the Sample")
+  expect desk.session.next_timeout() is none
+}
+
+test "a win at the bid makes a good trial that beats every blend without the lot" {
+  set_time_limit(120s)
+  holds = each(Holds.all)
+  var wins = 0
+  for seed in 0..1000 {
+    var book = holds.book(seed)
+    (id, free) = (LotId(0), book.free(LotId(0)))
+    if free == 0 { continue }
+
+    book.replace_lot(id, Lot { ..book.lot(id), price: none })
+    var desk = Desk.of(book)
+    _ = desk.settle("b")
+    price = price_after(desk.highlighted(), "bid") else {
+      expect not saves_money(book, id, 0, free)
+      continue
+    }
+
+    expect not saves_money(book, id, price + 0.01, free)
+    _ = desk.press("\r{price}\r")
+    after = desk.app.book
+    without = lowest_cost(book, all_mixes(book).filter(mix => is_good(book, mix)))
+    expect after.held.has(id) and after.held.has_all(book.held) and is_good(after, after.trial)
+    expect without is some(cost) and cents_a_kilo(after, after.trial) < cost
+    wins += 1
+  }
+
+  expect wins > 20
+}
+
+type SaleStep = move_up | move_down | win(u8) | lose | undo | wait | hold_at_table(u8)
+type SaleSteps = List<SaleStep> where it.size <= 16
+
+test "after any steps, each row is what a book that's just been opened would show" (
+  steps: SaleSteps,
+) {
+  set_time_limit(120s)
+  var desk = Desk.at_small_sale()
+  _ = desk.settle("b")
+  for step in steps {
+    shown = match step {
+      :move_up => desk.press(up)
+      :move_down => desk.press(down)
+      :win(paid) => desk.press("\r{Usd.units(2 * Int(paid))}\r")
+      :lose => desk.press("d")
+      :undo => desk.press("u")
+      :wait => desk.tick()
+      :hold_at_table(row) => {
+        _ = desk.press(escape)
+        desk.press(up.repeat(7) + down.repeat(row % 7) + "hb")
+      }
+    }
+
+    fresh = sheet_rows(Desk.of(desk.app.book).settle("b"))
+    expect shown.contains("Sale sheet") and sheet_rows(shown).size == fresh.size
+    for at, row in sheet_rows(shown) { expect fresh[at].starts_with(row.trim_suffix("…")) }
+    if step is :wait { expect sheet_rows(desk.settle("")) == fresh }
+  }
 }
