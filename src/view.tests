@@ -1037,6 +1037,21 @@ test "the rows fill in one at a time, from the selected one on" {
   expect order == [4, 2, 3, 0, 1].map(at => copy first_sheet[at])
 }
 
+test "however long an estimate takes, there's time to read an Esc before the next" {
+  var desk = Desk.at_small_sale()
+  _ = desk.press("b")
+  for valued in 1..=3 {
+    while desk.app.estimates.size < valued { _ = desk.tick() }
+
+    // The clock is next read when the estimate has ended, and an Esc then takes 50 ms to read.
+    for passed in [3s, 55ms] {
+      desk.session.advance(passed)
+      _ = desk.press("")
+      expect desk.app.estimates.size == valued
+    }
+  }
+}
+
 test "the sheet goes by the free sacks, and leaves out a lot that has none" {
   var desk = Desk.at_small_sale()
   _ = desk.press("c" + down + down + "3" + down + "1vOne\r10")
