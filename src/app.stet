@@ -35,6 +35,8 @@ pub type App {
   // These are frozen because the App is copied at each key. Only `show_book` sets them.
   pub readonly book: Frozen<Book>,
   pub readonly rows: Frozen<List<Row>>,
+  // The held sacks that the trial leaves out, which are too slow to count at each key.
+  pub readonly left_out: Int,
   pub readonly selected: Size = 0,
   // Whether the next digit continues a number, and doesn't start one.
   pub readonly is_typing: Bool = false,
@@ -57,6 +59,7 @@ pub type App {
 }
   // The table, the sheet, the prices on both and the open dialog are about the book as it is now.
   claim are_rows_of(@book, @rows)
+  claim @left_out == @book.held_left_out(@book.trial)
   claim every id, found in @estimates { found.lot == id and bids.holds_for(@book, found) }
   claim if @sheet is some(sheet) { is_sheet_of(@book, sheet) }
   claim if @dialog is some(dialog) { is_about(@book, dialog) }
@@ -82,8 +85,8 @@ pub spec fn is_about(book: Book, dialog: Dialog) -> Bool {
 }
 
 pub fn App.new(take book: Book) -> App {
-  rows = rows_of(book)
-  App { book: Frozen.of(book), rows: Frozen.of(rows) }
+  (rows, left_out) = (rows_of(book), book.held_left_out(book.trial))
+  App { book: Frozen.of(book), rows: Frozen.of(rows), left_out }
 }
 
 // Lots that are used up go last, so that past weeks stay out of the way.
@@ -117,6 +120,7 @@ fn App.show_book(edit self, take book: Frozen<Book>) {
   was_selected = @selected_lot()
   @dialog = none
   @rows = Frozen.of(rows_of(book))
+  @left_out = book.held_left_out(book.trial)
   @sheet = @sheet.map(sheet => sheet.with_rows(rows_on_sale(book, @rows)))
   @book = book
   @revision += 1
@@ -286,7 +290,7 @@ pub fn App.begin_saving(edit self) {
 fn App.save_trial(edit self, name: Str) {
   is_on_target =
     @book.target is some(target) and blend.is_on_target(@book.portions(@book.trial), target)
-  (trial, left_out) = (copy @book.trial, @book.held_left_out(@book.trial))
+  (trial, left_out) = (copy @book.trial, @left_out)
   @change(book => {
     book.save_trial(name)
 

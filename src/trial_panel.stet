@@ -6,7 +6,7 @@ import ./book { Book }
 import ./styles
 import ./tea { Quality, Range }
 
-pub fn show(book: Book) {
+pub fn show(book: Book, left_out: Int) {
   portions = book.portions(book.trial)
   ui.panel("Trial blend", padding: (1, 0), () => {
     if portions.is_empty() {
@@ -16,13 +16,12 @@ pub fn show(book: Book) {
     }
 
     scores(book, portions)
-    problems(book, portions)
+    problems(problem(book, portions), left_out)
   })
 }
 
 // Takes one row, or two if the trial leaves held sacks out and has another problem too.
-fn problems(book: Book, portions: [Portion]) {
-  (other, left_out) = (problem(book, portions), book.held_left_out(book.trial))
+fn problems(other: Str, left_out: Int) {
   if left_out == 0 or not other.is_empty() { ui.label(other, style: styles.bad) }
   if left_out > 0 {
     sacks = left_out.with_noun("held sack", "held sacks")

@@ -19,7 +19,7 @@ pub fn show(edit app: App) {
   if app.save_failure is not none { ui.label("") }  // This leaves room for the warning below.
   is_at_sale = app.sheet is not none
   if is_at_sale { sale_sheet.show(edit app) } else { lot_table.show(edit app) }
-  trial_panel.show(app.book)
+  trial_panel.show(app.book, app.left_out)
   if app.dialog is none { styles.notice(app.notice) } else { ui.label("") }
   if is_at_sale {
     sale_sheet.keys(edit app)

@@ -1,0 +1,59 @@
+#!/usr/bin/env python3
+"""Goes through a sale in the built program, on large books, and checks what it saves."""
+import random
+
+from driver import END, ENTER, MOST_SECONDS, check_last_blend, make_lot, run, target
+
+LEAVE = ("\x1b", "Blending to the Sample")
+
+
+def at_auction(lot):
+    return {key: value for key, value in lot.items() if key != "price"}
+
+
+def held(lot):
+    return {**lot, "held": True}
+
+
+random.seed(1)
+
+# Ten years of weekly blends have used up 5,000 lots, and left 1,500 of them held. She holds one of
+# the 200 in stock, and wins the first of 40 small lots.
+lots = [make_lot(number, 1, 1, 40, random.randint(50, 75)) for number in range(5200)]
+lots[:1500] = map(held, lots[:1500])
+lots += [at_auction(make_lot(number, 1, 1, 5, 60)) for number in range(5200, 5240)]
+blends = [
+    {"name": f"Week {week}", "sacks": {f"Lot {10 * week + at}": 40 for at in range(10)}}
+    for week in range(500)
+]
+book = {"target": target(6.5, 7), "lots": lots, "blends": blends, "trial": {"Lot 5001": 400}}
+saved = run("ten-years", book, [
+    ("h", "leaves out 40 held sacks"),
+    ("b", "bid "),
+    (ENTER + "0" + ENTER, "It's held"),
+    LEAVE,
+    ("vSale" + ENTER, "set its sacks aside"),
+])
+check_last_blend(saved, 400)
+assert saved["blends"][-1]["sacks"].items() >= {"Lot 5000": 40, "Lot 5200": 5}.items()
+assert sum(lot.get("held", False) for lot in saved["lots"]) == 1502
+
+# The searches stop in time with 20,000 lots held, as many more in stock and 40,000 at auction.
+lots = [make_lot(number, 1, 1, 40, random.randint(50, 75)) for number in range(80_000)]
+lots = [*map(held, lots[:20_000]), *lots[20_000:40_000], *map(at_auction, lots[40_000:])]
+trial = {f"Lot {number}": 40 for number in range(30_000)}
+book = {"target": target(6, 7), "lots": lots, "blends": [], "trial": trial}
+steps = [
+    ("s" + ENTER + "b", "Sale sheet"),
+    (ENTER + "1" + ENTER, "Won Lot 40000"),
+    (END + "d", "Removed"),
+    LEAVE,
+]
+saved = run("many-held", book, steps, MOST_SECONDS)
+assert len(saved["lots"]) == 79_999 and saved["lots"][-1]["name"] == "Lot 79998"
+
+# The sheet lists the most lots that a book can hold.
+lots = [{"name": f"Lot {number}", "sacks": 1, "sack_kilos": 60} for number in range(900_000)]
+book = {"target": target(6, 7), "lots": lots, "blends": [], "trial": {"Lot 0": 1}}
+steps = [("b", "untasted"), (END + ENTER + "2" + ENTER, "Won Lot 899999"), LEAVE]
+assert run("most-lots", book, steps)["lots"][-1]["price"] == 2
