@@ -1,10 +1,12 @@
 // The most that a lot is worth paying: the price above which a blend with it is no cheaper than the
 // cheapest blend without it. Both have as many sacks as the trial, and use every other held lot.
 // The lot's own price and hold are ignored.
+part wins
+
 import ./blend { Cost, Portion, is_priced, sack_count, total_cents, total_kilos }
 import ./book {
-  Book, LotId, Mix, existing, has_few_lots, has_lots_of, no_lot, portions_of, sacks_in, total_used,
-  uses_held,
+  Book, LotId, Mix, existing, has_few_lots, has_lots_of, is_made_from, no_lot, portions_of,
+  sacks_in, total_used, uses_held,
 }
 import ./cheapest { Found, best_use, cheapest_mix, is_blend_of, usual_work }
 import ./supplies { Supply, Unready, are_from, can_make_on_target, is_sound, supplies, supply_of }
@@ -118,20 +120,12 @@ pub fn quote(book: Book, id: LotId, bids: [Bid]) -> Quote {
   claim result.at < bids.size and result.price == bids[result.at].price
   claim result.is_whole == any bid in bids { takes_all(book, bid.mix, id) }
   claim if result.is_whole { takes_all(book, bids[result.at].mix, id) } else { result.at == 0 }
+  claim every bid in bids[..result.at] { not takes_all(book, bid.mix, id) }
 
   free = book.free(id)
   whole = bids.find_where(bid => sacks_in(bid.mix, id) == free)
   at = whole else 0
   Quote { at, price: bids[at].price, is_whole: whole is not none }
-}
-
-// The bid that's quoted for the whole lot, if one is.
-pub fn whole_bid(book: Book, found: Estimate) -> Bid? {
-  proved require holds_for(book, found)
-
-  :up_to(_, bids) = found.worth else return none
-  quoted = quote(book, found.lot, bids)
-  if quoted.is_whole { bids[quoted.at] } else { none }
 }
 
 // **She never overpays.** At a price that's quoted for a whole lot, a blend that leaves none of it
@@ -170,7 +164,8 @@ fn best_uses(
     }
   }
 
-  most = min(lot.free, total - others.sum(supply => supply.least))
+  room = max(total - others.sum(supply => supply.least), 0)
+  most = min(lot.free, room)
   var quotas = List.filled_by(5, step => max((most * (4 - step)).ceil_div(4), 1))
   quotas.dedup()
 
@@ -188,7 +183,7 @@ fn best_uses(
 fn bids_for(book: Book, id: LotId, mixes: [Mix], without: Mix) -> List<Bid> {
   proved require has_lots_of(book, without)
   proved require every mix in mixes {
-    has_lots_of(book, mix)
+    is_made_from(book.lots, mix)
       and is_sound(book, mix)
       and is_size_of_trial(book, mix)
       and takes_from(mix, id)
@@ -196,7 +191,8 @@ fn bids_for(book: Book, id: LotId, mixes: [Mix], without: Mix) -> List<Bid> {
   }
 
   claim every bid in result {
-    is_sound(book, bid.mix)
+    is_made_from(book.lots, bid.mix)
+      and is_sound(book, bid.mix)
       and uses_held(book, bid.mix, id)
       and is_top_price(book, id, bid, without)
   }
@@ -298,7 +294,7 @@ spec fn takes_all(book: Book, mix: Mix, id: LotId) -> Bool {
 }
 
 spec fn can_replace_trial(book: Book, valued: LotId, mix: Mix) -> Bool {
-  has_lots_of(book, mix)
+  is_made_from(book.lots, mix)
     and is_sound(book, mix)
     and is_size_of_trial(book, mix)
     and uses_held(book, mix, valued)
@@ -316,7 +312,10 @@ spec fn bought_at(book: Book, id: LotId, price: Price, mix: Mix) -> [Portion] {
 }
 
 spec fn saves_at(book: Book, id: LotId, price: Price, mix: Mix, without: Mix) -> Bool {
-  (with_it, other) = (bought_at(book, id, price, mix), portions_of(book.lots, without))
+  is_cheaper(bought_at(book, id, price, mix), portions_of(book.lots, without))
+}
+
+spec fn is_cheaper(with_it: [Portion], other: [Portion]) -> Bool {
   is_priced(with_it)
     and is_priced(other)
     and total_kilos(with_it) > 0

@@ -203,6 +203,34 @@ pub spec fn matches(blend: [Portion], target: Target) -> Bool {
     and averages_within(blend, :body, target.body)
 }
 
+// The blends differ only in their prices.
+pub spec fn is_same_tea(one: [Portion], other: [Portion]) -> Bool {
+  one.size == other.size and every at, portion in one {
+    portion.sacks == other[at].sacks
+      and portion.lot.sack_kilos == other[at].lot.sack_kilos
+      and portion.lot.taste == other[at].lot.taste
+  }
+}
+
+pub proof fn prices_have_no_taste(one: [Portion], other: [Portion], target: Target) {
+  require is_same_tea(one, other)
+  claim matches(one, target) == matches(other, target)
+
+  prove total_kilos(one) == total_kilos(other)
+  prove total_points(one, :color) == total_points(other, :color)
+  prove total_points(one, :briskness) == total_points(other, :briskness)
+  prove total_points(one, :body) == total_points(other, :body)
+}
+
+pub proof fn lower_prices_cost_no_more(one: [Portion], other: [Portion]) {
+  require is_same_tea(one, other)
+  require every at, portion in one {
+    portion.lot.price is some(price) and other[at].lot.price is some(higher) and price <= higher
+  }
+
+  claim total_kilos(one) == total_kilos(other) and total_cents(one) <= total_cents(other)
+}
+
 // ## Margins, which the searches go by
 
 // How far a sack of the lot is on the right side of one of the target's six limits.

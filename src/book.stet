@@ -214,9 +214,7 @@ pub fn Book.held_left_out(self, mix: Mix) -> Int {
   claim never panics
   claim result >= 0 and (result == 0) == uses_held(self, mix, none)
 
-  var left_out = 0
-  for id in @held { left_out += max(@free(id) - sacks_in(mix, id), 0) }
-  left_out
+  @held.keys().sum(id => max(@free(id) - sacks_in(mix, id), 0))
 }
 
 // Between them, the mix and the saved blends use every sack of each held lot but `valued`.
@@ -260,9 +258,9 @@ pub fn Book.set_trial(edit self, mix: Mix) {
   proved require has_lots_of(self, mix)
   claim identical(self, Book { ..old self, trial: @trial })
   claim every id: LotId { sacks_in(@trial, id) == sacks_in(mix, id) }
+  claim if is_made_from(@lots, mix) { @trial.entry_list() == mix.entry_list() }
 
-  @trial.clear()
-  for id, sacks in mix { @set_trial_sacks(id, sacks) }
+  @trial = mix.filter((_, sacks) => sacks > 0)
 }
 
 pub fn Book.portions(self, mix: Mix) -> List<Portion> {

@@ -77,25 +77,21 @@ pub fn App.begin_winning(edit self) {
   @dialog = :won(id, "")
 }
 
-fn App.win(edit self, id: LotId, price: Price) {
+fn App.win(edit self, id: LotId, paid: Price) {
   proved require @book.lots.has(id)
+  claim if succeeds and (old @estimates).get(id) is some(found) {
+    bids.is_safe_win(old @book, @book, found, paid)
+  }
 
   if @awaits_value(id) { @value(id) }
-  name = @book.lot(id).name
-  bid = if @estimates.get(id) is some(found) { bids.whole_bid(@book, found) } else { none }
-  @change(book => {
-    book.replace_lot(id, Lot { ..book.lot(id), price })
-    if bid is some(taken) {
-      book.hold(id)
-      book.set_trial(taken.mix)
-    }
-  })
-
-  won = "Won {name} at ${price}"
+  won = "Won {@book.lot(id).name} at ${paid}"
+  found = @estimates.get(id).map(own => copy own.value)
+  var bid: Price? = none
+  @change(book => bid = bids.win(edit book, id, paid, found))
   match bid {
     none => @tell("{won}. It's ordinary stock, and isn't held.")
-    some(taken) if price > taken.price =>
-      @warn("{won}, but its bid was ${taken.price}. It's held, and its blend is the trial.")
+    some(price) if paid > price =>
+      @warn("{won}, but its bid was ${price}. It's held, and its blend is the trial.")
     some(_) => @tell("{won}. It's held, and its blend is the trial.")
   }
 }

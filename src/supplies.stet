@@ -50,12 +50,13 @@ pub fn supplies(book: Book, target: Target) -> List<Supply> {
   claim never panics
   claim are_from(book, result)
   claim every supply in result { book.lots.get(supply.id)?.price is not none }
-  claim cover_held(book, result, none)
+  claim every id in book.held { is_covered(book, result, id) }
 
   var found = List<Supply>()
   for id, lot in book.lots {
     invariant are_from(book, found)
     invariant every supply in found { not _rest.has(supply.id) }
+    invariant every held in book.held { _rest.has(held) or is_covered(book, found, held) }
 
     price = lot.price else continue
     if supply_of(book, id, price, target) is some(supply) { found.push(supply) }
@@ -120,13 +121,10 @@ pub spec fn are_from(book: Book, on_hand: [Supply]) -> Bool {
   on_hand.all_distinct(supply => supply.id) and every supply in on_hand { is_from(book, supply) }
 }
 
-// Each held lot but `valued` is used up, or has a supply that a blend must take whole.
-pub spec fn cover_held(book: Book, on_hand: [Supply], valued: LotId?) -> Bool {
-  every id in book.held {
-    id == valued
-      or total_used(book.blends, id) == existing(book.lots, id)
-      or any supply in on_hand { supply.id == id and supply.least == supply.free }
-  }
+// The lot is used up, or has a supply that a blend must take whole.
+pub spec fn is_covered(book: Book, on_hand: [Supply], id: LotId) -> Bool {
+  total_used(book.blends, id) == existing(book.lots, id)
+    or any supply in on_hand { supply.id == id and supply.least == supply.free }
 }
 
 pub proof fn are_few(book: Book, on_hand: [Supply]) {

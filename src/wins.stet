@@ -1,0 +1,82 @@
+// What winning a lot at auction does to the book.
+part of bids
+
+// The lot gets the price that she paid. If it had a bid for all of its sacks, it's also held, that
+// bid's blend becomes the trial, and the bid's price is returned.
+pub fn win(edit book: Book, id: LotId, paid: Price, found: Estimate?) -> Price? {
+  proved require book.lots.has(id)
+  proved require if found is some(own) { own.lot == id and holds_for(book, own) }
+  claim if succeeds and found is some(own) { is_safe_win(old book, book, own, paid) }
+  claim if succeeds {
+    book.lots.get(id) == Lot { ..(old book).lots[id], price: paid }
+      and identical(book.blends, (old book).blends)
+      and book.target == (old book).target
+      and every other: LotId {
+        (other == id or book.lots.get(other) == (old book).lots.get(other))
+          and (other == id or book.held.has(other) == (old book).held.has(other))
+      }
+  }
+
+  spec before = book
+  bid = whole_bid(book, found)
+  book.replace_lot(id, Lot { ..book.lot(id), price: paid })
+  taken = try bid
+  book.hold(id)
+  book.set_trial(taken.mix)
+  proof if found?.worth is some(:up_to(without, _)) and paid <= taken.price {
+    buying_keeps_blend(before, book, id, paid, taken, without)
+  }
+
+  taken.price
+}
+
+// **A win at or under the bid pays.** The lot is held, and the trial is on target, uses every held
+// sack and is cheaper by the kilo than the best blend that was found without the lot.
+pub spec fn is_safe_win(before: Book, after: Book, found: Estimate, paid: Price) -> Bool {
+  :up_to(without, bids) = found.worth else return true
+  bid = bids.first_where(each => takes_all(before, each.mix, found.lot)) else return true
+  paid > bid.price
+    or (after.held.has(found.lot)
+      and is_sound(after, after.trial)
+      and uses_held(after, after.trial, none)
+      and is_cheaper(portions_of(after.lots, after.trial), portions_of(before.lots, without)))
+}
+
+// The bid that's quoted for the whole lot, if one is.
+fn whole_bid(book: Book, found: Estimate?) -> Bid? {
+  proved require if found is some(own) { holds_for(book, own) }
+
+  own = try found
+  :up_to(_, bids) = own.worth else return none
+  quoted = quote(book, own.lot, bids)
+  if quoted.is_whole { bids[quoted.at] } else { none }
+}
+
+// A price has no part in a blend's taste, and a lower one only saves more.
+proof fn buying_keeps_blend(
+  before: Book,
+  after: Book,
+  id: LotId,
+  paid: Price,
+  bid: Bid,
+  without: Mix,
+) {
+  require has_lots_of(before, bid.mix) and is_sound(before, bid.mix)
+  require paid <= bid.price and saves_at(before, id, bid.price, bid.mix, without)
+  require before.lots.has(id) and after.lots.get(id) == Lot { ..before.lots[id], price: paid }
+  require every other: LotId {
+    other == id or after.lots.get(other) == before.lots.get(other)
+  }
+
+  require identical(after.blends, before.blends) and after.target == before.target
+  require after.trial.entry_list() == bid.mix.entry_list()
+  claim is_sound(after, after.trial)
+  claim is_cheaper(portions_of(after.lots, after.trial), portions_of(before.lots, without))
+
+  spec bought = portions_of(after.lots, after.trial)
+  if before.target is some(target) {
+    blend.prices_have_no_taste(bought, portions_of(before.lots, bid.mix), target)
+  }
+
+  blend.lower_prices_cost_no_more(bought, bought_at(before, id, bid.price, bid.mix))
+}
