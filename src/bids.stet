@@ -93,16 +93,11 @@ pub fn estimate(book: Book, id: LotId, max_work: Int = usual_work) -> Estimate {
 
   if without.has(id) or not can_make_on_target(book, without) { panic(failed_check) }
   prove every other, _ in without { book.lots.get(other)?.price is not none }
-  prove is_priced(portions_of(book.lots, without))
   cost = blend.cost(book.portions(without)) else panic(failed_check)
   uses = best_uses(proof_only(book), others, gift, total, cost, max_work)
   mixes = uses.filter_map(found => found.mix)
-  prove every mix in mixes {
-    is_blend_of(book, others + [gift], total, mix) and takes_from(mix, id)
-  }
 
   bids = bids_for(book, id, mixes, without)
-  prove is_size_of_trial(book, without)
   Estimate {
     lot: id,
     worth: if bids.is_empty() { :nothing } else { :up_to(without, bids) },

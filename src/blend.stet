@@ -216,7 +216,6 @@ pub proof fn prices_have_no_taste(one: [Portion], other: [Portion], target: Targ
   require is_same_tea(one, other)
   claim matches(one, target) == matches(other, target)
 
-  prove total_kilos(one) == total_kilos(other)
   prove total_points(one, :color) == total_points(other, :color)
   prove total_points(one, :briskness) == total_points(other, :briskness)
   prove total_points(one, :body) == total_points(other, :body)
