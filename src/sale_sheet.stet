@@ -43,7 +43,9 @@ pub fn show(edit app: App) {
 
 // Why the rows have no values, or why some may have no blend.
 fn remark(app: App) -> Text? {
-  if unready(app.book) is some(reason) { return "Nothing is valued. {reason.message}" }
+  if unready(app.book) is some(reason) {
+    return "Nothing can be valued, so press Esc for the table.\n{reason.message}"
+  }
 
   // The table's estimates may include those of lots in stock.
   has_no_blend =

@@ -1166,6 +1166,21 @@ test "the table gets no keys while the sheet is open, and Esc there clears no co
   expect desk.press(down + "\x1b[C\x7f" + escape) == before and not desk.session.has_quit()
 }
 
+test "the sheet and its question are drawn at any size, below a failed save" (
+  columns: u8,
+  rows: u8,
+) {
+  set_time_limit(120s)
+  var desk = Desk.of(samples.small_sale(), (Int(columns), Int(rows)))
+  desk.app.save_failure = "the disk is full"
+  for keys in ["b", "\r", "4.60\r"] {
+    shown = desk.press(keys)
+    expect shown.starts_with("NOT SAVED") or columns < 20 or rows == 0
+  }
+
+  expect desk.held() == ["Ash"]
+}
+
 // 20 lots in stock and 40 at auction, with a trial of 200 sacks.
 fn large_sale() -> Book {
   var rng = random.new(1), book = Book.new()
