@@ -4,8 +4,6 @@
 1. Should a trial stay on the screen after it's saved? A save has always emptied it, and the sale sheet
    values nothing without one, but the ticket's case 5 saves the trial and then has `b` value lots. So
    for now a trial stays just when it left held sacks out, and any other is emptied as before.
-2. Is a `needed` lot meant to become ordinary stock when it's won? The ticket holds only `bid` lots, so
-   for now it isn't held, and the trial is left alone.
 
 ## Rules that must always hold
 1. My blends use whole sacks, and all my saved blends together never use more of a lot than exists.
@@ -65,7 +63,7 @@
 - The sheet values the selected lot, then those below it, and then those above. While it asks what was
   paid, it values only that lot.
 - A key that follows Esc during one lot's estimate can't be told from Alt with that key. So in the
-  sheet, Alt with any key acts as Esc alone.
+  sheet, Alt with any key acts as Esc alone, unless it's asking what was paid.
 - A lot that `u` brings back to the sheet is selected.
 - A `bid` that's marked with `?` is won like any other.
 - Deleting doesn't ask first, since it can be undone. After `d`, the list of blends stays open and names

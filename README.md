@@ -33,7 +33,8 @@ screen, your edit stays too, and is read the next time. There are two limits:
    blend, as when the lot is larger than the trial, it shows the highest price for some of the sacks,
    as `part 2.73`. **The other sacks aren't counted in that price,** though you'd pay for them too.
    The price falls as you use more of the lot, so the dialog lists several.
-6. Press `v` to save the blend, which sets its sacks aside. Next week, `l` and Enter start from it.
+6. At the auction, press `b` for the sale sheet, which is described below.
+7. Press `v` to save the blend, which sets its sacks aside. Next week, `l` and Enter start from it.
 
 In the sample, `s` saves $561.10, and `w` on Embu BP1 7708 gives $3.32 a kilo for all 20 sacks.
 
@@ -42,12 +43,38 @@ In the sample, `s` saves $561.10, and `w` on Embu BP1 7708 gives $3.32 a kilo fo
 | `+` `-` or → ← | one sack more or fewer |
 | Backspace, `c` | erase a digit, or clear the trial |
 | `e`, `d` | edit or delete the lot |
+| `h` | hold the lot, or release it |
 | `l` and then `d` | delete a saved blend, which frees its sacks. The list stays open until Esc |
 | `u`, `q` | undo, quit |
 
 A search for swaps stops after about a second, and an estimate after about three. That's usually
 ample for 60 lots, unless a range has the same score at both ends. The screen says so if one was cut
 short, and the table then shows its `bid` or `part` price with a `?`.
+
+## Held lots
+Hold a lot that you have to use, and every blend that `s`, `w` or the sale sheet goes by takes all of
+its free sacks. Only `w` on that same lot ignores the hold. The table shows its price as `held 4.60`,
+and book.json has `"held": true` on it. A lot needs a price and a tasting to be held, so an edit that
+blanks either releases it, and a file that holds such a lot is refused.
+
+The trial's panel counts the held sacks that the trial leaves out. `s` mends such a trial, even if
+that costs more. You can still save it, and it then stays on the screen as the trial.
+
+## The sale sheet
+`b` lists the lots that have no price and some free sacks. Each row shows `…` until it fills in with
+what `w` would find: `bid 3.32`, `part 2.73`, `needed`, `no saving`, `no blend` or `untasted`, with a
+`?` if the search was cut short. A key waits for one lot's estimate at most, though a win then has to
+value its own lot if that's still to be done.
+
+| Key | |
+|-|-|
+| Enter | You won the lot, and type what you paid. A `bid` lot is held, and its blend becomes the trial, with a warning if you paid more than the bid. Any other lot becomes ordinary stock |
+| `d` | You lost the lot, so it's deleted, unless it's in the trial or a saved blend |
+| `u` | undo |
+| Esc | back to the table, which shows the prices that were found |
+
+After each change the rows are valued afresh. In the sample, win Embu BP1 7708 at 3.10, and Kirinyaga
+PF1 8134 falls from `part 2.73` to `part 2.52`.
 
 ## What's proved
 **The book**
@@ -57,6 +84,8 @@ short, and the table then shows its `bid` or `part` price with a `?`.
   the screen, in a search or in a save looks up a lot that's gone.
 - Adding, editing or deleting a lot, or saving a blend, is refused just when a rule says so, and the
   book is then as it was. Otherwise it leaves the other lots and the other saved blends alone.
+- Only a priced, tasted lot is held, and any such lot can be. An edit releases a lot just when it
+  blanks the price or the scores, and leaves the other holds alone.
 - The list of blends leaves the lots alone, whatever key it's given, and deleting a blend leaves it
   open. That the table gets no keys meanwhile is only tested.
 
@@ -67,20 +96,31 @@ short, and the table then shows its `bid` or `part` price with a `?`.
 
 **The searches**
 - A suggested swap keeps every weight-averaged score within its range, has no untasted or unpriced
-  lot, uses only free sacks, and keeps the number of sacks. If the trial was already priced, on
-  target and within the free sacks, the swap is cheaper by the kilo.
+  lot, uses only free sacks, uses every held sack, and keeps the number of sacks. If the trial was
+  already priced, on target and within the free sacks, and left no held sack out, the swap is cheaper
+  by the kilo.
 - At a price that's given for a lot, the blend that's given with it is cheaper by the kilo than the
   one without the lot, and at a cent more it isn't, unless the price is the highest that can be
   entered. The first price in the list is the highest of those given.
 - A price is quoted for the whole lot just when a blend in the list uses all of its free sacks. At that
   price, such a blend is on target and saves money. Otherwise the first price in the list is quoted.
 - Every blend in an estimate is tasted, on target and within the free sacks, and has as many sacks as
-  the trial. Those that are offered with the lot use some of it, and the one without it uses none.
+  the trial. It uses all the free sacks of every held lot but the one that's being valued. Those that
+  are offered with the lot use some of it, and the one without it uses none.
 - For any book, both searches end and never panic. They refuse only for want of a target or a trial,
   or, to value a lot, of its tasting or a free sack.
-- The swaps or bids in an open dialog, and the bids in the table, hold for the book as it is now.
-  Accepting one, or a saved blend, makes the selected blend the trial, and leaves the lots, the saved
-  blends and the target alone.
+- The swaps or bids in an open dialog, and the bids in the table and on the sale sheet, hold for the
+  book as it is now. Showing a changed book drops every price that had been found.
+- Accepting a swap, a bid or a saved blend makes the selected blend the trial, and leaves the lots, the
+  saved blends and the target alone.
+
+**The sale**
+- After a win at or under the lot's `bid`, the lot is held, and the trial is on target, is within the
+  free sacks, uses every held sack, and is cheaper by the kilo than the best blend that was found
+  without the lot.
+- Any win gives the lot the price that was paid, and leaves the other lots, their holds, the saved
+  blends and the target alone. That a win is accepted, and that a lot without a `bid` isn't held, are
+  only tested.
 
 **The file**
 - A save that finds something unexpected in book.json replaces it only after those bytes were saved
@@ -100,11 +140,14 @@ short, and the table then shows its `bid` or `part` price with a `?`.
 ## What's only tested
 - That the searches find the cheapest blend and the highest price, for a whole lot or a part, or else
   say that they were cut short. They're compared with trying every blend on hundreds of small books,
-  cut short at several points on those, held to a known blend on 20,000 books with very narrow
-  targets, and timed on books of up to 80,000 lots.
+  with holds and without, cut short at several points on those, held to a known blend on 20,000 books
+  with very narrow targets, and timed on books of up to 80,000 lots.
 - The screen: that each figure is drawn in its place, that `bid` goes with the price for a whole lot,
   that the keys act on the selected lot, swap, bid or saved blend, and that the warnings of a search
   cut short or a failed save are shown.
+- The sale sheet: which lots it lists, the order in which they're valued, the pause for keys between
+  estimates, the selection, `d` and `u`, and that the table gets no keys meanwhile.
+- The numbers of held sacks that the screen gives.
 - That a long name in the table keeps its last 10 characters.
 - The forms, typing the trial, and undo, for each kind of change and back to its limit.
 - That the file holds the book, and reads back the same.
@@ -115,10 +158,10 @@ short, and the table then shows its `bid` or `part` price with a `?`.
 | In src/ | |
 |-|-|
 | tea, blend, book | Lots, a blend's cost and taste, and the records with their rule about sacks |
-| swaps, bids | The two searches, and what's claimed of their answers |
+| swaps, bids, wins | The two searches, what's claimed of their answers, and what a win does |
 | supplies, cheapest, solver, simplex | The arithmetic under them |
-| app, forms | What each command does |
-| view, lot_table, trial_panel, dialogs, blend_lists, styles | The screen and its keys |
+| app, sale, forms | What each command does |
+| view, lot_table, sale_sheet, trial_panel, dialogs, blend_lists, styles | The screen and its keys |
 | main, book_json, file_history | Loading and saving |
 
 NOTES.md has the open questions and the smaller rules.
