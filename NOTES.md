@@ -1,9 +1,13 @@
 # Notes
 
 ## Open questions
-1. Should a trial stay on the screen after it's saved? A save has always emptied it, and the sale sheet
-   values nothing without one, but the ticket's case 5 saves the trial and then has `b` value lots. So
-   for now a trial stays just when it left held sacks out, and any other is emptied as before.
+1. What should a share of a `bid` lot do? No case has one. The bid's blend takes all of the lot's free
+   sacks, so it can't be made from a share, and the bid may not be a safe price for fewer. In the
+   ticket's book, Ash shows `bid 4.66`, and at 4.60 two sacks save money but one doesn't. So for now
+   the share is valued again, and is held with a blend of its own that meets rule 10. If there's none,
+   as for that one sack, only refusing the win could meet rule 10. The tea is bought by then, so I took
+   `bid` to be a price for all the free sacks, as rule 6 does. Such a share is recorded as ordinary
+   stock, with a warning, and the trial is left alone.
 
 ## Rules that must always hold
 1. My blends use whole sacks, and all my saved blends together never use more of a lot than exists.
@@ -22,6 +26,8 @@
     cheaper by the kilo than the best blend found without that lot.
 11. The sale sheet never shows a price from before my last change.
 12. Only a priced, tasted lot is held.
+13. A win never gives me more sacks than the lot had.
+14. One `u` takes back a share, its price and its sacks together.
 
 ## Other rules
 - Each lot has its own whole number of kilos a sack, and the form offers 60.
@@ -32,7 +38,7 @@
 - A lot at auction is compared with the cheapest blend of the trial's size that can be found without
   it, and not with the trial as typed.
 - A blend that misses the target or leaves held sacks out can be saved, with a warning. Only a lack of
-  sacks stops it.
+  sacks stops it. Saving always empties the trial.
 - A saved blend's cost and scores go by its lots and the target as they are now, so editing a price
   changes what an old blend cost.
 - Both ends of a range are on target. A score that misses is rounded away from its range.
@@ -50,8 +56,14 @@
 - A lot without a price is never in a swap, or in the blends that value another lot. She can still put
   it in a trial by hand, and save that blend, whose cost is then unknown.
 - A lot that has a price can be valued too. Its price is then ignored.
-- A lot at auction is bought whole, which means all of its free sacks. A price is for `part` of it
+- A lot at auction is valued whole, which means all of its free sacks. A price is for `part` of it
   only if no blend with them all was found that saves money, even as a gift.
+- A share is a whole number from 1 to the lot's Sacks, and a blank means all of them. Like Sacks, it
+  includes those in saved blends, and by rule 1 it's refused if it's fewer than those.
+- A share of a lot that showed no `bid` is ordinary stock, even if so few sacks would have had one. The
+  trial is as it was, even if it now asks for more of the lot than is free.
+- A share of a `bid` lot that cost more than the bid is held with a warning, as a whole lot is, if the
+  share has a `bid` of its own. Otherwise it's ordinary stock, with a warning.
 - The `bid` or `part` price of a lot without a price stays in the table until her next change to the
   book. A `?` after it says that its search was cut short, which the dialog says in words.
 - A hold lasts until it's released, even when the lot has no sacks free. It then asks nothing of a
