@@ -58,7 +58,7 @@ and book.json has `"held": true` on it. A lot needs a price and a tasting to be 
 blanks either releases it, and a file that holds such a lot is refused.
 
 The trial's panel counts the held sacks that the trial leaves out. `s` mends such a trial, even if
-that costs more. You can still save it, and it then stays on the screen as the trial.
+that costs more. You can still save it, with a warning.
 
 ## The sale sheet
 `b` lists the lots that have no price and some free sacks. Each row shows `…` until it fills in with

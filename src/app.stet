@@ -288,15 +288,12 @@ pub fn App.begin_saving(edit self) {
 }
 
 fn App.save_trial(edit self, name: Str) {
+  claim if succeeds { @book.trial.is_empty() }
+
   is_on_target =
     @book.target is some(target) and blend.is_on_target(@book.portions(@book.trial), target)
-  (trial, left_out) = (copy @book.trial, @left_out)
-  @change(book => {
-    book.save_trial(name)
-
-    // Those sacks still need a blend, and the searches need a trial to take its size from.
-    if left_out > 0 { book.set_trial(trial) }
-  })
+  left_out = @left_out
+  @change(book => book.save_trial(name))
 
   var faults = List<Text>()
   if not is_on_target { faults.push("isn't known to be on target") }
@@ -305,9 +302,7 @@ fn App.save_trial(edit self, name: Str) {
   }
 
   if faults.is_empty() { return @tell("Saved {name}, and set its sacks aside.") }
-
-  kept = if left_out > 0 { "It's still the trial. " } else { "" }
-  @warn("Saved {name}, though it {faults.join(" and ")}. {kept}Press u to undo.")
+  @warn("Saved {name}, though it {faults.join(" and ")}. Press u to undo.")
 }
 
 // It opens even if it's empty, so that a d after it can't reach the table and delete a lot.

@@ -958,13 +958,13 @@ test "s and w say how many sacks are held when they find no blend" {
   expect not desk.press("\rhs").contains("held")
 }
 
-test "a trial that leaves held sacks out is saved with a warning, and stays the trial" {
+test "a trial that leaves held sacks out is saved with a warning, and emptied" {
   var desk = Desk.at_small_sale()
   saved = desk.press(down + "hvOne\r")
-  expect saved.contains("Saved One, though it leaves out 3 held sacks. It's still the trial.")
-  expect saved.contains("Fine held 4.00 60 7.0 7.0 7.0 8 3 !5")
+  expect saved.contains("Saved One, though it leaves out 3 held sacks. Press u to undo.")
+  expect saved.contains("Fine held 4.00 60 7.0 7.0 7.0 8 3 ·") and desk.app.book.trial.is_empty()
 
-  expect desk.press("c2" + up + "5vTwo\r")
+  expect desk.press("2" + up + "5vTwo\r")
     .contains("though it isn't known to be on target and leaves out 1 held sack.")
 }
 
@@ -1077,7 +1077,10 @@ test "the sheet values lots beside those that are held, before and after a save"
 
   _ = desk.press(escape)
   expect desk.press("vOne\r").contains("Fine held 4.00 60 7.0 7.0 7.0 8 3")
-  saved = desk.settle("b")
+  expect desk.settle("b").contains("Type a trial first.")
+
+  _ = desk.press(escape)
+  saved = desk.settle("l\rb")
   expect sheet_rows(saved)[0] == "Ash 3 needed" and sheet_rows(saved)[3] == "Dust 2 no blend"
   expect saved.contains("3 sacks are held.")
 }
