@@ -6,7 +6,7 @@ import ./bids { Estimate }
 import ./blend
 import ./book { Book, LotId, Mix, Refusal, existing, has_lots_of, sacks_in, total_used }
 import ./cheapest { usual_work }
-import ./forms { LotForm, Mistake, TargetForm, read_price }
+import ./forms { LotForm, Mistake, TargetForm, WinForm }
 import ./supplies { held_reminder, unready }
 import ./swaps { Suggestions }
 import ./tea { Lot, Price, Sacks }
@@ -25,8 +25,8 @@ pub type Dialog =
   | blends(selected: Size, deleted: Text?)
   | swaps(Suggestions, selected: Size)
   | worth(Estimate, selected: Size)
-  // It asks what she paid for a lot on the sheet.
-  | won(LotId, price: Text)
+  // It asks what she paid for a lot on the sheet, and for how many sacks.
+  | won(LotId, WinForm)
 
 // A message about the last key.
 pub type Notice = done(Text) | warning(Text)
@@ -403,7 +403,10 @@ pub fn App.accept_dialog(edit self) {
     :blends(at, _) => @copy_blend_to_trial(at)
     :swaps(found, at) => @try_mix(found.mixes[at])
     :worth(found, at) => @try_blend_with_lot(found, at)
-    :won(id, price) => @win(id, read_price(price))
+    :won(id, form) => {
+      (paid, sacks) = form.read(@book.lot(id))
+      @win(id, paid, sacks)
+    }
   } catch problem {
     return @warn(match problem {
       Mistake(mistake) => mistake.message

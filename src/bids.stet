@@ -10,7 +10,7 @@ import ./book {
 }
 import ./cheapest { Found, best_use, cheapest_mix, is_blend_of, usual_work }
 import ./supplies { Supply, Unready, are_from, can_make_on_target, is_sound, supplies, supply_of }
-import ./tea { Lot, Price, Usd, highest_price }
+import ./tea { Lot, Price, Sacks, Usd, highest_price }
 
 // A blend that uses the lot, and the highest price at which it saves money.
 pub data Bid { mix: Mix, price: Price }

@@ -2,7 +2,7 @@
 import extra/term_ui as ui
 import ./app { App, Dialog, Notice }
 import ./blend_lists
-import ./forms { LotForm, TargetForm, usual_sack_kilos }
+import ./forms { LotForm, TargetForm, WinForm, usual_sack_kilos }
 import ./sale_sheet
 import ./styles
 import ./tea { Quality }
@@ -38,9 +38,9 @@ fn contents(edit app: App) {
     :blends(selected, deleted) => blend_lists.saved(app.book, deleted, edit selected)
     :swaps(found, selected) => blend_lists.suggested(app.book, found, edit selected)
     :worth(found, selected) => blend_lists.worth(app.book, found, edit selected)
-    :won(id, price) => form_with(app.notice, () => {
+    :won(id, form) => form_with(app.notice, () => {
       ui.text("{app.book.lot(id).name}  {sale_sheet.worth(app, id)}", style: styles.strong)
-      field("Price, $/kg", edit price)
+      win_fields(edit form, app.book.lot(id).sacks)
     })
   }
 
@@ -87,6 +87,11 @@ fn lot_fields(edit form: LotForm) -> Bool {
   }
 
   is_entered
+}
+
+fn win_fields(edit form: WinForm, all_sacks: Int) -> Bool {
+  is_entered = field("Price, $/kg", edit form.price)
+  field("Sacks", edit form.sacks, "{all_sacks}") or is_entered
 }
 
 fn target_fields(edit form: TargetForm) -> Bool {

@@ -80,7 +80,19 @@ fn TargetForm.read_range(self, quality: Quality) -> Range {
   Range { low, high }
 }
 
-pub fn read_price(text: Str) -> Price {
+// What she paid for a lot, and how many of its sacks she got.
+pub data WinForm { price: Text = "", sacks: Text = "" }
+
+pub fn WinForm.read(self, lot: Lot) -> (Price, Sacks) {
+  claim if succeeds { result.1 == lot.sacks or 1 <= result.1 <= lot.sacks }
+
+  paid = read_price(@price)
+  if @sacks.is_blank() { return (paid, lot.sacks) }
+  if @sacks.trim().to_int() is some(sacks) and 1 <= sacks <= lot.sacks { return (paid, sacks) }
+  fail Mistake { message: "Sacks must be a whole number from 1 to {lot.sacks}." }
+}
+
+fn read_price(text: Str) -> Price {
   if Usd.read(text.trim()) is some(amount) and Price.of(amount) is some(price) { return price }
   fail Mistake { message: "The price must be from 0 to 9999.99, in whole cents." }
 }

@@ -74,20 +74,22 @@ fn App.value(edit self, id: LotId, max_work: Int = usual_work) {
 
 pub fn App.begin_winning(edit self) {
   id = (@sheet else return).selected_lot() else return
-  @dialog = :won(id, "")
+  @dialog = :won(id, WinForm {})
 }
 
-fn App.win(edit self, id: LotId, paid: Price) {
-  proved require @book.lots.has(id)
+fn App.win(edit self, id: LotId, paid: Price, sacks: Sacks) {
+  proved require @book.lots.has(id) and sacks <= @book.lots[id].sacks
   claim if succeeds and (old @estimates).get(id) is some(found) {
-    bids.is_safe_win(old @book, @book, found, paid)
+    sacks < (old @book).lots[id].sacks or bids.is_safe_win(old @book, @book, found, paid)
   }
 
   if @awaits_value(id) { @value(id) }
-  won = "Won {@book.lot(id).name} at ${paid}"
+  lot = copy @book.lot(id)
+  share = if sacks < lot.sacks { "{sacks} of {lot.sacks} sacks of " } else { "" }
+  won = "Won {share}{lot.name} at ${paid}"
   found = @estimates.get(id).map(own => copy own.value)
   var bid: Price? = none
-  @change(book => bid = bids.win(edit book, id, paid, found))
+  @change(book => bid = bids.win(edit book, id, paid, sacks, found))
   match bid {
     none => @tell("{won}. It's ordinary stock, and isn't held.")
     some(price) if paid > price =>

@@ -151,6 +151,17 @@ test "the sheet fills in by itself, and a lot that's won is still held after a p
   })
 }
 
+test "a share that's won has the same sacks when the book is opened again" with scenarios {
+  on_machine(() => {
+    write_file(book_file, book_json.encode(samples.small_sale()))
+    program = open()
+    press(program, "b\x1b[B\x1b[B\r3.50\t2\r", "Won 2 of 12 sacks of Cedar at $3.50")
+    press(program, "\x1b", "Blending to the Sample")
+    expect quit(program) == 0
+    expect screen(open()).words().list().join(" ").contains("Cedar 3.50 60 8.0 8.0 8.0 2 2")
+  })
+}
+
 test "a save that failed is tried again every 2 seconds, even under a dialog" with scenarios {
   on_machine(() => {
     program = open()

@@ -630,6 +630,7 @@ test "every kind of change is to be saved, drops the bids, and is undone in one 
     "ld\x1b",
     up + "h",
     "b\r2.50\r\x1b",
+    "b\r2.50\t3\r\x1b",
     "s\r",
     "w\r",
   )
@@ -1371,7 +1372,16 @@ test "a win at the bid makes a good trial that beats every blend without the lot
   expect wins > 20
 }
 
-type SaleStep = move_up | move_down | win(u8) | lose | undo | wait | hold_at_table(u8)
+type SaleStep =
+  | move_up
+  | move_down
+  | win(u8)
+  | win_share(u8, u8)
+  | lose
+  | undo
+  | wait
+  | hold_at_table(u8)
+
 type SaleSteps = List<SaleStep> where it.size <= 16
 
 test "after any steps, each row is what a book that's just been opened would show" (
@@ -1385,6 +1395,10 @@ test "after any steps, each row is what a book that's just been opened would sho
       :move_up => desk.press(up)
       :move_down => desk.press(down)
       :win(paid) => desk.press("\r{Usd.units(2 * Int(paid))}\r")
+      :win_share(paid, sacks) => {
+        free = desk.app.sheet.map(sheet => sheet.rows.get(sheet.selected)?.free else 1) else 1
+        desk.press("\r{Usd.units(2 * Int(paid))}\t{1 + Int(sacks) % free}\r")
+      }
       :lose => desk.press("d")
       :undo => desk.press("u")
       :wait => desk.tick()
@@ -1399,4 +1413,109 @@ test "after any steps, each row is what a book that's just been opened would sho
     for at, row in sheet_rows(shown) { expect fresh[at].starts_with(row.trim_suffix("…")) }
     if step is :wait { expect sheet_rows(desk.settle("")) == fresh }
   }
+}
+
+// ## Winning a share
+
+const ash = LotId(2)
+const cedar = LotId(4)
+const elm = LotId(6)
+
+// The sheet is open and filled in, and Cedar is selected.
+fn Desk.at_cedar() -> Desk {
+  var desk = Desk.at_small_sale()
+  _ = desk.settle("b" + down + down)
+  expect desk.highlighted() == "Cedar 12 part 4.99"
+  desk
+}
+
+test "a share of a lot is won, and the rest of it is gone from the book" {
+  var desk = Desk.at_cedar()
+  won = desk.settle("\r3.50\t2\r")
+  expect won.contains("Won 2 of 12 sacks of Cedar at $3.50. It's ordinary stock, and isn't held.")
+  expect desk.trial() == [5, 5, 0, 0, 0, 0, 0] and desk.held().is_empty()
+  expect desk.highlighted() == "Dust 2 no saving"
+  expect sheet_rows(won)[..2] == ["Ash 3 bid 3.83", "Birch 3 bid 3.83"]
+
+  expect desk.press(escape).contains("Cedar 3.50 60 8.0 8.0 8.0 2 2 ·")
+  expect desk.press("s").contains("saves $180.00")
+  expect desk.press("\r").contains("$1,620.00") and desk.trial() == [6, 2, 0, 0, 2, 0, 0]
+}
+
+test "one u takes back a share's price and sacks, and a blank then wins the whole lot" {
+  var desk = Desk.at_cedar()
+  _ = desk.settle("\r3.50\t2\r")
+  expect sheet_rows(desk.settle("u")) == first_sheet and desk.app.book.value == samples.small_sale()
+
+  won = desk.settle("\r3.50\r")
+  expect won.contains("Won Cedar at $3.50.") and desk.app.book.lots[cedar].sacks == 12
+  expect sheet_rows(won)[0] == "Ash 3 bid 3.49" and sheet_rows(won)[2] == "Dust 2 part 0.49"
+}
+
+test "all of the sacks, typed or left blank, win the whole lot from either field" {
+  var desk = Desk.at_small_sale()
+  won = desk.press("b\r4.60" + each("", "\t", "\t ", "\t3", "\t3\t") + "\r")
+  expect won.contains("Won Ash at $4.60. It's held, and its blend is the trial.")
+  expect won.contains("$2.980/kg") and desk.trial() == [6, 1, 3, 0, 0, 0, 0]
+  expect desk.app.book.lots[ash].sacks == 3 and desk.held() == ["Ash"]
+}
+
+test "a share has to be from 1 to the lot's sacks and have a price, and Esc forgets both" {
+  range = "Sacks must be a whole number from 1 to 12."
+  (price, sacks, message) = each(
+    ("3.50", "0", range),
+    ("3.50", "13", range),
+    ("3.50", "-1", range),
+    ("3.50", "2.5", range),
+    ("3.50", "x", range),
+    ("3.50", "9".repeat(30)[..], range),
+    ("", "2", "The price must be from 0 to 9999.99"),
+  )
+  var desk = Desk.at_cedar()
+  empty = desk.press("\r")
+  expect empty.contains("│ Price, $/kg │") and empty.contains("│ Sacks 12 │")
+
+  refused = desk.press("{price}\t{sacks}\r")
+  expect refused.contains(message) and refused.contains("What did you pay?")
+  expect sheet_rows(desk.press(escape)) == first_sheet and desk.app.is_saved()
+  expect desk.press("\r") == empty and desk.press("3.50\r").contains("Won Cedar at $3.50.")
+}
+
+test "the price comes first again after a share, however fast she types" {
+  var desk = Desk.at_cedar()
+  expect desk.press("\r3.50\t2\r\r1\r").contains("Won Dust at $1.00.")
+}
+
+test "a share of an untasted lot is won" {
+  var desk = Desk.at_small_sale()
+  won = desk.settle("b" + down.repeat(4) + "\r1.50\t1\r")
+  expect won.contains("Won 1 of 4 sacks of Elm at $1.50")
+  expect desk.app.book.lots[elm] == samples.lot("Elm", 1.50, none, sacks: 1)
+  expect sheet_rows(won) == first_sheet[..4] and desk.highlighted() == "Dust 2 no saving"
+}
+
+test "a share is won while the sheet values nothing" {
+  var desk = Desk.at_small_sale()
+  won = desk.settle("cb" + down + down + "\r3.00\t5\r")
+  expect won.contains("Won 5 of 12 sacks of Cedar at $3.00. It's ordinary stock")
+  expect desk.app.book.lots[cedar].sacks == 5 and desk.app.book.trial.is_empty()
+  expect desk.held().is_empty()
+}
+
+test "a share includes the sacks in saved blends, and can't be fewer" {
+  var desk = Desk.at_small_sale()
+  _ = desk.press(down.repeat(4) + "4vOne\r")
+  before = copy desk.app.book
+  expect desk.press("b" + down + down + "\r").contains("│ Sacks 12 │")
+  expect desk.press("3.50\t3\r").contains("Saved blends use 4 sacks of Cedar.")
+  expect desk.app.book == before and desk.app.dialog is not none
+
+  expect desk.press(erase_field + "4\r").contains("Won 4 of 12 sacks of Cedar")
+  expect desk.app.book.free(cedar) == 0
+}
+
+test "a trial that has more of a lot than her share is kept, and says what it lacks" {
+  var desk = Desk.at_small_sale()
+  won = desk.press("c3" + down.repeat(4) + "4b" + down + down + "\r3.50\t2\r")
+  expect won.contains("Cedar has only 2 sacks free.") and desk.trial() == [3, 0, 0, 0, 4, 0, 0]
 }

@@ -1,14 +1,17 @@
 // What winning a lot at auction does to the book.
 part of bids
 
-// The lot gets the price that she paid. If it had a bid for all of its sacks, it's also held, that
-// bid's blend becomes the trial, and the bid's price is returned.
-pub fn win(edit book: Book, id: LotId, paid: Price, found: Estimate?) -> Price? {
-  proved require book.lots.has(id)
+// The lot gets the price that she paid and the sacks that she won. If she won it whole and it had a
+// bid, it's also held, that bid's blend becomes the trial, and the bid's price is returned.
+pub fn win(edit book: Book, id: LotId, paid: Price, sacks: Sacks, found: Estimate?) -> Price? {
+  proved require book.lots.has(id) and sacks <= book.lots[id].sacks
   proved require if found is some(own) { own.lot == id and holds_for(book, own) }
-  claim if succeeds and found is some(own) { is_safe_win(old book, book, own, paid) }
+  claim if succeeds and found is some(own) and sacks == (old book).lots[id].sacks {
+    is_safe_win(old book, book, own, paid)
+  }
+
   claim if succeeds {
-    book.lots.get(id) == Lot { ..(old book).lots[id], price: paid }
+    book.lots.get(id) == Lot { ..(old book).lots[id], price: paid, sacks }
       and identical(book.blends, (old book).blends)
       and book.target == (old book).target
       and every other: LotId {
@@ -18,8 +21,8 @@ pub fn win(edit book: Book, id: LotId, paid: Price, found: Estimate?) -> Price? 
   }
 
   spec before = book
-  bid = whole_bid(book, found)
-  book.replace_lot(id, Lot { ..book.lot(id), price: paid })
+  bid = if sacks == book.lot(id).sacks { whole_bid(book, found) } else { none }
+  book.replace_lot(id, Lot { ..book.lot(id), price: paid, sacks })
   taken = try bid
   book.hold(id)
   book.set_trial(taken.mix)
