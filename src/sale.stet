@@ -80,7 +80,7 @@ pub fn App.begin_winning(edit self) {
 fn App.win(edit self, id: LotId, paid: Price, sacks: Sacks) {
   proved require @book.lots.has(id) and sacks <= @book.lots[id].sacks
   claim if succeeds and (old @estimates).get(id) is some(found) {
-    sacks < (old @book).lots[id].sacks or bids.is_safe_win(old @book, @book, found, paid)
+    bids.is_safe_win(old @book, @book, found, paid) or bids.is_share_in_stock(old @book, @book, id)
   }
 
   if @awaits_value(id) { @value(id) }
@@ -92,6 +92,10 @@ fn App.win(edit self, id: LotId, paid: Price, sacks: Sacks) {
   @change(book => bid = bids.win(edit book, id, paid, sacks, found))
   match bid {
     none => @tell("{won}. It's ordinary stock, and isn't held.")
+    some(price) if not @book.held.has(id) => @warn(
+      "{won}, but its bid of ${price} was for the whole lot.\n"
+        + "No blend that uses this share was found to save money. It's ordinary stock."
+    )
     some(price) if paid > price =>
       @warn("{won}, but its bid was ${price}. It's held, and its blend is the trial.")
     some(_) => @tell("{won}. It's held, and its blend is the trial.")

@@ -1519,3 +1519,83 @@ test "a trial that has more of a lot than her share is kept, and says what it la
   won = desk.press("c3" + down.repeat(4) + "4b" + down + down + "\r3.50\t2\r")
   expect won.contains("Cedar has only 2 sacks free.") and desk.trial() == [3, 0, 0, 0, 4, 0, 0]
 }
+
+test "a share of a bid lot is held, and a blend of its own becomes the trial" {
+  (paid, sacks, trial, cost) = each(
+    ("4.60", 2, [6, 2, 2], "2.920"),
+    ("4.66", 2, [6, 2, 2], "2.932"),
+    ("3.99", 1, [5, 4, 1], "2.999"),
+  )
+  var desk = Desk.at_small_sale()
+  _ = desk.press("b")
+  if each(false, true) { _ = desk.settle("") }
+  won = desk.press("\r{paid}\t{sacks}\r")
+  expect won.contains("Won {sacks} of 3 sacks of Ash at ${paid}. It's held, and its blend is the")
+  expect won.contains("${cost}/kg") and desk.trial()[..3] == trial and desk.held() == ["Ash"]
+  expect desk.highlighted() == "Birch 3 …"
+  expect sheet_rows(desk.settle("u")) == first_sheet and desk.app.book.value == samples.small_sale()
+}
+
+test "a share that saves nothing, though she kept to the bid, is ordinary stock with a warning" {
+  // One sack of Ash can only take the place of one of Fine, which costs 4.00.
+  paid = each("4.00", "4.60", "4.66")
+  var desk = Desk.at_small_sale()
+  won = desk.press("b\r{paid}\t1\r")
+  expect won.contains("Won 1 of 3 sacks of Ash at ${paid}, but its bid of $4.66 was for the whole")
+  expect won.contains("It's ordinary stock.") and desk.app.notice is some(:warning(_))
+  expect desk.trial()[..3] == [5, 5, 0] and desk.held().is_empty()
+  expect desk.app.book.lots[ash].sacks == 1
+}
+
+test "paying more than the bid for a share is accepted, with a warning" {
+  var desk = Desk.at_small_sale()
+  won = desk.press("b\r5.00\t2\r")
+  expect won.contains("Won 2 of 3 sacks of Ash at $5.00, but its bid was $4.66. It's held,")
+  expect desk.trial()[..3] == [6, 2, 2] and desk.held() == ["Ash"]
+}
+
+test "a share of a bid lot that saved blends use up is ordinary stock" {
+  var desk = Desk.at_small_sale()
+  _ = desk.settle("c" + down + down + "1vOne\r" + up + "5" + up + "5b")
+  expect desk.highlighted() == "Ash 2 bid 4.99"
+  expect desk.press("\r4.60\t1\r").contains("It's ordinary stock.")
+  expect desk.trial()[..3] == [5, 5, 0] and desk.held().is_empty()
+}
+
+test "a share at the bid is held just when a good blend with all of it saves money" {
+  set_time_limit(120s)
+  holds = each(Holds.all)
+  var held = 0, in_stock = 0
+  for seed in 0..1000 {
+    var book = holds.book(seed)
+    id = LotId(0)
+    if book.free(id) < 2 { continue }
+
+    book.replace_lot(id, Lot { ..book.lot(id), price: none })
+    var desk = Desk.of(book)
+    _ = desk.settle("b")
+    price = price_after(desk.highlighted(), "bid") else continue
+    without = lowest_cost(book, all_mixes(book).filter(mix => is_good(book, mix)))
+    for lost in 1..book.free(id) {
+      var share = copy book
+      share.replace_lot(id, Lot { ..book.lot(id), sacks: book.lot(id).sacks - lost })
+      _ = desk.press("\r{price}\t{share.lot(id).sacks}\r")
+      after = copy desk.app.book
+      expect after.lot(id) == Lot { ..share.lot(id), price }
+      if saves_money(share, id, price, share.free(id)) {
+        expect after.held.has(id) and after.held.has_all(book.held) and is_good(after, after.trial)
+        expect without is some(cost) and cents_a_kilo(after, after.trial) < cost
+        held += 1
+      } else {
+        expect after.held == book.held and after.trial == book.trial
+        expect desk.app.notice is some(:warning(_))
+        in_stock += 1
+      }
+
+      _ = desk.press("u")
+      expect desk.app.book.value == book
+    }
+  }
+
+  expect held > 20 and in_stock > 5
+}

@@ -1,13 +1,20 @@
 // What winning a lot at auction does to the book.
 part of bids
 
-// The lot gets the price that she paid and the sacks that she won. If she won it whole and it had a
-// bid, it's also held, that bid's blend becomes the trial, and the bid's price is returned.
+// The lot gets the price that she paid and the sacks that she won. If it had a bid for all of its
+// sacks, that bid's price is returned, the lot is held and a blend with it becomes the trial. But a
+// share that has no such blend is left as ordinary stock.
 pub fn win(edit book: Book, id: LotId, paid: Price, sacks: Sacks, found: Estimate?) -> Price? {
   proved require book.lots.has(id) and sacks <= book.lots[id].sacks
   proved require if found is some(own) { own.lot == id and holds_for(book, own) }
-  claim if succeeds and found is some(own) and sacks == (old book).lots[id].sacks {
-    is_safe_win(old book, book, own, paid)
+  claim if succeeds and found is some(own) {
+    is_safe_win(old book, book, own, paid) or is_share_in_stock(old book, book, id)
+  }
+
+  // Whatever she paid, a win never makes a trial that's off target or needs sacks that she lacks.
+  claim if succeeds {
+    identical(book.trial, (old book).trial)
+      or (book.held.has(id) and is_sound(book, book.trial) and uses_held(book, book.trial, none))
   }
 
   claim if succeeds {
@@ -21,9 +28,16 @@ pub fn win(edit book: Book, id: LotId, paid: Price, sacks: Sacks, found: Estimat
   }
 
   spec before = book
-  bid = if sacks == book.lot(id).sacks { whole_bid(book, found) } else { none }
+  is_share = sacks < book.lot(id).sacks
+  bid = whole_bid(book, found)
   book.replace_lot(id, Lot { ..book.lot(id), price: paid, sacks })
   taken = try bid
+  if is_share {
+    :up_to(without, _) = (try found).worth else panic("only such an estimate has a bid")
+    hold_share(edit book, id, paid, taken.price, without)
+    return taken.price
+  }
+
   book.hold(id)
   book.set_trial(taken.mix)
   proof if found?.worth is some(:up_to(without, _)) and paid <= taken.price {
@@ -31,6 +45,26 @@ pub fn win(edit book: Book, id: LotId, paid: Price, sacks: Sacks, found: Estimat
   }
 
   taken.price
+}
+
+// The bid's blend needs sacks that went to another buyer, so the share is valued again. Fewer sacks
+// can be worth less, so a blend is passed over if she kept to the bid and it wouldn't save money.
+fn hold_share(edit book: Book, id: LotId, paid: Price, bid: Price, without: Mix) {
+  proved require book.lots.has(id) and has_lots_of(book, without)
+
+  if book.free(id) == 0 { return }  // Saved blends use all of the share.
+  found = estimate(book, id) catch _ { panic("the whole lot was just valued") }
+  own = whole_bid(book, found) else return
+  if paid <= bid and not is_saving(book, id, paid, own.mix, without) { return }
+  book.hold(id)
+  book.set_trial(own.mix)
+}
+
+// She won only some of the sacks, and the trial and the holds gained nothing.
+pub spec fn is_share_in_stock(before: Book, after: Book, id: LotId) -> Bool {
+  existing(after.lots, id) < existing(before.lots, id)
+    and identical(after.trial, before.trial)
+    and (before.held.has(id) or not after.held.has(id))
 }
 
 // **A win at or under the bid pays.** The lot is held, and the trial is on target, uses every held
