@@ -395,6 +395,11 @@ pub fn App.accept_dialog(edit self) {
       and @book.target == (old @book).target
   }
 
+  // **A win never gives her more sacks than the lot had,** whatever she typed.
+  claim if (old @dialog) is some(:won(id, _)) {
+    existing(@book.lots, id) <= existing((old @book).lots, id)
+  }
+
   dialog = @dialog else return
   match dialog {
     :lot(edited, form) => @accept_lot(edited, form)

@@ -83,6 +83,17 @@ fn App.win(edit self, id: LotId, paid: Price, sacks: Sacks) {
     bids.is_safe_win(old @book, @book, found, paid) or bids.is_share_in_stock(old @book, @book, id)
   }
 
+  // It's one change, so `undo` brings back the book as it was.
+  claim if succeeds {
+    @earlier_books.last() is some(earlier) and identical(earlier, old @book)
+  }
+
+  claim if succeeds {
+    @book.lots.get(id) == Lot { ..(old @book).lots[id], price: paid, sacks }
+  }
+
+  claim if fails { identical(@book, old @book) }
+
   if @awaits_value(id) { @value(id) }
   lot = copy @book.lot(id)
   share = if sacks < lot.sacks { "{sacks} of {lot.sacks} sacks of " } else { "" }

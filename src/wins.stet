@@ -35,13 +35,19 @@ pub fn win(edit book: Book, id: LotId, paid: Price, sacks: Sacks, found: Estimat
   if is_share {
     :up_to(without, _) = (try found).worth else panic("only such an estimate has a bid")
     hold_share(edit book, id, paid, taken.price, without)
+    prove identical(portions_of(book.lots, without), portions_of(before.lots, without))
     return taken.price
   }
 
+  prove takes_all(before, taken.mix, id) and uses_held(before, taken.mix, id)
+  prove every other: LotId { existing(book.lots, other) == existing(before.lots, other) }
   book.hold(id)
   book.set_trial(taken.mix)
+  prove uses_held(book, taken.mix, none)
+  prove uses_held(book, book.trial, none)
+  proof price_keeps_blend(before, book, id, paid, taken.mix)
   proof if found?.worth is some(:up_to(without, _)) and paid <= taken.price {
-    buying_keeps_blend(before, book, id, paid, taken, without)
+    buying_keeps_saving(before, book, id, paid, taken, without)
   }
 
   taken.price
@@ -50,14 +56,32 @@ pub fn win(edit book: Book, id: LotId, paid: Price, sacks: Sacks, found: Estimat
 // The bid's blend needs sacks that went to another buyer, so the share is valued again. Fewer sacks
 // can be worth less, so a blend is passed over if she kept to the bid and it wouldn't save money.
 fn hold_share(edit book: Book, id: LotId, paid: Price, bid: Price, without: Mix) {
-  proved require book.lots.has(id) and has_lots_of(book, without)
+  proved require book.lots.get(id)?.price == paid and has_lots_of(book, without)
+  claim identical(book.lots, (old book).lots)
+    and identical(book.blends, (old book).blends)
+    and book.target == (old book).target
+  claim every other: LotId {
+    other == id or book.held.has(other) == (old book).held.has(other)
+  }
+
+  claim identical(book, old book)
+    or (book.held.has(id)
+      and is_sound(book, book.trial)
+      and uses_held(book, book.trial, none)
+      and (paid > bid
+        or is_cheaper(portions_of(book.lots, book.trial), portions_of(book.lots, without))))
 
   if book.free(id) == 0 { return }  // Saved blends use all of the share.
   found = estimate(book, id) catch _ { panic("the whole lot was just valued") }
   own = whole_bid(book, found) else return
   if paid <= bid and not is_saving(book, id, paid, own.mix, without) { return }
+  spec before = book
   book.hold(id)
   book.set_trial(own.mix)
+  proof price_keeps_blend(before, book, id, paid, own.mix)
+  proof if paid <= bid {
+    buying_keeps_saving(before, book, id, paid, Bid { mix: own.mix, price: paid }, without)
+  }
 }
 
 // She won only some of the sacks, and the trial and the holds gained nothing.
@@ -89,8 +113,29 @@ fn whole_bid(book: Book, found: Estimate?) -> Bid? {
   if quoted.is_whole { bids[quoted.at] } else { none }
 }
 
-// A price has no part in a blend's taste, and a lower one only saves more.
-proof fn buying_keeps_blend(
+// A price has no part in a blend's taste.
+proof fn price_keeps_blend(before: Book, after: Book, id: LotId, paid: Price, mix: Mix) {
+  require has_lots_of(before, mix) and is_sound(before, mix)
+  require before.lots.has(id) and after.lots.get(id) == Lot { ..before.lots[id], price: paid }
+  require every other: LotId {
+    other == id or after.lots.get(other) == before.lots.get(other)
+  }
+
+  require identical(after.blends, before.blends) and after.target == before.target
+  require after.trial.entry_list() == mix.entry_list()
+  claim is_sound(after, after.trial)
+
+  if before.target is some(target) {
+    blend.prices_have_no_taste(
+      portions_of(after.lots, after.trial),
+      portions_of(before.lots, mix),
+      target,
+    )
+  }
+}
+
+// A lower price only saves more.
+proof fn buying_keeps_saving(
   before: Book,
   after: Book,
   id: LotId,
@@ -98,22 +143,16 @@ proof fn buying_keeps_blend(
   bid: Bid,
   without: Mix,
 ) {
-  require has_lots_of(before, bid.mix) and is_sound(before, bid.mix)
+  require has_lots_of(before, bid.mix)
   require paid <= bid.price and saves_at(before, id, bid.price, bid.mix, without)
   require before.lots.has(id) and after.lots.get(id) == Lot { ..before.lots[id], price: paid }
   require every other: LotId {
     other == id or after.lots.get(other) == before.lots.get(other)
   }
 
-  require identical(after.blends, before.blends) and after.target == before.target
   require after.trial.entry_list() == bid.mix.entry_list()
-  claim is_sound(after, after.trial)
   claim is_cheaper(portions_of(after.lots, after.trial), portions_of(before.lots, without))
 
   spec bought = portions_of(after.lots, after.trial)
-  if before.target is some(target) {
-    blend.prices_have_no_taste(bought, portions_of(before.lots, bid.mix), target)
-  }
-
   blend.lower_prices_cost_no_more(bought, bought_at(before, id, bid.price, bid.mix))
 }
