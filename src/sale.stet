@@ -105,7 +105,7 @@ fn App.win(edit self, id: LotId, paid: Price, sacks: Sacks) {
     none => @tell("{won}. It's ordinary stock, and isn't held.")
     some(price) if not @book.held.has(id) => @warn(
       "{won}, but its bid of ${price} was for the whole lot.\n"
-        + "No blend that uses this share was found to save money. It's ordinary stock."
+        + "No blend with all of this share was found to save money. It's ordinary stock."
     )
     some(price) if paid > price =>
       @warn("{won}, but its bid was ${price}. It's held, and its blend is the trial.")
