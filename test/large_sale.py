@@ -6,6 +6,9 @@ from driver import END, ENTER, MOST_SECONDS, check_last_blend, make_lot, run, ta
 
 LEAVE = ("\x1b", "Blending to the Sample")
 
+# Only the cells that change are sent, so a message over another comes in pieces. Ctrl-L clears one.
+CLEAR = ("\x0c", "Sale sheet")
+
 
 def at_auction(lot):
     return {key: value for key, value in lot.items() if key != "price"}
@@ -18,7 +21,7 @@ def held(lot):
 random.seed(1)
 
 # Ten years of weekly blends have used up 5,000 lots, and left 1,500 of them held. She holds one of
-# the 200 in stock, and wins the first of 40 small lots.
+# the 200 in stock, and wins the first of 40 small lots, after she undoes a share of it.
 lots = [make_lot(number, 1, 1, 40, random.randint(50, 75)) for number in range(5200)]
 lots[:1500] = map(held, lots[:1500])
 lots += [at_auction(make_lot(number, 1, 1, 5, 60)) for number in range(5200, 5240)]
@@ -30,6 +33,9 @@ book = {"target": target(6.5, 7), "lots": lots, "blends": blends, "trial": {"Lot
 saved = run("ten-years", book, [
     ("h", "leaves out 40 held sacks"),
     ("b", "bid "),
+    (ENTER + "0\t2" + ENTER, "Won 2 of 5 sacks of Lot 5200 at $0.00. It's held"),
+    ("u", "Undone"),
+    CLEAR,
     (ENTER + "0" + ENTER, "It's held"),
     LEAVE,
     ("vSale" + ENTER, "set its sacks aside"),
@@ -47,13 +53,23 @@ steps = [
     ("s" + ENTER + "b", "Sale sheet"),
     (ENTER + "1" + ENTER, "Won Lot 40000"),
     (END + "d", "Removed"),
+    CLEAR,
+    (ENTER + "1\t25" + ENTER, "Won 25 of 40 sacks"),
     LEAVE,
 ]
 saved = run("many-held", book, steps, MOST_SECONDS)
 assert len(saved["lots"]) == 79_999 and saved["lots"][-1]["name"] == "Lot 79998"
+assert saved["lots"][-1]["sacks"] == 25
 
 # The sheet lists the most lots that a book can hold.
-lots = [{"name": f"Lot {number}", "sacks": 1, "sack_kilos": 60} for number in range(900_000)]
+lots = [{"name": f"Lot {number}", "sacks": 9, "sack_kilos": 60} for number in range(900_000)]
 book = {"target": target(6, 7), "lots": lots, "blends": [], "trial": {"Lot 0": 1}}
-steps = [("b", "untasted"), (END + ENTER + "2" + ENTER, "Won Lot 899999"), LEAVE]
-assert run("most-lots", book, steps)["lots"][-1]["price"] == 2
+steps = [
+    ("b", "untasted"),
+    (END + ENTER + "2" + ENTER, "Won Lot 899999"),
+    CLEAR,
+    (ENTER + "3\t4" + ENTER, "Won 4 of 9 sacks"),
+    LEAVE,
+]
+won = run("most-lots", book, steps)["lots"][-2:]
+assert [(lot["price"], lot["sacks"]) for lot in won] == [(3, 4), (2, 9)]
