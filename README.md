@@ -64,17 +64,22 @@ that costs more. You can still save it, with a warning.
 `b` lists the lots that have no price and some free sacks. Each row shows `…` until it fills in with
 what `w` would find: `bid 3.32`, `part 2.73`, `needed`, `no saving`, `no blend` or `untasted`, with a
 `?` if the search was cut short. A key waits for one lot's estimate at most, though a win then has to
-value its own lot if that's still to be done.
+value its own lot if that's still to be done, and a share of a `bid` lot is valued once more.
 
 | Key | |
 |-|-|
-| Enter | You won the lot, and type what you paid. A `bid` lot is held, and its blend becomes the trial, with a warning if you paid more than the bid. Any other lot becomes ordinary stock |
+| Enter | You won the lot, and type what you paid. Tab goes to Sacks, if you won only a share. A `bid` lot is held, and its blend becomes the trial, with a warning if you paid more than the bid. Any other lot becomes ordinary stock |
 | `d` | You lost the lot, so it's deleted, unless it's in the trial or a saved blend |
 | `u` | undo |
 | Esc | back to the table, which shows the prices that were found |
 
 After each change the rows are valued afresh. In the sample, win Embu BP1 7708 at 3.10, and Kirinyaga
 PF1 8134 falls from `part 2.73` to `part 2.52`.
+
+For a share, type a whole number from 1 to the lot's Sacks. That becomes its Sacks, and the rest are
+gone from the book. **A `bid` is a price for the whole lot, and a share can be worth less.** So a share
+of a `bid` lot is valued again, and is held with a blend of its own. It becomes ordinary stock, with a
+warning, if it has no such blend, or if you kept to the bid and that blend wouldn't save money.
 
 ## What's proved
 **The book**
@@ -84,6 +89,7 @@ PF1 8134 falls from `part 2.73` to `part 2.52`.
   the screen, in a search or in a save looks up a lot that's gone.
 - Adding, editing or deleting a lot, or saving a blend, is refused just when a rule says so, and the
   book is then as it was. Otherwise it leaves the other lots and the other saved blends alone.
+- Saving a blend empties the trial.
 - Only a priced, tasted lot is held, and any such lot can be. An edit releases a lot just when it
   blanks the price or the scores, and leaves the other holds alone.
 - The list of blends leaves the lots alone, whatever key it's given, and deleting a blend leaves it
@@ -117,10 +123,15 @@ PF1 8134 falls from `part 2.73` to `part 2.52`.
 **The sale**
 - After a win at or under the lot's `bid`, the lot is held, and the trial is on target, is within the
   free sacks, uses every held sack, and is cheaper by the kilo than the best blend that was found
-  without the lot.
-- Any win gives the lot the price that was paid, and leaves the other lots, their holds, the saved
-  blends and the target alone. That a win is accepted, and that a lot without a `bid` isn't held, are
-  only tested.
+  without the lot. The one exception is a share that's left as ordinary stock, with the trial as it
+  was. That this happens only when no blend with all of the share saves money is only tested.
+- At any price, a win either leaves the trial alone, or holds the lot and makes a trial that's on
+  target, is within the free sacks and uses every held sack.
+- A win never gives a lot more sacks than it had, whatever is typed.
+- Any win gives the lot the price and the sacks that were read from the form, and leaves the other
+  lots, their holds, the saved blends and the target alone. It's one change, and undo brings back the
+  whole book from before it. Reading the form, that a win is accepted, and that a lot without a `bid`
+  isn't held, are only tested.
 
 **The file**
 - A save that finds something unexpected in book.json replaces it only after those bytes were saved
