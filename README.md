@@ -101,52 +101,56 @@ warning, if it has no such blend, or if you kept to the bid and that blend would
   and never into its range or out of it.
 
 **The searches**
+
+Here a blend *saves money* if it's cheaper by the kilo than the best one that was found without the lot.
 - A suggested swap keeps every weight-averaged score within its range, has no untasted or unpriced
   lot, uses only free sacks, uses every held sack, and keeps the number of sacks. If the trial was
   already priced, on target and within the free sacks, and left no held sack out, the swap is cheaper
   by the kilo.
-- At a price that's given for a lot, the blend that's given with it is cheaper by the kilo than the
-  one without the lot, and at a cent more it isn't, unless the price is the highest that can be
-  entered. The first price in the list is the highest of those given.
-- A price is quoted for the whole lot just when a blend in the list uses all of its free sacks. At that
-  price, such a blend is on target and saves money. Otherwise the first price in the list is quoted.
-- Every blend in an estimate is tasted, on target and within the free sacks, and has as many sacks as
-  the trial. It uses all the free sacks of every held lot but the one that's being valued. Those that
-  are offered with the lot use some of it, and the one without it uses none.
-- For any book, both searches end and never panic. They refuse only for want of a target or a trial,
-  or, to value a lot, of its tasting or a free sack.
-- The swaps or bids in an open dialog, and the bids in the table and on the sale sheet, hold for the
-  book as it is now. Showing a changed book drops every price that had been found.
+- At each price that `w` lists, the blend that goes with it saves money. At a cent more it doesn't,
+  unless the price is already the highest that can be entered. The highest price is listed first.
+- If one of those blends uses all of the lot's free sacks, its price is quoted, as a `bid`. Otherwise
+  the highest price is quoted, as a `part`.
+- Every blend that a lot's price rests on is tasted, on target and within the free sacks, and has as
+  many sacks as the trial. It uses all the free sacks of every other held lot. The blends with the lot
+  use some of it, and the one without it uses none.
+- For any book, both searches end and never panic. They refuse only if there's no target or no trial,
+  or if the lot to be valued is untasted or has no sacks free.
+- No swap or price is out of date. Those in a dialog, in the table and on the sale sheet keep the rules
+  above for the book as it is now, and any change drops the prices that had been found.
 - Accepting a swap, a bid or a saved blend makes the selected blend the trial, and leaves the lots, the
   saved blends and the target alone.
 
 **The sale**
-- After a win at or under the lot's `bid`, the lot is held, and the trial is on target, is within the
-  free sacks, uses every held sack, and is cheaper by the kilo than the best blend that was found
-  without the lot. The one exception is a share that's left as ordinary stock, with the trial as it
-  was. That this happens only when no blend with all of the share saves money is only tested.
+- After you win a whole lot at or under its `bid`, the lot is held, and the trial is on target, is
+  within the free sacks, uses every held sack and saves money.
+- After you win a share at or under the `bid`, either all of that is true, or the share is ordinary
+  stock and the trial is as it was. That it's held whenever a blend with all of it saves money is only
+  tested.
 - At any price, a win either leaves the trial alone, or holds the lot and makes a trial that's on
   target, is within the free sacks and uses every held sack.
 - A win never gives a lot more sacks than it had, whatever is typed.
-- Any win gives the lot the price and the sacks that were read from the form, and leaves the other
-  lots, their holds, the saved blends and the target alone. It's one change, and undo brings back the
-  whole book from before it. Reading the form, that a win is accepted, and that a lot without a `bid`
-  isn't held, are only tested.
+- A win sets one lot's price and sacks, and leaves the other lots, their holds, the saved blends and
+  the target alone. One undo brings back the whole book from before it.
+- **It isn't proved that the lot is the one you chose, or that the price and sacks are what you typed.**
+  That's only tested, and REVIEWS.md has a case where it fails. It's also only tested that a win is
+  accepted, and that a lot without a `bid` isn't held.
 
 **The file**
-- A save that finds something unexpected in book.json replaces it only after those bytes were saved
-  as a new file. No other code writes or removes a file. Knowing what to expect there is only tested.
+- A save that finds a hand edit in book.json keeps it in a new file before replacing it. No other code
+  writes or removes a file. Noticing the edit is only tested, and one made in the last instant of a
+  save is missed.
 
 **Where the proofs stop**
-- The searches propose blends by floating-point arithmetic, and each proposal is checked exactly, on
-  every call. It's those checks that are proved, so a search that found nothing would pass too.
-- A search that rules out some blends checks that again from the original figures, to within half a
-  cent on the whole blend, and otherwise says that it was cut short. That check is in floating point,
-  and is only tested.
-- They don't say how long a search takes. They assume that memory doesn't run out, and that the
+- It's proved that what a search finds keeps the rules, since each blend is checked exactly, on every
+  call. It isn't proved that a search finds the best blend, or any. If it misses one, a price can be too
+  high or too low, and `needed`, `no saving` or `no blend` can be wrong.
+- A search that may have missed a blend says that it was cut short, with a `?` after a price. That's
+  only tested, and rests on a check in floating point, to within half a cent on the whole blend.
+- The proofs don't say how long a search takes. They assume that memory doesn't run out, and that the
   library's comparison of names returns.
-- They end at the values that the screen is given. The rest of the program isn't proved never to
-  panic. A panic on the screen undoes that one key, and the last row says so.
+- They cover the figures that the screen is given, and not how it draws them. The rest of the program
+  isn't proved never to panic. A panic on the screen undoes that one key, and the last row says so.
 
 ## What's only tested
 - That the searches find the cheapest blend and the highest price, for a whole lot or a part, or else
