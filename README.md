@@ -109,8 +109,8 @@ Here a blend *saves money* if it's cheaper by the kilo than the best one that wa
   by the kilo.
 - At each price that `w` lists, the blend that goes with it saves money. At a cent more it doesn't,
   unless the price is already the highest that can be entered. The highest price is listed first.
-- If one of those blends uses all of the lot's free sacks, its price is quoted, as a `bid`. Otherwise
-  the highest price is quoted, as a `part`.
+- If one of those blends uses all of the lot's free sacks, its price is quoted for the whole lot.
+  Otherwise the highest price is quoted, for a part of it.
 - Every blend that a lot's price rests on is tasted, on target and within the free sacks, and has as
   many sacks as the trial. It uses all the free sacks of every other held lot. The blends with the lot
   use some of it, and the one without it uses none.
