@@ -1599,3 +1599,46 @@ test "a share at the bid is held just when a good blend with all of it saves mon
 
   expect held > 20 and in_stock > 5
 }
+
+// ## The form for a blend's name
+
+fn Desk.at_sample() -> Desk { Desk.of(book_json.decode(samples.week)) }
+
+// What's inside the form, without the trial's panel, which can have the same message.
+fn save_form(screen: Str) -> Text {
+  inside = screen.cut_text("Save the trial").1 else panic("the form isn't open")
+  inside.cut_text("Esc cancel").0
+}
+
+test "a trial that lacks sacks is refused in the form, which keeps the name" {
+  name = each("Blend 2", "Week 2", "House blend")
+  var desk = Desk.at_sample()
+  _ = desk.press("27")
+  before = copy desk.app.book
+  for keys in ["v", name, "\r"] {
+    expect save_form(desk.press(keys)).count("Kericho BP1 4471 has only 26 sacks free.") == 1
+  }
+
+  expect save_form(desk.press("")).contains("Name {name} ")
+  expect desk.press(escape).contains("40 26 !27") and desk.app.book == before
+  expect desk.press("u").contains("40 26 12")
+}
+
+test "a trial that takes every free sack is saved" {
+  var desk = Desk.at_sample()
+  expect not save_form(desk.press("26vBlend 2")).contains("has only")
+  expect desk.press("\r").contains("Saved Blend 2")
+  expect desk.app.book.blends.map(saved => copy saved.name) == ["Week 1", "Blend 2"]
+}
+
+test "an empty trial is refused in the form" {
+  var desk = Desk.at_sample()
+  for keys in ["cv", "Blend 2", "\r"] {
+    expect save_form(desk.press(keys)).count("The blend has no sacks in it.") == 1
+  }
+
+  _ = desk.press(escape)
+  expect desk.app.book.blends.size == 1 and desk.app.book.trial.is_empty()
+  _ = desk.press("u")
+  expect desk.app.book.value == book_json.decode(samples.week)
+}
