@@ -349,6 +349,14 @@ pub fn Book.save_trial(edit self, name: Str) {
   @blends.push(SavedBlend { name, mix: replace(edit @trial, Map()) })
 }
 
+// The trial has become one more saved blend, and nothing else has changed.
+pub spec fn is_trial_saved(before: Book, after: Book) -> Bool {
+  after.blends.size == before.blends.size + 1
+    and after.blends[before.blends.size].mix == before.trial
+    and identical(after.blends[..before.blends.size], before.blends)
+    and identical(after, Book { ..before, blends: after.blends, trial: after.trial })
+}
+
 // Frees the blend's sacks.
 pub fn Book.remove_blend(edit self, at: Size) {
   require at < @blends.size

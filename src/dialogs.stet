@@ -2,6 +2,7 @@
 import extra/term_ui as ui
 import ./app { App, Dialog, Notice }
 import ./blend_lists
+import ./book { is_trial_saved }
 import ./forms { LotForm, TargetForm, WinForm, usual_sack_kilos }
 import ./sale_sheet
 import ./styles
@@ -29,6 +30,12 @@ pub fn show(edit app: App) {
 fn contents(edit app: App) {
   // **No key in the list of blends deletes a lot,** or changes one.
   claim if (old app).dialog is some(:blends(_, _)) { identical(app.book.lots, (old app).book.lots) }
+
+  // **No key in the form for a blend's name is a command.** Until it saves, the form stays open.
+  claim if (old app).dialog is some(:save(_)) {
+    (app.dialog is some(:save(_)) and identical(app.book, (old app).book))
+      or is_trial_saved((old app).book, app.book)
+  }
 
   var dialog = copy (app.dialog else return)
   is_accepted = match edit dialog {

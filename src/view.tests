@@ -1,7 +1,7 @@
 // These type into the view with no terminal, and read the screen.
 import random
 import extra/tui
-import ./book { Book, LotId }
+import ./book { Book, LotId, SavedBlend }
 import ./book_json
 import ./model { Holds, all_mixes, cents_a_kilo, is_good, lowest_cost, saves_money, small_book }
 import ./samples
@@ -1641,4 +1641,30 @@ test "an empty trial is refused in the form" {
   expect desk.app.book.blends.size == 1 and desk.app.book.trial.is_empty()
   _ = desk.press("u")
   expect desk.app.book.value == book_json.decode(samples.week)
+}
+
+type NameKeys = List<u8> where it.size <= 12
+
+// The trial may be sound, too large, empty, in the middle of a number, or in a book with no lots.
+test "from any table, v and a name save the trial by that name, or else change nothing" (
+  earlier: Choices,
+  keys: NameKeys,
+) {
+  set_time_limit(120s)
+  var desk = Desk.with_three_blends()
+  for choice in earlier { desk.press_any(choice, left_out: "q") }
+  for _ in 0..2 { _ = desk.press(escape) }  // A dialog may be open over the sheet.
+  _ = desk.press(each("", "1.", "99", "c", "lddd\rdd"))
+
+  before = copy desk.app.book
+  name = keys.map(code => "{Char(' ' + code % 95)}").join("")
+  expect desk.press("v" + name).contains("Save the trial") and desk.app.book == before
+  _ = desk.press("\r")
+  after = desk.app.book
+  if desk.app.dialog == :save(name) {
+    expect after == before
+  } else {
+    expect after.blends == before.blends + [SavedBlend { name: name.trim(), mix: before.trial }]
+    expect after.lots == before.lots and after.held == before.held and after.trial.is_empty()
+  }
 }
