@@ -28,6 +28,8 @@
 12. Only a priced, tasted lot is held.
 13. A win never gives me more sacks than the lot had.
 14. One `u` takes back a share, its price and its sacks together.
+15. Nothing that I type into the form for a blend's name acts as a command, and `v` at the table always
+    opens that form.
 
 ## Other rules
 - Each lot has its own whole number of kilos a sack, and the form offers 60.

@@ -35,6 +35,7 @@ screen, your edit stays too, and is read the next time. There are two limits:
    The price falls as you use more of the lot, so the dialog lists several.
 6. At the auction, press `b` for the sale sheet, which is described below.
 7. Press `v` to save the blend, which sets its sacks aside. Next week, `l` and Enter start from it.
+   If the trial is empty or lacks sacks, the form says so, and stays open until Esc.
 
 In the sample, `s` saves $561.10, and `w` on Embu BP1 7708 gives $3.32 a kilo for all 20 sacks.
 

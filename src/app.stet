@@ -285,8 +285,6 @@ pub fn App.begin_saving(edit self) {
   // **The form always opens,** so that the name that she types next can't reach the table.
   claim @dialog is some(:save(_)) and identical(@book, old @book)
 
-  if @book.trial.is_empty() { return @warn(Refusal.empty_blend.message()) }
-  if @book.overdrawn_lot(@book.trial) is some(id) { return @warn(@book.shortage_of(id).message()) }
   @dialog = :save("")
 }
 

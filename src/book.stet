@@ -321,6 +321,12 @@ pub spec fn has_sacks_for(book: Book, mix: Mix) -> Bool {
 
 // ## Saved blends
 
+// Why the trial can't be saved under any name, if it can't.
+pub fn Book.trial_refusal(self) -> Refusal? {
+  if @trial.is_empty() { return Refusal.empty_blend }
+  @shortage_of(try @overdrawn_lot(@trial))
+}
+
 // Saves the trial under a name, which sets its sacks aside, and starts an empty trial.
 pub fn Book.save_trial(edit self, name: Str) {
   claim if succeeds {
@@ -341,8 +347,7 @@ pub fn Book.save_trial(edit self, name: Str) {
       and not name.is_blank()
       and not (old @blends).any(saved => unicode.name_key(saved.name) == unicode.name_key(name)))
 
-  if @trial.is_empty() { fail Refusal.empty_blend }
-  if @overdrawn_lot(@trial) is some(id) { fail @shortage_of(id) }
+  if @trial_refusal() is some(refusal) { fail refusal }
   if name.is_blank() { fail Refusal.no_name }
   if @blends.any(saved => is_same_name(saved.name, name)) { fail Refusal.name_taken(name) }
 

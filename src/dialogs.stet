@@ -41,7 +41,7 @@ fn contents(edit app: App) {
   is_accepted = match edit dialog {
     :lot(_, form) => form_with(app.notice, () => lot_fields(edit form))
     :target(form) => form_with(app.notice, () => target_fields(edit form))
-    :save(name) => form_with(app.notice, () => field("Name", edit name, "such as Week 2"))
+    :save(name) => form_with(save_notice(app), () => field("Name", edit name, "such as Week 2"))
     :blends(selected, deleted) => blend_lists.saved(app.book, deleted, edit selected)
     :swaps(found, selected) => blend_lists.suggested(app.book, found, edit selected)
     :worth(found, selected) => blend_lists.worth(app.book, found, edit selected)
@@ -58,6 +58,12 @@ fn contents(edit app: App) {
       and ui.is_pressed(:char('d')) {
     app.remove_blend(at)
   }
+}
+
+// A notice goes at the next key, but a fault in the trial shows for as long as the form is open.
+fn save_notice(app: App) -> Notice? {
+  refusal = app.book.trial_refusal() else return app.notice
+  Notice.warning(refusal.message())
 }
 
 fn form_with(notice: Notice?, fields: fn() -> Bool) -> Bool {

@@ -142,7 +142,8 @@ test "a saved blend's sacks are set aside until it's deleted" {
   expect listed.contains("15 × Kericho, 15 × Nandi")
 
   expect desk.press("\r").contains("8.0 20 5 !15")
-  expect desk.press("v").contains("Kericho has only 5 sacks free.") and desk.app.dialog is none
+  expect save_form(desk.press("v")).contains("Kericho has only 5 sacks free.")
+  _ = desk.press(escape)
   expect desk.press("d").contains("Saved blends use 15 sacks of Nandi.")
   expect desk.press("ld" + escape).contains("8.0 20 20 15")
   expect desk.press("l").contains("No blends have been saved yet.")
