@@ -1,0 +1,59 @@
+// These tests run the real main on a simulated machine. An estimate takes no time there, so keys
+// that would have waited for one are sent together, which is how the program then reads them.
+import server/scenarios { read_file, start_command, wait, write_file }
+import ./book { Book, LotId }
+import ./book_json
+import ./main
+import ./samples
+
+const up = "\x1b[A"
+const down = "\x1b[B"
+const escape = "\x1b"
+
+const meru = LotId(3)
+const embu = LotId(9)
+const kirinyaga = LotId(10)
+
+fn on_machine(story: fn()) { scenarios.run(main.main, autostart: false, story) }
+
+// Opens the book, types each burst of keys with a second after it, and returns what was saved.
+fn book_after(book: Book, bursts: [Str]) -> Book {
+  write_file("tea-book/book.json", book_json.encode(book))
+  program = start_command("", has_terminal: true)
+  wait(1s)
+  for keys in bursts {
+    program.type_text(keys)
+    wait(1s)
+  }
+
+  program.type_text("\x03")
+  expect program.wait_for_exit(10s) == 130
+  book_json.decode(read_file("tea-book/book.json") else panic("it was written above"))
+}
+
+fn sample() -> Book { book_json.decode(samples.week) }
+
+test "Esc cancels a win, though the next key comes with it" with scenarios {
+  (keys, won, price, unsold) = each(
+    (escape + up + "\r2.10\r", embu, "2.10", kirinyaga),
+    ("3" + escape + "\r2\r", kirinyaga, "2.00", embu),
+  )
+  on_machine(() => {
+    after = book_after(sample(), ["b" + down + "\r", keys])
+    expect after.lots[won].price?.text() == price and after.lots[unsold].price is none
+  })
+}
+
+test "Esc closes an estimate, so that a price typed after it is kept" with scenarios {
+  on_machine(() => {
+    after = book_after(sample(), [down.repeat(10) + "w", escape + "e\t3.10\r"])
+    expect after.lots[kirinyaga].price == 3.10 and after.trial == sample().trial
+  })
+}
+
+test "the key after Esc leaves the sheet acts at the table" with scenarios {
+  on_machine(() => {
+    after = book_after(sample(), [down.repeat(3) + "b", escape + "ld"])
+    expect after.blends.is_empty() and after.lots.get(meru) == sample().lots[meru]
+  })
+}
