@@ -1,5 +1,6 @@
 // These tests run the real main on a simulated machine. An estimate takes no time there, so keys
 // that would have waited for one are sent together, which is how the program then reads them.
+import random
 import server/scenarios { read_file, start_command, wait, write_file }
 import ./book { Book, LotId }
 import ./book_json
@@ -8,6 +9,7 @@ import ./samples
 
 const up = "\x1b[A"
 const down = "\x1b[B"
+const page_down = "\x1b[6~"
 const escape = "\x1b"
 
 const meru = LotId(3)
@@ -55,5 +57,30 @@ test "the key after Esc leaves the sheet acts at the table" with scenarios {
   on_machine(() => {
     after = book_after(sample(), [down.repeat(3) + "b", escape + "ld"])
     expect after.blends.is_empty() and after.lots.get(meru) == sample().lots[meru]
+  })
+}
+
+// Those that open, close or act in a dialog come several times, so that they often meet.
+const usual_keys = "\x1b \x1b \x1b \x1b \r \r \r \t \x7f {up} {down} {page_down} {page_down} 1 2 3 b b w s e l v d d h u"
+
+// The sheet is longer than the screen. With Plain held, its estimates find no blend.
+fn long_sale(holds_plain: Bool) -> Book {
+  var book = samples.small_sale()
+  for number in 1..=20 { _ = book.add_lot(samples.lot("Lot {number}", none, none)) }
+  if holds_plain { book.hold(LotId(0)) }
+  book
+}
+
+test "the same keys leave the same book, whether or not she waits" with scenarios {
+  set_time_limit(120s)
+  book = long_sale(holds_plain: each(false, true))
+  choices = usual_keys.split(' ').list()
+  on_machine(() => {
+    for seed in 0..40 {
+      var rng = random.new(u64(seed))
+      first = if seed % 2 == 0 { "b" } else { "w" }
+      keys = [first] + List.filled_by(20, _ => choices[rng.below(choices.size)])
+      expect book_after(book, [keys.join("")]) == book_after(book, keys)
+    }
   })
 }
