@@ -30,6 +30,9 @@
 14. One `u` takes back a share, its price and its sacks together.
 15. Nothing that I type into the form for a blend's name acts as a command, and `v` at the table always
     opens that form.
+16. The same keys leave the same book, whether or not I wait for an estimate.
+
+In rules 8 and 15, Alt with a key counts as Esc and then that key, where the two can't be told apart.
 
 ## Other rules
 - Each lot has its own whole number of kilos a sack, and the form offers 60.
@@ -76,8 +79,6 @@
   Its rows then have no values, and a lot that's won becomes ordinary stock.
 - The sheet values the selected lot, then those below it, and then those above. While it asks what was
   paid, it values only that lot.
-- A key that follows Esc during one lot's estimate can't be told from Alt with that key. So in the
-  sheet, Alt with any key acts as Esc alone, unless it's asking what was paid.
 - A lot that `u` brings back to the sheet is selected.
 - A `bid` that's marked with `?` is won like any other.
 - Deleting doesn't ask first, since it can be undone. After `d`, the list of blends stays open and names

@@ -52,6 +52,10 @@ A search for swaps stops after about a second, and an estimate after about three
 ample for 60 lots, unless a range has the same score at both ends. The screen says so if one was cut
 short, and the table then shows its `bid` or `part` price with a `?`.
 
+You can type on during a search, and the keys then act in order, just as if you had waited. **Don't use
+Alt.** Most terminals send Alt with a key as Esc and then that key, so it counts as those two, even in a
+form or the list of blends. Alt-D there closes the dialog, and then deletes the selected lot.
+
 ## Held lots
 Hold a lot that you have to use, and every blend that `s`, `w` or the sale sheet goes by takes all of
 its free sacks. Only `w` on that same lot ignores the hold. The table shows its price as `held 4.60`,

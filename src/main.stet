@@ -100,8 +100,10 @@ fn autosave(folder: Path, edit app: App) {
 // Takes over the terminal, runs the view until it ends, and then puts the terminal back. Also
 // returns the signal that stopped it, if one did.
 fn run_on_screen(folder: Path, edit app: App) -> (ui.Ending, unix.SignalKind?) {
+  // An Esc and another key that both wait for an estimate would otherwise be read as Alt.
+  options = ui.Options { uses_alt: false }
   terminal.full_screen(time_to_stop, screen => with ScreenIo = screen.io() {
-    ui.run(edit app, (edit draft, edit provider) => with ui.View = edit provider {
+    ui.run(edit app, options, (edit draft, edit provider) => with ui.View = edit provider {
       view.show(edit draft)
       autosave(folder, edit draft)
     })

@@ -76,13 +76,6 @@ fn fill_in(edit app: App) {
 }
 
 pub fn keys(edit app: App) {
-  // An Esc and another key that both wait for one estimate arrive as Alt with that key.
-  ui.intercept_keys(event => {
-    is_escape = app.dialog is none and event is :key(_, mods) and mods.has_alt
-    if is_escape { app.close_sheet() }
-    is_escape
-  })
-
   if ui.is_pressed(:enter) { app.begin_winning() }
   if ui.is_pressed(:char('d')) { app.remove_lost_lot() }
   if ui.is_pressed(:char('u')) { app.undo() }

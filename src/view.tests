@@ -27,7 +27,7 @@ fn Desk.new(size: (Int, Int) = (80, 24)) -> Desk { Desk.of(Book.new(), size) }
 
 // Types the keys, and returns the screen with each run of spaces made into one.
 fn Desk.press(edit self, keys: Str) -> Text {
-  @session.send_keys(keys)
+  @session.send_keys(keys, uses_alt: false)
   edit app = @app
   frame = @session.render((edit provider) => with ui.View = edit provider { show(edit app) })
   frame.text().lines().map(line => line.words().list().join(" ")).join("\n")
@@ -1110,10 +1110,11 @@ test "a row is marked if its search was cut short, and else is what the full sea
   expect ["Ash 3 no saving?", "Ash 3 bid 4.66?", "Cedar 12 part 3.99?"].all(row => marked.has(row))
 }
 
-test "an Esc that arrives with the next key closes the sheet, and that key does nothing" {
+test "an Esc that arrives with the next key closes the sheet, and that key acts at the table" {
   var desk = Desk.at_small_sale()
   _ = desk.press("b")
-  expect desk.press(escape + "d").contains("Blending to the Sample") and desk.app.is_saved()
+  shown = desk.press(escape + "d")
+  expect shown.contains("Blending to the Sample") and shown.contains("Removed Plain.")
 }
 
 test "d deletes a lost lot and selects the next or else the last, and u brings it back" {
