@@ -71,6 +71,15 @@ fn long_sale(holds_plain: Bool) -> Book {
   book
 }
 
+test "Page Down goes to the same lot on the sheet, whether or not it has filled in" with scenarios {
+  on_machine(() => {
+    book = long_sale(holds_plain: true)
+    after = book_after(book, ["b", page_down + "d"])
+    expect after.lots.size == book.lots.size - 1
+    expect book_after(book, ["b" + page_down + "d"]) == after
+  })
+}
+
 test "the same keys leave the same book, whether or not she waits" with scenarios {
   set_time_limit(120s)
   book = long_sale(holds_plain: each(false, true))
