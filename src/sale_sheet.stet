@@ -19,7 +19,7 @@ table Column | title: Str    | width: ui.Length | align: ui.Align {
 pub fn show(edit app: App) {
   sheet = copy (app.sheet else return)
   ui.panel("Sale sheet", height: :fill, padding: (1, 0), () => {
-    if remark(app) is some(message) { ui.text(message, style: styles.unknown) }
+    remark(app)
     if sheet.rows.is_empty() { return ui.text("No lots are at auction.") }
 
     headings = Column.all.map(column => {
@@ -42,15 +42,21 @@ pub fn show(edit app: App) {
 }
 
 // Why the rows have no values, or why some may have no blend.
-fn remark(app: App) -> Text? {
+fn remark(app: App) {
   if unready(app.book) is some(reason) {
-    return "Nothing can be valued, so press Esc for the table.\n{reason.message}"
+    message = "Nothing can be valued, so press Esc for the table.\n{reason.message}"
+    return ui.text(message, style: styles.unknown)
   }
+
+  if app.book.held.is_empty() { return }
 
   // The table's estimates may include those of lots in stock.
   has_no_blend =
     app.estimates.any((id, found) => found.worth is :no_blend and app.book.lot(id).price is none)
-  if has_no_blend { held_reminder(app.book) } else { none }
+  reminder = if has_no_blend { held_reminder(app.book) } else { none }
+
+  // It takes its row even while it's blank, so that no estimate changes how far Page Down goes.
+  ui.label(reminder else "", style: styles.unknown)
 }
 
 pub fn worth(app: App, id: LotId) -> Text {
