@@ -12,6 +12,7 @@ const down = "\x1b[B"
 const page_down = "\x1b[6~"
 const escape = "\x1b"
 
+const ash = LotId(2)
 const meru = LotId(3)
 const embu = LotId(9)
 const kirinyaga = LotId(10)
@@ -57,6 +58,32 @@ test "the key after Esc leaves the sheet acts at the table" with scenarios {
   on_machine(() => {
     after = book_after(sample(), [down.repeat(3) + "b", escape + "ld"])
     expect after.blends.is_empty() and after.lots.get(meru) == sample().lots[meru]
+  })
+}
+
+test "Esc cancels a win, whichever key comes with it" with scenarios {
+  set_time_limit(120s)
+  on_machine(() => {
+    for code in 0..95 {
+      key = "{Char(' ' + u8(code))}"
+      if key == "d" { continue }  // It would delete the lot.
+      after = book_after(samples.small_sale(), ["b\r3", escape + key + "\r2\r"])
+      expect after.lots[ash].price == 2.00
+    }
+  })
+}
+
+test "Esc closes the sheet, though a slip after it looks like the start of a code" with scenarios {
+  bursts: List<Text> = each(
+    [escape + "]ld"],
+    [escape + "[ld"],
+    [escape + "P1ld"],
+    [escape + "[", "ld"],
+    [escape + "O", "ld"],
+  )
+  on_machine(() => {
+    after = book_after(sample(), ["b"] + bursts.map(keys => keys[..]))
+    expect after.blends.is_empty() and after.lots == sample().lots
   })
 }
 
