@@ -33,6 +33,7 @@
 16. The same keys leave the same book, whether or not I wait for an estimate.
 
 In rules 8 and 15, Alt with a key counts as Esc and then that key, where the two can't be told apart.
+In rule 16, keys that spell a terminal's code for another key count as that key. README.md has both limits.
 
 ## Other rules
 - Each lot has its own whole number of kilos a sack, and the form offers 60.

@@ -54,7 +54,9 @@ short, and the table then shows its `bid` or `part` price with a `?`.
 
 You can type on during a search, and the keys then act in order, just as if you had waited. **Don't use
 Alt.** Most terminals send Alt with a key as Esc and then that key, so it counts as those two, even in a
-form or the list of blends. Alt-D there closes the dialog, and then deletes the selected lot.
+form or the list of blends. Alt-D there closes the dialog, and then deletes the selected lot. And if
+you don't wait after Esc, and type `[` or `O` and then a letter, a digit, `<` or `[`, that can be just what a
+terminal sends for one key, as Esc `[` `A` is for ↑. It then counts as that key, and not as an Esc.
 
 ## Held lots
 Hold a lot that you have to use, and every blend that `s`, `w` or the sale sheet goes by takes all of
@@ -183,5 +185,6 @@ Here a blend *saves money* if it's cheaper by the kilo than the best one that wa
 | app, sale, forms | What each command does |
 | view, lot_table, sale_sheet, trial_panel, dialogs, blend_lists, styles | The screen and its keys |
 | main, book_json, file_history | Loading and saving |
+| keyboard | Telling an Esc from the start of another key's code |
 
 NOTES.md has the open questions and the smaller rules.

@@ -1,7 +1,7 @@
 // These tests run the real main on a simulated machine. An estimate takes no time there, so keys
 // that would have waited for one are sent together, which is how the program then reads them.
 import random
-import server/scenarios { read_file, start_command, wait, write_file }
+import server/scenarios { HostProcess, read_file, start_command, wait, write_file }
 import ./book { Book, LotId }
 import ./book_json
 import ./main
@@ -19,19 +19,29 @@ const kirinyaga = LotId(10)
 
 fn on_machine(story: fn()) { scenarios.run(main.main, autostart: false, story) }
 
-// Opens the book, types each burst of keys with a second after it, and returns what was saved.
-fn book_after(book: Book, bursts: [Str]) -> Book {
+fn open(book: Book) -> HostProcess {
   write_file("tea-book/book.json", book_json.encode(book))
   program = start_command("", has_terminal: true)
   wait(1s)
+  program
+}
+
+// Returns the book that was saved.
+fn close(program: HostProcess) -> Book {
+  program.type_text("\x03")
+  expect program.wait_for_exit(10s) == 130
+  book_json.decode(read_file("tea-book/book.json") else panic("it was written at the start"))
+}
+
+// Types each burst of keys, with a second after it.
+fn book_after(book: Book, bursts: [Str]) -> Book {
+  program = open(book)
   for keys in bursts {
     program.type_text(keys)
     wait(1s)
   }
 
-  program.type_text("\x03")
-  expect program.wait_for_exit(10s) == 130
-  book_json.decode(read_file("tea-book/book.json") else panic("it was written above"))
+  close(program)
 }
 
 fn sample() -> Book { book_json.decode(samples.week) }
@@ -84,6 +94,31 @@ test "Esc closes the sheet, though a slip after it looks like the start of a cod
   on_machine(() => {
     after = book_after(sample(), ["b"] + bursts.map(keys => keys[..]))
     expect after.blends.is_empty() and after.lots == sample().lots
+  })
+}
+
+test "an arrow that arrives in pieces isn't an Esc, even while the sheet fills in" with scenarios {
+  (arrow, cut) = (each(down, "\x1bOB"), each(1, 2))
+  on_machine(() => {
+    for delay in 0..70 by 10 {
+      program = open(samples.small_sale())
+      program.type_text("b")
+      wait(Duration.from_ms(delay))
+      program.type_text(arrow[..cut])
+      wait(20ms)
+      program.type_text(arrow[cut..] + "d")
+      expect close(program).lots.map((_, lot) => copy lot.name)[..4]
+        == ["Plain", "Fine", "Ash", "Cedar"]
+    }
+  })
+}
+
+test "no other key's code, click or paste is taken for an Esc" with scenarios {
+  // The keypad's middle key has two codes, and F1 has a third on Linux's console.
+  code = each("[E", "Ou", "[[A", "OP", "[29~", "[1;3A", "[d", "[<0;1;1M", "[200~\x1b[201~")
+  on_machine(() => {
+    after = book_after(samples.small_sale(), ["b\r3", escape + code + "\r"])
+    expect after.lots[ash].price == 3.00
   })
 }
 
