@@ -18,8 +18,8 @@ END, ENTER = "\x1b[F", "\r"
 MOST_SECONDS = 20
 
 
-def run(folder, book, steps, most_seconds=60):
-    """Types each step's keys, waits for its text, and at the end returns the saved book."""
+def run(folder, book, steps, most_seconds=60, pause=0):
+    """Types each step's keys, waits for its text and then the pause, and returns the saved book."""
     os.mkdir(folder)
     with open(f"{folder}/book.json", "w") as file:
         json.dump(book, file)
@@ -41,6 +41,7 @@ def run(folder, book, steps, most_seconds=60):
             while expected.encode() not in output:
                 output += read_before(start + most_seconds, (keys, output[-3000:]))
             print(f"{folder}: {keys!r} took {time.monotonic() - start:.2f} s")
+            time.sleep(pause)
 
         os.write(keyboard, b"q")
         try:
