@@ -1556,6 +1556,27 @@ test "paying more than the bid for a share is accepted, with a warning" {
   expect desk.trial()[..3] == [6, 2, 2] and desk.held() == ["Ash"]
 }
 
+test "paying more for a share never gets it held" {
+  no_saving = "No blend with all of this share was found to save money."
+  var desk = Desk.at_small_sale()
+  _ = desk.settle("b")
+  for (sacks, paid, trial, cost, warning) in [
+    (1, "3.99", [5, 4, 1], "2.999", ""),
+    (1, "4.00", [5, 5, 0], "3.000", no_saving),
+    (1, "4.70", [5, 5, 0], "3.000", no_saving),
+    (1, "9.70", [5, 5, 0], "3.000", no_saving),
+    (2, "4.99", [6, 2, 2], "2.998", "but its bid was $4.66."),
+    (2, "5.00", [5, 5, 0], "3.000", no_saving),
+    (3, "4.70", [6, 1, 3], "3.010", "but its bid was $4.66."),
+  ] {
+    won = desk.press("\r{paid}\t{sacks}\r")
+    expect won.contains("${cost}/kg") and desk.trial()[..3] == trial
+    expect desk.app.book.held.has(ash) == (warning != no_saving)
+    expect won.contains(warning) and (desk.app.notice is some(:warning(_))) == (warning != "")
+    _ = desk.press("u")
+  }
+}
+
 test "a share of a bid lot that saved blends use up is ordinary stock" {
   var desk = Desk.at_small_sale()
   _ = desk.settle("c" + down + down + "1vOne\r" + up + "5" + up + "5b")
