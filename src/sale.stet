@@ -83,6 +83,10 @@ fn App.win(edit self, id: LotId, paid: Price, sacks: Sacks) {
     bids.is_safe_win(old @book, @book, found, paid) or bids.is_share_in_stock(old @book, @book, id)
   }
 
+  claim if succeeds and (old @estimates).get(id) is some(found) {
+    bids.is_safe_share(old @book, @book, id, found.value)
+  }
+
   // It's one change, so `undo` brings back the book as it was.
   claim if succeeds {
     @earlier_books.last() is some(earlier) and identical(earlier, old @book)

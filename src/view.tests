@@ -6,7 +6,7 @@ import ./book_json
 import ./model { Holds, all_mixes, cents_a_kilo, is_good, lowest_cost, saves_money, small_book }
 import ./samples
 import ./swaps
-import ./tea { Lot, Price, Sacks, Taste, Tenths, Usd }
+import ./tea { Lot, Price, Sacks, Taste, Tenths, Usd, highest_price }
 
 const up = "\x1b[A"
 const down = "\x1b[B"
@@ -1585,10 +1585,12 @@ test "a share of a bid lot that saved blends use up is ordinary stock" {
   expect desk.trial()[..3] == [5, 5, 0] and desk.held().is_empty()
 }
 
-test "a share at the bid is held just when a good blend with all of it saves money" {
+test "at any price, a share is held just when a good blend with all of it saves money" {
   set_time_limit(120s)
   holds = each(Holds.all)
-  var held = 0, in_stock = 0
+
+  // These count the wins, by whether she paid more than the bid.
+  var held = Map<Bool, Int>(), in_stock = Map<Bool, Int>()
   for seed in 0..1000 {
     var book = holds.book(seed)
     id = LotId(0)
@@ -1602,25 +1604,30 @@ test "a share at the bid is held just when a good blend with all of it saves mon
     for lost in 1..book.free(id) {
       var share = copy book
       share.replace_lot(id, Lot { ..book.lot(id), sacks: book.lot(id).sacks - lost })
-      _ = desk.press("\r{price}\t{share.lot(id).sacks}\r")
-      after = copy desk.app.book
-      expect after.lot(id) == Lot { ..share.lot(id), price }
-      if saves_money(share, id, price, share.free(id)) {
-        expect after.held.has(id) and after.held.has_all(book.held) and is_good(after, after.trial)
-        expect without is some(cost) and cents_a_kilo(after, after.trial) < cost
-        held += 1
-      } else {
-        expect after.held == book.held and after.trial == book.trial
-        expect desk.app.notice is some(:warning(_))
-        in_stock += 1
-      }
+      for paid in [price, price + 0.01, price + 0.50, highest_price] {
+        _ = desk.press("\r{paid}\t{share.lot(id).sacks}\r")
+        after = copy desk.app.book
+        expect after.lot(id) == Lot { ..share.lot(id), price: paid }
+        if saves_money(share, id, paid, share.free(id)) {
+          expect after.held.has(id)
+            and after.held.has_all(book.held)
+            and is_good(after, after.trial)
+          expect without is some(cost) and cents_a_kilo(after, after.trial) < cost
+          expect (desk.app.notice is some(:warning(_))) == (paid > price)
+          held.increment(paid > price)
+        } else {
+          expect after.held == book.held and after.trial == book.trial
+          expect desk.app.notice is some(:warning(_))
+          in_stock.increment(paid > price)
+        }
 
-      _ = desk.press("u")
-      expect desk.app.book.value == book
+        _ = desk.press("u")
+        expect desk.app.book.value == book
+      }
     }
   }
 
-  expect held > 20 and in_stock > 5
+  expect [false, true].all(is_over => held[is_over] > 20 and in_stock[is_over] > 5)
 }
 
 // ## The form for a blend's name

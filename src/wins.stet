@@ -11,6 +11,8 @@ pub fn win(edit book: Book, id: LotId, paid: Price, sacks: Sacks, found: Estimat
     is_safe_win(old book, book, own, paid) or is_share_in_stock(old book, book, id)
   }
 
+  claim if succeeds { is_safe_share(old book, book, id, found) }
+
   // Whatever she paid, a win never makes a trial that's off target or needs sacks that she lacks.
   claim if succeeds {
     identical(book.trial, (old book).trial)
@@ -91,16 +93,27 @@ pub spec fn is_share_in_stock(before: Book, after: Book, id: LotId) -> Bool {
     and (before.held.has(id) or not after.held.has(id))
 }
 
-// **A win at or under the bid pays.** The lot is held, and the trial is on target, uses every held
-// sack and is cheaper by the kilo than the best blend that was found without the lot.
+// **A share is held only if its blend saves money,** whatever she paid.
+pub spec fn is_safe_share(before: Book, after: Book, id: LotId, found: Estimate?) -> Bool {
+  existing(after.lots, id) == existing(before.lots, id)
+    or is_share_in_stock(before, after, id)
+    or (found?.worth is some(:up_to(without, _)) and is_held_at_a_saving(before, after, id, without))
+}
+
+// **A win at or under the bid pays.**
 pub spec fn is_safe_win(before: Book, after: Book, found: Estimate, paid: Price) -> Bool {
   :up_to(without, bids) = found.worth else return true
   bid = bids.first_where(each => takes_all(before, each.mix, found.lot)) else return true
-  paid > bid.price
-    or (after.held.has(found.lot)
-      and is_sound(after, after.trial)
-      and uses_held(after, after.trial, none)
-      and is_cheaper(portions_of(after.lots, after.trial), portions_of(before.lots, without)))
+  paid > bid.price or is_held_at_a_saving(before, after, found.lot, without)
+}
+
+// The lot is held, and the trial is on target, uses every held sack and is cheaper by the kilo than
+// the best blend that was found without the lot.
+spec fn is_held_at_a_saving(before: Book, after: Book, id: LotId, without: Mix) -> Bool {
+  after.held.has(id)
+    and is_sound(after, after.trial)
+    and uses_held(after, after.trial, none)
+    and is_cheaper(portions_of(after.lots, after.trial), portions_of(before.lots, without))
 }
 
 // The bid that's quoted for the whole lot, if one is.
