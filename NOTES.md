@@ -1,13 +1,7 @@
 # Notes
 
 ## Open questions
-1. What should a share of a `bid` lot do? No case has one. The bid's blend takes all of the lot's free
-   sacks, so it can't be made from a share, and the bid may not be a safe price for fewer. In the
-   ticket's book, Ash shows `bid 4.66`, and at 4.60 two sacks save money but one doesn't. So for now
-   the share is valued again, and is held with a blend of its own that meets rule 10. If there's none,
-   as for that one sack, only refusing the win could meet rule 10. The tea is bought by then, so I took
-   `bid` to be a price for all the free sacks, as rule 6 does. Such a share is recorded as ordinary
-   stock, with a warning, and the trial is left alone.
+None.
 
 ## Rules that must always hold
 1. My blends use whole sacks, and all my saved blends together never use more of a lot than exists.
@@ -23,7 +17,8 @@
 9. Every blend that's suggested to me, or that a lot's price rests on, uses all the free sacks of every
    held lot but the one being valued.
 10. After I win a lot at or under its `bid`, the trial is on target, uses every held sack, and is
-    cheaper by the kilo than the best blend found without that lot.
+    cheaper by the kilo than the best blend found without that lot. That's for a whole lot, or a share
+    that's held.
 11. The sale sheet never shows a price from before my last change.
 12. Only a priced, tasted lot is held.
 13. A win never gives me more sacks than the lot had.
@@ -31,6 +26,7 @@
 15. Nothing that I type into the form for a blend's name acts as a command, and `v` at the table always
     opens that form.
 16. The same keys leave the same book, whether or not I wait for an estimate.
+17. A share is held only if its blend saves money at the price that I paid.
 
 In rules 8 and 15, Alt with a key counts as Esc and then that key, where the two can't be told apart.
 In rule 16, keys that spell a terminal's code for another key count as that key. README.md has both limits.
@@ -68,8 +64,7 @@ In rule 16, keys that spell a terminal's code for another key count as that key.
   includes those in saved blends, and by rule 1 it's refused if it's fewer than those.
 - A share of a lot that showed no `bid` is ordinary stock, even if so few sacks would have had one. The
   trial is as it was, even if it now asks for more of the lot than is free.
-- A share of a `bid` lot that cost more than the bid is held with a warning, as a whole lot is, if the
-  share has a `bid` of its own. Otherwise it's ordinary stock, with a warning.
+- A share that's held, though it cost more than the bid, gets the same warning as a whole lot.
 - The `bid` or `part` price of a lot without a price stays in the table until her next change to the
   book. A `?` after it says that its search was cut short, which the dialog says in words.
 - A hold lasts until it's released, even when the lot has no sacks free. It then asks nothing of a

@@ -85,8 +85,8 @@ PF1 8134 falls from `part 2.73` to `part 2.52`.
 
 For a share, type a whole number from 1 to the lot's Sacks. That becomes its Sacks, and the rest are
 gone from the book. **A `bid` is a price for the whole lot, and a share can be worth less.** So a share
-of a `bid` lot is valued again, and is held with a blend of its own. It becomes ordinary stock, with a
-warning, if it has no such blend, or if you kept to the bid and that blend wouldn't save money.
+of a `bid` lot is valued again, and is held only if a blend with all of it saves money at the price that
+you paid. Otherwise it becomes ordinary stock, with a warning, and the trial is left alone.
 
 ## What's proved
 **The book**
@@ -131,9 +131,8 @@ Here a blend *saves money* if it's cheaper by the kilo than the best one that wa
 **The sale**
 - After you win a whole lot at or under its `bid`, the lot is held, and the trial is on target, is
   within the free sacks, uses every held sack and saves money.
-- After you win a share at or under the `bid`, either all of that is true, or the share is ordinary
-  stock and the trial is as it was. That it's held whenever a blend with all of it saves money is only
-  tested.
+- After you win a share, at any price, either all of that is true, or the share is ordinary stock and
+  the trial is as it was. That it's held whenever a blend with all of it saves money is only tested.
 - At any price, a win either leaves the trial alone, or holds the lot and makes a trial that's on
   target, is within the free sacks and uses every held sack.
 - A win never gives a lot more sacks than it had, whatever is typed.

@@ -1551,8 +1551,8 @@ test "a share that saves nothing, though she kept to the bid, is ordinary stock 
 
 test "paying more than the bid for a share is accepted, with a warning" {
   var desk = Desk.at_small_sale()
-  won = desk.press("b\r5.00\t2\r")
-  expect won.contains("Won 2 of 3 sacks of Ash at $5.00, but its bid was $4.66. It's held,")
+  won = desk.press("b\r4.99\t2\r")
+  expect won.contains("Won 2 of 3 sacks of Ash at $4.99, but its bid was $4.66. It's held,")
   expect desk.trial()[..3] == [6, 2, 2] and desk.held() == ["Ash"]
 }
 

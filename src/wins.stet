@@ -3,7 +3,7 @@ part of bids
 
 // The lot gets the price that she paid and the sacks that she won. If it had a bid for all of its
 // sacks, that bid's price is returned, the lot is held and a blend with it becomes the trial. But a
-// share that has no such blend is left as ordinary stock.
+// share is left as ordinary stock unless it has a blend of its own that saves money.
 pub fn win(edit book: Book, id: LotId, paid: Price, sacks: Sacks, found: Estimate?) -> Price? {
   proved require book.lots.has(id) and sacks <= book.lots[id].sacks
   proved require if found is some(own) { own.lot == id and holds_for(book, own) }
@@ -36,7 +36,7 @@ pub fn win(edit book: Book, id: LotId, paid: Price, sacks: Sacks, found: Estimat
   taken = try bid
   if is_share {
     :up_to(without, _) = (try found).worth else panic("only such an estimate has a bid")
-    hold_share(edit book, id, paid, taken.price, without)
+    hold_share(edit book, id, paid, without)
     prove identical(portions_of(book.lots, without), portions_of(before.lots, without))
     return taken.price
   }
@@ -56,8 +56,8 @@ pub fn win(edit book: Book, id: LotId, paid: Price, sacks: Sacks, found: Estimat
 }
 
 // The bid's blend needs sacks that went to another buyer, so the share is valued again. Fewer sacks
-// can be worth less, so a blend is passed over if she kept to the bid and it wouldn't save money.
-fn hold_share(edit book: Book, id: LotId, paid: Price, bid: Price, without: Mix) {
+// can be worth less, so a blend is passed over if it wouldn't save money at what she paid.
+fn hold_share(edit book: Book, id: LotId, paid: Price, without: Mix) {
   proved require book.lots.get(id)?.price == paid and has_lots_of(book, without)
   claim identical(book.lots, (old book).lots)
     and identical(book.blends, (old book).blends)
@@ -70,20 +70,17 @@ fn hold_share(edit book: Book, id: LotId, paid: Price, bid: Price, without: Mix)
     or (book.held.has(id)
       and is_sound(book, book.trial)
       and uses_held(book, book.trial, none)
-      and (paid > bid
-        or is_cheaper(portions_of(book.lots, book.trial), portions_of(book.lots, without))))
+      and is_cheaper(portions_of(book.lots, book.trial), portions_of(book.lots, without)))
 
   if book.free(id) == 0 { return }  // Saved blends use all of the share.
   found = estimate(book, id) catch _ { panic("the whole lot was just valued") }
   own = whole_bid(book, found) else return
-  if paid <= bid and not is_saving(book, id, paid, own.mix, without) { return }
+  if not is_saving(book, id, paid, own.mix, without) { return }
   spec before = book
   book.hold(id)
   book.set_trial(own.mix)
   proof price_keeps_blend(before, book, id, paid, own.mix)
-  proof if paid <= bid {
-    buying_keeps_saving(before, book, id, paid, Bid { mix: own.mix, price: paid }, without)
-  }
+  proof buying_keeps_saving(before, book, id, paid, Bid { mix: own.mix, price: paid }, without)
 }
 
 // She won only some of the sacks, and the trial and the holds gained nothing.
@@ -97,7 +94,8 @@ pub spec fn is_share_in_stock(before: Book, after: Book, id: LotId) -> Bool {
 pub spec fn is_safe_share(before: Book, after: Book, id: LotId, found: Estimate?) -> Bool {
   existing(after.lots, id) == existing(before.lots, id)
     or is_share_in_stock(before, after, id)
-    or (found?.worth is some(:up_to(without, _)) and is_held_at_a_saving(before, after, id, without))
+    or (found?.worth is some(:up_to(without, _))
+      and is_held_at_a_saving(before, after, id, without))
 }
 
 // **A win at or under the bid pays.**
