@@ -1630,6 +1630,41 @@ test "at any price, a share is held just when a good blend with all of it saves 
   expect [false, true].all(is_over => held[is_over] > 20 and in_stock[is_over] > 5)
 }
 
+// ## A price for part of a lot
+
+test "the sheet and its question say how many sacks a part price is for" {
+  var desk = Desk.at_small_sale()
+  rows = sheet_rows(desk.settle("b"))
+  expect rows[0] == "Ash 3 bid 4.66" and rows[2] == "Cedar 12 part 4.99 for 2"
+  expect desk.press(down + down + "\r").contains("│ Cedar part 4.99 for 2 │")
+}
+
+test "the table keeps the short form of a part price" {
+  var desk = Desk.at_sample()
+  expect sheet_rows(desk.settle("b"))[1] == "Kirinyaga PF1 8134 40 part 2.73 for 3"
+  expect sheet_rows(desk.settle("\r3.10\r")) == ["Kirinyaga PF1 8134 40 part 2.52 for 3"]
+  expect desk.press(escape).contains("Kirinyaga PF1 8134 part 2.52 70")
+}
+
+test "winning more sacks than a part price was for is accepted, with a warning" {
+  var desk = Desk.at_cedar()
+  for (keys, sacks, won) in [
+    ("4.99", 12, "Won Cedar at $4.99"),
+    ("3.50\t3", 3, "Won 3 of 12 sacks of Cedar at $3.50"),
+  ] {
+    warning =
+      "{won}, but its part price was for only 2 sacks.\nIt's ordinary stock, and isn't held."
+    expect desk.press("\r{keys}\r").contains(warning) and desk.app.notice == :warning(warning)
+    expect desk.app.book.lots[cedar].sacks == sacks and desk.held().is_empty()
+    expect desk.trial() == [5, 5, 0, 0, 0, 0, 0]
+    _ = desk.press("u")
+  }
+
+  _ = desk.press("\r3.50\t2\r")
+  expect desk.app.notice
+    == :done("Won 2 of 12 sacks of Cedar at $3.50. It's ordinary stock, and isn't held.")
+}
+
 // ## The form for a blend's name
 
 fn Desk.at_sample() -> Desk { Desk.of(book_json.decode(samples.week)) }
