@@ -1665,6 +1665,40 @@ test "winning more sacks than a part price was for is accepted, with a warning" 
     == :done("Won 2 of 12 sacks of Cedar at $3.50. It's ordinary stock, and isn't held.")
 }
 
+test "a part price is for as many sacks as w says, and a win warns just when more are free" {
+  set_time_limit(120s)
+  holds = each(Holds.all)
+  var parts = 0, partly_saved = 0
+  for seed in 0..500 {
+    var book = holds.book(seed)
+    id = LotId(0)
+    if book.free(id) == 0 { continue }
+
+    book.replace_lot(id, Lot { ..book.lot(id), price: none })
+    var desk = Desk.of(book, (120, 24))
+    _ = desk.settle("b")
+    price = price_after(desk.highlighted(), "part") else continue
+    number = desk.highlighted().cut_text(" for ").1?.to_int() else panic("it has no number")
+    expect saves_money(book, id, price, number)
+    expect Desk.of(book).press("w").contains("${price}/kg, but only for {number} of its")
+
+    saved = book.lot(id).sacks - book.free(id)
+    for free in 1..=book.free(id) {
+      won = desk.press("\r{[0, price, highest_price][(seed + free) % 3]}\t{saved + free}\r")
+      expect (desk.app.notice is some(:warning(_))) == (free > number)
+      expect won.contains("was for only {number} sack") == (free > number)
+      expect won.contains("It's ordinary stock") and desk.app.book.free(id) == free
+      expect desk.app.book.held == book.held and desk.app.book.trial == book.trial
+      _ = desk.press("u")
+    }
+
+    parts += 1
+    if saved > 0 { partly_saved += 1 }
+  }
+
+  expect parts > 10 and partly_saved > 0
+}
+
 // ## The form for a blend's name
 
 fn Desk.at_sample() -> Desk { Desk.of(book_json.decode(samples.week)) }
