@@ -69,19 +69,20 @@ that costs more. You can still save it, with a warning.
 
 ## The sale sheet
 `b` lists the lots that have no price and some free sacks. Each row shows `…` until it fills in with
-what `w` would find: `bid 3.32`, `part 2.73`, `needed`, `no saving`, `no blend` or `untasted`, with a
-`?` if the search was cut short. A key waits for one lot's estimate at most, though a win then has to
-value its own lot if that's still to be done, and a share of a `bid` lot is valued once more.
+what `w` would find: `bid 3.32`, `part 2.73 for 3`, `needed`, `no saving`, `no blend` or `untasted`,
+with a `?` if the search was cut short. The number after `for` is the sacks that the price is for.
+A key waits for one lot's estimate at most, though a win then has to value its own lot if that's still
+to be done, and a share of a `bid` lot is valued once more.
 
 | Key | |
 |-|-|
-| Enter | You won the lot, and type what you paid. Tab goes to Sacks, if you won only a share. A `bid` lot is held, and its blend becomes the trial, with a warning if you paid more than the bid. Any other lot becomes ordinary stock |
+| Enter | You won the lot, and type what you paid. Tab goes to Sacks, if you won only a share. A `bid` lot is held, and its blend becomes the trial, with a warning if you paid more than the bid. Any other lot becomes ordinary stock, with a warning if it then has more sacks free than its `part` price was for |
 | `d` | You lost the lot, so it's deleted, unless it's in the trial or a saved blend |
 | `u` | undo |
 | Esc | back to the table, which shows the prices that were found |
 
 After each change the rows are valued afresh. In the sample, win Embu BP1 7708 at 3.10, and Kirinyaga
-PF1 8134 falls from `part 2.73` to `part 2.52`.
+PF1 8134 falls from `part 2.73 for 3` to `part 2.52 for 3`.
 
 For a share, type a whole number from 1 to the lot's Sacks. That becomes its Sacks, and the rest are
 gone from the book. **A `bid` is a price for the whole lot, and a share can be worth less.** So a share

@@ -105,14 +105,15 @@ pub fn estimate(book: Book, id: LotId, max_work: Int = usual_work) -> Estimate {
   }
 }
 
-// The bid that she's told to go by, and its place in the list. `is_whole` says that its blend uses
-// all of the lot's free sacks.
-pub data Quote { at: Size, price: Price, is_whole: Bool }
+// The bid that she's told to go by, and its place in the list. Its blend uses `sacks` of the lot,
+// and `is_whole` says that those are all of the free ones.
+pub data Quote { at: Size, price: Price, sacks: Sacks, is_whole: Bool }
 
 // She has to buy the lot whole, so a higher price for part of it is quoted only as a last resort.
 pub fn quote(book: Book, id: LotId, bids: [Bid]) -> Quote {
   proved require book.lots.has(id) and bids.size > 0
   claim result.at < bids.size and result.price == bids[result.at].price
+  claim result.sacks == (bids[result.at].mix.get(id) else 0)
   claim result.is_whole == any bid in bids { takes_all(book, bid.mix, id) }
   claim if result.is_whole { takes_all(book, bids[result.at].mix, id) } else { result.at == 0 }
   claim every bid in bids[..result.at] { not takes_all(book, bid.mix, id) }
@@ -120,7 +121,21 @@ pub fn quote(book: Book, id: LotId, bids: [Bid]) -> Quote {
   free = book.free(id)
   whole = bids.find_where(bid => sacks_in(bid.mix, id) == free)
   at = whole else 0
-  Quote { at, price: bids[at].price, is_whole: whole is not none }
+  Quote {
+    at,
+    price: bids[at].price,
+    sacks: sacks_in(bids[at].mix, id),
+    is_whole: whole is not none,
+  }
+}
+
+// How many sacks the price is for, if it's quoted for only a part of the lot.
+pub fn part_sacks(book: Book, found: Estimate) -> Sacks? {
+  proved require holds_for(book, found)
+
+  :up_to(_, bids) = found.worth else return none
+  quoted = quote(book, found.lot, bids)
+  if quoted.is_whole { none } else { quoted.sacks }
 }
 
 // **She never overpays.** At a price that's quoted for a whole lot, a blend that leaves none of it

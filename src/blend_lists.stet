@@ -154,7 +154,7 @@ fn terms(book: Book, id: LotId, offers: [Bid]) -> Text {
   quoted = quote(book, id, offers)
   free = book.free(id).with_noun("sack", "sacks")
   if quoted.is_whole { return "${quoted.price}/kg for all {free}" }
-  "${quoted.price}/kg, but only for {sacks_in(offers[quoted.at].mix, id)} of its {free}"
+  "${quoted.price}/kg, but only for {quoted.sacks} of its {free}"
 }
 
 fn bid_list(book: Book, id: LotId, without: Mix, offers: [Bid], edit selected: Size) {

@@ -103,9 +103,14 @@ fn App.win(edit self, id: LotId, paid: Price, sacks: Sacks) {
   share = if sacks < lot.sacks { "{sacks} of {lot.sacks} sacks of " } else { "" }
   won = "Won {share}{lot.name} at ${paid}"
   found = @estimates.get(id).map(own => copy own.value)
+  part = if found is some(own) { bids.part_sacks(@book, own) } else { none }
   var bid: Price? = none
   @change(book => bid = bids.win(edit book, id, paid, sacks, found))
   match bid {
+    none if part is some(priced) and @book.free(id) > priced => @warn(
+      "{won}, but its part price was for only {priced.with_noun("sack", "sacks")}.\n"
+        + "It's ordinary stock, and isn't held."
+    )
     none => @tell("{won}. It's ordinary stock, and isn't held.")
     some(price) if not @book.held.has(id) => @warn(
       "{won}, but its bid of ${price} was for the whole lot.\n"

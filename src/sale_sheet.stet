@@ -2,6 +2,7 @@
 import extra/term_ui as ui
 import extra/tui { Run }
 import ./app { App }
+import ./bids { part_sacks }
 import ./book { LotId }
 import ./lot_table { name_label, worth_text }
 import ./styles
@@ -13,7 +14,7 @@ const pause_for_keys = 60ms
 table Column | title: Str    | width: ui.Length | align: ui.Align {
   lot        | "Lot"         | :fill            | :left
   free       | "Free"        | :fixed(4)        | :right
-  worth      | "Worth, $/kg" | :fixed(13)       | :right
+  worth      | "Worth, $/kg" | :fixed(22)       | :right
 }
 
 pub fn show(edit app: App) {
@@ -62,7 +63,11 @@ fn remark(app: App) {
 pub fn worth(app: App, id: LotId) -> Text {
   proved require app.book.lots.has(id)
 
-  if app.estimates.get(id) is some(found) { return worth_text(app.book, found) }
+  if app.estimates.get(id) is some(found) {
+    text = worth_text(app.book, found)
+    return if part_sacks(app.book, found) is some(sacks) { "{text} for {sacks}" } else { text }
+  }
+
   if app.awaits_value(id) { return "…" }
   if app.book.lot(id).taste is none { "untasted" } else { "" }
 }

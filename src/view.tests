@@ -1009,7 +1009,11 @@ fn Desk.highlighted(edit self) -> Text {
 }
 
 const first_sheet: List<Text> = [
-  "Ash 3 bid 4.66", "Birch 3 bid 4.66", "Cedar 12 part 4.99", "Dust 2 no saving", "Elm 4 untasted",
+  "Ash 3 bid 4.66",
+  "Birch 3 bid 4.66",
+  "Cedar 12 part 4.99 for 2",
+  "Dust 2 no saving",
+  "Elm 4 untasted",
 ]
 
 test "the sheet lists the lots at auction, and the table then shows their prices" {
@@ -1075,7 +1079,7 @@ test "the sheet values lots beside those that are held, before and after a save"
   _ = desk.press(down + "hs")
   _ = desk.press(escape)
   shown = desk.settle("b")
-  expect sheet_rows(shown)[0] == "Ash 3 part 1.99" and not shown.contains("are held")
+  expect sheet_rows(shown)[0] == "Ash 3 part 1.99 for 1" and not shown.contains("are held")
 
   _ = desk.press(escape)
   expect desk.press("vOne\r").contains("Fine held 4.00 60 7.0 7.0 7.0 8 3")
@@ -1103,11 +1107,13 @@ test "a row is marked if its search was cut short, and else is what the full sea
     _ = desk.press("b")
     for _ in 0..4 { desk.app.value_next_lot(max_work) }
     for at, row in sheet_rows(desk.press("")) {
-      if row.ends_with("?") { marked.add(row) } else { expect row == first_sheet[at] }
+      if row.contains("?") { marked.add(row) } else { expect row == first_sheet[at] }
     }
   }
 
-  expect ["Ash 3 no saving?", "Ash 3 bid 4.66?", "Cedar 12 part 3.99?"].all(row => marked.has(row))
+  expect ["Ash 3 no saving?", "Ash 3 bid 4.66?", "Cedar 12 part 3.99? for 5"].all(
+    row => marked.has(row)
+  )
 }
 
 test "an Esc that arrives with the next key closes the sheet, and that key acts at the table" {
@@ -1145,7 +1151,7 @@ test "d on the sheet is refused for a lot that's in the trial or a saved blend" 
 test "the sheet stays open when u takes away its trial or one of its lots" {
   var desk = Desk.with_two_lots()
   _ = desk.press(set_target + "aEmbu\t\t40\t\t6\t6\t6\r" + up + up + "20")
-  expect sheet_rows(desk.settle("b")) == ["Embu 40 part 2.49"]
+  expect sheet_rows(desk.settle("b")) == ["Embu 40 part 2.49 for 10"]
 
   no_trial = desk.settle("u")
   expect sheet_rows(no_trial) == ["Embu 40"] and no_trial.contains("Type a trial first.")
@@ -1237,7 +1243,7 @@ test "a lot that's won at its bid is held, its blend is the trial, and the rest 
   expect won.contains("$2.980/kg") and desk.trial() == [6, 1, 3, 0, 0, 0, 0]
   expect sheet_rows(won) == ["Birch 3 …", "Cedar 12 …", "Dust 2 …", "Elm 4 untasted"]
   filled = desk.settle("")
-  expect sheet_rows(filled)[1] == "Cedar 12 part 3.99" and filled.contains("Won Ash")
+  expect sheet_rows(filled)[1] == "Cedar 12 part 3.99 for 1" and filled.contains("Won Ash")
   expect desk.highlighted() == "Birch 3 bid 2.66"
 
   again = desk.settle("\r2.50\r")
@@ -1259,7 +1265,7 @@ test "a lot that's won shows as held in the table, and can be valued and release
   var reopened = Desk.of(book_json.decode(book_json.encode(desk.app.book)))
   expect reopened.press("").contains("Ash held 4.60 60")
   expect sheet_rows(reopened.settle(down + down + "hb"))[..2]
-    == ["Birch 3 bid 4.39", "Cedar 12 part 4.59"]
+    == ["Birch 3 bid 4.39", "Cedar 12 part 4.59 for 1"]
 }
 
 test "what she paid has to be a price, and Esc goes back to the sheet" {
@@ -1287,7 +1293,8 @@ test "paying more than the bid is accepted, with a warning" {
 test "after a lot is won as stock, the rest are deleted in turn, and the empty sheet stays open" {
   var desk = Desk.at_small_sale()
   won = desk.settle("b" + down + down + "\r4.00\r")
-  expect won.contains("Won Cedar at $4.00. It's ordinary stock, and isn't held.")
+  expect won.contains("Won Cedar at $4.00, but")
+    and won.contains("It's ordinary stock, and isn't held.")
   expect sheet_rows(won)[..2] == ["Ash 3 bid 3.99", "Birch 3 bid 3.99"]
   expect desk.highlighted().starts_with("Dust")
 
@@ -1299,7 +1306,7 @@ test "after a lot is won as stock, the rest are deleted in turn, and the empty s
 
 test "any lot without a bid becomes ordinary stock, and the trial is as it was" {
   (keys, at, worth) = each(
-    ("", 2, "Cedar 12 part 4.99"),
+    ("", 2, "Cedar 12 part 4.99 for 2"),
     ("", 3, "Dust 2 no saving"),
     ("", 4, "Elm 4 untasted"),
     ("h", 0, "Ash 3 no blend"),
@@ -1327,12 +1334,12 @@ test "the lot that she's asked about is valued while she types, and no other" {
 test "Embu is won in the sample" {
   var desk = Desk.of(book_json.decode(samples.week))
   expect sheet_rows(desk.settle("b"))
-    == ["Embu BP1 7708 20 bid 3.32", "Kirinyaga PF1 8134 40 part 2.73"]
+    == ["Embu BP1 7708 20 bid 3.32", "Kirinyaga PF1 8134 40 part 2.73 for 3"]
 
   won = desk.settle("\r3.10\r")
   expect won.contains("$6,971.02 · $2.546/kg")
     and desk.trial() == [0, 0, 9, 0, 0, 5, 0, 6, 0, 20, 0]
-  expect sheet_rows(won) == ["Kirinyaga PF1 8134 40 part 2.52"]
+  expect sheet_rows(won) == ["Kirinyaga PF1 8134 40 part 2.52 for 3"]
 }
 
 test "on a long sheet, she can move, win and leave while rows are still to be valued" {
@@ -1427,7 +1434,7 @@ const elm = LotId(6)
 fn Desk.at_cedar() -> Desk {
   var desk = Desk.at_small_sale()
   _ = desk.settle("b" + down + down)
-  expect desk.highlighted() == "Cedar 12 part 4.99"
+  expect desk.highlighted() == "Cedar 12 part 4.99 for 2"
   desk
 }
 
@@ -1450,8 +1457,8 @@ test "one u takes back a share's price and sacks, and a blank then wins the whol
   expect sheet_rows(desk.settle("u")) == first_sheet and desk.app.book.value == samples.small_sale()
 
   won = desk.settle("\r3.50\r")
-  expect won.contains("Won Cedar at $3.50.") and desk.app.book.lots[cedar].sacks == 12
-  expect sheet_rows(won)[0] == "Ash 3 bid 3.49" and sheet_rows(won)[2] == "Dust 2 part 0.49"
+  expect won.contains("Won Cedar at $3.50, but") and desk.app.book.lots[cedar].sacks == 12
+  expect sheet_rows(won)[0] == "Ash 3 bid 3.49" and sheet_rows(won)[2] == "Dust 2 part 0.49 for 1"
 }
 
 test "all of the sacks, typed or left blank, win the whole lot from either field" {
@@ -1480,7 +1487,7 @@ test "a share has to be from 1 to the lot's sacks and have a price, and Esc forg
   refused = desk.press("{price}\t{sacks}\r")
   expect refused.contains(message) and refused.contains("What did you pay?")
   expect sheet_rows(desk.press(escape)) == first_sheet and desk.app.is_saved()
-  expect desk.press("\r") == empty and desk.press("3.50\r").contains("Won Cedar at $3.50.")
+  expect desk.press("\r") == empty and desk.press("3.50\r").contains("Won Cedar at $3.50, but")
 }
 
 test "the price comes first again after a share, however fast she types" {
@@ -1637,6 +1644,22 @@ test "the sheet and its question say how many sacks a part price is for" {
   rows = sheet_rows(desk.settle("b"))
   expect rows[0] == "Ash 3 bid 4.66" and rows[2] == "Cedar 12 part 4.99 for 2"
   expect desk.press(down + down + "\r").contains("│ Cedar part 4.99 for 2 │")
+}
+
+test "the widest part price fits on the sheet, with the mark of a search that was cut short" {
+  var book = Book.new(), rows = Set<Text>()
+  book.target = samples.target(5.0, 7.0)
+  book.set_trial_sacks(book.add_lot(samples.lot("Fine", 9999, 5.0, sacks: 9999)), 9999)
+  _ = book.add_lot(samples.lot("Weak", 1, 4.9, sacks: 9999))
+  _ = book.add_lot(samples.lot("New", none, 9.0, sacks: 9999))
+  for max_work in 0..3000 by 100 {
+    var desk = Desk.of(book)
+    _ = desk.press("b")
+    desk.app.value_next_lot(max_work)
+    rows.extend(sheet_rows(desk.press("")))
+  }
+
+  expect rows.has("New 9999 part 9999.99? for 5000")
 }
 
 test "the table keeps the short form of a part price" {
