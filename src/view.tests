@@ -840,6 +840,20 @@ test "a name is whole if it fits, and else keeps its ends" (
   }
 }
 
+test "saved blends are told apart by the ends of their names" {
+  var desk = Desk.at_sample()
+  _ = desk.press("c" + "e\t\t{erase_field}900\r{down}".repeat(2))
+  for week in 11..=13 {
+    _ = desk.press(up + up + "100" + down + "100" + down + "vHouse blend 2027 week {week}\r")
+  }
+
+  listed = desk.press("l")
+  expect listed.contains("│ Week 1 40 sacks")
+  for week in 11..=13 {
+    expect listed.contains("│ House blend…27 week {week} 200 sacks")
+  }
+}
+
 // ## A save that has failed
 
 // It has eight swaps, and the first has a long recipe.
