@@ -829,7 +829,10 @@ test "a name is whole if it fits, and else keeps its ends" (
   others = List.filled_by(if is_long { 30 } else { 0 }, number => "Lot {number}")
   room = 19 + Int(wider % 24)
   row = table_of([name[..]] + others.map(other => other[..]), 80 + wider % 24).lines()[2]
-  shown = row.words().list()[1]
+  expect_cut(row.words().list()[1], name, ending, room)
+}
+
+fn expect_cut(shown: Str, name: Str, ending: Str, room: Int) {
   if tui.display_width(name) <= room {
     expect shown == name
   } else {
@@ -850,8 +853,31 @@ test "saved blends are told apart by the ends of their names" {
   listed = desk.press("l")
   expect listed.contains("│ Week 1 40 sacks")
   for week in 11..=13 {
-    expect listed.contains("│ House blend…27 week {week} 200 sacks")
+    expect listed.contains("│ House blen…27 week {week} 200 sacks")
   }
+}
+
+// The figures beside a name decide its room, which differs from row to row, down to 5 columns.
+test "in the list of blends too, a name is whole if it fits, and else keeps its ends" (
+  choices: Letters,
+  is_long: Bool,
+) {
+  set_time_limit(120s)
+  parts = List.filled(each(0, 20), letters[0]) + choices.map(choice => letters[choice % 5])
+  var book = Book.new()
+  lot = book.add_lot(samples.lot("Tea", each(2.00, 9999.99), 6.0, sacks: 9999, sack_kilos: 999))
+  weeks = List.filled_by(if is_long { 9 } else { 0 }, number => ("Week {number}", 1))
+  for (name, sacks) in weeks + [(parts.join(""), each(1, 200, 9000))] {
+    book.set_trial_sacks(lot, sacks)
+    book.save_trial(name)
+  }
+
+  var desk = Desk.of(book)
+  _ = desk.press("l")
+  (shown, figures) = desk.highlighted().cut(' ')
+  expect figures == trial_panel.summary(book.portions(book.blends[weeks.size].mix))
+  room = 67 - tui.display_width(figures else "")
+  expect_cut(shown, parts.join(""), parts.last_items(10).join(""), room)
 }
 
 // ## A save that has failed
