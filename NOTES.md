@@ -51,8 +51,8 @@ In rule 16, keys that spell a terminal's code for another key count as that key.
 - A book holds up to 900,000 lots, since a blend of many more could cost too much to add up exactly.
 - A tasting has all three scores or none.
 - Names of lots are unique, and so are names of blends, whatever their case.
-- A name that doesn't fit in the table is cut in the middle, with `…`, and its last 10 characters show.
-  If even those are too wide for the column, it shows as much of its end as fits.
+- A name that doesn't fit in the table, the sale sheet or the list of blends is cut in the middle, with
+  `…`, and its last 10 characters show. If even those are too wide, it shows as much of its end as fits.
 - A lot's Sacks include those in saved blends. It can't be cut below those, or deleted while any are
   saved. Lots with no sacks free are dimmed and go last.
 - A lot without a price is never in a swap, or in the blends that value another lot. She can still put

@@ -170,7 +170,7 @@ Here a blend *saves money* if it's cheaper by the kilo than the best one that wa
 - The sale sheet: which lots it lists, the order in which they're valued, the pause for keys between
   estimates, the selection, `d` and `u`, and that the table gets no keys meanwhile.
 - The numbers of held sacks that the screen gives.
-- That a long name in the table keeps its last 10 characters.
+- That a long name in the table or the list of blends keeps its last 10 characters.
 - The forms, typing the trial, and undo, for each kind of change and back to its limit.
 - That the file holds the book, and reads back the same.
 - Saving, including a full disk, a power cut, Ctrl-C, SIGTERM and a second window.

@@ -1,8 +1,10 @@
 // The dialogs that list blends, with the selected one in full below. Each returns true at Enter.
 import extra/term_ui as ui
+import extra/tui { Run }
 import ./bids { Bid, Estimate, holds_for, portions_at, quote }
 import ./blend { Portion }
 import ./book { Book, LotId, Mix, has_lots_of, sacks_in }
+import ./lot_table { name_label }
 import ./styles
 import ./supplies { held_reminder }
 import ./swaps { Suggestions }
@@ -42,7 +44,7 @@ pub fn saved(book: Book, deleted: Text?, edit selected: Size) -> Bool {
   selected = ui.list("blends", book.blends.size, selected, height: list_height, at => {
     listed = book.blends[at]
     ui.row(gap: 2, () => {
-      ui.label(listed.name, width: :fill)
+      name_label(Run { text: listed.name })
       ui.label(trial_panel.summary(book.portions(listed.mix)))
     })
   })
