@@ -102,6 +102,9 @@ you paid. Otherwise it becomes ordinary stock, with a warning, and the trial is 
   blanks the price or the scores, and leaves the other holds alone.
 - The list of blends leaves the lots alone, whatever key it's given, and deleting a blend leaves it
   open. That the table gets no keys meanwhile is only tested.
+- The command to save a blend always opens its form. Whatever key the form's field is given, either
+  the book is as it was and the form stays open, or the trial is saved and nothing else changes. That
+  `v` gives that command, and that only Esc leaves the form otherwise, is only tested.
 
 **The figures**
 - A blend's cost and its weight-averaged scores are added up exactly, and can't overflow.
@@ -140,8 +143,8 @@ Here a blend *saves money* if it's cheaper by the kilo than the best one that wa
 - A win sets one lot's price and sacks, and leaves the other lots, their holds, the saved blends and
   the target alone. One undo brings back the whole book from before it.
 - **It isn't proved that the lot is the one you chose, or that the price and sacks are what you typed.**
-  That's only tested, and REVIEWS.md has a case where it fails. It's also only tested that a win is
-  accepted, and that a lot without a `bid` isn't held.
+  That's only tested. It's also only tested that a win is accepted, and that a lot without a `bid`
+  isn't held.
 
 **The file**
 - A save that finds a hand edit in book.json keeps it in a new file before replacing it. No other code
@@ -169,7 +172,10 @@ Here a blend *saves money* if it's cheaper by the kilo than the best one that wa
   cut short or a failed save are shown.
 - The sale sheet: which lots it lists, the order in which they're valued, the pause for keys between
   estimates, the selection, `d` and `u`, and that the table gets no keys meanwhile.
-- The numbers of held sacks that the screen gives.
+- That Esc and the key after it act as two keys, and that the same keys leave the same book whether or
+  not you wait for an estimate.
+- The numbers of held sacks that the screen gives, the number after a `part` price, and the warnings
+  after a win.
 - That a long name in the table or the list of blends keeps its last 10 characters.
 - The forms, typing the trial, and undo, for each kind of change and back to its limit.
 - That the file holds the book, and reads back the same.
