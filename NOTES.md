@@ -29,7 +29,7 @@ None.
 17. A share is held only if its blend saves money at the price that I paid.
 
 In rules 8 and 15, Alt with a key counts as Esc and then that key, where the two can't be told apart.
-In rule 16, keys that spell a terminal's code for another key count as that key. README.md has both limits.
+In rule 16, keys that spell a terminal's code for another key count as that key.
 
 ## Other rules
 - Each lot has its own whole number of kilos a sack, and the form offers 60.

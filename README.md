@@ -54,9 +54,9 @@ short, and the table then shows its `bid` or `part` price with a `?`.
 
 You can type on during a search, and the keys then act in order, just as if you had waited. **Don't use
 Alt.** Most terminals send Alt with a key as Esc and then that key, so it counts as those two, even in a
-form or the list of blends. Alt-D there closes the dialog, and then deletes the selected lot. And if
-you don't wait after Esc, and type `[` or `O` and then a letter, a digit, `<` or `[`, that can be just what a
-terminal sends for one key, as Esc `[` `A` is for ↑. It then counts as that key, and not as an Esc.
+form or the list of blends. Alt-D there closes the dialog, and then deletes the selected lot. There's one
+more limit. During a search, Esc, then `[` or `O`, and then a letter, a digit, `<` or `[` can be just what
+a terminal sends for one key, as Esc `[` `A` is for ↑. They then count as that key, and the Esc is lost.
 
 ## Held lots
 Hold a lot that you have to use, and every blend that `s`, `w` or the sale sheet goes by takes all of

@@ -4,6 +4,7 @@ import ./app { App, Dialog, Notice }
 import ./blend_lists
 import ./book { is_trial_saved }
 import ./forms { LotForm, TargetForm, WinForm, usual_sack_kilos }
+import ./keyboard { is_escape_pressed }
 import ./sale_sheet
 import ./styles
 import ./tea { Quality }
@@ -23,7 +24,7 @@ pub fn show(edit app: App) {
   name = copy title(app.dialog else return)
   ui.dialog(name, name, width: :fixed(76), () => ui.column(padding: (1, 0), () => {
     contents(edit app)
-    if ui.is_pressed(:escape) { app.close_dialog() }
+    if is_escape_pressed() { app.close_dialog() }
   }))
 }
 

@@ -3,18 +3,15 @@
 // Keys that wait for an estimate arrive together. The library then takes Esc and one of [, ], O or
 // P for the start of a terminal's code, even when no key sends that code.
 import screen_io { ScreenIo }
-import tasks
+import extra/term_ui as ui
 
 const escape: u8 = 0x1b
 
 // A terminal's report that it's well, which ends an Esc before it and does nothing else.
 const separator = "\x1b[0n"
 
-// As long as the library waits for the rest of a code.
-const wait_for_rest = 50ms
-
 // A provider that waits can't keep state, so that has a port of its own.
-pub shared port Input = Separator { ends_in_code, separate }
+pub shared port Input = Separator { separate }
 
 pub data Keyboard {}
 
@@ -23,25 +20,13 @@ pub Keyboard is ScreenIo {
 
   fn read(self, max_bytes: Size) -> ScreenIo.read {
     answer = ScreenIo.read(max_bytes)
-    :bytes(typed) = answer else return answer
-
-    // An arrow's code may arrive in pieces. A timer on the screen mustn't cut this wait short.
-    if Input.ends_in_code(typed)
-        and tasks.uncanceled(wait_for_rest, () => ScreenIo.read(max_bytes)) is :bytes(rest) {
-      return :bytes(Input.separate(typed + rest))
-    }
-
-    :bytes(Input.separate(typed))
+    if answer is :bytes(typed) { :bytes(Input.separate(typed)) } else { answer }
   }
 }
 
 pub type Separator { last_byte: u8 = 0 }
 
 pub fn Separator.new() -> Separator { Separator {} }
-
-pub fn Separator.ends_in_code(self, typed: [u8]) -> Bool {
-  concat([[@last_byte], typed]) is [.., keyboard.escape, '[' | 'O']
-}
 
 pub fn Separator.separate(edit self, typed: [u8]) -> List<u8> {
   var separated = List<u8>()
@@ -59,9 +44,16 @@ fn is_false_code(bytes: [u8]) -> Bool {
   match bytes {
     ['[', next, ..] => next is not ('0'..='9' | 'A'..='Z' | 'a'..='d' | '<' | '[')
     ['O', next, ..] => not (next.is_digit() or next.is_letter())
-    ['[' | 'O'] => true
     // These begin answers, and the program asks the terminal nothing.
     [']' | 'P', ..] => true
     else => false
   }
+}
+
+// Esc and a last [ or O are left together, since the rest of a code may be on its way. If it isn't,
+// the library gives them as Alt. Neither is a command, so only the Esc counts.
+pub fn is_escape_pressed() -> Bool {
+  ui.is_pressed(:escape)
+    or ui.is_pressed(:char('['), mods: :alt)
+    or ui.is_pressed(:char('O'), mods: :alt)
 }

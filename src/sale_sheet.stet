@@ -4,6 +4,7 @@ import extra/tui { Run }
 import ./app { App }
 import ./bids { part_sacks }
 import ./book { LotId }
+import ./keyboard { is_escape_pressed }
 import ./lot_table { name_label, worth_text }
 import ./styles
 import ./supplies { held_reminder, unready }
@@ -90,7 +91,7 @@ pub fn keys(edit app: App) {
   if ui.is_pressed(:enter) { app.begin_winning() }
   if ui.is_pressed(:char('d')) { app.remove_lost_lot() }
   if ui.is_pressed(:char('u')) { app.undo() }
-  if ui.is_pressed(:escape) { app.close_sheet() }
+  if is_escape_pressed() { app.close_sheet() }
 
   styles.help([
     ("Enter", "won"),

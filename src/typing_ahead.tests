@@ -122,6 +122,23 @@ test "no other key's code, click or paste is taken for an Esc" with scenarios {
   })
 }
 
+test "a paste ends, though its last code is held up in the middle" with scenarios {
+  (ending, cut) = ("\x1b[201~", each(1..6))
+  on_machine(() => {
+    after = book_after(sample(), ["v\x1b[200~Week 2" + ending[..cut], ending[cut..] + "\r"])
+    expect after.blends.last()?.name == "Week 2"
+  })
+}
+
+test "a paste isn't run as commands, though its first code is held up in the middle"
+    with scenarios {
+  (start, cut) = ("\x1b[200~", each(1..6))
+  on_machine(() => {
+    after = book_after(sample(), ["v" + start[..cut], start[cut..] + "Blend 2\x1b[201~"])
+    expect after.blends == sample().blends and after.lots == sample().lots
+  })
+}
+
 // Those that open, close or act in a dialog come several times, so that they often meet.
 const usual_keys = "\x1b \x1b \x1b \x1b \r \r \r \t \x7f {up} {down} {page_down} {page_down} 1 2 3 b b w s e l v d d h u"
 

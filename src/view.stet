@@ -2,6 +2,7 @@
 import extra/term_ui as ui
 import ./app { App }
 import ./dialogs
+import ./keyboard { is_escape_pressed }
 import ./lot_table
 import ./sale_sheet
 import ./styles
@@ -80,7 +81,7 @@ fn book_keys(edit app: App) {
   if ui.is_pressed(:char('t')) { app.begin_editing_target() }
   if ui.is_pressed(:char('l')) { app.list_blends() }
   if ui.is_pressed(:char('u')) { app.undo() }
-  if ui.is_pressed(:escape) { app.clear_copies() }
+  if is_escape_pressed() { app.clear_copies() }
   if ui.is_pressed(:char('q')) { ui.quit() }
 
   styles.help([
