@@ -9,27 +9,21 @@ None.
 3. A lot that I haven't tasted is never suggested.
 4. A suggested swap uses only sacks that I have free, and if my trial was already good, it's cheaper.
    A trial that leaves held sacks out isn't good.
-5. If I pay the price that I'm shown for a lot, the blend that I'm shown with it saves money.
-6. If I pay a price shown as `bid` for all of a lot's free sacks, a blend that uses every one of them
-   is on target and saves money.
-7. What I've entered, on the screen or in the file, is never lost without my being told.
-8. No key pressed in the list of blends deletes a lot.
-9. Every blend that's suggested to me, or that a lot's price rests on, uses all the free sacks of every
-   held lot but the one being valued.
-10. After I win a lot at or under its `bid`, the trial is on target, uses every held sack, and is
-    cheaper by the kilo than the best blend found without that lot. That's for a whole lot, or a share
-    that's held.
-11. The sale sheet never shows a price from before my last change.
-12. Only a priced, tasted lot is held.
-13. A win never gives me more sacks than the lot had.
-14. One `u` takes back a share, its price and its sacks together.
-15. Nothing that I type into the form for a blend's name acts as a command, and `v` at the table always
-    opens that form.
-16. The same keys leave the same book, whether or not I wait for an estimate.
-17. A share is held only if its blend saves money at the price that I paid.
-
-In rules 8 and 15, Alt with a key counts as Esc and then that key, where the two can't be told apart.
-In rule 16, keys that spell a terminal's code for another key count as that key.
+5. Only a priced, tasted lot is held. Every blend that's suggested to me, or that a lot's price rests
+   on, uses all the free sacks of every held lot but the one being valued.
+6. A price that I'm shown for a lot saves money: at that price, the blend that goes with it is on target,
+   and is cheaper by the kilo than the best blend found without the lot. A `bid`'s blend uses every free
+   sack of the lot. After I win a whole lot at or under its `bid`, the trial saves money in that way, is
+   on target and uses every held sack. A share is held only if the same is true at the price that I paid.
+7. The sale sheet never shows a price from before my last change.
+8. A win never gives me more sacks than the lot had, and one `u` takes back its price and its sacks
+   together.
+9. What I've entered, on the screen or in the file, is never lost without my being told.
+10. Keys that I mean for the list of blends or the form for a blend's name stay there. No key in the list
+    deletes a lot, `v` at the table always opens the form, and nothing typed into it acts as a command.
+    Alt with a key counts as Esc and then that key, where the two can't be told apart.
+11. The same keys leave the same book, whether or not I wait for an estimate. Keys that spell a
+    terminal's code for another key count as that key.
 
 ## Other rules
 - Each lot has its own whole number of kilos a sack, and the form offers 60.
