@@ -1,14 +1,7 @@
 import ./model { Holds, all_mixes, book_around_blend, is_good, lowest_cost, small_book }
-import ./samples { lot, target }
+import ./samples { ash, book_of, cedar, fine, lot }
 
-// The trial is ten sacks of the first lot, and the last lot is the one to bid for.
-fn worth_of_last(lots: [Lot]) -> Worth {
-  var book = Book.new()
-  book.target = target(6.0, 8.0)
-  for each_lot in lots { _ = book.add_lot(each_lot) }
-  book.set_trial_sacks(LotId(0), 10)
-  estimate(book, LotId(lots.size - 1)).worth
-}
+fn worth_of_last(lots: [Lot]) -> Worth { estimate(book_of(lots), LotId(lots.size - 1)).worth }
 
 // The sacks of the last lot in each bid, and its price.
 fn bids_for_last(lots: [Lot]) -> List<(Int, Usd)> {
@@ -43,7 +36,6 @@ test "a lot needs a tasting and free sacks to be valued" {
 
 test "a lot is valued in the room that held lots leave, and its own hold is ignored" {
   var book = samples.small_sale()
-  (fine, ash, cedar) = (LotId(1), LotId(2), LotId(4))
   unheld = estimate(book, fine)
   book.hold(fine)
   expect estimate(book, fine) == unheld

@@ -52,7 +52,7 @@ test "a file is refused if the next save would change what it says" {
 }
 
 test "an old book has no holds, and a hold is written on its lot alone" {
-  var book = decode(samples.week)
+  var book = samples.week_book()
   expect book.held.is_empty() and not encode(book).contains("held")
 
   book.hold(LotId(1))

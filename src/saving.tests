@@ -5,10 +5,11 @@ import server/scenarios {
   HostProcess, becomes_true, main_host, read_file, read_file_bytes, remove_file, run_command,
   set_disk_fault, start_command, wait, write_file,
 }
-import ./book { Book, LotId }
+import ./book { Book }
 import ./book_json
+import ./key_codes { ctrl_c, down, escape }
 import ./main
-import ./samples
+import ./samples { kericho }
 
 const book_file = "tea-book/book.json"
 const add_kericho = "aKericho\t3.00\t20\r"
@@ -155,8 +156,8 @@ test "a share that's won has the same sacks when the book is opened again" with 
   on_machine(() => {
     write_file(book_file, book_json.encode(samples.small_sale()))
     program = open()
-    press(program, "b\x1b[B\x1b[B\r3.50\t2\r", "Won 2 of 12 sacks of Cedar at $3.50")
-    press(program, "\x1b", "Blending to the Sample")
+    press(program, "b{down}{down}\r3.50\t2\r", "Won 2 of 12 sacks of Cedar at $3.50")
+    press(program, escape, "Blending to the Sample")
     expect quit(program) == 0
     expect screen(open()).words().list().join(" ").contains("Cedar 3.50 60 8.0 8.0 8.0 2 2")
   })
@@ -181,7 +182,7 @@ type WayOut = q | ctrl_c | sigterm
 fn leave(program: HostProcess, way: WayOut) -> Int? {
   match way {
     :q => program.type_text("q")
-    :ctrl_c => program.type_text("\x03")
+    :ctrl_c => program.type_text(ctrl_c)
     :sigterm => program.signal(:term)
   }
 
@@ -255,11 +256,11 @@ test "a hand edit is kept in a copy, which is named until Esc or else at the end
     edited = add_lot_by_hand()
     press(program, "+", "41 sacks")
     expect kept_copy(1) == edited and screen(program).contains(copy_name(1))
-    expect saved_book().lots.size == 11 and saved_book().trial.get(LotId(0)) == 13
+    expect saved_book().lots.size == 11 and saved_book().trial.get(kericho) == 13
 
     press(program, "+", "42 sacks")
     expect kept_copy(2) is none and screen(program).contains(copy_name(1))
-    program.type_text("\x1b")
+    program.type_text(escape)
     expect becomes_true(1s, () => not screen(program).contains("book.edited"))
 
     write_file(book_file, "oops")
@@ -340,7 +341,7 @@ test "a save that failed at any point is retried, and copies nothing but the edi
     }
 
     wait(3s)
-    expect not screen(program).contains("NOT SAVED") and saved_book().trial.get(LotId(0)) == 13
+    expect not screen(program).contains("NOT SAVED") and saved_book().trial.get(kericho) == 13
     expect kept_copy(1) == edited and kept_copies().all(bytes => bytes == edited)
     expect screen(program).contains(copy_name(kept_copies().size)) == is_edited
   })
@@ -404,7 +405,7 @@ test "no save loses an edit or copies anything else" (steps: Steps, way: WayOut)
         :change => program.type_text("+")
         :escape => {
           cleared = kept_copies().size
-          program.type_text("\x1b")
+          program.type_text(escape)
         }
         :full_disk => set_disk_fault(:full, optional: true)
         :mended_disk => set_disk_fault(:ok)
@@ -445,7 +446,7 @@ test "whatever fails during a save, an edit is in the file or in a copy" with sc
 
     // A panic on the screen undoes the +, which leaves nothing to save.
     if exit_code == 0 and not can_panic {
-      expect kept_copy(1) == edited and saved_book().trial.get(LotId(0)) == 13
+      expect kept_copy(1) == edited and saved_book().trial.get(kericho) == 13
     }
 
     if exit_code == 0 and read_file_bytes(book_file) != edited {

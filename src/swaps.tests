@@ -1,15 +1,6 @@
 import ./model { Holds, all_mixes, book_around_blend, cents_a_kilo, is_good, lowest_cost }
-import ./samples { lot, target }
+import ./samples { book_of, lot, target }
 import ./tea { Lot, Range, Taste, Tenths, Usd }
-
-// The trial starts with ten sacks of the first lot.
-fn book_of(lots: [Lot]) -> Book {
-  var book = Book.new()
-  book.target = target(6.0, 8.0)
-  for each_lot in lots { _ = book.add_lot(each_lot) }
-  book.set_trial_sacks(LotId(0), 10)
-  book
-}
 
 fn recipes(book: Book) -> List<List<Int>> {
   suggest(book).mixes.map(mix => book.lots.keys().map(id => sacks_in(mix, id)))

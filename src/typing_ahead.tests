@@ -2,20 +2,11 @@
 // that would have waited for one are sent together, which is how the program then reads them.
 import random
 import server/scenarios { HostProcess, read_file, start_command, wait, write_file }
-import ./book { Book, LotId }
+import ./book { Book }
 import ./book_json
+import ./key_codes { backspace, ctrl_c, down, escape, page_down, paste_end, paste_start, up }
 import ./main
-import ./samples
-
-const up = "\x1b[A"
-const down = "\x1b[B"
-const page_down = "\x1b[6~"
-const escape = "\x1b"
-
-const ash = LotId(2)
-const meru = LotId(3)
-const embu = LotId(9)
-const kirinyaga = LotId(10)
+import ./samples { ash, embu, kirinyaga, meru, plain, week_book }
 
 fn on_machine(story: fn()) { scenarios.run(main.main, autostart: false, story) }
 
@@ -28,7 +19,7 @@ fn open(book: Book) -> HostProcess {
 
 // Returns the book that was saved.
 fn close(program: HostProcess) -> Book {
-  program.type_text("\x03")
+  program.type_text(ctrl_c)
   expect program.wait_for_exit(10s) == 130
   book_json.decode(read_file("tea-book/book.json") else panic("it was written at the start"))
 }
@@ -44,30 +35,28 @@ fn book_after(book: Book, bursts: [Str]) -> Book {
   close(program)
 }
 
-fn sample() -> Book { book_json.decode(samples.week) }
-
 test "Esc cancels a win, though the next key comes with it" with scenarios {
   (keys, won, price, unsold) = each(
     (escape + up + "\r2.10\r", embu, "2.10", kirinyaga),
     ("3" + escape + "\r2\r", kirinyaga, "2.00", embu),
   )
   on_machine(() => {
-    after = book_after(sample(), ["b" + down + "\r", keys])
+    after = book_after(week_book(), ["b" + down + "\r", keys])
     expect after.lots[won].price?.text() == price and after.lots[unsold].price is none
   })
 }
 
 test "Esc closes an estimate, so that a price typed after it is kept" with scenarios {
   on_machine(() => {
-    after = book_after(sample(), [down.repeat(10) + "w", escape + "e\t3.10\r"])
-    expect after.lots[kirinyaga].price == 3.10 and after.trial == sample().trial
+    after = book_after(week_book(), [down.repeat(10) + "w", escape + "e\t3.10\r"])
+    expect after.lots[kirinyaga].price == 3.10 and after.trial == week_book().trial
   })
 }
 
 test "the key after Esc leaves the sheet acts at the table" with scenarios {
   on_machine(() => {
-    after = book_after(sample(), [down.repeat(3) + "b", escape + "ld"])
-    expect after.blends.is_empty() and after.lots.get(meru) == sample().lots[meru]
+    after = book_after(week_book(), [down.repeat(3) + "b", escape + "ld"])
+    expect after.blends.is_empty() and after.lots.get(meru) == week_book().lots[meru]
   })
 }
 
@@ -92,13 +81,13 @@ test "Esc closes the sheet, though a slip after it looks like the start of a cod
     [escape + "O", "ld"],
   )
   on_machine(() => {
-    after = book_after(sample(), ["b"] + bursts.map(keys => keys[..]))
-    expect after.blends.is_empty() and after.lots == sample().lots
+    after = book_after(week_book(), ["b"] + bursts.map(keys => keys[..]))
+    expect after.blends.is_empty() and after.lots == week_book().lots
   })
 }
 
 test "an arrow that arrives in pieces isn't an Esc, even while the sheet fills in" with scenarios {
-  (arrow, cut) = (each(down, "\x1bOB"), each(1, 2))
+  (arrow, cut) = (each(down, escape + "OB"), each(1, 2))
   on_machine(() => {
     for delay in 0..70 by 10 {
       program = open(samples.small_sale())
@@ -115,7 +104,7 @@ test "an arrow that arrives in pieces isn't an Esc, even while the sheet fills i
 
 test "no other key's code, click or paste is taken for an Esc" with scenarios {
   // The keypad's middle key has two codes, and F1 has a third on Linux's console.
-  code = each("[E", "Ou", "[[A", "OP", "[29~", "[1;3A", "[d", "[<0;1;1M", "[200~\x1b[201~")
+  code = each("[E", "Ou", "[[A", "OP", "[29~", "[1;3A", "[d", "[<0;1;1M", "[200~{paste_end}")
   on_machine(() => {
     after = book_after(samples.small_sale(), ["b\r3", escape + code + "\r"])
     expect after.lots[ash].price == 3.00
@@ -123,30 +112,33 @@ test "no other key's code, click or paste is taken for an Esc" with scenarios {
 }
 
 test "a paste ends, though its last code is held up in the middle" with scenarios {
-  (ending, cut) = ("\x1b[201~", each(1..6))
+  cut = each(1..6)
   on_machine(() => {
-    after = book_after(sample(), ["v\x1b[200~Week 2" + ending[..cut], ending[cut..] + "\r"])
+    pasted = paste_start + "Week 2" + paste_end[..cut]
+    after = book_after(week_book(), ["v" + pasted, paste_end[cut..] + "\r"])
     expect after.blends.last()?.name == "Week 2"
   })
 }
 
 test "a paste isn't run as commands, though its first code is held up in the middle"
     with scenarios {
-  (start, cut) = ("\x1b[200~", each(1..6))
+  cut = each(1..6)
   on_machine(() => {
-    after = book_after(sample(), ["v" + start[..cut], start[cut..] + "Blend 2\x1b[201~"])
-    expect after.blends == sample().blends and after.lots == sample().lots
+    rest = paste_start[cut..] + "Blend 2" + paste_end
+    after = book_after(week_book(), ["v" + paste_start[..cut], rest])
+    expect after.blends == week_book().blends and after.lots == week_book().lots
   })
 }
 
 // Those that open, close or act in a dialog come several times, so that they often meet.
-const usual_keys = "\x1b \x1b \x1b \x1b \r \r \r \t \x7f {up} {down} {page_down} {page_down} 1 2 3 b b w s e l v d d h u"
+const usual_keys = "{escape} {escape} {escape} {escape} \r \r \r \t {backspace} {up} {down} "
+  + "{page_down} {page_down} 1 2 3 b b w s e l v d d h u"
 
 // The sheet is longer than the screen. With Plain held, its estimates find no blend.
 fn long_sale(holds_plain: Bool) -> Book {
   var book = samples.small_sale()
   for number in 1..=20 { _ = book.add_lot(samples.lot("Lot {number}", none, none)) }
-  if holds_plain { book.hold(LotId(0)) }
+  if holds_plain { book.hold(plain) }
   book
 }
 

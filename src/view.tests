@@ -1,17 +1,12 @@
 // These type into the view with no terminal, and read the screen.
-import random
 import extra/tui
 import ./book { Book, LotId, SavedBlend }
 import ./book_json
+import ./key_codes { backspace, down, end_key, erase_field, escape, right, up }
 import ./model { Holds, all_mixes, cents_a_kilo, is_good, lowest_cost, saves_money, small_book }
-import ./samples
+import ./samples { ash, cedar, elm, large_sale }
 import ./swaps
-import ./tea { Lot, Price, Sacks, Taste, Tenths, Usd, highest_price }
-
-const up = "\x1b[A"
-const down = "\x1b[B"
-const escape = "\x1b"
-const erase_field = "\x15"
+import ./tea { Lot, Price, Sacks, Usd, highest_price }
 
 const add_kericho = "aKericho\t3.00\t20\t\t8\t8\t8\r"
 const add_nandi = "aNandi\t2.00\t30\t\t4\t4\t4\r"
@@ -93,7 +88,7 @@ test "the trial's cost and misses follow each key" {
 test "a number is typed, corrected, nudged and undone whole" {
   var desk = Desk.with_two_lots()
   expect desk.press("12").contains("20 20 12_")
-  expect desk.press("\x7f5\r").contains("15 sacks")
+  expect desk.press(backspace + "5\r").contains("15 sacks")
   expect desk.press("7").contains("7 sacks")
   expect desk.press("++-").contains("8 sacks")
   expect desk.press("uuuu").contains("15 sacks")
@@ -106,7 +101,7 @@ test "part of a sack is refused, and its digits don't start a new number" {
   var desk = Desk.with_two_lots()
   refused = desk.press("12.5")
   expect desk.trial() == [12, 0] and refused.contains("Type whole sacks, with no point or comma.")
-  expect desk.press("\x7f5").contains("125 sacks")
+  expect desk.press(backspace + "5").contains("125 sacks")
   expect desk.press(",0\r7").contains("│ 7 sacks")
 }
 
@@ -241,7 +236,7 @@ test "a long recipe scrolls, and leaves the scores and the keys in sight" {
   listed = desk.press(set_target + "vAll\rl")
   expect listed.contains("on target") and listed.contains("Esc close")
   expect not listed.contains("× Garden 40")
-  expect desk.press("\t\x1b[F").contains("× Garden 40")
+  expect desk.press("\t" + end_key).contains("× Garden 40")
   expect desk.press("\r").contains("The trial is now a copy of All.")
 }
 
@@ -297,7 +292,7 @@ test "the whole lot is its free sacks" {
 }
 
 test "the sample has a lot to bid for whole, and one that's only worth a part" {
-  var desk = Desk.of(book_json.decode(samples.week))
+  var desk = Desk.of(samples.week_book())
   expect desk.press(down.repeat(9) + "w").contains("at up to $3.32/kg for all 20 sacks.")
   _ = desk.press(escape)
   expect desk.press(down + "w").contains("$2.73/kg, but only for 3 of │ │\n│ │ its 40 sacks.")
@@ -455,7 +450,7 @@ test "the selected saved blend is the one that's deleted" {
 }
 
 test "the list of blends stays open after d, even when none is left" {
-  var desk = Desk.of(book_json.decode(samples.week))
+  var desk = Desk.of(samples.week_book())
   _ = desk.press("c" + down.repeat(6) + "5vWeek 2\r" + up.repeat(4) + "4")
   before = copy desk.app.book
   expect desk.app.selected_lot() == before.find_lot("Kisii PD 0918")
@@ -622,16 +617,16 @@ test "every kind of change is to be saved, drops the bids, and is undone in one 
     "d",
     "t" + erase_field + "4\r",
     "17",
-    "\x7f",
+    backspace,
     "+",
     "-",
     "c",
     "vTwo\r",
     "l\r",
-    "ld\x1b",
+    "ld{escape}",
     up + "h",
-    "b\r2.50\r\x1b",
-    "b\r2.50\t3\r\x1b",
+    "b\r2.50\r{escape}",
+    "b\r2.50\t3\r{escape}",
     "s\r",
     "w\r",
   )
@@ -1215,7 +1210,7 @@ test "the table gets no keys while the sheet is open, and Esc there clears no co
     if key != "d" { expect desk.press(key).contains("Sale sheet") }
   }
 
-  expect desk.press(down + "\x1b[C\x7f" + escape) == before and not desk.session.has_quit()
+  expect desk.press(down + right + backspace + escape) == before and not desk.session.has_quit()
 }
 
 test "the sheet and its question are drawn at any size, below a failed save" (
@@ -1231,27 +1226,6 @@ test "the sheet and its question are drawn at any size, below a failed save" (
   }
 
   expect desk.held() == ["Ash"]
-}
-
-// 20 lots in stock and 40 at auction, with a trial of 200 sacks.
-fn large_sale() -> Book {
-  var rng = random.new(1), book = Book.new()
-  book.target = samples.target(6.0, 7.0)
-  for number in 0..60 {
-    marks = List.filled_by(3, _ => Tenths.units(40 + rng.below(51)))
-    price = Usd.units(marks.sum(mark => mark.units) + rng.below(60))
-    id = book.add_lot(Lot {
-      name: "Lot {number}",
-      price: if number < 20 { price } else { none },
-      sacks: 10 + rng.below(31),
-      sack_kilos: 50 + rng.below(26),
-      taste: Taste { color: marks[0], briskness: marks[1], body: marks[2] },
-    })
-
-    if number < 20 { book.set_trial_sacks(id, 10) }
-  }
-
-  book
 }
 
 test "on a long sheet, every row fills in and agrees with w, and the last can be reached" {
@@ -1372,7 +1346,7 @@ test "the lot that she's asked about is valued while she types, and no other" {
 }
 
 test "Embu is won in the sample" {
-  var desk = Desk.of(book_json.decode(samples.week))
+  var desk = Desk.of(samples.week_book())
   expect sheet_rows(desk.settle("b"))
     == ["Embu BP1 7708 20 bid 3.32", "Kirinyaga PF1 8134 40 part 2.73 for 3"]
 
@@ -1465,10 +1439,6 @@ test "after any steps, each row is what a book that's just been opened would sho
 }
 
 // ## Winning a share
-
-const ash = LotId(2)
-const cedar = LotId(4)
-const elm = LotId(6)
 
 // The sheet is open and filled in, and Cedar is selected.
 fn Desk.at_cedar() -> Desk {
@@ -1764,7 +1734,7 @@ test "a part price is for as many sacks as w says, and a win warns just when mor
 
 // ## The form for a blend's name
 
-fn Desk.at_sample() -> Desk { Desk.of(book_json.decode(samples.week)) }
+fn Desk.at_sample() -> Desk { Desk.of(samples.week_book()) }
 
 // What's inside the form, without the trial's panel, which can have the same message.
 fn save_form(screen: Str) -> Text {
@@ -1802,7 +1772,7 @@ test "an empty trial is refused in the form" {
   _ = desk.press(escape)
   expect desk.app.book.blends.size == 1 and desk.app.book.trial.is_empty()
   _ = desk.press("u")
-  expect desk.app.book.value == book_json.decode(samples.week)
+  expect desk.app.book.value == samples.week_book()
 }
 
 type NameKeys = List<u8> where it.size <= 12
