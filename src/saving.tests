@@ -1,47 +1,16 @@
-// These tests run the real main on a simulated machine, with a terminal and a disk.
+// Loading and saving the book, by the real main on a simulated machine.
 import sim
-import extra/tui
 import server/scenarios {
   HostProcess, becomes_true, main_host, read_file, read_file_bytes, remove_file, run_command,
   set_disk_fault, start_command, wait, write_file,
 }
-import ./book { Book }
-import ./book_json
-import ./key_codes { ctrl_c, down, escape }
-import ./main
+import ./key_codes { down, escape }
+import ./machine {
+  WayOut, book_file, leave, on_machine, open, open_book, press, quit, saved_book, screen,
+}
 import ./samples { kericho }
 
-const book_file = "tea-book/book.json"
 const add_kericho = "aKericho\t3.00\t20\r"
-
-fn on_machine(story: fn()) { scenarios.run(main.main, autostart: false, story) }
-
-fn screen(program: HostProcess) -> Text {
-  var pane = tui.Pane.new(80, 24, 0)
-  _ = pane.push(program.terminal_output().bytes)
-  pane.frame(0).text()
-}
-
-fn open(arguments: Str = "") -> HostProcess {
-  program = start_command(arguments, has_terminal: true)
-  expect becomes_true(1s, () => screen(program).contains("Blending to the Sample"))
-  program
-}
-
-// Types the keys, and waits for the screen to show the text.
-fn press(program: HostProcess, keys: Str, expected: Str) {
-  program.type_text(keys)
-  expect becomes_true(1s, () => screen(program).contains(expected))
-}
-
-fn quit(program: HostProcess) -> Int? {
-  program.type_text("q")
-  program.wait_for_exit(10s)
-}
-
-fn saved_book() -> Book {
-  book_json.decode(read_file(book_file) else panic("nothing was saved"))
-}
 
 test "what the screen has shown outlasts a power cut" with scenarios {
   on_machine(() => {
@@ -143,8 +112,7 @@ test "every kind of change is on the disk as soon as it's shown" with scenarios 
 test "the sheet fills in by itself, and a lot that's won is still held after a power cut"
     with scenarios {
   on_machine(() => {
-    write_file(book_file, book_json.encode(samples.small_sale()))
-    program = open()
+    program = open_book(samples.small_sale())
     press(program, "b", "no saving")
     press(program, "\r4.60\r", "bid 2.66")
     scenarios.power_loss()
@@ -154,8 +122,7 @@ test "the sheet fills in by itself, and a lot that's won is still held after a p
 
 test "a share that's won has the same sacks when the book is opened again" with scenarios {
   on_machine(() => {
-    write_file(book_file, book_json.encode(samples.small_sale()))
-    program = open()
+    program = open_book(samples.small_sale())
     press(program, "b{down}{down}\r3.50\t2\r", "Won 2 of 12 sacks of Cedar at $3.50")
     press(program, escape, "Blending to the Sample")
     expect quit(program) == 0
@@ -175,18 +142,6 @@ test "a save that failed is tried again every 2 seconds, even under a dialog" wi
     wait(2100ms)
     expect not screen(program).contains("NOT SAVED") and saved_book().lots.size == 1
   })
-}
-
-type WayOut = q | ctrl_c | sigterm
-
-fn leave(program: HostProcess, way: WayOut) -> Int? {
-  match way {
-    :q => program.type_text("q")
-    :ctrl_c => program.type_text(ctrl_c)
-    :sigterm => program.signal(:term)
-  }
-
-  program.wait_for_exit(10s)
 }
 
 test "however she leaves, a save that failed is tried once more" with scenarios {

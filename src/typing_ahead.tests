@@ -1,32 +1,21 @@
 // These tests run the real main on a simulated machine. An estimate takes no time there, so keys
 // that would have waited for one are sent together, which is how the program then reads them.
 import random
-import server/scenarios { HostProcess, read_file, start_command, wait, write_file }
+import server/scenarios { HostProcess, wait }
 import ./book { Book }
-import ./book_json
-import ./key_codes { backspace, ctrl_c, down, escape, page_down, paste_end, paste_start, up }
-import ./main
+import ./key_codes { backspace, down, escape, page_down, paste_end, paste_start, up }
+import ./machine { leave, on_machine, open_book, saved_book }
 import ./samples { ash, embu, kirinyaga, meru, plain, week_book }
-
-fn on_machine(story: fn()) { scenarios.run(main.main, autostart: false, story) }
-
-fn open(book: Book) -> HostProcess {
-  write_file("tea-book/book.json", book_json.encode(book))
-  program = start_command("", has_terminal: true)
-  wait(1s)
-  program
-}
 
 // Returns the book that was saved.
 fn close(program: HostProcess) -> Book {
-  program.type_text(ctrl_c)
-  expect program.wait_for_exit(10s) == 130
-  book_json.decode(read_file("tea-book/book.json") else panic("it was written at the start"))
+  expect leave(program, :ctrl_c) == 130
+  saved_book()
 }
 
 // Types each burst of keys, with a second after it.
 fn book_after(book: Book, bursts: [Str]) -> Book {
-  program = open(book)
+  program = open_book(book)
   for keys in bursts {
     program.type_text(keys)
     wait(1s)
@@ -90,7 +79,7 @@ test "an arrow that arrives in pieces isn't an Esc, even while the sheet fills i
   (arrow, cut) = (each(down, escape + "OB"), each(1, 2))
   on_machine(() => {
     for delay in 0..70 by 10 {
-      program = open(samples.small_sale())
+      program = open_book(samples.small_sale())
       program.type_text("b")
       wait(Duration.from_ms(delay))
       program.type_text(arrow[..cut])
