@@ -12,7 +12,7 @@ import time
 from fractions import Fraction
 
 QUALITIES = ["color", "briskness", "body"]
-END, ENTER = "\x1b[F", "\r"
+UP, DOWN, END, ENTER, ESCAPE = "\x1b[A", "\x1b[B", "\x1b[F", "\r", "\x1b"
 
 # A search takes a few seconds at most. This leaves room for a slow, busy machine.
 MOST_SECONDS = 20
@@ -84,3 +84,13 @@ def make_lot(number, score_scale, price_scale, sacks, sack_kilos):
 
 def target(low, high):
     return {quality: {"low": low, "high": high} for quality in QUALITIES}
+
+
+def ten_years():
+    """Ten years of weekly blends have used up 5,000 lots, and 200 more are in stock."""
+    lots = [make_lot(number, 1, 1, 40, random.randint(50, 75)) for number in range(5200)]
+    blends = [
+        {"name": f"Week {week}", "sacks": {f"Lot {10 * week + at}": 40 for at in range(10)}}
+        for week in range(500)
+    ]
+    return {"target": target(6.5, 7), "lots": lots, "blends": blends, "trial": {}}

@@ -5,7 +5,7 @@ import os
 import random
 import subprocess
 
-from driver import END, ENTER, check_last_blend, make_lot, run, target
+from driver import END, ENTER, check_last_blend, make_lot, run, target, ten_years
 
 
 def week_steps(first_keys):
@@ -20,14 +20,7 @@ def week_steps(first_keys):
 
 random.seed(1)
 
-# Ten years of weekly blends have used up 5,000 lots, and 200 more are in stock.
-lots = [make_lot(number, 1, 1, 40, random.randint(50, 75)) for number in range(5200)]
-blends = [
-    {"name": f"Week {week}", "sacks": {f"Lot {10 * week + at}": 40 for at in range(10)}}
-    for week in range(500)
-]
-book = {"target": target(6.5, 7), "lots": lots, "blends": blends, "trial": {}}
-check_last_blend(run("ten-years", book, week_steps("400")), 400)
+check_last_blend(run("ten-years", ten_years(), week_steps("400")), 400)
 
 # The numbers are near their limits, and the trial takes every sack of half of the lots.
 lots = [make_lot(number, 11, 3030, 9999, random.randint(900, 999)) for number in range(1000)]

@@ -2,9 +2,9 @@
 """Goes through a sale in the built program, on large books, and checks what it saves."""
 import random
 
-from driver import END, ENTER, MOST_SECONDS, check_last_blend, make_lot, run, target
+from driver import END, ENTER, ESCAPE, MOST_SECONDS, check_last_blend, make_lot, run, target, ten_years
 
-LEAVE = ("\x1b", "Blending to the Sample")
+LEAVE = (ESCAPE, "Blending to the Sample")
 
 # Only the cells that change are sent, so a message over another comes in pieces. Ctrl-L clears one.
 CLEAR = ("\x0c", "Sale sheet")
@@ -20,16 +20,12 @@ def held(lot):
 
 random.seed(1)
 
-# Ten years of weekly blends have used up 5,000 lots, and left 1,500 of them held. She holds one of
-# the 200 in stock, and wins the first of 40 small lots, after she undoes a share of it.
-lots = [make_lot(number, 1, 1, 40, random.randint(50, 75)) for number in range(5200)]
-lots[:1500] = map(held, lots[:1500])
-lots += [at_auction(make_lot(number, 1, 1, 5, 60)) for number in range(5200, 5240)]
-blends = [
-    {"name": f"Week {week}", "sacks": {f"Lot {10 * week + at}": 40 for at in range(10)}}
-    for week in range(500)
-]
-book = {"target": target(6.5, 7), "lots": lots, "blends": blends, "trial": {"Lot 5001": 400}}
+# Ten years have left 1,500 used-up lots held. She holds one of the 200 in stock, and wins the first
+# of 40 small lots, after she undoes a share of it.
+book = ten_years()
+book["lots"][:1500] = map(held, book["lots"][:1500])
+book["lots"] += [at_auction(make_lot(number, 1, 1, 5, 60)) for number in range(5200, 5240)]
+book["trial"] = {"Lot 5001": 400}
 saved = run("ten-years", book, [
     ("h", "leaves out 40 held sacks"),
     ("b", "bid "),

@@ -4,9 +4,8 @@ import json
 from fractions import Fraction
 from pathlib import Path
 
-from driver import ENTER, run, target
+from driver import DOWN, ENTER, ESCAPE, UP, run, target
 
-UP, DOWN, ESCAPE = "\x1b[A", "\x1b[B", "\x1b"
 MERU, EMBU, KIRINYAGA = "Meru BP1 3302", "Embu BP1 7708", "Kirinyaga PF1 8134"
 
 # With the narrowest target and twice the trial, an estimate in the sample takes seconds.
