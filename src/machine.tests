@@ -1,5 +1,4 @@
-// Runs the real main on a simulated machine, with a terminal and a disk, for the tests that need
-// it.
+// Helpers that run the real main on a simulated machine, with a terminal and a disk.
 import extra/tui
 import server/scenarios { HostProcess, becomes_true, read_file, start_command, write_file }
 import ./book { Book }
