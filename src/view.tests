@@ -2,45 +2,15 @@
 import extra/tui
 import ./book { Book, LotId, SavedBlend }
 import ./book_json
+import ./desk {
+  Choices, Desk, add_kericho, add_nandi, first_sheet, price_after, save_form, set_target,
+  sheet_rows,
+}
 import ./key_codes { backspace, down, end_key, erase_field, escape, right, up }
 import ./model { Holds, all_mixes, cents_a_kilo, is_good, lowest_cost, saves_money, small_book }
 import ./samples { ash, cedar, elm, large_sale }
 import ./swaps
-import ./tea { Lot, Price, Sacks, Usd, highest_price }
-
-const add_kericho = "aKericho\t3.00\t20\t\t8\t8\t8\r"
-const add_nandi = "aNandi\t2.00\t30\t\t4\t4\t4\r"
-const set_target = "t5\t7\t5\t7\t5\t7\r"
-
-type Desk { app: App, session: ui.Session }
-
-fn Desk.of(take book: Book, size: (Int, Int) = (80, 24)) -> Desk {
-  Desk { app: App.new(book), session: ui.Session.new(size) }
-}
-
-fn Desk.new(size: (Int, Int) = (80, 24)) -> Desk { Desk.of(Book.new(), size) }
-
-// Types the keys, and returns the screen with each run of spaces made into one.
-fn Desk.press(edit self, keys: Str) -> Text {
-  @session.send_keys(keys, uses_alt: false)
-  edit app = @app
-  frame = @session.render((edit provider) => with ui.View = edit provider { show(edit app) })
-  frame.text().lines().map(line => line.words().list().join(" ")).join("\n")
-}
-
-// Sends one of the keys or clicks that the screen listens for. Nothing is heard after a q.
-fn Desk.press_any(edit self, choice: u8, left_out: Str) {
-  events = @session.active_events()
-    .filter(event => not (event is :key(:char(key), _) and left_out.char_list().has(key)))
-  @session.send_event(events[choice % events.size])
-  _ = @press("")
-}
-
-fn Desk.with_two_lots() -> Desk {
-  var desk = Desk.new()
-  _ = desk.press(add_kericho + add_nandi + up)
-  desk
-}
+import ./tea { Lot, Sacks, Usd, highest_price }
 
 test "a lot is entered, and shown in the table" {
   var desk = Desk.new()
@@ -242,21 +212,6 @@ test "a long recipe scrolls, and leaves the scores and the keys in sight" {
 
 // ## Bidding for a whole lot
 
-// The trial is 5 Plain and 5 Fine. New is selected, and has `saved` of its sacks in a saved blend.
-fn Desk.with_new_lot(sacks: Sacks, saved: Sacks = 0) -> Desk {
-  var book = Book.new()
-  book.target = samples.target(6.0, 7.0)
-  plain = book.add_lot(samples.lot("Plain", 2.00, 5.0, sacks: 10))
-  fine = book.add_lot(samples.lot("Fine", 4.00, 7.0, sacks: 10))
-  book.set_trial_sacks(book.add_lot(samples.lot("New", none, 8.0, sacks)), saved)
-  if saved > 0 { book.save_trial("Earlier") }
-  for id in [plain, fine] { book.set_trial_sacks(id, 5) }
-
-  var desk = Desk.of(book)
-  _ = desk.press(down + down)
-  desk
-}
-
 test "the bid is the price for the whole lot, and its blend is selected" {
   var desk = Desk.with_new_lot(5)
   valued = desk.press("w")
@@ -292,7 +247,7 @@ test "the whole lot is its free sacks" {
 }
 
 test "the sample has a lot to bid for whole, and one that's only worth a part" {
-  var desk = Desk.of(samples.week_book())
+  var desk = Desk.at_sample()
   expect desk.press(down.repeat(9) + "w").contains("at up to $3.32/kg for all 20 sacks.")
   _ = desk.press(escape)
   expect desk.press(down + "w").contains("$2.73/kg, but only for 3 of │ │\n│ │ its 40 sacks.")
@@ -325,12 +280,6 @@ test "the widest price in the table keeps the mark of a search that was cut shor
   expect has_mark
 }
 
-// The price that follows this word in the table, unless it's marked as in doubt.
-fn price_after(screen: Str, word: Str) -> Price? {
-  rest = try screen.cut_text(" {word} ").1
-  Price.of(try Usd.read(rest.cut(' ').0))
-}
-
 test "a bid is the most that saves money on every free sack, and a part means that none does" {
   set_time_limit(120s)
   var wholes = 0, parts = 0
@@ -361,19 +310,6 @@ test "a bid is the most that saves money on every free sack, and a part means th
 }
 
 // ## Choosing from a list
-
-// Four lots, so that a trial of 10 Kericho and 10 Nandi has five swaps.
-fn Desk.with_several_swaps() -> Desk {
-  var desk = Desk.with_two_lots()
-  _ = desk.press(set_target + "10" + down + "10")
-  _ = desk.press("aMeru\t2.80\t30\t\t8\t8\t8\raSotik\t1.90\t30\t\t4\t4\t4\r")
-  desk
-}
-
-// The trial's sacks of each lot, in the order that the lots were entered.
-fn Desk.trial(self) -> List<Int> {
-  @app.book.lots.keys().map(id => Int(@app.book.trial.get(id) else 0))
-}
 
 test "the selected swap is the one that's spelled out and taken" {
   (at, going, coming, cost, trial) = each(
@@ -418,13 +354,6 @@ test "the selected bid's blend is shown at that bid's price, and is the one that
   expect desk.trial() == [0, 0, 0, 20 - sacks, sacks]
 }
 
-// Week 1 has one sack of Kericho, Week 2 has two and Week 3 has three.
-fn Desk.with_three_blends() -> Desk {
-  var desk = Desk.with_two_lots()
-  for week in 1..=3 { _ = desk.press("{week}vWeek {week}\r") }
-  desk
-}
-
 test "the selected saved blend is the one that's shown and copied" {
   week = each(1..=3)
   var desk = Desk.with_three_blends()
@@ -450,7 +379,7 @@ test "the selected saved blend is the one that's deleted" {
 }
 
 test "the list of blends stays open after d, even when none is left" {
-  var desk = Desk.of(samples.week_book())
+  var desk = Desk.at_sample()
   _ = desk.press("c" + down.repeat(6) + "5vWeek 2\r" + up.repeat(4) + "4")
   before = copy desk.app.book
   expect desk.app.selected_lot() == before.find_lot("Kisii PD 0918")
@@ -601,15 +530,6 @@ test "undo goes back 100 changes, one at a time, and no further" {
   expect desk.press("u").contains("There's nothing to undo.") and desk.trial() == [30, 0]
 }
 
-// Embu is selected, has two sacks in the trial, and has a bid in the table.
-fn Desk.with_a_bid() -> Desk {
-  var desk = Desk.with_several_swaps()
-  _ = desk.press("vOne\r20aEmbu\t\t40\t\t9\t9\t9\r2w")
-  expect desk.press(escape).contains("Embu part")
-  desk.app.mark_saved()
-  desk
-}
-
 test "every kind of change is to be saved, drops the bids, and is undone in one step" {
   keys = each(
     "aLimuru\t2\t5\r",
@@ -666,9 +586,6 @@ test "a dialog that's refused or closed changes nothing, and leaves nothing to u
   _ = desk.press("u")
   expect desk.trial() == [0, 0, 0, 20, 0]
 }
-
-// Few enough for undo to reach the start.
-type Choices = List<u8> where it.size <= 24
 
 test "after any keys, the book reads back from its file, and undo retraces it" (choices: Choices) {
   set_time_limit(120s)
@@ -769,9 +686,7 @@ test "a lot that's worth nothing gets no bid" {
 test "a lot is dimmed just when it has no sacks free" {
   var desk = Desk.with_two_lots()
   _ = desk.press("20vAll\raMeru\t2\t5\r")
-  edit app = desk.app
-  frame = desk.session.render((edit provider) => with ui.View = edit provider { show(edit app) })
-  dimmed = frame.runs().flat_map(runs => runs.filter(run => run.style.dim))
+  dimmed = desk.frame().runs().flat_map(runs => runs.filter(run => run.style.dim))
   expect dimmed.any(run => run.text.contains("Kericho"))
   expect not dimmed.any(run => run.text.contains("Nandi"))
 }
@@ -877,18 +792,6 @@ test "in the list of blends too, a name is whole if it fits, and else keeps its 
 
 // ## A save that has failed
 
-// It has eight swaps, and the first has a long recipe.
-fn Desk.with_many_lots(size: (Int, Int)) -> Desk {
-  var book = Book.new()
-  book.target = samples.target(5.0, 7.0)
-  for number in 1..=20 {
-    book.set_trial_sacks(book.add_lot(samples.lot("Garden {number}", 3.00, 6.0, sacks: 2)), 1)
-    _ = book.add_lot(samples.lot("Estate {number}", 2.00, 6.0, sacks: 1))
-  }
-
-  Desk.of(book, size)
-}
-
 test "the tallest list of swaps doesn't hide that a save has failed" {
   var desk = Desk.with_many_lots((80, 24))
   desk.app.save_failure = "the disk is full"
@@ -931,12 +834,6 @@ test "a kept copy is named under any dialog, until Esc is pressed at the table" 
 }
 
 // ## Held lots
-
-fn Desk.at_small_sale() -> Desk { Desk.of(samples.small_sale()) }
-
-fn Desk.held(self) -> List<Text> {
-  @app.book.held.map(id => copy @app.book.lots[id].name).sorted()
-}
 
 test "h holds the selected lot or releases it, and the panel counts what the trial leaves out" {
   var desk = Desk.at_small_sale()
@@ -1014,42 +911,6 @@ test "a trial that uses every held sack is saved and emptied, and the hold asks 
 }
 
 // ## The sale sheet
-
-// Lets time pass until the next timer, and returns the screen.
-fn Desk.tick(edit self) -> Text {
-  @session.advance(@session.next_timeout() else 0ms)
-  @press("")
-}
-
-// Types the keys, and returns the screen once nothing more happens by itself.
-fn Desk.settle(edit self, keys: Str) -> Text {
-  var shown = @press(keys)
-  while @session.next_timeout() is not none { shown = @tick() }
-  shown
-}
-
-// The rows of the sheet that are on the screen, such as "Ash 3 bid 4.66".
-fn sheet_rows(screen: Str) -> List<Text> {
-  panel = screen.cut_text("Worth, $/kg").1 else return []
-  panel.cut_text("╰").0
-    .lines()[1..]
-    .map(line => copy line.replace("│", "").replace("┃", "").trim())
-    .filter(row => not row.is_empty())
-}
-
-fn Desk.highlighted(edit self) -> Text {
-  edit app = @app
-  frame = @session.render((edit provider) => with ui.View = edit provider { show(edit app) })
-  ui.highlighted_text(frame).words().list().join(" ")
-}
-
-const first_sheet: List<Text> = [
-  "Ash 3 bid 4.66",
-  "Birch 3 bid 4.66",
-  "Cedar 12 part 4.99 for 2",
-  "Dust 2 no saving",
-  "Elm 4 untasted",
-]
 
 test "the sheet lists the lots at auction, and the table then shows their prices" {
   var desk = Desk.at_small_sale()
@@ -1346,7 +1207,7 @@ test "the lot that she's asked about is valued while she types, and no other" {
 }
 
 test "Embu is won in the sample" {
-  var desk = Desk.of(samples.week_book())
+  var desk = Desk.at_sample()
   expect sheet_rows(desk.settle("b"))
     == ["Embu BP1 7708 20 bid 3.32", "Kirinyaga PF1 8134 40 part 2.73 for 3"]
 
@@ -1439,14 +1300,6 @@ test "after any steps, each row is what a book that's just been opened would sho
 }
 
 // ## Winning a share
-
-// The sheet is open and filled in, and Cedar is selected.
-fn Desk.at_cedar() -> Desk {
-  var desk = Desk.at_small_sale()
-  _ = desk.settle("b" + down + down)
-  expect desk.highlighted() == "Cedar 12 part 4.99 for 2"
-  desk
-}
 
 test "a share of a lot is won, and the rest of it is gone from the book" {
   var desk = Desk.at_cedar()
@@ -1733,14 +1586,6 @@ test "a part price is for as many sacks as w says, and a win warns just when mor
 }
 
 // ## The form for a blend's name
-
-fn Desk.at_sample() -> Desk { Desk.of(samples.week_book()) }
-
-// What's inside the form, without the trial's panel, which can have the same message.
-fn save_form(screen: Str) -> Text {
-  inside = screen.cut_text("Save the trial").1 else panic("the form isn't open")
-  inside.cut_text("Esc cancel").0
-}
 
 test "a trial that lacks sacks is refused in the form, which keeps the name" {
   name = each("Blend 2", "Week 2", "House blend")
