@@ -64,6 +64,12 @@ pub fn Holds.book(self, seed: Int) -> Book {
   }
 }
 
+// The same book, but the first lot has no price, and so no hold.
+pub fn with_first_lot_at_auction(take book: Book) -> Book {
+  book.replace_lot(LotId(0), Lot { ..book.lot(LotId(0)), price: none })
+  book
+}
+
 fn score(edit rng: random.Rng, grain: Int) -> Tenths {
   Tenths.units(40 + rng.below(40 / grain + 1) * grain)
 }

@@ -7,7 +7,10 @@ import ./desk {
   sheet_rows,
 }
 import ./key_codes { backspace, down, end_key, erase_field, escape, right, up }
-import ./model { Holds, all_mixes, cents_a_kilo, is_good, lowest_cost, saves_money, small_book }
+import ./model {
+  Holds, all_mixes, cents_a_kilo, is_good, lowest_cost, saves_money, small_book,
+  with_first_lot_at_auction,
+}
 import ./samples { ash, cedar, elm, large_sale }
 import ./swaps
 import ./tea { Lot, Sacks, Usd, highest_price }
@@ -284,11 +287,10 @@ test "a bid is the most that saves money on every free sack, and a part means th
   set_time_limit(120s)
   var wholes = 0, parts = 0
   for seed in 0..1000 {
-    var book = small_book(seed)
+    book = with_first_lot_at_auction(small_book(seed))
     (id, free) = (LotId(0), book.free(LotId(0)))
     if free == 0 { continue }
 
-    book.replace_lot(id, Lot { ..book.lot(id), price: none })
     var desk = Desk.of(book)
     _ = desk.press("w")
     shown = desk.press(escape)
@@ -504,8 +506,7 @@ test "no screen shows a hurried search's answer as sure, unless it's the full se
   key = each("s", "w")
   for seed in 0..100 {
     // The first lot is selected, and is put up for auction so that the table shows its bid.
-    var book = small_book(seed)
-    book.replace_lot(LotId(0), Lot { ..book.lot(LotId(0)), price: none })
+    book = with_first_lot_at_auction(small_book(seed))
     untouched = Desk.of(book).press("")
     full = screens_after(book, key, 1_000_000)
     for max_work in [0, 700, 1000, 1500, 3000] {
@@ -1232,11 +1233,10 @@ test "a win at the bid makes a good trial that beats every blend without the lot
   holds = each(Holds.all)
   var wins = 0
   for seed in 0..1000 {
-    var book = holds.book(seed)
+    book = with_first_lot_at_auction(holds.book(seed))
     (id, free) = (LotId(0), book.free(LotId(0)))
     if free == 0 { continue }
 
-    book.replace_lot(id, Lot { ..book.lot(id), price: none })
     var desk = Desk.of(book)
     _ = desk.settle("b")
     price = price_after(desk.highlighted(), "bid") else {
@@ -1462,11 +1462,10 @@ test "at any price, a share is held just when a good blend with all of it saves 
   // These count the wins, by whether she paid more than the bid.
   var held = Map<Bool, Int>(), in_stock = Map<Bool, Int>()
   for seed in 0..1000 {
-    var book = holds.book(seed)
+    book = with_first_lot_at_auction(holds.book(seed))
     id = LotId(0)
     if book.free(id) < 2 { continue }
 
-    book.replace_lot(id, Lot { ..book.lot(id), price: none })
     var desk = Desk.of(book)
     _ = desk.settle("b")
     price = price_after(desk.highlighted(), "bid") else continue
@@ -1556,11 +1555,10 @@ test "a part price is for as many sacks as w says, and a win warns just when mor
   holds = each(Holds.all)
   var parts = 0, partly_saved = 0
   for seed in 0..500 {
-    var book = holds.book(seed)
+    book = with_first_lot_at_auction(holds.book(seed))
     id = LotId(0)
     if book.free(id) == 0 { continue }
 
-    book.replace_lot(id, Lot { ..book.lot(id), price: none })
     var desk = Desk.of(book, (120, 24))
     _ = desk.settle("b")
     price = price_after(desk.highlighted(), "part") else continue
