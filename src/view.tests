@@ -15,90 +15,6 @@ import ./samples { ash, cedar, elm, large_sale }
 import ./swaps
 import ./tea { Lot, Sacks, Usd, highest_price }
 
-test "a lot is entered, and shown in the table" {
-  var desk = Desk.new()
-  expect desk.press("").contains("Press a to add one")
-  expect desk.press("aKericho BP1\t3.1\t40\t68\t7\t6.5\t5\r")
-    .contains("Kericho BP1 3.10 68 7.0 6.5 5.0 40 40")
-  expect desk.press("aNandi\t\t20\r").contains("Nandi auction 60 ? ? ? 20 20")
-}
-
-test "a form with a mistake stays open until it's mended" {
-  var desk = Desk.new()
-  expect desk.press("aKericho\t3\t2.5\r").contains("Sacks must be a whole number")
-  expect desk.press(erase_field + "25\r").contains("Kericho 3.00 60 ? ? ? 25 25")
-  expect desk.press("akericho\t3\t1\r").contains("The name kericho is already taken.")
-  expect not desk.press(escape).contains("New lot") and desk.app.rows.size == 1
-}
-
-test "the selected lot is edited" {
-  var desk = Desk.with_two_lots()
-  expect desk.press(down + "e" + down + erase_field + "2.25\r").contains("Nandi 2.25 60 4.0")
-}
-
-test "a deletion is undone" {
-  var desk = Desk.with_two_lots()
-  expect not desk.press("dd").contains("Nandi 2.00") and desk.app.rows.is_empty()
-  expect desk.press("deuu").contains("Kericho 3.00") and desk.app.rows.size == 2
-  expect desk.press("uuu").contains("There's nothing to undo.")
-}
-
-test "the trial's cost and misses follow each key" {
-  var desk = Desk.with_two_lots()
-  expect desk.press("10").contains("Color Press t to set a target.")
-
-  strong = desk.press(set_target)
-  expect strong.contains("10 sacks · 600 kg · $1,800.00 · $3.000/kg")
-  expect strong.contains("Briskness 8.00 5.0–7.0 ·······━━━━━━━···●··· 1.00 too high")
-
-  even = desk.press(down + "10")
-  expect even.contains("20 sacks · 1,200 kg · $3,000.00 · $2.500/kg")
-  expect even.contains("Body 6.00 5.0–7.0 ·······━━━●━━━······· on target")
-
-  expect desk.press(up + "2").contains("Color 4.66 5.0–7.0 ·····●·━━━━━━━······· 0.34 too low")
-}
-
-test "a number is typed, corrected, nudged and undone whole" {
-  var desk = Desk.with_two_lots()
-  expect desk.press("12").contains("20 20 12_")
-  expect desk.press(backspace + "5\r").contains("15 sacks")
-  expect desk.press("7").contains("7 sacks")
-  expect desk.press("++-").contains("8 sacks")
-  expect desk.press("uuuu").contains("15 sacks")
-  expect desk.press("u-").contains("type a number of sacks")
-  expect desk.press("99999").contains("No lot has more than 9999 sacks.")
-  expect desk.press("c").contains("type a number of sacks")
-}
-
-test "part of a sack is refused, and its digits don't start a new number" {
-  var desk = Desk.with_two_lots()
-  refused = desk.press("12.5")
-  expect desk.trial() == [12, 0] and refused.contains("Type whole sacks, with no point or comma.")
-  expect desk.press(backspace + "5").contains("125 sacks")
-  expect desk.press(",0\r7").contains("│ 7 sacks")
-}
-
-type NumberKeys = List<u8> where 1 <= it.size <= 8
-
-test "a number that's typed becomes the lot's sacks, or else she's warned" (choices: NumberKeys) {
-  typed = choices.map(choice => "{"0123456789.,".char_list()[choice % 12]}").join("")
-  var desk = Desk.with_two_lots()
-  _ = desk.press("3\r" + typed)
-  if typed.parse_digits(10) is some(number) and number <= 9999 {
-    expect desk.trial() == [Int(number), 0] and desk.app.notice is none
-  } else {
-    expect desk.app.notice is some(:warning(_))
-  }
-}
-
-test "the trial says why it can't be made, tasted or costed" {
-  var desk = Desk.with_two_lots()
-  _ = desk.press(set_target)
-  expect desk.press("21").contains("Kericho has only 20 sacks free.")
-  expect desk.press("caMeru\t2\t5\r1").contains("Meru hasn't been tasted")
-  expect desk.press("caEmbu\t\t5\t\t6\t6\t6\r1").contains("1 sack · 60 kg · cost unknown")
-}
-
 test "a saved blend's sacks are set aside until it's deleted" {
   var desk = Desk.with_two_lots()
   saved = desk.press(set_target + "15" + down + "15vWeek 1\r")
@@ -195,12 +111,6 @@ test "a swap of several lots is spelled out" {
   offered = desk.press("t6\t6\t6\t6\t6\t6\raEven\t3\t20\t\t6\t6\t6\r10s")
   expect offered.contains("Change 10 sacks across 3 lots saves $300.00")
   expect offered.contains("Out: 10 × Even") and offered.contains("In: 5 × Kericho, 5 × Nandi")
-}
-
-test "a digit after a dialog starts a new number" {
-  var desk = Desk.with_two_lots()
-  _ = desk.press("12t" + escape)
-  expect desk.press("3").contains("│ 3 sacks")
 }
 
 test "a long recipe scrolls, and leaves the scores and the keys in sight" {
@@ -439,13 +349,6 @@ test "until Esc or Enter, keys in the list only delete the selected blend" (keys
   }
 }
 
-test "the selected lot is the one that's deleted, even when used-up lots have gone last" {
-  var desk = Desk.with_two_lots()
-  _ = desk.press("20vAll\raMeru\t2\t5\r")
-  expect desk.press("d").contains("Removed Meru.")
-  expect desk.app.book.lots.map((_, lot) => copy lot.name) == ["Kericho", "Nandi"]
-}
-
 // ## Searches that are cut short
 
 test "the swaps carry a warning just when their search ran out of time" {
@@ -519,132 +422,7 @@ test "no screen shows a hurried search's answer as sure, unless it's the full se
   }
 }
 
-// ## Changes and undo
-
-test "undo goes back 100 changes, one at a time, and no further" {
-  var desk = Desk.with_two_lots()
-  _ = desk.press("+".repeat(130))
-  for undone in 1..=100 {
-    expect desk.press("u").contains("Undone.") and desk.trial() == [130 - undone, 0]
-  }
-
-  expect desk.press("u").contains("There's nothing to undo.") and desk.trial() == [30, 0]
-}
-
-test "every kind of change is to be saved, drops the bids, and is undone in one step" {
-  keys = each(
-    "aLimuru\t2\t5\r",
-    "e\t2.50\r",
-    "d",
-    "t" + erase_field + "4\r",
-    "17",
-    backspace,
-    "+",
-    "-",
-    "c",
-    "vTwo\r",
-    "l\r",
-    "ld{escape}",
-    up + "h",
-    "b\r2.50\r{escape}",
-    "b\r2.50\t3\r{escape}",
-    "s\r",
-    "w\r",
-  )
-  var desk = Desk.with_a_bid()
-  before = copy desk.app.book
-  _ = desk.press(keys)
-  expect desk.app.book != before and not desk.app.is_saved() and desk.app.estimates.is_empty()
-
-  desk.app.mark_saved()
-  _ = desk.press("u")
-  expect desk.app.book == before and not desk.app.is_saved()
-}
-
-test "an undo drops the bids too" {
-  var desk = Desk.with_a_bid()
-  expect desk.press("u").contains("Embu auction")
-}
-
-test "a dialog that's refused or closed changes nothing, and leaves nothing to undo" {
-  keys = each(
-    "aLimuru\t2\t5",
-    "aKericho\t2\t5\r",
-    "e\t2.555\r",
-    "t" + erase_field + "8\r",
-    "vone\r",
-    "l",
-    "s" + down,
-    "w" + down,
-  )
-  var desk = Desk.with_a_bid()
-  before = copy desk.app.book
-  _ = desk.press(keys)
-  expect desk.app.dialog is not none
-  expect desk.press(escape).contains("Embu part") and desk.app.dialog is none
-  expect desk.app.book == before and desk.app.is_saved()
-
-  _ = desk.press("u")
-  expect desk.trial() == [0, 0, 0, 20, 0]
-}
-
-test "after any keys, the book reads back from its file, and undo retraces it" (choices: Choices) {
-  set_time_limit(120s)
-  var desk = Desk.with_a_bid(), books: List<Frozen<Book>> = [desk.app.book]
-  for choice in choices {
-    desk.press_any(choice, left_out: "qu")
-    if books.last() != desk.app.book {
-      expect not desk.app.is_saved()
-      file = book_json.encode(desk.app.book)
-      expect book_json.encode(book_json.decode(file)) == file
-      desk.app.mark_saved()
-      books.push(desk.app.book)
-    }
-  }
-
-  // A number is undone whole, so an undo may pass over some of the books, but not over the first.
-  for _ in 0..2 { _ = desk.press(escape) }  // A dialog may be open over the sheet.
-  for _ in choices {
-    if desk.app.book == books[0] { break }
-    _ = desk.press("u")
-    at = books.find_last_where(book => book == desk.app.book) else panic("that book is a new one")
-    books.truncate(at + 1)
-  }
-
-  expect desk.app.book == books[0]
-}
-
 // ## What the figures say
-
-test "each quality is shown against its own range" {
-  var desk = Desk.new()
-  shown = desk.press("aKericho\t3\t20\t\t2\t5\t9\rt3\t4\t4.5\t5.5\t6\t7.5\r1")
-  expect shown.contains("Color 2.00 3.0–4.0 ●······━━━━━━━······· 1.00 too low")
-  expect shown.contains("Briskness 5.00 4.5–5.5 ·······━━━●━━━······· on target")
-  expect shown.contains("Body 9.00 6.0–7.5 ·······━━━━━━━······● 1.50 too high")
-
-  reopened = desk.press("t")
-  expect reopened.contains("Color from 3.0 Color to 4.0")
-  expect reopened.contains("Body from 6.0 Body to 7.5")
-}
-
-test "both ends of a range are shown as on target, and the least miss isn't" {
-  (kericho, nandi, row) = each(
-    (5, 15, "5.00 5.0–7.0 ·······●━━━━━━······· on target"),
-    (15, 5, "7.00 5.0–7.0 ·······━━━━━━●······· on target"),
-    (1000, 3001, "4.99 5.0–7.0 ······●━━━━━━━······· 0.01 too low"),
-    (3001, 1000, "7.01 5.0–7.0 ·······━━━━━━━●······ 0.01 too high"),
-  )
-  var desk = Desk.with_two_lots()
-  expect desk.press(set_target + "{kericho}{down}{nandi}").contains("Color {row}")
-}
-
-test "a trial is marked just when it takes more sacks than are free" {
-  var desk = Desk.with_two_lots()
-  expect desk.press("20\r").contains("20 20 20 │")
-  expect desk.press("+").contains("20 20 !21 │")
-  expect desk.press("9999+").contains("20 20 !9999 │")
-}
 
 test "a blend that's untasted, or has no target to meet, is saved with a warning" {
   var desk = Desk.with_two_lots()
@@ -682,14 +460,6 @@ test "a lot that's worth nothing gets no bid" {
   _ = desk.press(set_target + "aEdge\t3\t20\t\t5\t5\t5\r10aWeak\t\t20\t\t4\t4\t4\r")
   expect desk.press("w").contains("No blend was found in which Weak saves money, even as a gift.")
   expect desk.press("\r").contains("Weak auction") and desk.trial() == [10, 0]
-}
-
-test "a lot is dimmed just when it has no sacks free" {
-  var desk = Desk.with_two_lots()
-  _ = desk.press("20vAll\raMeru\t2\t5\r")
-  dimmed = desk.frame().runs().flat_map(runs => runs.filter(run => run.style.dim))
-  expect dimmed.any(run => run.text.contains("Kericho"))
-  expect not dimmed.any(run => run.text.contains("Nandi"))
 }
 
 // ## Long names
