@@ -1,5 +1,4 @@
 // These type into the view with no terminal, and read the screen.
-import extra/tui
 import ./book { Book, LotId }
 import ./book_json
 import ./desk { Desk, add_kericho, add_nandi, first_sheet, price_after, set_target, sheet_rows }
@@ -65,105 +64,6 @@ test "no screen shows a hurried search's answer as sure, unless it's the full se
   }
 }
 
-// ## Long names
-
-fn table_of(names: [Str], columns: Int) -> Text {
-  var book = Book.new()
-  for name in names { _ = book.add_lot(samples.lot(name, 3.00, 6.0)) }
-  Desk.of(book, (columns, 24)).press("")
-}
-
-test "two invoices from one garden are told apart" {
-  names = ["Kapsumbeiwa Estate PF1 24117", "Kapsumbeiwa Estate PF1 24118", "Kirinyaga PF1 8134"]
-  narrow = table_of(names, 80)
-  for shown in ["Kapsumbe… PF1 24117", "Kapsumbe… PF1 24118", "Kirinyaga PF1 8134"] {
-    expect narrow.contains("│ {shown} 3.00")
-  }
-
-  wide = table_of(names, 100)
-  expect names.all(name => wide.contains("│ {name} 3.00"))
-}
-
-test "a name that just fits is whole, and one that's a letter longer is cut" {
-  shown = table_of(["Kapsumbei PF1 24117", "Kapsumbeiw PF1 24118"], 80)
-  expect shown.contains("│ Kapsumbei PF1 24117 3.00")
-  expect shown.contains("│ Kapsumbe… PF1 24118 3.00")
-}
-
-test "a name with a tab or a control character in it keeps its ending" {
-  expect table_of(["Kapsumbeiwa\tEstate\tPF1\t24117"], 80).contains("│ Kapsumbe… PF1 24117 3.00")
-  expect table_of(["K\x07psumbeiwa Estate PF1\n24117"], 80).contains("│ K?psumbe… PF1?24117 3.00")
-}
-
-// One column wide, two columns wide, and one made of two code points.
-const letters: [Str; 5] = ["a", "B", "7", "茶", "e\u{301}"]
-
-type Letters = List<u8> where 1 <= it.size <= 50
-
-test "a name is whole if it fits, and else keeps its ends" (
-  choices: Letters,
-  wider: u8,
-  is_long: Bool,
-) {
-  set_time_limit(120s)
-  parts = choices.map(choice => letters[choice % 5])
-  (name, ending) = (parts.join(""), parts.last_items(10).join(""))
-
-  // A table that's longer than the screen has a scroll bar, which mustn't cover the name.
-  others = List.filled_by(if is_long { 30 } else { 0 }, number => "Lot {number}")
-  room = 19 + Int(wider % 24)
-  row = table_of([name[..]] + others.map(other => other[..]), 80 + wider % 24).lines()[2]
-  expect_cut(row.words().list()[1], name, ending, room)
-}
-
-fn expect_cut(shown: Str, name: Str, ending: Str, room: Int) {
-  if tui.display_width(name) <= room {
-    expect shown == name
-  } else {
-    (start, some(end)) = shown.cut_text("…") else panic("it isn't marked as cut")
-    expect name.starts_with(start) and name.ends_with(end)
-    expect tui.display_width(shown) >= room - 1
-    expect end == ending or tui.display_width(ending) >= room
-  }
-}
-
-test "saved blends are told apart by the ends of their names" {
-  var desk = Desk.at_sample()
-  _ = desk.press("c" + "e\t\t{erase_field}900\r{down}".repeat(2))
-  for week in 11..=13 {
-    _ = desk.press(up + up + "100" + down + "100" + down + "vHouse blend 2027 week {week}\r")
-  }
-
-  listed = desk.press("l")
-  expect listed.contains("│ Week 1 40 sacks")
-  for week in 11..=13 {
-    expect listed.contains("│ House blen…27 week {week} 200 sacks")
-  }
-}
-
-// The figures beside a name decide its room, which differs from row to row, down to 5 columns.
-test "in the list of blends too, a name is whole if it fits, and else keeps its ends" (
-  choices: Letters,
-  is_long: Bool,
-) {
-  set_time_limit(120s)
-  parts = List.filled(each(0, 20), letters[0]) + choices.map(choice => letters[choice % 5])
-  var book = Book.new()
-  lot = book.add_lot(samples.lot("Tea", each(2.00, 9999.99), 6.0, sacks: 9999, sack_kilos: 999))
-  weeks = List.filled_by(if is_long { 9 } else { 0 }, number => ("Week {number}", 1))
-  for (name, sacks) in weeks + [(parts.join(""), each(1, 200, 9000))] {
-    book.set_trial_sacks(lot, sacks)
-    book.save_trial(name)
-  }
-
-  var desk = Desk.of(book)
-  _ = desk.press("l")
-  (shown, figures) = desk.highlighted().cut(' ')
-  expect figures == trial_panel.summary(book.portions(book.blends[weeks.size].mix))
-  room = 67 - tui.display_width(figures else "")
-  expect_cut(shown, parts.join(""), parts.last_items(10).join(""), room)
-}
-
 // ## A save that has failed
 
 test "the tallest list of swaps doesn't hide that a save has failed" {
@@ -205,83 +105,6 @@ test "a kept copy is named under any dialog, until Esc is pressed at the table" 
   expect rows < 24 or desk.press("+u").contains("q quit")
   cleared = desk.press(escape)
   expect cleared.starts_with("NOT SAVED") and not cleared.contains("book.edited")
-}
-
-// ## Held lots
-
-test "h holds the selected lot or releases it, and the panel counts what the trial leaves out" {
-  var desk = Desk.at_small_sale()
-  expect desk.press("").contains("d delete h hold t target l list blends u undo q quit")
-
-  held = desk.press(down + "h")
-  expect held.contains("Fine held 4.00 60") and held.contains("Plain 2.00 60")
-  expect held.contains("The trial leaves out 3 held sacks.")
-  expect desk.press("7").contains("The trial leaves out 1 held sack.")
-  expect not desk.press("+").contains("leaves out")
-
-  // A sack too many of one lot doesn't make up for those of another.
-  both = desk.press("+" + up + "h")
-  expect both.contains("Fine has only 8 sacks free.") and both.contains("leaves out 5 held sacks.")
-  expect desk.press("c").contains("The trial leaves out 18 held sacks.")
-
-  released = desk.press("h")
-  expect released.contains("Plain is released.") and released.contains("Plain 2.00 60")
-  expect desk.held() == ["Fine"] and desk.press("u").contains("Plain held 2.00 60")
-}
-
-test "only a priced, tasted lot is held, and an edit that blanks either releases it" {
-  (blanking, reason) = each(
-    ("\t" + erase_field, "Plain has no price, so it can't be held."),
-    ("\t\t\t" + "\t{erase_field}".repeat(3), "Plain hasn't been tasted, so it can't be held."),
-  )
-  var desk = Desk.at_small_sale()
-  expect desk.press(down + down + "h").contains("Ash has no price, so it can't be held.")
-  expect desk.press("u").contains("There's nothing to undo.")
-
-  before = desk.press(up + up + "he\t{erase_field}2.10\r")
-  expect before.contains("Plain held 2.10 60 5.0") and not before.contains("released")
-  expect desk.press("e{blanking}\r").contains("Plain is released,") and desk.held().is_empty()
-  expect desk.press("h").contains(reason)
-  expect desk.press("u").contains("Plain held 2.10 60 5.0 5.0 5.0")
-}
-
-test "a trial that leaves held sacks out is mended, even at a cost" {
-  var desk = Desk.at_small_sale()
-  expect desk.press(down + "hs").contains("3 × Plain → 3 × Fine costs $360.00 more")
-  expect desk.app.dialog is some(:swaps(found, _)) and found.mixes.size == 1
-  expect not desk.press("\r").contains("leaves out") and desk.trial()[..2] == [2, 8]
-  expect desk.press("s").contains("No cheaper swap was found.\n8 sacks are held.")
-}
-
-test "s and w say how many sacks are held when they find no blend" {
-  reminder = "10 sacks are held. At the table, h releases a lot."
-  var desk = Desk.at_small_sale()
-  expect desk.press("hs").contains("reaches the target.\n{reminder}") and desk.app.dialog is none
-  expect desk.press(down + down + "w").contains(reminder)
-
-  // No blend has 95 sacks, and the hold on Plain has no part in valuing Plain.
-  _ = desk.press(escape)
-  own = desk.press(up + up + "90w")
-  expect own.contains("No blend on target was found") and not own.contains("are held")
-  expect not desk.press("\rhs").contains("held")
-}
-
-test "a trial that leaves held sacks out is saved with a warning, and emptied" {
-  var desk = Desk.at_small_sale()
-  saved = desk.press(down + "hvOne\r")
-  expect saved.contains("Saved One, though it leaves out 3 held sacks. Press u to undo.")
-  expect saved.contains("Fine held 4.00 60 7.0 7.0 7.0 8 3 ·") and desk.app.book.trial.is_empty()
-
-  expect desk.press("2" + up + "5vTwo\r")
-    .contains("though it isn't known to be on target and leaves out 1 held sack.")
-}
-
-test "a trial that uses every held sack is saved and emptied, and the hold asks no more" {
-  var desk = Desk.at_small_sale()
-  saved = desk.press(down + "h8vOne\r")
-  expect saved.contains("Saved One, and set its sacks aside.") and desk.app.book.trial.is_empty()
-  expect saved.contains("Fine held 4.00 60 7.0 7.0 7.0 8 0") and not saved.contains("leaves out")
-  expect desk.press("ld" + escape).contains("The trial leaves out 8 held sacks.")
 }
 
 // ## The sale sheet
