@@ -93,59 +93,60 @@ test "a trial that has more of a lot than her share is kept, and says what it la
 
 // ## A share of a lot that has a bid
 
-test "a share of a bid lot is held, and a blend of its own becomes the trial" {
-  (paid, sacks, trial, cost) = each(
-    ("4.60", 2, [6, 2, 2], "2.920"),
-    ("4.66", 2, [6, 2, 2], "2.932"),
-    ("3.99", 1, [5, 4, 1], "2.999"),
-  )
+type Verdict = held | held_with_warning | in_stock
+
+// Ash has 3 sacks and a bid of 4.66. One sack of it can only take the place of one of Fine, which
+// costs 4.00. Each row has the sacks won and the price, and then what follows, with the trial's
+// sacks of Plain, Fine and Ash, and its cost.
+type AshWin = (Int, Text, Verdict, [Int; 3], Text)
+
+const ash_wins: List<AshWin> = [
+  (1, "3.99", :held, [5, 4, 1], "2.999"),
+  (1, "4.00", :in_stock, [5, 5, 0], "3.000"),
+  (1, "4.60", :in_stock, [5, 5, 0], "3.000"),
+  (1, "4.66", :in_stock, [5, 5, 0], "3.000"),
+  (1, "4.70", :in_stock, [5, 5, 0], "3.000"),
+  (1, "9.70", :in_stock, [5, 5, 0], "3.000"),
+  (2, "4.60", :held, [6, 2, 2], "2.920"),
+  (2, "4.66", :held, [6, 2, 2], "2.932"),
+  (2, "4.99", :held_with_warning, [6, 2, 2], "2.998"),
+  (2, "5.00", :in_stock, [5, 5, 0], "3.000"),
+  (3, "4.70", :held_with_warning, [6, 1, 3], "3.010"),
+]
+
+// Wins Ash as the row says, checks what follows, and undoes it.
+fn expect_win(edit desk: Desk, row: AshWin) {
+  (sacks, paid, verdict, trial, cost) = row
+  shown = desk.press("\r{paid}\t{sacks}\r")
+  won = if sacks == 3 { "Won Ash at ${paid}" } else { "Won {sacks} of 3 sacks of Ash at ${paid}" }
+  expect shown.contains(match verdict {
+    :held => "{won}. It's held, and its blend is the"
+    :held_with_warning => "{won}, but its bid was $4.66. It's held,"
+    :in_stock => "{won}, but its bid of $4.66 was for the whole lot.\n"
+      + "No blend with all of this share was found to save money. It's ordinary stock."
+  })
+
+  expect (desk.app.notice is some(:warning(_))) == (verdict != :held)
+  expect if verdict == :in_stock { desk.held().is_empty() } else { desk.held() == ["Ash"] }
+  expect shown.contains("${cost}/kg") and desk.trial()[..3] == trial
+  expect desk.app.book.lots[ash].sacks == sacks and desk.highlighted() == "Birch 3 …"
+
+  _ = desk.press("u")
+  expect desk.app.book.value == samples.small_sale()
+}
+
+test "a share of a bid lot is held only if it saves money, whether or not the sheet has filled in" {
   var desk = Desk.at_small_sale()
   _ = desk.press("b")
   if each(false, true) { _ = desk.settle("") }
-  won = desk.press("\r{paid}\t{sacks}\r")
-  expect won.contains("Won {sacks} of 3 sacks of Ash at ${paid}. It's held, and its blend is the")
-  expect won.contains("${cost}/kg") and desk.trial()[..3] == trial and desk.held() == ["Ash"]
-  expect desk.highlighted() == "Birch 3 …"
-  expect sheet_rows(desk.settle("u")) == first_sheet and desk.app.book.value == samples.small_sale()
+  expect_win(edit desk, each(ash_wins))
+  expect sheet_rows(desk.settle("")) == first_sheet
 }
 
-test "a share that saves nothing, though she kept to the bid, is ordinary stock with a warning" {
-  // One sack of Ash can only take the place of one of Fine, which costs 4.00.
-  paid = each("4.00", "4.60", "4.66")
-  var desk = Desk.at_small_sale()
-  won = desk.press("b\r{paid}\t1\r")
-  expect won.contains("Won 1 of 3 sacks of Ash at ${paid}, but its bid of $4.66 was for the whole")
-  expect won.contains("It's ordinary stock.") and desk.app.notice is some(:warning(_))
-  expect desk.trial()[..3] == [5, 5, 0] and desk.held().is_empty()
-  expect desk.app.book.lots[ash].sacks == 1
-}
-
-test "paying more than the bid for a share is accepted, with a warning" {
-  var desk = Desk.at_small_sale()
-  won = desk.press("b\r4.99\t2\r")
-  expect won.contains("Won 2 of 3 sacks of Ash at $4.99, but its bid was $4.66. It's held,")
-  expect desk.trial()[..3] == [6, 2, 2] and desk.held() == ["Ash"]
-}
-
-test "paying more for a share never gets it held" {
-  no_saving = "No blend with all of this share was found to save money."
+test "paying more for a share never gets it held, as she undoes each win and tries the next" {
   var desk = Desk.at_small_sale()
   _ = desk.settle("b")
-  for (sacks, paid, trial, cost, warning) in [
-    (1, "3.99", [5, 4, 1], "2.999", ""),
-    (1, "4.00", [5, 5, 0], "3.000", no_saving),
-    (1, "4.70", [5, 5, 0], "3.000", no_saving),
-    (1, "9.70", [5, 5, 0], "3.000", no_saving),
-    (2, "4.99", [6, 2, 2], "2.998", "but its bid was $4.66."),
-    (2, "5.00", [5, 5, 0], "3.000", no_saving),
-    (3, "4.70", [6, 1, 3], "3.010", "but its bid was $4.66."),
-  ] {
-    won = desk.press("\r{paid}\t{sacks}\r")
-    expect won.contains("${cost}/kg") and desk.trial()[..3] == trial
-    expect desk.app.book.held.has(ash) == (warning != no_saving)
-    expect won.contains(warning) and (desk.app.notice is some(:warning(_))) == (warning != "")
-    _ = desk.press("u")
-  }
+  for row in ash_wins { expect_win(edit desk, row) }
 }
 
 test "a share of a bid lot that saved blends use up is ordinary stock" {

@@ -95,12 +95,8 @@ test "Embu is won in the sample" {
   expect won.contains("$6,971.02 · $2.546/kg")
     and desk.trial() == [0, 0, 9, 0, 0, 5, 0, 6, 0, 20, 0]
   expect sheet_rows(won) == ["Kirinyaga PF1 8134 40 part 2.52 for 3"]
-}
 
-test "the table keeps the short form of a part price" {
-  var desk = Desk.at_sample()
-  expect sheet_rows(desk.settle("b"))[1] == "Kirinyaga PF1 8134 40 part 2.73 for 3"
-  expect sheet_rows(desk.settle("\r3.10\r")) == ["Kirinyaga PF1 8134 40 part 2.52 for 3"]
+  // The table keeps the short form of a part price.
   expect desk.press(escape).contains("Kirinyaga PF1 8134 part 2.52 70")
 }
 
