@@ -76,3 +76,15 @@ test "a trial that uses every held sack is saved and emptied, and the hold asks 
   expect saved.contains("Fine held 4.00 60 7.0 7.0 7.0 8 0") and not saved.contains("leaves out")
   expect desk.press("ld" + escape).contains("The trial leaves out 8 held sacks.")
 }
+
+test "w on a held lot ignores its price and its hold, and the table still shows both" {
+  var desk = Desk.at_small_sale()
+  listed = desk.press(down + down + "e\t4.60\rhw")
+  expect listed.lines().filter_map(line => line.cut_text("Using ").1?.cut('/').0)
+    == ["2 sacks in the blend, pay up to $4.99", "3 sacks in the blend, pay up to $4.66"]
+  expect desk.app.dialog is some(:worth(_, 1))
+
+  expect desk.press(escape).contains("Ash held 4.60 60")
+  _ = desk.press("w\r")
+  expect desk.trial() == [6, 1, 3, 0, 0, 0, 0]
+}

@@ -3,6 +3,7 @@
 pub const up = "\x1b[A"
 pub const down = "\x1b[B"
 pub const right = "\x1b[C"
+pub const left = "\x1b[D"
 pub const end_key = "\x1b[F"
 pub const page_down = "\x1b[6~"
 pub const escape = "\x1b"

@@ -44,3 +44,10 @@ test "a lot is dimmed just when it has no sacks free" {
   expect dimmed.any(run => run.text.contains("Kericho"))
   expect not dimmed.any(run => run.text.contains("Nandi"))
 }
+
+test "with no lots, the keys that act on one do nothing" {
+  var desk = Desk.new()
+  before = desk.press("")
+  for key in ["e", "d", "h", "w", "5", "+"] { expect desk.press(key) == before }
+  expect desk.press("u").contains("There's nothing to undo.")
+}

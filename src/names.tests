@@ -1,9 +1,10 @@
 // How a long name is cut.
 import extra/tui
 import ./book { Book }
-import ./desk { Desk }
+import ./desk { Desk, sheet_rows }
 import ./key_codes { down, erase_field, up }
-import ./samples
+import ./samples { ash }
+import ./tea { Lot }
 import ./trial_panel
 
 fn table_of(names: [Str], columns: Int) -> Text {
@@ -66,6 +67,18 @@ test "a name is whole if it fits, and else keeps its ends" (
   room = 19 + Int(wider % 24)
   row = table_of([name[..]] + others.map(other => other[..]), 80 + wider % 24).lines()[2]
   expect_cut(row.words().list()[1], name, ending, room)
+}
+
+// ## On the sale sheet
+
+test "the sheet has room for more of a name than the table has" {
+  var book = samples.small_sale()
+  name = "Kapsumbeiwa Estate Nandi Hills Orthodox Second Flush PF1 24117"
+  book.replace_lot(ash, Lot { ..book.lot(ash), name })
+  var desk = Desk.of(book)
+  expect desk.press("").contains("│ Kapsumbe… PF1 24117 auction")
+  expect sheet_rows(desk.settle("b"))[0]
+    == "Kapsumbeiwa Estate Nandi Hills Ortho… PF1 24117 3 bid 4.66"
 }
 
 // ## In the list of blends

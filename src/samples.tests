@@ -49,6 +49,7 @@ pub const plain = LotId(0)
 pub const fine = LotId(1)
 pub const ash = LotId(2)
 pub const cedar = LotId(4)
+pub const dust = LotId(5)
 pub const elm = LotId(6)
 
 // Two lots in stock and five at auction, with a trial of 5 Plain and 5 Fine.

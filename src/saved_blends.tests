@@ -39,6 +39,15 @@ test "a trial that lacks sacks is refused in the form, which keeps the name" {
   expect desk.press("u").contains("40 26 12")
 }
 
+test "the form asks for a name of its own, unless the trial lacks sacks" {
+  var desk = Desk.at_sample()
+  expect save_form(desk.press("v\r")).contains("It needs a name.")
+  expect save_form(desk.press("week 1\r")).contains("The name week 1 is already taken.")
+
+  form = save_form(desk.press(escape + "27vweek 1\r"))
+  expect form.contains("Kericho BP1 4471 has only 26 sacks free.") and not form.contains("taken")
+}
+
 test "an empty trial is refused in the form" {
   var desk = Desk.at_sample()
   for keys in ["cv", "Blend 2", "\r"] {

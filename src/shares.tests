@@ -85,6 +85,21 @@ test "a share includes the sacks in saved blends, and can't be fewer" {
   expect desk.app.book.free(cedar) == 0
 }
 
+test "a part price is compared with the share's free sacks, and not with those that are saved" {
+  var desk = Desk.at_small_sale()
+  _ = desk.press("c" + down.repeat(4) + "4vOne\r" + up.repeat(3) + "5" + up + "5")
+  _ = desk.settle("b" + down + down)
+  expect desk.highlighted() == "Cedar 8 part 4.99 for 2"
+
+  expect desk.press("\r3.50\t6\r")
+    .contains("Won 6 of 12 sacks of Cedar at $3.50. It's ordinary stock, and isn't held.")
+  expect desk.trial() == [5, 5, 0, 0, 0, 0, 0]
+
+  expect desk.press("u\r3.50\t7\r")
+    .contains("Won 7 of 12 sacks of Cedar at $3.50, but its part price was for only 2 sacks.")
+  expect desk.app.notice is some(:warning(_)) and desk.trial() == [5, 5, 0, 0, 0, 0, 0]
+}
+
 test "a trial that has more of a lot than her share is kept, and says what it lacks" {
   var desk = Desk.at_small_sale()
   won = desk.press("c3" + down.repeat(4) + "4b" + down + down + "\r3.50\t2\r")

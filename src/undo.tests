@@ -2,7 +2,7 @@
 import ./book { Book }
 import ./book_json
 import ./desk { Choices, Desk }
-import ./key_codes { backspace, down, erase_field, escape, up }
+import ./key_codes { backspace, down, erase_field, escape, left, right, up }
 
 test "undo goes back 100 changes, one at a time, and no further" {
   var desk = Desk.with_two_lots()
@@ -12,6 +12,17 @@ test "undo goes back 100 changes, one at a time, and no further" {
   }
 
   expect desk.press("u").contains("There's nothing to undo.") and desk.trial() == [30, 0]
+}
+
+test "each → or ← is a change of its own" {
+  var desk = Desk.at_sample()
+  _ = desk.press(right + right + left)
+  expect desk.trial()[0] == 13
+  for sacks in [14, 13, 12] {
+    expect desk.press("u").contains("Undone.") and desk.trial()[0] == sacks
+  }
+
+  expect desk.press("u").contains("There's nothing to undo.")
 }
 
 test "every kind of change is to be saved, drops the bids, and is undone in one step" {

@@ -1,5 +1,5 @@
 // Winning a lot on the sale sheet. shares.tests has more on winning only some of its sacks.
-import ./book { LotId }
+import ./book { Book, LotId }
 import ./book_json
 import ./desk { Desk, first_sheet, price_after, sheet_rows }
 import ./key_codes { down, escape }
@@ -98,6 +98,20 @@ test "Embu is won in the sample" {
 
   // The table keeps the short form of a part price.
   expect desk.press(escape).contains("Kirinyaga PF1 8134 part 2.52 70")
+}
+
+test "a lot in light sacks is bid above the same tea in stock, and won with no warning" {
+  var book = Book.new()
+  book.target = samples.target(6.0, 7.0)
+  book.set_trial_sacks(book.add_lot(samples.lot("Cheap", 2.00, 6.5, 20, sack_kilos: 70)), 20)
+  book.set_trial_sacks(book.add_lot(samples.lot("Dear", 4.00, 6.5, 100, sack_kilos: 70)), 20)
+  _ = book.add_lot(samples.lot("Light", none, 6.5, 20, sack_kilos: 50))
+  var desk = Desk.of(book)
+  expect sheet_rows(desk.settle("b")) == ["Light 20 bid 4.39"]
+
+  expect desk.press("\r4.39\r").contains("40 sacks · 2,400 kg · $7,190.00 · $2.996/kg")
+  expect desk.app.notice is some(:done(_))
+  expect desk.held() == ["Light"] and desk.trial() == [20, 0, 20]
 }
 
 test "a win at the bid makes a good trial that beats every blend without the lot" {

@@ -1,8 +1,9 @@
 // What w says that a lot is worth, and the price that then stays in the table.
 import ./book { LotId }
 import ./desk { Desk, price_after, set_target }
-import ./key_codes { down, escape, up }
+import ./key_codes { down, end_key, escape, up }
 import ./model { saves_money, small_book, with_first_lot_at_auction }
+import ./samples { dust, elm }
 import ./tea { Sacks }
 
 test "a lot at auction is valued, and its bid stays in the table until something changes" {
@@ -40,6 +41,20 @@ test "it says when a lot has no top price" {
   expect desk.press("d" + up + "w").contains("Kericho is needed.")
   expect desk.press("\rc99w").contains("No blend on target was found, with Kericho or without it.")
   expect desk.press("\r").contains("99 sacks") and desk.app.dialog is none
+}
+
+test "w asks for a target, then a trial, then a tasting, and then free sacks" {
+  var book = samples.small_sale()
+  book.target = none
+  book.set_trial(Map.of_pairs([(dust, 2), (elm, 4)]))
+  book.save_trial("Earlier")
+  var desk = Desk.of(book)
+  expect desk.press(end_key + "w").contains("Press t to set a target first.")
+  expect desk.press("t6\t7\t6\t7\t6\t7\rw")
+    .contains("Type a trial first. A search keeps its number of sacks.")
+  expect desk.press(up.repeat(6) + "5" + end_key + "w")
+    .contains("That lot hasn't been tasted, so it can't be valued.")
+  expect desk.press(up + "w").contains("That lot has no sacks free, so it can't be valued.")
 }
 
 test "a lot that's needed is shown with the blend that needs it, and Enter takes that" {
