@@ -32,35 +32,13 @@ pub fn estimate(book: Book, id: LotId, max_work: Int = usual_work) -> Estimate {
   proved require book.lots.has(id)
   claim never panics
   claim terminates
-  claim if succeeds and result.worth is :up_to(without, bids) {
-    is_sound(book, without) and not without.has(id) and every bid in bids {
-      is_sound(book, bid.mix) and is_top_price(book, id, bid, without)
-    }
-  }
-
-  claim if succeeds and result.worth is :needed(mix) { is_sound(book, mix) and takes_from(mix, id) }
-
-  // Every blend has as many sacks as the trial, and each bid's has some of the lot.
-  claim if succeeds and result.worth is :up_to(without, bids) {
-    is_size_of_trial(book, without)
-      and every bid in bids { is_size_of_trial(book, bid.mix) and takes_from(bid.mix, id) }
-  }
-
-  claim if succeeds and result.worth is :needed(mix) { is_size_of_trial(book, mix) }
-
-  // No blend leaves out a sack of another lot that's held.
-  claim if succeeds and result.worth is :up_to(without, bids) {
-    uses_held(book, without, id) and every bid in bids { uses_held(book, bid.mix, id) }
-  }
-
-  claim if succeeds and result.worth is :needed(mix) { uses_held(book, mix, id) }
-
-  // There's a first bid, and none is higher.
-  claim if succeeds and result.worth is :up_to(_, bids) {
-    bids.size > 0 and every bid in bids { bid.price <= bids[0].price }
-  }
-
   claim if succeeds { result.lot == id and holds_for(book, result) }
+
+  // The highest price is listed first.
+  claim if succeeds and result.worth is :up_to(_, bids) {
+    every bid in bids { bid.price <= bids[0].price }
+  }
+
   claim succeeds
     == (book.target is not none
       and not book.trial.is_empty()
@@ -278,7 +256,8 @@ pub fn portions_at(book: Book, id: LotId, price: Price, mix: Mix) -> List<Portio
   })
 }
 
-// What the screen relies on while it shows an estimate.
+// What's promised of an estimate, for as long as the book is unchanged. Every blend in it could
+// replace the trial, and each price is the highest at which its blend saves money.
 pub spec fn holds_for(book: Book, estimate: Estimate) -> Bool {
   id = estimate.lot
   book.lots.has(id) and match estimate.worth {
@@ -303,6 +282,8 @@ spec fn takes_all(book: Book, mix: Mix, id: LotId) -> Bool {
   (mix.get(id) else 0) + total_used(book.blends, id) == existing(book.lots, id)
 }
 
+// The mix is tasted, on target and within the free sacks. It has as many sacks as the trial, and
+// leaves out no sack of another lot that's held.
 spec fn can_replace_trial(book: Book, valued: LotId, mix: Mix) -> Bool {
   is_made_from(book.lots, mix)
     and is_sound(book, mix)

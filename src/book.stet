@@ -23,7 +23,8 @@ pub type Book {
   // By `unicode.name_key`, so that years of lots load quickly.
   ids_by_name: Map<Text, LotId> = Map(),
 }
-  // **No sack is used twice.** All saved blends together never use more of a lot than exists.
+  // **Blends use whole sacks, and all saved blends together never use more of a lot than exists.**
+  // That's the first rule of SPEC.md. A Mix can only hold whole sacks.
   claim every id: LotId { total_used(@blends, id) <= existing(@lots, id) }
   // A new lot never takes the place of an old one.
   claim every id, _ in @lots { Int(id) < @next_id }

@@ -28,27 +28,25 @@ pub fn suggest(
 ) -> Suggestions {
   claim never panics
   claim terminates
+  claim fails == (book.target is none or book.trial.is_empty())
   claim if succeeds {
-    every mix in result.mixes { is_sound(book, mix) and is_fair_swap(book, mix) }
+    every mix in result.mixes { is_suggestion(book, mix) }
   }
 
-  // A lot that hasn't been tasted is never suggested.
+  // That includes these two rules of SPEC.md. Its other rule is a claim on Book.
+  // **A suggested swap keeps every weight-averaged score within its range.**
+  claim if succeeds {
+    every mix in result.mixes {
+      book.target is some(target) and blend.matches(portions_of(book.lots, mix), target)
+    }
+  }
+
+  // **A lot that hasn't been tasted is never suggested.**
   claim if succeeds {
     every mix in result.mixes {
       every id, _ in mix { book.lots.get(id) is some(lot) and lot.taste is not none }
     }
   }
-
-  // No held sack is left out.
-  claim if succeeds {
-    every mix in result.mixes { uses_held(book, mix, none) }
-  }
-
-  claim if succeeds {
-    every mix in result.mixes { is_suggestion(book, mix) }
-  }
-
-  claim fails == (book.target is none or book.trial.is_empty())
 
   target = book.target else fail Unready.no_target
   if book.trial.is_empty() { fail Unready.no_trial }
@@ -93,7 +91,7 @@ pub fn needs_mending(book: Book, mix: Mix) -> Bool {
   not can_make_on_target(book, mix) or book.held_left_out(mix) > 0
 }
 
-// All that `suggest` claims of a mix.
+// The mix is tasted, on target and within the free sacks, leaves no held sack out, and is fair.
 pub spec fn is_suggestion(book: Book, mix: Mix) -> Bool {
   has_lots_of(book, mix)
     and is_sound(book, mix)
@@ -101,6 +99,7 @@ pub spec fn is_suggestion(book: Book, mix: Mix) -> Bool {
     and is_fair_swap(book, mix)
 }
 
+// The mix is priced and has as many sacks as the trial. If that was good already, it's cheaper.
 spec fn is_fair_swap(book: Book, mix: Mix) -> Bool {
   opaque
   (before, after) = (portions_of(book.lots, book.trial), portions_of(book.lots, mix))
