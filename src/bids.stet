@@ -3,13 +3,15 @@
 // The lot's own price and hold are ignored.
 part wins
 
-import ./blend { Cost, Portion, is_priced, sack_count, total_cents, total_kilos }
+import ./blend { Cost, Portion, is_cheaper }
 import ./book {
   Book, LotId, Mix, existing, has_few_lots, has_lots_of, is_made_from, no_lot, portions_of,
   sacks_in, total_used, uses_held,
 }
 import ./cheapest { Found, best_use, cheapest_mix, is_blend_of, usual_work }
-import ./supplies { Supply, Unready, are_from, can_make_on_target, is_sound, supplies, supply_of }
+import ./supplies {
+  Supply, Unready, are_from, can_make_on_target, is_sound, search_target, supplies, supply_of,
+}
 import ./tea { Lot, Price, Sacks, Usd, highest_price }
 
 // A blend that uses the lot, and the highest price at which it saves money.
@@ -45,8 +47,7 @@ pub fn estimate(book: Book, id: LotId, max_work: Int = usual_work) -> Estimate {
       and book.lots.get(id)?.taste is not none
       and total_used(book.blends, id) < existing(book.lots, id))
 
-  target = book.target else fail Unready.no_target
-  if book.trial.is_empty() { fail Unready.no_trial }
+  target = search_target(book)
   if book.lot(id).taste is none { fail Unready.untasted }
   if book.free(id) == 0 { fail Unready.none_free }
 
@@ -304,14 +305,6 @@ spec fn bought_at(book: Book, id: LotId, price: Price, mix: Mix) -> [Portion] {
 
 spec fn saves_at(book: Book, id: LotId, price: Price, mix: Mix, without: Mix) -> Bool {
   is_cheaper(bought_at(book, id, price, mix), portions_of(book.lots, without))
-}
-
-spec fn is_cheaper(with_it: [Portion], other: [Portion]) -> Bool {
-  is_priced(with_it)
-    and is_priced(other)
-    and total_kilos(with_it) > 0
-    and total_kilos(other) > 0
-    and total_cents(with_it) * total_kilos(other) < total_cents(other) * total_kilos(with_it)
 }
 
 // The blend saves money at the bid's price, and wouldn't at a cent more.

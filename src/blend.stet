@@ -175,6 +175,15 @@ pub spec fn total_cents(blend: [Portion]) -> Int {
   })
 }
 
+// Both blends have a cost, and a kilo of the first costs less.
+pub spec fn is_cheaper(one: [Portion], other: [Portion]) -> Bool {
+  is_priced(one)
+    and is_priced(other)
+    and total_kilos(one) > 0
+    and total_kilos(other) > 0
+    and total_cents(one) * total_kilos(other) < total_cents(other) * total_kilos(one)
+}
+
 spec fn total_points(blend: [Portion], quality: Quality) -> Int {
   blend.sum(portion => portion.sacks * portion.lot.sack_kilos * tenths(portion.lot, quality))
 }

@@ -32,9 +32,17 @@ pub table Unready | message: Str {
   none_free       | "That lot has no sacks free, so it can't be valued."
 }
 
+// The target that a search aims at. Fails if there's none, or no trial to take the size from.
+pub fn search_target(book: Book) -> Target {
+  target = book.target else fail Unready.no_target
+  if book.trial.is_empty() { fail Unready.no_trial }
+  target
+}
+
 // Why no lot can be valued, if that's so.
 pub fn unready(book: Book) -> Unready? {
-  if book.target is none { :no_target } else if book.trial.is_empty() { :no_trial } else { none }
+  _ = search_target(book) catch reason { return reason }
+  none
 }
 
 // For a search that found no blend, since the holds may be why. None if they asked nothing of it.

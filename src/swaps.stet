@@ -1,12 +1,12 @@
 // The search for cheaper swaps. A swap keeps the trial's number of sacks.
-import ./blend { Cost, Portion, is_priced, sack_count, total_cents, total_kilos }
+import ./blend { Cost, is_cheaper, is_priced, sack_count }
 import ./book {
   Book, LotId, Mix, has_few_lots, has_lots_of, portions_of, sacks_in, set_sacks, uses_held,
 }
 import ./cheapest { cheapest_mix, usual_work }
 import ./supplies {
-  Supply, Unready, are_from, can_make_on_target, is_sound, limit_count, max_margin, max_sack_cents,
-  supplies, supply_of,
+  Supply, are_from, can_make_on_target, is_sound, limit_count, max_margin, max_sack_cents,
+  search_target, supplies, supply_of,
 }
 import ./tea { Target, max_lots }
 
@@ -48,9 +48,7 @@ pub fn suggest(
     }
   }
 
-  target = book.target else fail Unready.no_target
-  if book.trial.is_empty() { fail Unready.no_trial }
-
+  target = search_target(book)
   on_hand = supplies(book, target)
   simple = simple_swaps(book, target, on_hand, max_pairs)
   var proposals = simple.mixes
@@ -105,10 +103,9 @@ spec fn is_fair_swap(book: Book, mix: Mix) -> Bool {
   (before, after) = (portions_of(book.lots, book.trial), portions_of(book.lots, mix))
   is_good_already =
     is_sound(book, book.trial) and uses_held(book, book.trial, none) and is_priced(before)
-  is_cheaper = total_cents(after) * total_kilos(before) < total_cents(before) * total_kilos(after)
   is_priced(after)
     and after.sum(portion => portion.sacks) == before.sum(portion => portion.sacks)
-    and (is_cheaper or not is_good_already)
+    and (is_cheaper(after, before) or not is_good_already)
 }
 
 // ## Sacks of one lot for as many of another
