@@ -15,11 +15,11 @@ import ./supplies {
 import ./tea { Lot, Price, Sacks, Usd, highest_price }
 
 // A blend that uses the lot, and the highest price at which it saves money.
-pub data Bid { mix: Mix, price: Price }
+pub data Offer { mix: Mix, price: Price }
 
 pub type Worth =
-  // The first bid is the highest. Each of the others uses more of the lot, at a lower price.
-  | up_to(without: Mix, bids: List<Bid>)
+  // The first offer is the highest. Each of the others uses more of the lot, at a lower price.
+  | up_to(without: Mix, offers: List<Offer>)
   // It wouldn't save money even as a gift.
   | nothing
   // This blend uses it, and none was found without it, so there's no cost to compare with.
@@ -37,8 +37,8 @@ pub fn estimate(book: Book, id: LotId, max_work: Int = usual_work) -> Estimate {
   claim if succeeds { result.lot == id and holds_for(book, result) }
 
   // The highest price is listed first.
-  claim if succeeds and result.worth is :up_to(_, bids) {
-    every bid in bids { bid.price <= bids[0].price }
+  claim if succeeds and result.worth is :up_to(_, offers) {
+    every offer in offers { offer.price <= offers[0].price }
   }
 
   claim succeeds
@@ -76,34 +76,34 @@ pub fn estimate(book: Book, id: LotId, max_work: Int = usual_work) -> Estimate {
   uses = best_uses(proof_only(book), others, gift, total, cost, max_work)
   mixes = uses.filter_map(found => found.mix)
 
-  bids = bids_for(book, id, mixes, without)
+  offers = offers_for(book, id, mixes, without)
   Estimate {
     lot: id,
-    worth: if bids.is_empty() { :nothing } else { :up_to(without, bids) },
+    worth: if offers.is_empty() { :nothing } else { :up_to(without, offers) },
     is_complete: baseline.is_complete and uses.all(found => found.is_complete),
   }
 }
 
-// The bid that she's told to go by, and its place in the list. Its blend uses `sacks` of the lot,
+// The offer that she's told to go by, and its place in the list. Its blend uses `sacks` of the lot,
 // and `is_whole` says that those are all of the free ones.
 pub data Quote { at: Size, price: Price, sacks: Sacks, is_whole: Bool }
 
 // She has to buy the lot whole, so a higher price for part of it is quoted only as a last resort.
-pub fn quote(book: Book, id: LotId, bids: [Bid]) -> Quote {
-  proved require book.lots.has(id) and bids.size > 0
-  claim result.at < bids.size and result.price == bids[result.at].price
-  claim result.sacks == (bids[result.at].mix.get(id) else 0)
-  claim result.is_whole == any bid in bids { takes_all(book, bid.mix, id) }
-  claim if result.is_whole { takes_all(book, bids[result.at].mix, id) } else { result.at == 0 }
-  claim every bid in bids[..result.at] { not takes_all(book, bid.mix, id) }
+pub fn quote(book: Book, id: LotId, offers: [Offer]) -> Quote {
+  proved require book.lots.has(id) and offers.size > 0
+  claim result.at < offers.size and result.price == offers[result.at].price
+  claim result.sacks == (offers[result.at].mix.get(id) else 0)
+  claim result.is_whole == any offer in offers { takes_all(book, offer.mix, id) }
+  claim if result.is_whole { takes_all(book, offers[result.at].mix, id) } else { result.at == 0 }
+  claim every offer in offers[..result.at] { not takes_all(book, offer.mix, id) }
 
   free = book.free(id)
-  whole = bids.find_where(bid => sacks_in(bid.mix, id) == free)
+  whole = offers.find_where(offer => sacks_in(offer.mix, id) == free)
   at = whole else 0
   Quote {
     at,
-    price: bids[at].price,
-    sacks: sacks_in(bids[at].mix, id),
+    price: offers[at].price,
+    sacks: sacks_in(offers[at].mix, id),
     is_whole: whole is not none,
   }
 }
@@ -112,8 +112,8 @@ pub fn quote(book: Book, id: LotId, bids: [Bid]) -> Quote {
 pub fn part_sacks(book: Book, found: Estimate) -> Sacks? {
   proved require holds_for(book, found)
 
-  :up_to(_, bids) = found.worth else return none
-  quoted = quote(book, found.lot, bids)
+  :up_to(_, offers) = found.worth else return none
+  quoted = quote(book, found.lot, offers)
   if quoted.is_whole { none } else { quoted.sacks }
 }
 
@@ -121,11 +121,11 @@ pub fn part_sacks(book: Book, found: Estimate) -> Sacks? {
 // over is on target and saves money.
 pub proof fn whole_quote_is_safe(book: Book, found: Estimate) {
   require holds_for(book, found)
-  claim if found.worth is :up_to(without, bids) and quote(book, found.lot, bids).is_whole {
-    any bid in bids {
-      takes_all(book, bid.mix, found.lot)
-        and can_replace_trial(book, found.lot, bid.mix)
-        and saves_at(book, found.lot, quote(book, found.lot, bids).price, bid.mix, without)
+  claim if found.worth is :up_to(without, offers) and quote(book, found.lot, offers).is_whole {
+    any offer in offers {
+      takes_all(book, offer.mix, found.lot)
+        and can_replace_trial(book, found.lot, offer.mix)
+        and saves_at(book, found.lot, quote(book, found.lot, offers).price, offer.mix, without)
     }
   }
 }
@@ -169,7 +169,7 @@ fn best_uses(
 
 // Prices the mixes, which use fewer and fewer sacks of the lot, and keeps each that raises the
 // price.
-fn bids_for(book: Book, id: LotId, mixes: [Mix], without: Mix) -> List<Bid> {
+fn offers_for(book: Book, id: LotId, mixes: [Mix], without: Mix) -> List<Offer> {
   proved require has_lots_of(book, without)
   proved require every mix in mixes {
     is_made_from(book.lots, mix)
@@ -179,26 +179,28 @@ fn bids_for(book: Book, id: LotId, mixes: [Mix], without: Mix) -> List<Bid> {
       and uses_held(book, mix, id)
   }
 
-  claim every bid in result {
-    is_made_from(book.lots, bid.mix)
-      and is_sound(book, bid.mix)
-      and uses_held(book, bid.mix, id)
-      and is_top_price(book, id, bid, without)
+  claim every offer in result {
+    is_made_from(book.lots, offer.mix)
+      and is_sound(book, offer.mix)
+      and uses_held(book, offer.mix, id)
+      and is_top_price(book, id, offer, without)
   }
 
-  claim every bid in result {
-    is_size_of_trial(book, bid.mix) and takes_from(bid.mix, id) and bid.price <= result[0].price
+  claim every offer in result {
+    is_size_of_trial(book, offer.mix)
+      and takes_from(offer.mix, id)
+      and offer.price <= result[0].price
   }
 
-  var bids = List<Bid>()
+  var offers = List<Offer>()
   for mix in mixes {
     if not can_make_on_target(book, mix) { panic(failed_check) }
     price = top_price(book, id, mix, without) else continue
-    if bids.first() is some(highest) and price <= highest.price { continue }
-    bids.insert(0, Bid { mix, price })
+    if offers.first() is some(highest) and price <= highest.price { continue }
+    offers.insert(0, Offer { mix, price })
   }
 
-  bids
+  offers
 }
 
 // None if the mix doesn't save money even when the lot is free.
@@ -207,7 +209,7 @@ fn top_price(book: Book, id: LotId, mix: Mix, without: Mix) -> Price? {
   claim never panics
   claim terminates
   claim (result is none) == not saves_at(book, id, 0, mix, without)
-  claim if result is some(price) { is_top_price(book, id, Bid { mix, price }, without) }
+  claim if result is some(price) { is_top_price(book, id, Offer { mix, price }, without) }
 
   if not is_saving(book, id, 0, mix, without) { return none }
   if is_saving(book, id, highest_price, mix, without) { return highest_price }
@@ -262,13 +264,13 @@ pub fn portions_at(book: Book, id: LotId, price: Price, mix: Mix) -> List<Portio
 pub spec fn holds_for(book: Book, estimate: Estimate) -> Bool {
   id = estimate.lot
   book.lots.has(id) and match estimate.worth {
-    :up_to(without, bids) => can_replace_trial(book, id, without)
+    :up_to(without, offers) => can_replace_trial(book, id, without)
       and not without.has(id)
-      and bids.size > 0
-      and every bid in bids {
-        can_replace_trial(book, id, bid.mix)
-          and takes_from(bid.mix, id)
-          and is_top_price(book, id, bid, without)
+      and offers.size > 0
+      and every offer in offers {
+        can_replace_trial(book, id, offer.mix)
+          and takes_from(offer.mix, id)
+          and is_top_price(book, id, offer, without)
       }
     :needed(mix) => can_replace_trial(book, id, mix) and takes_from(mix, id)
     :nothing | :no_blend => true
@@ -307,8 +309,9 @@ spec fn saves_at(book: Book, id: LotId, price: Price, mix: Mix, without: Mix) ->
   is_cheaper(bought_at(book, id, price, mix), portions_of(book.lots, without))
 }
 
-// The blend saves money at the bid's price, and wouldn't at a cent more.
-spec fn is_top_price(book: Book, id: LotId, bid: Bid, without: Mix) -> Bool {
-  saves_at(book, id, bid.price, bid.mix, without)
-    and (bid.price == highest_price or not saves_at(book, id, bid.price + 0.01, bid.mix, without))
+// The blend saves money at the offer's price, and wouldn't at a cent more.
+spec fn is_top_price(book: Book, id: LotId, offer: Offer, without: Mix) -> Bool {
+  saves_at(book, id, offer.price, offer.mix, without)
+    and (offer.price == highest_price
+      or not saves_at(book, id, offer.price + 0.01, offer.mix, without))
 }

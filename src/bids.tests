@@ -3,24 +3,26 @@ import ./samples { ash, book_of, cedar, fine, lot }
 
 fn worth_of_last(lots: [Lot]) -> Worth { estimate(book_of(lots), LotId(lots.size - 1)).worth }
 
-// The sacks of the last lot in each bid, and its price.
-fn bids_for_last(lots: [Lot]) -> List<(Int, Usd)> {
-  :up_to(_, bids) = worth_of_last(lots) else return []
-  bids.map(bid => (Int(sacks_in(bid.mix, LotId(lots.size - 1))), Usd.units(bid.price.units)))
+// The sacks of the last lot in each offer, and its price.
+fn offers_for_last(lots: [Lot]) -> List<(Int, Usd)> {
+  :up_to(_, offers) = worth_of_last(lots) else return []
+  offers.map(
+    offer => (Int(sacks_in(offer.mix, LotId(lots.size - 1))), Usd.units(offer.price.units))
+  )
 }
 
 fn in_stock() -> List<Lot> { [lot("Fine", 3.00, 8.0), lot("Plain", 2.00, 4.0)] }
 
 test "a lot is compared with the best blend without it, and not with the trial" {
   // The trial costs 3.00, but half of each lot in stock makes the same tea as this one for 2.50.
-  expect bids_for_last(in_stock() + [lot("New", none, 6.0)]) == [(10, 2.49)]
-  expect bids_for_last(in_stock() + [lot("Bought", 9.00, 6.0)]) == [(10, 2.49)]
+  expect offers_for_last(in_stock() + [lot("New", none, 6.0)]) == [(10, 2.49)]
+  expect offers_for_last(in_stock() + [lot("Bought", 9.00, 6.0)]) == [(10, 2.49)]
 }
 
 test "a strong lot is worth more than the blend, but less so the more of it is used" {
   // Four sacks carry six of Plain, and 4 × 3.25 + 6 × 2.00 is the 25.00 that ten sacks cost now.
-  bids = bids_for_last(in_stock() + [lot("New", none, 9.0)])
-  expect bids == [(4, 3.24), (5, 2.99), (8, 2.62)]
+  offers = offers_for_last(in_stock() + [lot("New", none, 9.0)])
+  expect offers == [(4, 3.24), (5, 2.99), (8, 2.62)]
 }
 
 test "a lot may be worth nothing, be needed, or not be enough" {
@@ -42,9 +44,9 @@ test "a lot is valued in the room that held lots leave, and its own hold is igno
 
   // One sack takes the place of one of the 2 Plain, and a second would score too high.
   for id in [ash, cedar] {
-    :up_to(without, bids) = estimate(book, id).worth else panic("it has a price")
+    :up_to(without, offers) = estimate(book, id).worth else panic("it has a price")
     expect without.values() == [2, 8]
-    expect bids.size == 1 and bids[0].mix.values() == [1, 8, 1] and bids[0].price == 1.99
+    expect offers.size == 1 and offers[0].mix.values() == [1, 8, 1] and offers[0].price == 1.99
   }
 }
 
@@ -65,9 +67,9 @@ fn agrees_with_model(book: Book, found: Estimate) -> Bool {
     :no_blend => without is none and as_gift is none
     :needed(_) => without is none and as_gift is not none
     :nothing => without is some(cost) and (as_gift else cost) >= cost
-    :up_to(_, bids) => without is some(cost)
-      and model_cost(book, id, bids[0].price) is some(at_price)
-      and model_cost(book, id, bids[0].price + 0.01) is some(above)
+    :up_to(_, offers) => without is some(cost)
+      and model_cost(book, id, offers[0].price) is some(at_price)
+      and model_cost(book, id, offers[0].price + 0.01) is some(above)
       and at_price < cost <= above
   }
 }
@@ -132,8 +134,8 @@ test "an estimate that says it's complete does as well as a blend that's known t
     if not found.is_complete { continue }
 
     expect found.worth is not :no_blend
-    if found.worth is :up_to(without, bids) {
-      expect (top_price(book, LotId(0), known, without) else 0) <= bids[0].price
+    if found.worth is :up_to(without, offers) {
+      expect (top_price(book, LotId(0), known, without) else 0) <= offers[0].price
     }
 
     complete += 1

@@ -1,7 +1,7 @@
 // The dialogs that list blends, with the selected one in full below. Each returns true at Enter.
 import extra/term_ui as ui
 import extra/tui { Run }
-import ./bids { Bid, Estimate, holds_for, portions_at, quote }
+import ./bids { Estimate, Offer, holds_for, portions_at, quote }
 import ./blend { Portion }
 import ./book { Book, LotId, Mix, has_lots_of, sacks_in }
 import ./lot_table { name_label }
@@ -125,7 +125,7 @@ pub fn worth(book: Book, estimate: Estimate, edit selected: Size) -> Bool {
   }
 
   match estimate.worth {
-    :up_to(without, offers) => bid_list(book, estimate.lot, without, offers, edit selected)
+    :up_to(without, offers) => offer_list(book, estimate.lot, without, offers, edit selected)
     :needed(mix) => details(book, book.portions(mix))
     :nothing | :no_blend => {
       styles.help([("Esc", "close")])
@@ -150,7 +150,7 @@ fn verdict(book: Book, estimate: Estimate) -> Text {
   }
 }
 
-fn terms(book: Book, id: LotId, offers: [Bid]) -> Text {
+fn terms(book: Book, id: LotId, offers: [Offer]) -> Text {
   proved require book.lots.has(id) and offers.size > 0
 
   quoted = quote(book, id, offers)
@@ -159,13 +159,13 @@ fn terms(book: Book, id: LotId, offers: [Bid]) -> Text {
   "${quoted.price}/kg, but only for {quoted.sacks} of its {free}"
 }
 
-fn bid_list(book: Book, id: LotId, without: Mix, offers: [Bid], edit selected: Size) {
+fn offer_list(book: Book, id: LotId, without: Mix, offers: [Offer], edit selected: Size) {
   proved require has_lots_of(book, without)
     and every offer in offers { has_lots_of(book, offer.mix) }
 
   ui.text("Best without it: {trial_panel.summary(book.portions(without))}")
   ui.label("")
-  selected = ui.list("bids", offers.size, selected, height: list_height, at => {
+  selected = ui.list("offers", offers.size, selected, height: list_height, at => {
     offer = offers[at]
     sacks = sacks_in(offer.mix, id).with_noun("sack", "sacks")
     ui.label("Using {sacks} in the blend, pay up to ${offer.price}/kg")

@@ -80,7 +80,7 @@ fn hold_share(edit book: Book, id: LotId, paid: Price, without: Mix) {
   book.hold(id)
   book.set_trial(own.mix)
   proof price_keeps_blend(before, book, id, paid, own.mix)
-  proof buying_keeps_saving(before, book, id, paid, Bid { mix: own.mix, price: paid }, without)
+  proof buying_keeps_saving(before, book, id, paid, Offer { mix: own.mix, price: paid }, without)
 }
 
 // She won only some of the sacks, and the trial and the holds gained nothing.
@@ -100,8 +100,8 @@ pub spec fn is_safe_share(before: Book, after: Book, id: LotId, found: Estimate?
 
 // **A win at or under the bid pays.**
 pub spec fn is_safe_win(before: Book, after: Book, found: Estimate, paid: Price) -> Bool {
-  :up_to(without, bids) = found.worth else return true
-  bid = bids.first_where(each => takes_all(before, each.mix, found.lot)) else return true
+  :up_to(without, offers) = found.worth else return true
+  bid = offers.first_where(each => takes_all(before, each.mix, found.lot)) else return true
   paid > bid.price or is_held_at_a_saving(before, after, found.lot, without)
 }
 
@@ -115,13 +115,13 @@ spec fn is_held_at_a_saving(before: Book, after: Book, id: LotId, without: Mix) 
 }
 
 // The bid that's quoted for the whole lot, if one is.
-fn whole_bid(book: Book, found: Estimate?) -> Bid? {
+fn whole_bid(book: Book, found: Estimate?) -> Offer? {
   proved require if found is some(own) { holds_for(book, own) }
 
   own = try found
-  :up_to(_, bids) = own.worth else return none
-  quoted = quote(book, own.lot, bids)
-  if quoted.is_whole { bids[quoted.at] } else { none }
+  :up_to(_, offers) = own.worth else return none
+  quoted = quote(book, own.lot, offers)
+  if quoted.is_whole { offers[quoted.at] } else { none }
 }
 
 // A price has no part in a blend's taste.
@@ -151,19 +151,19 @@ proof fn buying_keeps_saving(
   after: Book,
   id: LotId,
   paid: Price,
-  bid: Bid,
+  offer: Offer,
   without: Mix,
 ) {
-  require has_lots_of(before, bid.mix)
-  require paid <= bid.price and saves_at(before, id, bid.price, bid.mix, without)
+  require has_lots_of(before, offer.mix)
+  require paid <= offer.price and saves_at(before, id, offer.price, offer.mix, without)
   require before.lots.has(id) and after.lots.get(id) == Lot { ..before.lots[id], price: paid }
   require every other: LotId {
     other == id or after.lots.get(other) == before.lots.get(other)
   }
 
-  require after.trial.entry_list() == bid.mix.entry_list()
+  require after.trial.entry_list() == offer.mix.entry_list()
   claim is_cheaper(portions_of(after.lots, after.trial), portions_of(before.lots, without))
 
   spec bought = portions_of(after.lots, after.trial)
-  blend.lower_prices_cost_no_more(bought, bought_at(before, id, bid.price, bid.mix))
+  blend.lower_prices_cost_no_more(bought, bought_at(before, id, offer.price, offer.mix))
 }

@@ -18,7 +18,7 @@ test "a lot at auction is valued, and its bid stays in the table until something
   expect tried.contains("Embu auction") and tried.contains("Embu has no price yet")
 }
 
-test "the selected bid's blend is shown at that bid's price, and is the one that's taken" {
+test "the selected offer's blend is shown at that offer's price, and is the one that's taken" {
   // Each cost is Sotik at 1.90 and Embu at the price, and is below the 2,550.00 without Embu.
   (at, sacks, price, cost) =
     each((0, 4, "3.02", "$2,548.80"), (1, 5, "2.79", "$2,547.00"), (2, 10, "2.34", "$2,544.00"))
