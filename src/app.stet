@@ -80,7 +80,7 @@ pub spec fn is_about(book: Book, dialog: Dialog) -> Bool {
     :swaps(found, at) => at < found.mixes.size
       and every mix in found.mixes { swaps.is_suggestion(book, mix) }
     :worth(found, at) => bids.holds_for(book, found)
-      and if found.worth is :up_to(_, offers) { at < offers.size }
+      and if found.worth is :up_to(prices) { at < prices.offers.size }
   }
 }
 
@@ -350,7 +350,7 @@ pub fn App.estimate_worth(edit self, max_work: Int = usual_work) {
   id = @selected_lot() else return
   found = bids.estimate(@book, id, max_work) catch reason { return @warn(reason.message) }
   @estimates[id] = Frozen.of(found)
-  selected = if found.worth is :up_to(_, offers) { bids.quote(@book, id, offers).at } else { 0 }
+  selected = if found.worth is :up_to(prices) { prices.quote.at } else { 0 }
   @dialog = :worth(found, selected)
 }
 
@@ -358,7 +358,7 @@ fn App.try_blend_with_lot(edit self, found: Estimate, at: Size) {
   proved require bids.holds_for(@book, found)
 
   match found.worth {
-    :up_to(_, offers) => @try_mix(offers[at].mix)
+    :up_to(prices) => @try_mix(prices.offers[at].mix)
     :needed(mix) => @try_mix(mix)
     :nothing | :no_blend => {}
   }
@@ -428,7 +428,7 @@ spec fn selected_mix(app: App) -> Mix? {
     :blends(at, _) => app.book.blends.get(at)?.mix
     :swaps(found, at) => found.mixes.get(at)
     :worth(found, at) => match found.worth {
-      :up_to(_, offers) => offers.get(at)?.mix
+      :up_to(prices) => prices.offers.get(at)?.mix
       :needed(mix) => mix
       :nothing | :no_blend => none
     }

@@ -17,9 +17,20 @@ import ./tea { Lot, Price, Sacks, Usd, highest_price }
 // A blend that uses the lot, and the highest price at which it saves money.
 pub data Offer { mix: Mix, price: Price }
 
+// The price that she's told to go by, which is that of the offer at `at`. Its blend uses `sacks` of
+// the lot. It's the lot's `bid` if those are all of the free ones, and otherwise a `part` price.
+pub data Quote { at: Size, price: Price, sacks: Sacks, is_whole: Bool }
+
+pub data Prices {
+  // The cheapest blend that was found without the lot, which each offer has to beat.
+  without: Mix,
+  // The first is the highest. Each of the others uses more of the lot, at a lower price.
+  offers: List<Offer>,
+  quote: Quote,
+}
+
 pub type Worth =
-  // The first offer is the highest. Each of the others uses more of the lot, at a lower price.
-  | up_to(without: Mix, offers: List<Offer>)
+  | up_to(Prices)
   // It wouldn't save money even as a gift.
   | nothing
   // This blend uses it, and none was found without it, so there's no cost to compare with.
@@ -37,8 +48,8 @@ pub fn estimate(book: Book, id: LotId, max_work: Int = usual_work) -> Estimate {
   claim if succeeds { result.lot == id and holds_for(book, result) }
 
   // The highest price is listed first.
-  claim if succeeds and result.worth is :up_to(_, offers) {
-    every offer in offers { offer.price <= offers[0].price }
+  claim if succeeds and result.worth is :up_to(prices) {
+    every offer in prices.offers { offer.price <= prices.offers[0].price }
   }
 
   claim succeeds
@@ -77,25 +88,17 @@ pub fn estimate(book: Book, id: LotId, max_work: Int = usual_work) -> Estimate {
   mixes = uses.filter_map(found => found.mix)
 
   offers = offers_for(book, id, mixes, without)
-  Estimate {
-    lot: id,
-    worth: if offers.is_empty() { :nothing } else { :up_to(without, offers) },
-    is_complete: baseline.is_complete and uses.all(found => found.is_complete),
-  }
+  is_complete = baseline.is_complete and uses.all(found => found.is_complete)
+  if offers.is_empty() { return Estimate { lot: id, worth: :nothing, is_complete } }
+
+  quote = quote_from(book, id, offers)
+  Estimate { lot: id, worth: :up_to(Prices { without, offers, quote }), is_complete }
 }
 
-// The offer that she's told to go by, and its place in the list. Its blend uses `sacks` of the lot,
-// and `is_whole` says that those are all of the free ones.
-pub data Quote { at: Size, price: Price, sacks: Sacks, is_whole: Bool }
-
 // She has to buy the lot whole, so a higher price for part of it is quoted only as a last resort.
-pub fn quote(book: Book, id: LotId, offers: [Offer]) -> Quote {
+fn quote_from(book: Book, id: LotId, offers: [Offer]) -> Quote {
   proved require book.lots.has(id) and offers.size > 0
-  claim result.at < offers.size and result.price == offers[result.at].price
-  claim result.sacks == (offers[result.at].mix.get(id) else 0)
-  claim result.is_whole == any offer in offers { takes_all(book, offer.mix, id) }
-  claim if result.is_whole { takes_all(book, offers[result.at].mix, id) } else { result.at == 0 }
-  claim every offer in offers[..result.at] { not takes_all(book, offer.mix, id) }
+  claim is_quote_from(book, id, offers, result)
 
   free = book.free(id)
   whole = offers.find_where(offer => sacks_in(offer.mix, id) == free)
@@ -109,23 +112,20 @@ pub fn quote(book: Book, id: LotId, offers: [Offer]) -> Quote {
 }
 
 // How many sacks the price is for, if it's quoted for only a part of the lot.
-pub fn part_sacks(book: Book, found: Estimate) -> Sacks? {
-  proved require holds_for(book, found)
-
-  :up_to(_, offers) = found.worth else return none
-  quoted = quote(book, found.lot, offers)
-  if quoted.is_whole { none } else { quoted.sacks }
+pub fn part_sacks(found: Estimate) -> Sacks? {
+  :up_to(prices) = found.worth else return none
+  if prices.quote.is_whole { none } else { prices.quote.sacks }
 }
 
 // **She never overpays.** At a price that's quoted for a whole lot, a blend that leaves none of it
 // over is on target and saves money.
 pub proof fn whole_quote_is_safe(book: Book, found: Estimate) {
   require holds_for(book, found)
-  claim if found.worth is :up_to(without, offers) and quote(book, found.lot, offers).is_whole {
-    any offer in offers {
+  claim if found.worth is :up_to(prices) and prices.quote.is_whole {
+    any offer in prices.offers {
       takes_all(book, offer.mix, found.lot)
         and can_replace_trial(book, found.lot, offer.mix)
-        and saves_at(book, found.lot, quote(book, found.lot, offers).price, offer.mix, without)
+        and saves_at(book, found.lot, prices.quote.price, offer.mix, prices.without)
     }
   }
 }
@@ -259,22 +259,41 @@ pub fn portions_at(book: Book, id: LotId, price: Price, mix: Mix) -> List<Portio
   })
 }
 
-// What's promised of an estimate, for as long as the book is unchanged. Every blend in it could
-// replace the trial, and each price is the highest at which its blend saves money.
+// ## What's promised of an estimate
+
+// The screen relies on this for as long as it shows the estimate.
 pub spec fn holds_for(book: Book, estimate: Estimate) -> Bool {
   id = estimate.lot
   book.lots.has(id) and match estimate.worth {
-    :up_to(without, offers) => can_replace_trial(book, id, without)
-      and not without.has(id)
-      and offers.size > 0
-      and every offer in offers {
-        can_replace_trial(book, id, offer.mix)
-          and takes_from(offer.mix, id)
-          and is_top_price(book, id, offer, without)
-      }
+    :up_to(prices) => are_prices_of(book, id, prices)
     :needed(mix) => can_replace_trial(book, id, mix) and takes_from(mix, id)
     :nothing | :no_blend => true
   }
+}
+
+// Each blend could replace the trial, and each price is the highest at which its blend saves money.
+spec fn are_prices_of(book: Book, id: LotId, prices: Prices) -> Bool {
+  can_replace_trial(book, id, prices.without)
+    and not prices.without.has(id)
+    and is_quote_from(book, id, prices.offers, prices.quote)
+    and every offer in prices.offers {
+      can_replace_trial(book, id, offer.mix)
+        and takes_from(offer.mix, id)
+        and is_top_price(book, id, offer, prices.without)
+    }
+}
+
+// The quote is the first offer whose blend takes all of the lot, or else the first of them all.
+spec fn is_quote_from(book: Book, id: LotId, offers: [Offer], quote: Quote) -> Bool {
+  offers.get(quote.at) is some(quoted)
+    and quote.price == quoted.price
+    and quote.sacks == (quoted.mix.get(id) else 0)
+    and if quote.is_whole {
+      takes_all(book, quoted.mix, id)
+        and every offer in offers[..quote.at] { not takes_all(book, offer.mix, id) }
+    } else {
+      quote.at == 0 and every offer in offers { not takes_all(book, offer.mix, id) }
+    }
 }
 
 // A mix could list a lot with no sacks, so this says more than `has` does.

@@ -5,8 +5,8 @@ fn worth_of_last(lots: [Lot]) -> Worth { estimate(book_of(lots), LotId(lots.size
 
 // The sacks of the last lot in each offer, and its price.
 fn offers_for_last(lots: [Lot]) -> List<(Int, Usd)> {
-  :up_to(_, offers) = worth_of_last(lots) else return []
-  offers.map(
+  :up_to(prices) = worth_of_last(lots) else return []
+  prices.offers.map(
     offer => (Int(sacks_in(offer.mix, LotId(lots.size - 1))), Usd.units(offer.price.units))
   )
 }
@@ -44,8 +44,9 @@ test "a lot is valued in the room that held lots leave, and its own hold is igno
 
   // One sack takes the place of one of the 2 Plain, and a second would score too high.
   for id in [ash, cedar] {
-    :up_to(without, offers) = estimate(book, id).worth else panic("it has a price")
-    expect without.values() == [2, 8]
+    :up_to(prices) = estimate(book, id).worth else panic("it has a price")
+    offers = prices.offers
+    expect prices.without.values() == [2, 8]
     expect offers.size == 1 and offers[0].mix.values() == [1, 8, 1] and offers[0].price == 1.99
   }
 }
@@ -67,9 +68,9 @@ fn agrees_with_model(book: Book, found: Estimate) -> Bool {
     :no_blend => without is none and as_gift is none
     :needed(_) => without is none and as_gift is not none
     :nothing => without is some(cost) and (as_gift else cost) >= cost
-    :up_to(_, offers) => without is some(cost)
-      and model_cost(book, id, offers[0].price) is some(at_price)
-      and model_cost(book, id, offers[0].price + 0.01) is some(above)
+    :up_to(prices) => without is some(cost)
+      and model_cost(book, id, prices.offers[0].price) is some(at_price)
+      and model_cost(book, id, prices.offers[0].price + 0.01) is some(above)
       and at_price < cost <= above
   }
 }
@@ -86,7 +87,7 @@ test "the estimate agrees with trying every blend" {
 
     found = estimate(book, id)
     expect found.is_complete and agrees_with_model(book, found)
-    if found.worth is :up_to(_, _) { priced_books += 1 }
+    if found.worth is :up_to(_) { priced_books += 1 }
   }
 
   expect priced_books > 40
@@ -122,7 +123,7 @@ test "a lot isn't called needed beside a blend that does without it" {
   // blend that leaves it out.
   (seed, max_work) = each((41, 800), (258, 1000), (1196, 3000))
   found = estimate(small_book(seed), LotId(0), max_work)
-  expect found.worth is :nothing | :up_to(_, _) and not found.is_complete
+  expect found.worth is :nothing | :up_to(_) and not found.is_complete
 }
 
 test "an estimate that says it's complete does as well as a blend that's known to be good" {
@@ -134,8 +135,8 @@ test "an estimate that says it's complete does as well as a blend that's known t
     if not found.is_complete { continue }
 
     expect found.worth is not :no_blend
-    if found.worth is :up_to(without, offers) {
-      expect (top_price(book, LotId(0), known, without) else 0) <= offers[0].price
+    if found.worth is :up_to(prices) {
+      expect (top_price(book, LotId(0), known, prices.without) else 0) <= prices.offers[0].price
     }
 
     complete += 1

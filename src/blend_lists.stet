@@ -1,7 +1,7 @@
 // The dialogs that list blends, with the selected one in full below. Each returns true at Enter.
 import extra/term_ui as ui
 import extra/tui { Run }
-import ./bids { Estimate, Offer, holds_for, portions_at, quote }
+import ./bids { Estimate, Prices, Quote, holds_for, portions_at }
 import ./blend { Portion }
 import ./book { Book, LotId, Mix, has_lots_of, sacks_in }
 import ./lot_table { name_label }
@@ -125,7 +125,7 @@ pub fn worth(book: Book, estimate: Estimate, edit selected: Size) -> Bool {
   }
 
   match estimate.worth {
-    :up_to(without, offers) => offer_list(book, estimate.lot, without, offers, edit selected)
+    :up_to(prices) => offer_list(book, estimate.lot, prices, edit selected)
     :needed(mix) => details(book, book.portions(mix))
     :nothing | :no_blend => {
       styles.help([("Esc", "close")])
@@ -142,7 +142,7 @@ fn verdict(book: Book, estimate: Estimate) -> Text {
 
   name = book.lot(estimate.lot).name
   match estimate.worth {
-    :up_to(_, offers) => "{name} saves money at up to {terms(book, estimate.lot, offers)}."
+    :up_to(prices) => "{name} saves money at up to {terms(prices.quote, book.free(estimate.lot))}."
     :nothing => "No blend was found in which {name} saves money, even as a gift."
     :needed(_) =>
       "{name} is needed. No blend on target was found without it, so there's no price to beat."
@@ -150,20 +150,18 @@ fn verdict(book: Book, estimate: Estimate) -> Text {
   }
 }
 
-fn terms(book: Book, id: LotId, offers: [Offer]) -> Text {
-  proved require book.lots.has(id) and offers.size > 0
-
-  quoted = quote(book, id, offers)
-  free = book.free(id).with_noun("sack", "sacks")
-  if quoted.is_whole { return "${quoted.price}/kg for all {free}" }
-  "${quoted.price}/kg, but only for {quoted.sacks} of its {free}"
+fn terms(quote: Quote, free: Int) -> Text {
+  sacks = free.with_noun("sack", "sacks")
+  if quote.is_whole { return "${quote.price}/kg for all {sacks}" }
+  "${quote.price}/kg, but only for {quote.sacks} of its {sacks}"
 }
 
-fn offer_list(book: Book, id: LotId, without: Mix, offers: [Offer], edit selected: Size) {
-  proved require has_lots_of(book, without)
-    and every offer in offers { has_lots_of(book, offer.mix) }
+fn offer_list(book: Book, id: LotId, prices: Prices, edit selected: Size) {
+  proved require has_lots_of(book, prices.without)
+    and every offer in prices.offers { has_lots_of(book, offer.mix) }
 
-  ui.text("Best without it: {trial_panel.summary(book.portions(without))}")
+  offers = prices.offers
+  ui.text("Best without it: {trial_panel.summary(book.portions(prices.without))}")
   ui.label("")
   selected = ui.list("offers", offers.size, selected, height: list_height, at => {
     offer = offers[at]

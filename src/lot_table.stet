@@ -4,7 +4,7 @@ import extra/term_ui as ui
 import extra/tui { Run }
 import ./app { App, Row }
 import ./bids { Estimate }
-import ./book { Book, LotId, sacks_in }
+import ./book { LotId, sacks_in }
 import ./styles
 import ./tea { Lot, Quality }
 
@@ -83,17 +83,13 @@ fn cell(app: App, row: Row, column: Column) -> Run {
 
 fn auction_text(app: App, id: LotId) -> Text {
   found = app.estimates.get(id) else return "auction"
-  if found.worth is :up_to(_, _) { worth_text(app.book, found) } else { "auction" }
+  if found.worth is :up_to(_) { worth_text(found) } else { "auction" }
 }
 
-pub fn worth_text(book: Book, found: Estimate) -> Text {
-  proved require bids.holds_for(book, found)
-
+pub fn worth_text(found: Estimate) -> Text {
   text = match found.worth {
-    :up_to(_, offers) => {
-      quoted = bids.quote(book, found.lot, offers)
-      if quoted.is_whole { "bid {quoted.price}" } else { "part {quoted.price}" }
-    }
+    :up_to(prices) if prices.quote.is_whole => "bid {prices.quote.price}"
+    :up_to(prices) => "part {prices.quote.price}"
     :nothing => "no saving"
     :needed(_) => "needed"
     :no_blend => "no blend"

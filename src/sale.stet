@@ -103,7 +103,7 @@ fn App.win(edit self, id: LotId, paid: Price, sacks: Sacks) {
   share = if sacks < lot.sacks { "{sacks} of {lot.sacks} sacks of " } else { "" }
   won = "Won {share}{lot.name} at ${paid}"
   found = @estimates.get(id).map(own => copy own.value)
-  part = if found is some(own) { bids.part_sacks(@book, own) } else { none }
+  part = if found is some(own) { bids.part_sacks(own) } else { none }
   var bid: Price? = none
   @change(book => bid = bids.win(edit book, id, paid, sacks, found))
   match bid {

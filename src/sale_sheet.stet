@@ -65,8 +65,8 @@ pub fn worth(app: App, id: LotId) -> Text {
   proved require app.book.lots.has(id)
 
   if app.estimates.get(id) is some(found) {
-    text = worth_text(app.book, found)
-    return if part_sacks(app.book, found) is some(sacks) { "{text} for {sacks}" } else { text }
+    text = worth_text(found)
+    return if part_sacks(found) is some(sacks) { "{text} for {sacks}" } else { text }
   }
 
   if app.awaits_value(id) { return "…" }

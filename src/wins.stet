@@ -31,11 +31,12 @@ pub fn win(edit book: Book, id: LotId, paid: Price, sacks: Sacks, found: Estimat
 
   spec before = book
   is_share = sacks < book.lot(id).sacks
-  bid = whole_bid(book, found)
+  bid = whole_bid(found)
   book.replace_lot(id, Lot { ..book.lot(id), price: paid, sacks })
   taken = try bid
   if is_share {
-    :up_to(without, _) = (try found).worth else panic("only such an estimate has a bid")
+    :up_to(prices) = (try found).worth else panic("only such an estimate has a bid")
+    without = prices.without
     hold_share(edit book, id, paid, without)
     prove identical(portions_of(book.lots, without), portions_of(before.lots, without))
     return taken.price
@@ -48,8 +49,8 @@ pub fn win(edit book: Book, id: LotId, paid: Price, sacks: Sacks, found: Estimat
   prove uses_held(book, taken.mix, none)
   prove uses_held(book, book.trial, none)
   proof price_keeps_blend(before, book, id, paid, taken.mix)
-  proof if found?.worth is some(:up_to(without, _)) and paid <= taken.price {
-    buying_keeps_saving(before, book, id, paid, taken, without)
+  proof if found?.worth is some(:up_to(prices)) and paid <= taken.price {
+    buying_keeps_saving(before, book, id, paid, taken, prices.without)
   }
 
   taken.price
@@ -74,7 +75,7 @@ fn hold_share(edit book: Book, id: LotId, paid: Price, without: Mix) {
 
   if book.free(id) == 0 { return }  // Saved blends use all of the share.
   found = estimate(book, id) catch _ { panic("the whole lot was just valued") }
-  own = whole_bid(book, found) else return
+  own = whole_bid(found) else return
   if not is_saving(book, id, paid, own.mix, without) { return }
   spec before = book
   book.hold(id)
@@ -94,15 +95,15 @@ pub spec fn is_share_in_stock(before: Book, after: Book, id: LotId) -> Bool {
 pub spec fn is_safe_share(before: Book, after: Book, id: LotId, found: Estimate?) -> Bool {
   existing(after.lots, id) == existing(before.lots, id)
     or is_share_in_stock(before, after, id)
-    or (found?.worth is some(:up_to(without, _))
-      and is_held_at_a_saving(before, after, id, without))
+    or (found?.worth is some(:up_to(prices))
+      and is_held_at_a_saving(before, after, id, prices.without))
 }
 
 // **A win at or under the bid pays.**
 pub spec fn is_safe_win(before: Book, after: Book, found: Estimate, paid: Price) -> Bool {
-  :up_to(without, offers) = found.worth else return true
-  bid = offers.first_where(each => takes_all(before, each.mix, found.lot)) else return true
-  paid > bid.price or is_held_at_a_saving(before, after, found.lot, without)
+  :up_to(prices) = found.worth else return true
+  bid = prices.offers.first_where(each => takes_all(before, each.mix, found.lot)) else return true
+  paid > bid.price or is_held_at_a_saving(before, after, found.lot, prices.without)
 }
 
 // The lot is held, and the trial is on target, uses every held sack and is cheaper by the kilo than
@@ -115,13 +116,9 @@ spec fn is_held_at_a_saving(before: Book, after: Book, id: LotId, without: Mix) 
 }
 
 // The bid that's quoted for the whole lot, if one is.
-fn whole_bid(book: Book, found: Estimate?) -> Offer? {
-  proved require if found is some(own) { holds_for(book, own) }
-
-  own = try found
-  :up_to(_, offers) = own.worth else return none
-  quoted = quote(book, own.lot, offers)
-  if quoted.is_whole { offers[quoted.at] } else { none }
+fn whole_bid(found: Estimate?) -> Offer? {
+  :up_to(prices) = (try found).worth else return none
+  if prices.quote.is_whole { prices.offers[prices.quote.at] } else { none }
 }
 
 // A price has no part in a blend's taste.
