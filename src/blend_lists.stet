@@ -4,7 +4,7 @@ import extra/tui { Run }
 import ./bids { Estimate, Prices, Quote, holds_for, portions_at }
 import ./blend { Portion }
 import ./book { Book, LotId, Mix, has_lots_of, sacks_in }
-import ./lot_table { name_label }
+import ./names { name_label }
 import ./styles
 import ./supplies { held_reminder }
 import ./swaps { Suggestions }

@@ -5,9 +5,9 @@ import ./blend_lists
 import ./book { is_trial_saved }
 import ./forms { LotForm, TargetForm, WinForm, usual_sack_kilos }
 import ./keyboard { is_escape_pressed }
-import ./sale_sheet
 import ./styles
 import ./tea { Quality }
+import ./worth_labels
 
 table title(dialog: Dialog) -> Str {
   :lot(none, _)    => "New lot"
@@ -47,7 +47,7 @@ fn contents(edit app: App) {
     :swaps(found, selected) => blend_lists.suggested(app.book, found, edit selected)
     :worth(found, selected) => blend_lists.worth(app.book, found, edit selected)
     :won(id, form) => form_with(app.notice, () => {
-      ui.text("{app.book.lot(id).name}  {sale_sheet.worth(app, id)}", style: styles.strong)
+      ui.text("{app.book.lot(id).name}  {worth_labels.on_sheet(app, id)}", style: styles.strong)
       win_fields(edit form, app.book.lot(id).sacks)
     })
   }

@@ -1,15 +1,12 @@
 // The table of lots.
-import unicode
 import extra/term_ui as ui
 import extra/tui { Run }
 import ./app { App, Row }
-import ./bids { Estimate }
-import ./book { LotId, sacks_in }
+import ./book { sacks_in }
+import ./names { name_label }
 import ./styles
 import ./tea { Lot, Quality }
-
-// A name ends in its invoice number, so this many characters are kept when it's cut.
-const kept_ending = 10
+import ./worth_labels
 
 table Column | title: Str | width: ui.Length | align: ui.Align {
   lot        | "Lot"      | :fill            | :left
@@ -42,23 +39,6 @@ pub fn show(edit app: App) {
   })
 }
 
-pub fn name_label(name: Run) {
-  ui.with_size(height: :fixed(1), (columns, _) => {
-    ui.label(cut_in_middle(name.text, columns), style: name.style)
-  })
-}
-
-fn cut_in_middle(name: Str, columns: Size) -> Text {
-  if tui.display_width(name) <= columns { return name }
-
-  // A tab's width would depend on where the cut falls.
-  line = name.replace("\t", " ")
-  start = unicode.first_graphemes(line, max(unicode.grapheme_count(line) - kept_ending, 0))
-  ending = line[start.size..]
-  room = columns - tui.display_width(ending)
-  if room > 0 { tui.truncate(start, room) + ending } else { unicode.truncate_start(line, columns) }
-}
-
 fn cell(app: App, row: Row, column: Column) -> Run {
   proved require app.book.lots.has(row.id)
 
@@ -69,7 +49,7 @@ fn cell(app: App, row: Row, column: Column) -> Run {
     :price => match lot.price {
       some(price) if app.book.held.has(row.id) => Run { text: "held {price}", style }
       some(price) => Run { text: price.text(), style }
-      none => Run { text: auction_text(app, row.id), style: styles.unknown }
+      none => Run { text: worth_labels.in_table(app, row.id), style: styles.unknown }
     }
     :sack_kilos => Run { text: "{lot.sack_kilos}", style }
     :color => score_cell(lot, :color, style)
@@ -79,23 +59,6 @@ fn cell(app: App, row: Row, column: Column) -> Run {
     :free => Run { text: "{row.free}", style }
     :trial => trial_cell(app, row)
   }
-}
-
-fn auction_text(app: App, id: LotId) -> Text {
-  found = app.estimates.get(id) else return "auction"
-  if found.worth is :up_to(_) { worth_text(found) } else { "auction" }
-}
-
-pub fn worth_text(found: Estimate) -> Text {
-  text = match found.worth {
-    :up_to(prices) if prices.quote.is_whole => "bid {prices.quote.price}"
-    :up_to(prices) => "part {prices.quote.price}"
-    :nothing => "no saving"
-    :needed(_) => "needed"
-    :no_blend => "no blend"
-  }
-
-  if found.is_complete { text } else { "{text}?" }
 }
 
 fn score_cell(lot: Lot, quality: Quality, style: tui.Style) -> Run {

@@ -1,5 +1,4 @@
 // How a long name is cut.
-import extra/tui
 import ./book { Book }
 import ./desk { Desk, sheet_rows }
 import ./key_codes { down, erase_field, up }

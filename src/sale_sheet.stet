@@ -2,12 +2,11 @@
 import extra/term_ui as ui
 import extra/tui { Run }
 import ./app { App }
-import ./bids { part_sacks }
-import ./book { LotId }
 import ./keyboard { is_escape_pressed }
-import ./lot_table { name_label, worth_text }
+import ./names { name_label }
 import ./styles
 import ./supplies { held_reminder, unready }
+import ./worth_labels
 
 // An Esc is known to be one only after 50 ms with no other key, so this has to be longer.
 const pause_for_keys = 60ms
@@ -33,7 +32,7 @@ pub fn show(edit app: App) {
       match Column.all[column] {
         :lot => name_label(Run { text: app.book.lot(row.id).name })
         :free => ui.label("{row.free}", align: :right)
-        :worth => ui.label(worth(app, row.id), style: styles.strong, align: :right)
+        :worth => ui.label(worth_labels.on_sheet(app, row.id), style: styles.strong, align: :right)
       }
     })
 
@@ -59,18 +58,6 @@ fn remark(app: App) {
 
   // It takes its row even while it's blank, so that no estimate changes how far Page Down goes.
   ui.label(reminder else "", style: styles.unknown)
-}
-
-pub fn worth(app: App, id: LotId) -> Text {
-  proved require app.book.lots.has(id)
-
-  if app.estimates.get(id) is some(found) {
-    text = worth_text(found)
-    return if part_sacks(found) is some(sacks) { "{text} for {sacks}" } else { text }
-  }
-
-  if app.awaits_value(id) { return "…" }
-  if app.book.lot(id).taste is none { "untasted" } else { "" }
 }
 
 // A timer counts from the start of the event that set it, and goes before any keys once it's due.

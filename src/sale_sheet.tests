@@ -1,5 +1,5 @@
 // The sale sheet that b opens. winning.tests and shares.tests have what Enter does there.
-import ./book { Book }
+import ./book { Book, LotId }
 import ./desk { Desk, first_sheet, set_target, sheet_rows }
 import ./key_codes { backspace, down, erase_field, escape, right, up }
 import ./samples { large_sale }
