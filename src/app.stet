@@ -2,7 +2,7 @@
 part sale
 
 import unicode
-import ./bids { Estimate }
+import ./bids { Estimate, Outcome }
 import ./blend
 import ./book { Book, LotId, Mix, Refusal, existing, has_lots_of, sacks_in, total_used }
 import ./cheapest { usual_work }
@@ -130,13 +130,14 @@ fn App.show_book(edit self, take book: Frozen<Book>) {
   if was_selected is some(id) { @select_lot(id) }
 }
 
-// Makes a change that can be undone. If it fails, nothing changes.
-fn App.change<E>(edit self, apply: fn(edit Book) fails E) {
+// Makes a change that can be undone, and returns what `apply` does. If it fails, nothing changes.
+fn App.change<R: Owned, E>(edit self, apply: fn(edit Book) -> R fails E) -> R {
   var changed = copy @book
-  changed.edit_value(book => apply(edit book))
+  answer = changed.edit_value(book => apply(edit book))
   if @earlier_books.size == max_undo_steps { @earlier_books.remove(0) }
   @earlier_books.push(@book)
   @show_book(changed)
+  answer
 }
 
 pub fn App.undo(edit self) {
@@ -410,8 +411,10 @@ pub fn App.accept_dialog(edit self) {
     :swaps(found, at) => @try_mix(found.mixes[at])
     :worth(found, at) => @try_blend_with_lot(found, at)
     :won(id, form) => {
-      (paid, sacks) = form.read(@book.lot(id))
-      @win(id, paid, sacks)
+      lot = copy @book.lot(id)
+      (paid, sacks) = form.read(lot)
+      outcome = @win(id, paid, sacks)
+      @notice = notice_of_win(lot, paid, sacks, outcome)
     }
   } catch problem {
     return @warn(match problem {

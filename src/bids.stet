@@ -111,12 +111,6 @@ fn quote_from(book: Book, id: LotId, offers: [Offer]) -> Quote {
   }
 }
 
-// How many sacks the price is for, if it's quoted for only a part of the lot.
-pub fn part_sacks(found: Estimate) -> Sacks? {
-  :up_to(prices) = found.worth else return none
-  if prices.quote.is_whole { none } else { prices.quote.sacks }
-}
-
 // **She never overpays.** At a price that's quoted for a whole lot, a blend that leaves none of it
 // over is on target and saves money.
 pub proof fn whole_quote_is_safe(book: Book, found: Estimate) {

@@ -77,14 +77,10 @@ pub fn App.begin_winning(edit self) {
   @dialog = :won(id, WinForm {})
 }
 
-fn App.win(edit self, id: LotId, paid: Price, sacks: Sacks) {
+fn App.win(edit self, id: LotId, paid: Price, sacks: Sacks) -> Outcome {
   proved require @book.lots.has(id) and sacks <= @book.lots[id].sacks
   claim if succeeds and (old @estimates).get(id) is some(found) {
-    bids.is_safe_win(old @book, @book, found, paid) or bids.is_share_in_stock(old @book, @book, id)
-  }
-
-  claim if succeeds and (old @estimates).get(id) is some(found) {
-    bids.is_safe_share(old @book, @book, id, found.value)
+    bids.is_outcome_of(old @book, @book, id, paid, found.value, result)
   }
 
   // It's one change, so `undo` brings back the book as it was.
@@ -99,26 +95,27 @@ fn App.win(edit self, id: LotId, paid: Price, sacks: Sacks) {
   claim if fails { identical(@book, old @book) }
 
   if @awaits_value(id) { @value(id) }
-  lot = copy @book.lot(id)
+  found = @estimates.get(id).map(own => copy own.value)
+  @change(book => bids.win(edit book, id, paid, sacks, found))
+}
+
+// `lot` is as it was before the win.
+fn notice_of_win(lot: Lot, paid: Price, sacks: Sacks, outcome: Outcome) -> Notice {
   share = if sacks < lot.sacks { "{sacks} of {lot.sacks} sacks of " } else { "" }
   won = "Won {share}{lot.name} at ${paid}"
-  found = @estimates.get(id).map(own => copy own.value)
-  part = if found is some(own) { bids.part_sacks(own) } else { none }
-  var bid: Price? = none
-  @change(book => bid = bids.win(edit book, id, paid, sacks, found))
-  match bid {
-    none if part is some(priced) and @book.free(id) > priced => @warn(
+  match outcome {
+    :held => :done("{won}. It's held, and its blend is the trial.")
+    :held_above_bid(bid) =>
+      :warning("{won}, but its bid was ${bid}. It's held, and its blend is the trial.")
+    :share_in_stock(bid) => :warning(
+      "{won}, but its bid of ${bid} was for the whole lot.\n"
+        + "No blend with all of this share was found to save money. It's ordinary stock."
+    )
+    :in_stock => :done("{won}. It's ordinary stock, and isn't held.")
+    :in_stock_beyond_part(priced) => :warning(
       "{won}, but its part price was for only {priced.with_noun("sack", "sacks")}.\n"
         + "It's ordinary stock, and isn't held."
     )
-    none => @tell("{won}. It's ordinary stock, and isn't held.")
-    some(price) if not @book.held.has(id) => @warn(
-      "{won}, but its bid of ${price} was for the whole lot.\n"
-        + "No blend with all of this share was found to save money. It's ordinary stock."
-    )
-    some(price) if paid > price =>
-      @warn("{won}, but its bid was ${price}. It's held, and its blend is the trial.")
-    some(_) => @tell("{won}. It's held, and its blend is the trial.")
   }
 }
 
