@@ -4,6 +4,7 @@ import extra/tui
 import ./app { App }
 import ./book { Book }
 import ./key_codes { down, escape, up }
+import ./keyboard
 import ./samples
 import ./tea { Price, Sacks, Usd }
 import ./view
@@ -106,7 +107,7 @@ pub const first_sheet: List<Text> = [
 
 // Types the keys, and returns the screen with each run of spaces made into one.
 pub fn Desk.press(edit self, keys: Str) -> Text {
-  @session.send_keys(keys, uses_alt: false)
+  @session.send_keys(keys, uses_alt: keyboard.uses_alt)
   @frame().text().lines().map(line => line.words().list().join(" ")).join("\n")
 }
 

@@ -13,7 +13,7 @@ import ./app { App }
 import ./book { Book }
 import ./book_json
 import ./file_history { FileHistory, History }
-import ./keyboard { Input, Keyboard, Separator }
+import ./keyboard
 import ./view
 
 // Mixes lots of tea in whole sacks to match a house taste. The lots and blends are kept in FOLDER,
@@ -101,10 +101,8 @@ fn autosave(folder: Path, edit app: App) {
 // Takes over the terminal, runs the view until it ends, and then puts the terminal back. Also
 // returns the signal that stopped it, if one did.
 fn run_on_screen(folder: Path, edit app: App) -> (ui.Ending, unix.SignalKind?) {
-  // An Esc and another key that both wait for an estimate would otherwise be read as Alt.
-  options = ui.Options { uses_alt: false }
-  terminal.full_screen(time_to_stop, screen => with ScreenIo = screen.io(), ScreenIo = Keyboard {} {
-    ui.run(edit app, options, (edit draft, edit provider) => with ui.View = edit provider {
+  terminal.full_screen(time_to_stop, screen => with ScreenIo = screen.io() {
+    keyboard.run(edit app, (edit draft, edit provider) => with ui.View = edit provider {
       view.show(edit draft)
       autosave(folder, edit draft)
     })
@@ -159,7 +157,7 @@ fn print_copies(edit app: App) {
 fn main() -> u8 {
   options = cli.read<Options>("blending") catch e { return cli.report(e) }
   folder: Path = options.folder?.path() else "tea-book"
-  ending = with FileHistory = History.new(), Input = Separator.new() {
+  ending = with FileHistory = History.new() {
     run(folder) catch failure { return io.report(1, "blending: {failure.message}") }
   }
 
