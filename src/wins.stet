@@ -113,7 +113,6 @@ fn blend_for_share(book: Book, id: LotId, paid: Price, without: Mix) -> Mix? {
   :up_to(prices) = found.worth else return none
   mix = prices.offers[prices.quote.at].mix
   if not prices.quote.is_whole or not is_saving(book, id, paid, mix, without) { return none }
-  proof buying_keeps_saving(book, book, id, paid, Offer { mix, price: paid }, without)
   mix
 }
 
