@@ -26,59 +26,50 @@ None.
     terminal's code for another key count as that key.
 
 ## Other rules
+**Lots and blends**
 - Each lot has its own whole number of kilos a sack, and the form offers 60.
-- A swap keeps the number of sacks. The weight can then change, so "cheaper" means cheaper by the
-  kilo, and a suggestion shows the new weight.
-- If the trial misses the target or leaves held sacks out, the search offers the cheapest ways to mend
-  it, and says when they cost more.
-- A lot at auction is compared with the cheapest blend of the trial's size that can be found without
-  it, and not with the trial as typed.
-- A blend that misses the target or leaves held sacks out can be saved, with a warning. Only a lack of
-  sacks stops it. Saving always empties the trial.
+- A tasting has all three scores or none.
+- Names of lots are unique, and so are names of blends, whatever their case.
+- A lot's Sacks include those in saved blends. It can't be cut below those, or deleted while any are
+  saved. Lots with no sacks free are dimmed and go last.
+- A lot without a price is never in the blends that value another lot. She can still put it in a trial
+  by hand, and save that blend, whose cost is then unknown.
 - A saved blend's cost and scores go by its lots and the target as they are now, so editing a price
   changes what an old blend cost.
 - Both ends of a range are on target. A score that misses is rounded away from its range.
-- Prices are dollars a kilo, from 0 to 9999.99. Scores run from 0 to 100 with one decimal, a lot has
-  up to 9999 sacks, and a sack weighs 1 to 999 kg. Any other number is refused, and never rounded.
-- In the trial, a point, a comma or a digit that would go past 9999 is refused with a warning, and the
-  digits before it stand.
-- A book holds up to 900,000 lots, since a blend of many more could cost too much to add up exactly.
-- A tasting has all three scores or none.
-- Names of lots are unique, and so are names of blends, whatever their case.
-- A name that doesn't fit in the table, the sale sheet or the list of blends is cut in the middle, with
-  `…`, and its last 10 characters show. If even those are too wide, it shows as much of its end as fits.
-- A lot's Sacks include those in saved blends. It can't be cut below those, or deleted while any are
-  saved. Lots with no sacks free are dimmed and go last.
-- A lot without a price is never in a swap, or in the blends that value another lot. She can still put
-  it in a trial by hand, and save that blend, whose cost is then unknown.
-- A lot that has a price can be valued too. Its price is then ignored.
-- A lot at auction is valued whole, which means all of its free sacks. A price is for `part` of it
-  only if no blend with them all was found that saves money, even as a gift.
-- A share is a whole number from 1 to the lot's Sacks, and a blank means all of them. Like Sacks, it
-  includes those in saved blends, and by rule 1 it's refused if it's fewer than those.
-- A share of a lot that showed no `bid` is ordinary stock, even if so few sacks would have had one. The
-  trial is as it was, even if it now asks for more of the lot than is free.
-- A share that's held, though it cost more than the bid, gets the same warning as a whole lot.
-- The `bid` or `part` price of a lot without a price stays in the table until her next change to the
-  book. A `?` after it says that its search was cut short, which the dialog says in words.
 - A hold lasts until it's released, even when the lot has no sacks free. It then asks nothing of a
-  blend, until a deleted blend frees some.
+  blend.
+
+**Searches**
+- A lot that has a price can be valued too. Its price is then ignored.
+- A price is for `part` of a lot only if no blend with all of its free sacks was found that saves money,
+  even as a gift.
 - `s` says how many sacks are held whenever it offers nothing, and `w` and the sale sheet do when they
   find no blend at all. `w` doesn't count the lot's own. If the count is 0, nothing is said.
+- A search that rounding errors kept from finishing also says that it ran out of time.
+
+**The sale**
 - The sale sheet opens even without a target or a trial, so that a `d` after it can't reach the table.
   Its rows then have no values, and a lot that's won becomes ordinary stock.
 - The sheet values the selected lot, then those below it, and then those above. While it asks what was
   paid, it values only that lot.
 - A lot that `u` brings back to the sheet is selected.
-- A `bid` that's marked with `?` is won like any other.
-- Deleting doesn't ask first, since it can be undone. After `d`, the list of blends stays open and names
-  the blend until it's closed. The blend that took its place is selected, or else the last. The list
-  opens even if it's empty. It then says so, `d` does nothing, and Esc or Enter closes it.
-- Undo goes back 100 changes, within one run. Typing a number or accepting a form counts as a change
-  even if it leaves the book as it was.
-- A search that rounding errors kept from finishing also says that it ran out of time.
-- Only one window can have a book open. A file that breaks a rule is refused and left alone.
-- A copy of a hand edit takes the lowest number that's unused, and has the permissions of any new file.
-  The bottom row names every copy that was made since the last Esc at the table, even under a dialog.
+- A share is a whole number from 1 to the lot's Sacks, and a blank means all of them. Like Sacks, it
+  includes those in saved blends, and by rule 1 it's refused if it's fewer than those.
+- A share goes by what its whole lot showed. With no `bid`, it's ordinary stock, even if so few sacks
+  would have had one, and even if the trial then asks for more of it than is free. If it's held though
+  it cost more than the bid, it gets the same warning as a whole lot.
+
+**The screen**
+- In the trial, a point, a comma or a digit that would go past 9999 is refused with a warning, and the
+  digits before it stand.
+- A name that doesn't fit is cut in the middle, with `…`. If even its last 10 characters are too wide,
+  it shows as much of its end as fits. That's in the table, the sale sheet and the list of blends.
+- Deleting doesn't ask first, since it can be undone. After `d`, the list of blends names the blend
+  until it's closed. The blend that took its place is selected, or else the last. The list opens even
+  if it's empty. It then says so, `d` does nothing, and Esc or Enter closes it.
+- For undo, typing a number or accepting a form counts as a change even if it leaves the book as it was.
+- The bottom row names every copy of a hand edit that was made since the last Esc at the table, even
+  under a dialog.
 - If a save fails, the top row says so, and it's tried every 2 seconds. If it still fails at the end,
   the book is printed and the exit code is 1.
