@@ -1,7 +1,7 @@
 // The questions that are put to the solver about some supplies.
 import ./blend { Cost, total_margin, total_sacks }
 import ./book { Book, Mix, portions_of, sacks_in }
-import ./solver { Ingredient, margin_up_to, meets_rules }
+import ./solver { Ingredient, margin_up_to }
 import ./supplies { Supply, are_few, are_from, is_sound, limit_count }
 import ./tea { Sacks }
 
