@@ -84,7 +84,7 @@ what `w` would find.
 | A row shows | What that means |
 |-|-|
 | `bid 3.32` | The whole lot saves money at up to that price. |
-| `part 2.73 for 3` | The whole lot doesn't, but 3 of its sacks save money at up to that price. |
+| `part 2.73 for 3` | No saving was found for the whole lot, but 3 of its sacks save money at up to that price. |
 | `no saving` | No blend was found in which it saves money, even as a gift. |
 | `needed` | A blend on target was found with it but none without it, so there's no price to beat. |
 | `no blend` | No blend on target was found, with it or without it. |
@@ -155,7 +155,8 @@ screen, your edit stays too, and is read the next time.
   others may be able to read it.
 
 ## What's proved
-`stet prove` proves these rules for every book and every input, except where a line says otherwise.
+`stet prove` shows that these rules hold for every book. A line says so where part of it is only tested,
+and the last heading here says where the proofs stop.
 
 **The book**
 - Blends use whole sacks, and all saved blends together never use more of a lot than exists, even in
